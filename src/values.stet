@@ -1,0 +1,95 @@
+// What the checker knows about a value, and how two such values can compare.
+import unicode
+
+pub type Value =
+  | exactly(Text)
+  | between(low: Int?, high: Int?)  // Any number in this range. A missing end is unlimited.
+  | anything
+
+pub type Comparison = less | equal | greater
+
+// The comparison that means the same once its two sides are swapped.
+pub table mirrored(comparison: Comparison) -> Comparison {
+  :less    => :greater
+  :equal   => :equal
+  :greater => :less
+}
+
+// Scratch treats any text that spells a number as that number.
+pub fn parse_number(text: Str) -> F64? {
+  match text.trim() {
+    "Infinity" => F64.infinity()
+    "-Infinity" => -F64.infinity()
+    else => text.trim().to_float()
+  }
+}
+
+data Range { low: F64, high: F64 }
+
+// Returns none if the value may be something other than a number.
+fn Value.range(self) -> Range? {
+  match self {
+    :exactly(text) => parse_number(text).map(number => Range { low: number, high: number })
+    :between(low, high) => Range {
+      low: low.map(end => F64(end)) else -F64.infinity(),
+      high: high.map(end => F64(end)) else F64.infinity(),
+    }
+    :anything => none
+  }
+}
+
+// Where a number is needed, a word counts as 0.
+fn Value.range_as_number(self) -> Range {
+  if self is :anything { return Range { low: -F64.infinity(), high: F64.infinity() } }
+  @range() else Range { low: 0.0, high: 0.0 }
+}
+
+fn covering(low: F64, high: F64) -> Value { :between(low.floor().to_int(), high.ceil().to_int()) }
+
+// The result of `pick random`, whose ends may come in either order.
+pub fn random_between(first: Value, second: Value) -> Value {
+  a = first.range_as_number()
+  b = second.range_as_number()
+  covering(min(a.low, b.low), max(a.high, b.high))
+}
+
+// What this value can become when it's changed by `amount` any number of times. The ends of the
+// range never move a step at a time, so repeating this soon stops giving new values.
+pub fn Value.changed_by(self, amount: Value) -> Value {
+  start = @range_as_number()
+  step = amount.range_as_number()
+  covering(
+    if step.low < 0.0 { -F64.infinity() } else { start.low },
+    if step.high > 0.0 { F64.infinity() } else { start.high },
+  )
+}
+
+// Whether `repeat` with this count is sure to run its blocks. The count is rounded.
+pub fn Value.repeats_at_least_once(self) -> Bool { @range_as_number().low >= 0.5 }
+
+// Whether the test `left comparison right` can come out as `outcome`.
+pub fn can_compare(left: Value, comparison: Comparison, right: Value, outcome: Bool) -> Bool {
+  Comparison.all.any(order => (order == comparison) == outcome and can_order(left, order, right))
+}
+
+fn can_order(left: Value, order: Comparison, right: Value) -> Bool {
+  if left.range() is some(a) and right.range() is some(b) {
+    return match order {
+      :less => a.low < b.high
+      :equal => a.low <= b.high and b.low <= a.high
+      :greater => a.high > b.low
+    }
+  }
+
+  match (left, right) {
+    (:exactly(a), :exactly(b)) => order == text_order(a, b)
+    (:anything, _) | (_, :anything) => true
+    else => order != :equal  // A number never equals a word, but may sort on either side of it.
+  }
+}
+
+fn text_order(left: Str, right: Str) -> Comparison {
+  a = unicode.lower(left)
+  b = unicode.lower(right)
+  if a < b { :less } else if a == b { :equal } else { :greater }
+}
