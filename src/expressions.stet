@@ -1,0 +1,110 @@
+// What the slots of a block mean: the values that it's given, and the tests that it makes.
+import ./pieces { Piece }
+import ./values { Comparison, Value }
+
+pub type Input = given(Value) | variable(Text)
+
+// If just one side is a variable, it's the left.
+pub data Test { left: Input, comparison: Comparison, right: Input }
+
+pub type Condition =
+  | compare(Test)
+  | both(Condition, Condition)
+  | either(Condition, Condition)
+  | opposite(Condition)
+  | sensed  // It depends on the player or the stage, so it can be true or false.
+  | empty   // Nothing was put in the slot, which counts as false.
+
+pub data NotATest {}
+
+const sensors: List<Text> = [
+  "x position", "y position", "direction", "size", "volume", "tempo", "answer", "mouse x",
+  "mouse y", "loudness", "timer", "days since 2000", "username", "language", "costume number",
+  "costume name", "backdrop number", "backdrop name",
+]
+
+const sensed_shapes: List<Text> = [
+  "touching _",
+  "touching color _",
+  "touching colour _",
+  "color _ is touching _",
+  "colour _ is touching _",
+  "key _ pressed",
+  "mouse down",
+  "_ contains _",
+]
+
+pub fn read_input(slot: Piece) -> Input {
+  match slot {
+    :square(text) => :given(:exactly(text.trim_suffix(" v")))
+    :round(group) => if slot.label() is some(label) {
+      read_label(label)
+    } else {
+      :given(calculated(group))
+    }
+    :angle(_) | :word(_) => :given(:anything)
+  }
+}
+
+fn read_label(label: Str) -> Input {
+  if label.is_empty() or label.ends_with(" v") or values.parse_number(label) is not none {
+    return :given(:exactly(label.trim_suffix(" v")))
+  }
+
+  is_set_elsewhere = sensors.has(label) or label.starts_with("☁")
+  if is_set_elsewhere or is_bare_calculation(label) { :given(:anything) } else { :variable(label) }
+}
+
+// (score + 1) lacks its inner brackets, but it would be wrong to take it for a variable's name.
+fn is_bare_calculation(label: Str) -> Bool {
+  ["+", " - ", "*", "/", " mod ", "pick random "].any(sign => label.contains(sign))
+}
+
+fn calculated(group: [Piece]) -> Value {
+  if pieces.shape(group) == "pick random _ to _"
+      and pieces.slots(group).map(slot => read_input(slot)) is [:given(first), :given(second)] {
+    return values.random_between(first, second)
+  }
+
+  :anything
+}
+
+pub fn read_condition(slot: Piece) -> Condition {
+  :angle(group) = slot else fail NotATest {}
+  shape = pieces.shape(group)
+  match (shape, pieces.slots(group)) {
+    ("", []) => :empty
+    ("_", [inner]) => read_condition(inner)
+    ("not _", [inner]) => :opposite(read_condition(inner))
+    ("_ and _", [a, b]) => :both(read_condition(a), read_condition(b))
+    ("_ or _", [a, b]) => :either(read_condition(a), read_condition(b))
+    ("_ < _", [a, b]) => :compare(read_test(a, :less, b))
+    ("_ = _", [a, b]) => :compare(read_test(a, :equal, b))
+    ("_ > _", [a, b]) => :compare(read_test(a, :greater, b))
+    else => if sensed_shapes.has(shape) { :sensed } else { fail NotATest {} }
+  }
+}
+
+fn read_test(first: Piece, comparison: Comparison, second: Piece) -> Test {
+  left = read_input(first)
+  right = read_input(second)
+  if left is :given(_) and right is :variable(_) {
+    return Test { left: right, comparison: values.mirrored(comparison), right: left }
+  }
+
+  Test { left, comparison, right }
+}
+
+// The variables in these slots, including those inside calculations.
+pub fn variables_in(slots: [Piece]) -> List<Text> {
+  var names = List<Text>()
+  for slot in slots {
+    if read_input(slot) is :variable(name) {
+      names.push(name)
+    } else if slot is :round(group) | :angle(group) {
+      names += variables_in(group)
+    }
+  }
+
+  names
+}

@@ -1,0 +1,21 @@
+fn input(text: Str) -> Input { read_input(pieces.split(text)[0]) }
+fn condition(text: Str) -> Condition { read_condition(pieces.split(text)[0]) }
+
+test "a slot holds a value, a variable or something unknown" {
+  expect input("(-2.5)") == :given(:exactly("-2.5"))
+  expect input(each("[go]", "[go v]", "(go v)")) == :given(:exactly("go"))
+  expect input("(high score)") == :variable("high score")
+  expect input("(pick random (1) to (6))") == :given(:between(1, 6))
+  expect input(each("(timer)", "(☁ best)", "((a) + (1))", "(a + 1)", "(pick random (1) to (a))"))
+    == :given(:anything)
+}
+
+test "tests nest, and have their variable on the left" {
+  expect condition("<(3) < (score)>") == condition("<(score) > [3]>")
+  expect condition("<<mouse down?> and <not <>>>") == :both(:sensed, :opposite(:empty))
+  expect condition("<<> or <key [space v] pressed?>>") == :either(:empty, :sensed)
+  expect condition(each("<score = 3>", "(score)", "<_ = _>")) fails NotATest {}
+}
+
+expect variables_in(pieces.split("say (join (name) ((score) + (timer))) [lives]"))
+  == ["name", "score"]
