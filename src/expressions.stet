@@ -15,8 +15,6 @@ pub type Condition =
   | sensed  // It depends on the player or the stage, so it can be true or false.
   | empty   // Nothing was put in the slot, which counts as false.
 
-pub data NotATest {}
-
 const sensors: List<Text> = [
   "x position", "y position", "direction", "size", "volume", "tempo", "answer", "mouse x",
   "mouse y", "loudness", "timer", "days since 2000", "username", "language", "costume number",
@@ -69,19 +67,20 @@ fn calculated(group: [Piece]) -> Value {
   :anything
 }
 
-pub fn read_condition(slot: Piece) -> Condition {
-  :angle(group) = slot else fail NotATest {}
+// Returns none if the slot doesn't hold a test.
+pub fn read_condition(slot: Piece) -> Condition? {
+  :angle(group) = slot else return none
   shape = pieces.shape(group)
   match (shape, pieces.slots(group)) {
     ("", []) => :empty
     ("_", [inner]) => read_condition(inner)
-    ("not _", [inner]) => :opposite(read_condition(inner))
-    ("_ and _", [a, b]) => :both(read_condition(a), read_condition(b))
-    ("_ or _", [a, b]) => :either(read_condition(a), read_condition(b))
+    ("not _", [inner]) => :opposite(try read_condition(inner))
+    ("_ and _", [a, b]) => :both(try read_condition(a), try read_condition(b))
+    ("_ or _", [a, b]) => :either(try read_condition(a), try read_condition(b))
     ("_ < _", [a, b]) => :compare(read_test(a, :less, b))
     ("_ = _", [a, b]) => :compare(read_test(a, :equal, b))
     ("_ > _", [a, b]) => :compare(read_test(a, :greater, b))
-    else => if sensed_shapes.has(shape) { :sensed } else { fail NotATest {} }
+    else => if sensed_shapes.has(shape) { :sensed } else { none }
   }
 }
 

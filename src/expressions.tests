@@ -1,5 +1,5 @@
 fn input(text: Str) -> Input { read_input(pieces.split(text)[0]) }
-fn condition(text: Str) -> Condition { read_condition(pieces.split(text)[0]) }
+fn condition(text: Str) -> Condition? { read_condition(pieces.split(text)[0]) }
 
 test "a slot holds a value, a variable or something unknown" {
   expect input("(-2.5)") == :given(:exactly("-2.5"))
@@ -14,7 +14,7 @@ test "tests nest, and have their variable on the left" {
   expect condition("<(3) < (score)>") == condition("<(score) > [3]>")
   expect condition("<<mouse down?> and <not <>>>") == :both(:sensed, :opposite(:empty))
   expect condition("<<> or <key [space v] pressed?>>") == :either(:empty, :sensed)
-  expect condition(each("<score = 3>", "(score)", "<_ = _>")) fails NotATest {}
+  expect condition(each("<score = 3>", "(score)", "<_ = _>")) is none
 }
 
 expect variables_in(pieces.split("say (join (name) ((score) + (timer))) [lives]"))

@@ -1,0 +1,173 @@
+// Reads a project from its text.
+import unicode
+import ./catalog { Entry }
+import ./expressions { read_condition, read_input }
+import ./pieces { BracketError, Piece }
+import ./project { Action, Block, BlockId, Place, Project }
+
+pub type Mistake =
+  | brackets(BracketError)
+  | too_deep
+  | unknown_block(example: Text?)
+  | wrong_slot(example: Text)
+  | stray_else
+  | stray_end
+  | missing_end
+
+pub data BadLine { line: Int, text: Text, mistake: Mistake }
+
+// Fails at the first line that it can't understand, since skipping one could hide a sender.
+pub fn parse(source: Str) -> Project fails BadLine {
+  var reader = Reader {}
+  normalized = unicode.nfc(source.trim_prefix("\u{feff}"))
+  for index, line in normalized.lines() {
+    reader.line = index + 1
+    reader.text = unicode.trim(line)
+    reader.read_line()
+  }
+
+  reader.end_script()
+  reader.project
+}
+
+// A loop or an `if` whose `end` is still to come.
+data Open { id: BlockId, is_in_else: Bool = false }
+
+type Reader {
+  project: Project = Project {},
+  line: Int = 0,
+  text: Text = "",
+  sprite: Text? = none,
+  script: BlockId = 0,
+  next_place: Place = :top,
+  open: List<Open> = [],
+}
+
+fn Reader.error(self, mistake: Mistake) -> BadLine { BadLine { line: @line, text: @text, mistake } }
+
+fn Reader.read_line(edit self) {
+  if @text.is_empty() and @open.is_empty() { return @end_script() }
+  if @text.is_empty() or @text.starts_with("//") { return }
+  if sprite_heading(@text) is some(name) {
+    @sprite = name
+    return @end_script()
+  }
+
+  group = pieces.split(@text) catch e {
+    fail @error(match e {
+      BracketError(reason) => :brackets(reason)
+      TooDeep(_) => :too_deep
+    })
+  }
+
+  shape = pieces.shape(group)
+  entry = catalog.find(shape) else fail @error(:unknown_block(catalog.closest_example(shape)))
+  @read_block(entry, pieces.slots(group))
+}
+
+fn sprite_heading(line: Str) -> Text? {
+  (first, rest) = line.cut_text("//").0.trim().trim_suffix(":").cut(' ')
+  match (first.trim_suffix(":").lower_ascii(), rest) {
+    ("stage", none) => "Stage"
+    ("sprite", some(name)) => name.trim()
+    else => none
+  }
+}
+
+fn Reader.read_block(edit self, entry: Entry, slots: [Piece]) {
+  wrong = @error(:wrong_slot(entry.example))
+  match (entry.kind, slots) {
+    (:otherwise, []) => @begin_else()
+    (:end, []) => @next_place = :after((@open.pop() else fail @error(:stray_end)).id)
+    (:starts_at, [name, slot]) => {
+      :given(value) = read_input(slot) else fail wrong
+      @project.declared[name.choice() else fail wrong] = value
+    }
+    (:slider, [name]) => @project.declared[name.choice() else fail wrong] = :anything
+    (:fill_list, [.., name]) => {
+      // A list is read just as a variable is, and its items aren't followed.
+      @project.declared[name.choice() else fail wrong] = :anything
+      @add(:other, slots)
+    }
+    else => @add(action_of(entry.kind, slots) else fail wrong, slots)
+  }
+}
+
+// Returns none if a slot holds the wrong kind of thing.
+fn action_of(kind: catalog.Kind, slots: [Piece]) -> Action? {
+  match (kind, slots) {
+    (:on_flag, _) => :start(:flag)
+    (:on_event, _) => :start(:event)
+    (:on_message, [name]) => :start(:message(try name.choice()))
+    (:broadcast, [message]) => :broadcast(read_input(message), false)
+    (:broadcast_and_wait, [message]) => :broadcast(read_input(message), true)
+    (:set, [name, value]) => :set(try name.choice(), read_input(value))
+    (:change, [name, amount]) => :change(try name.choice(), read_input(amount))
+    (:wait_until, [slot]) => :wait_until(try read_condition(slot))
+    (:repeat_until, [slot]) => :repeat_until(try read_condition(slot))
+    (:branch, [slot]) => :branch(try read_condition(slot))
+    (:repeat, [count]) => :repeat(read_input(count))
+    (:forever, _) => :forever
+    (:stop, [what]) => stop_action((try what.choice()).lower_ascii())
+    (:clone, _) => :clone
+    (:pause, _) => :pause
+    (:other, _) => :other
+    else => none
+  }
+}
+
+fn stop_action(what: Str) -> Action? {
+  match what {
+    "all" => :stop_all
+    "this script" => :stop_script
+    "other scripts in sprite" | "other scripts in stage" => :stop_others
+    else => none
+  }
+}
+
+fn Reader.add(edit self, action: Action, slots: [Piece]) {
+  if action is :start(_) { @end_script() }
+  id = @project.blocks.size
+  if @next_place is :top { @script = id }
+  if @open.last() is some(open) {
+    edit parent = @project.blocks[open.id]
+    if open.is_in_else { parent.last_in_else = id } else { parent.last_inside = id }
+  }
+
+  @project.blocks.push(Block {
+    line: @line,
+    text: @text,
+    sprite: @sprite,
+    script: @script,
+    place: @next_place,
+    action,
+    reads: expressions.variables_in(slots),
+  })
+
+  if action is :forever | :repeat(_) | :repeat_until(_) | :branch(_) {
+    @open.push(Open { id })
+    @next_place = :first_inside(id)
+  } else {
+    @next_place = :after(id)
+  }
+}
+
+fn Reader.begin_else(edit self) {
+  open = @open.pop() else fail @error(:stray_else)
+  if open.is_in_else or @project.blocks[open.id].action is not :branch(_) {
+    fail @error(:stray_else)
+  }
+
+  @open.push(Open { id: open.id, is_in_else: true })
+  @next_place = :first_in_else(open.id)
+}
+
+// A missing `end` isn't guessed at, because where a loop ends decides which blocks can run.
+fn Reader.end_script(edit self) {
+  if @open.last() is some(open) {
+    block = @project.blocks[open.id]
+    fail BadLine { line: block.line, text: block.text, mistake: :missing_end }
+  }
+
+  @next_place = :top
+}

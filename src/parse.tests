@@ -1,0 +1,75 @@
+const nested = """
+  sprite Cat  // the hero
+  when flag clicked
+  forever
+    if <mouse down?> then
+      move (speed) steps
+
+      // A blank line in a loop doesn't end the script.
+      show
+    else
+      hide
+    end
+  end
+  broadcast (go v) and wait
+  """
+
+test "each block knows its place" {
+  blocks = parse(nested).blocks
+  expect blocks.map(block => block.place) == [
+    :top,
+    :after(0),
+    :first_inside(1),
+    :first_inside(2),
+    :after(3),
+    :first_in_else(2),
+    :after(1),
+  ]
+  expect blocks.map(block => block.line) == [2, 3, 4, 5, 8, 10, 13]
+  expect blocks.all(block => block.sprite == "Cat" and block.script == 0)
+  expect blocks[1].last_inside == 2 and blocks[2].last_inside == 4 and blocks[2].last_in_else == 5
+  expect blocks[3].reads == ["speed"]
+  expect blocks[6].action == :broadcast(:given(:exactly("go")), true)
+}
+
+test "a blank line, a heading or a `when` block begins a script" {
+  blocks =
+    parse("\u{feff}when flag clicked\r\nshow\r\nwhen stage clicked\n\nhide\nStage:\nshow").blocks
+  expect blocks.map(block => block.script) == [0, 0, 2, 3, 4]
+  expect blocks[4].sprite == "Stage"
+}
+
+test "a macron is the same however it was typed" {
+  expect parse("when I receive [tu\u{304}i v]").blocks[0].action == :start(:message("tūi"))
+}
+
+test "a variable starts at 0 unless it's declared" {
+  project =
+    parse("variable [lives v] starts at (3)\nvariable [speed v] is a slider\nadd [a] to [bag v]")
+  expect project.starting_value("lives") == :exactly("3")
+  expect project.starting_value(each("speed", "bag")) == :anything
+  expect project.starting_value("score") == :exactly("0")
+}
+
+test "a line that isn't understood is refused" {
+  expect parse("show\ndefine jump") fails BadLine { line: 2, mistake: :unknown_block(none), .. }
+  expect parse("brodcast [a v]") fails BadLine {
+    mistake: :unknown_block(some("broadcast [go v]")),
+    ..,
+  }
+
+  expect parse(
+    each("wait until <a = 1>", "stop [it v]", "broadcast _", "variable [a v] starts at (b)")
+  ) fails BadLine { mistake: :wrong_slot(_), .. }
+  expect parse("say [hi") fails BadLine { mistake: :brackets(_), .. }
+  expect parse("(".repeat(2000)) fails BadLine { mistake: :too_deep, .. }
+  expect parse("end") fails BadLine { mistake: :stray_end, .. }
+  expect parse(each("else", "forever\nelse", "if <> then\nelse\nelse")) fails BadLine {
+    mistake: :stray_else,
+    ..,
+  }
+
+  expect parse(
+    "show\nforever\n" + each("", "when flag clicked\nend", "sprite Dog\nend")
+  ) fails BadLine { line: 2, mistake: :missing_end, .. }
+}

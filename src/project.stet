@@ -1,0 +1,48 @@
+// A child's project, as one list of blocks in the order of their lines.
+import ./expressions { Condition, Input }
+import ./values { Value }
+
+// A block's position in its project. A script is known by the id of its top block.
+pub type BlockId = Size
+
+pub type Trigger =
+  | flag
+  | message(Text)
+  | event  // A click, a key or anything else that's assumed to be able to happen.
+
+pub type Action =
+  | start(Trigger)
+  | broadcast(message: Input, waits: Bool)
+  | set(variable: Text, to: Input)
+  | change(variable: Text, amount: Input)
+  | wait_until(Condition)
+  | repeat_until(Condition)
+  | repeat(Input)
+  | forever
+  | branch(Condition)
+  | stop_all
+  | stop_script
+  | stop_others
+  | clone
+  | pause  // It takes some time, and then always ends.
+  | other  // It ends at once, and affects no other script.
+
+pub type Place = top | after(BlockId) | first_inside(BlockId) | first_in_else(BlockId)
+
+pub data Block {
+  line: Int,
+  text: Text,
+  sprite: Text?,
+  script: BlockId,
+  place: Place,
+  action: Action,
+  reads: List<Text>,  // The variables in its slots.
+  last_inside: BlockId? = none,
+  last_in_else: BlockId? = none,
+}
+
+pub data Project { blocks: List<Block> = [], declared: Map<Text, Value> = Map() }
+
+pub fn Project.starting_value(self, variable: Str) -> Value {
+  @declared.get(variable) else :exactly("0")
+}
