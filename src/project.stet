@@ -1,4 +1,5 @@
 // A child's project, as one list of blocks in the order of their lines.
+import unicode
 import ./expressions { Condition, Input }
 import ./values { Value }
 
@@ -45,4 +46,38 @@ pub data Project { blocks: List<Block> = [], declared: Map<Text, Value> = Map() 
 
 pub fn Project.starting_value(self, variable: Str) -> Value {
   @declared.get(variable) else :exactly("0")
+}
+
+// The block just above this one, or else the one that it's the first inside.
+pub fn Block.previous(self) -> BlockId? {
+  match @place {
+    :top => none
+    :after(id) | :first_inside(id) | :first_in_else(id) => id
+  }
+}
+
+// Whether every way from the top of the script to this block sets the variable.
+pub fn Project.is_set_before(self, id: BlockId, variable: Str) -> Bool {
+  var at = id
+  while @blocks[at].previous() is some(previous) {
+    if @blocks[previous].action is :set(name, _) and name == variable { return true }
+    at = previous
+  }
+
+  false
+}
+
+// Two messages are the same if their keys are.
+pub fn message_key(message: Str) -> Text { unicode.name_key(message.words().list().join(" ")) }
+
+// The scripts that listen for each message, by its key.
+pub fn Project.receivers(self) -> Map<Text, List<BlockId>> {
+  var receivers = Map<Text, List<BlockId>>()
+  for id, block in @blocks {
+    if block.action is :start(:message(name)) {
+      receivers.get_or_insert(message_key(name), []).push(id)
+    }
+  }
+
+  receivers
 }

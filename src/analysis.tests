@@ -1,0 +1,54 @@
+import ./helpers { project_of }
+
+// Whether the block `show` can run. The text follows a green flag.
+fn can_show(text: Str) -> Bool {
+  project = project_of("when flag clicked; {text}")
+  id = project.blocks.find_where(block => block.text == "show") else panic("there's no show")
+  analyze(project).can_run(id)
+}
+
+test "a script starts only if its message can be sent" {
+  expect can_show("broadcast [GO v]; when I receive [go v]; show")
+  expect not can_show("broadcast [went v]; when I receive [go v]; show")
+  expect not can_show("when I receive [go v]; broadcast [go v]; show")
+  expect can_show("broadcast (answer); when I receive [go v]; show")
+  expect can_show("set [a v] to [go]; broadcast (a); when I receive [go v]; show")
+  expect not can_show("set [a v] to [no]; broadcast (a); when I receive [go v]; show")
+  expect not can_show("; show")
+}
+
+test "a block after an endless loop isn't a sender" {
+  blocker = each(
+    "forever; end",
+    "repeat (2); forever; end; end",
+    "repeat until <(a) = (1)>; end",
+    "stop [this script v]",
+    "if <mouse down?> then; forever; end; else; stop [all v]; end",
+  )
+  expect not can_show("{blocker}; broadcast [go v]; when I receive [go v]; show")
+}
+
+test "an endless loop that can be skipped holds nothing up" {
+  expect can_show(each("if <mouse down?> then", "repeat (0)") + "; forever; end; end; show")
+}
+
+test "scripts and values grow together" {
+  rest = """
+    when I receive [two v]; wait until <(b) = (7)>; show
+    when stage clicked; wait until <(a) = (7)>; set [b v] to (a); broadcast [two v]
+    when I receive [one v]; set [a v] to (7)
+    """
+  expect can_show("broadcast [one v]; {rest}")
+  expect not can_show(rest)
+}
+
+test "a wait ends only if a possible value passes its test" {
+  expect can_show(
+    "forever; change [a v] by (1); end; when flag clicked; wait until <(a) = (9)>; show"
+  )
+  expect not can_show("set [a v] to (3); change [a v] by (1); wait until <(a) = (0)>; show")
+  expect not can_show("set [a v] to (pick random (1) to (6)); wait until <(a) > (6)>; show")
+  expect not can_show("wait until <<mouse down?> and <not <(a) = (b)>>>; show")
+  expect can_show("wait until <<mouse down?> or <(a) = (1)>>; show")
+  expect can_show("variable [a v] is a slider; wait until <(a) = (5)>; show")
+}

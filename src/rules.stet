@@ -1,0 +1,187 @@
+// Says what each block needs before it can run, and what it then makes possible.
+//
+// The rules may allow more than can really happen, but must never allow less.
+import ./expressions { Condition, Input }
+import ./project { BlockId, Project, message_key }
+import ./solver
+import ./values { Value }
+
+// Each fact says that something can happen in some run.
+pub type Fact =
+  | reached(BlockId)
+  | finished(BlockId)  // The script gets past this block.
+  | sent(key: Text?)   // With no key, it could be any message.
+  | assigned(variable: Text, value: Value)
+  | outcome(at: BlockId, condition: Condition, is_true: Bool)
+
+pub type Rule = solver.Rule<Fact>
+
+fn rule(gives: Fact, needs: [Fact]) -> Rule { Rule { gives, needs } }
+
+// Every value that each variable would be assigned if all the blocks ran.
+type Candidates = Map<Text, Set<Value>>
+
+pub fn rules_of(project: Project) -> List<Rule> {
+  candidates = find_candidates(project)
+  var rules = List<Rule>()
+  for id in 0..project.blocks.size {
+    rules += reaching(project, id)
+    rules += finishing(project, id)
+    rules += sending(project, candidates, id)
+    rules += assigning(project, candidates, id)
+    if project.blocks[id].action is :wait_until(condition)
+        | :repeat_until(condition)
+        | :branch(condition) {
+      rules += testing(project, candidates, id, condition, true)
+      rules += testing(project, candidates, id, condition, false)
+    }
+  }
+
+  rules
+}
+
+fn reaching(project: Project, id: BlockId) -> List<Rule> {
+  block = project.blocks[id]
+  match (block.place, block.action) {
+    (:top, :start(:message(name))) => [
+      rule(:reached(id), [:sent(message_key(name))]),
+      rule(:reached(id), [:sent(none)]),
+    ]
+    (:top, :start(_)) => [rule(:reached(id), [])]
+    (:top, _) => []
+    (:after(previous), _) => [rule(:reached(id), [:reached(previous), :finished(previous)])]
+    (:first_inside(parent), _) => [rule(:reached(id), entering(project, parent, true))]
+    (:first_in_else(parent), _) => [rule(:reached(id), entering(project, parent, false))]
+  }
+}
+
+fn entering(project: Project, parent: BlockId, is_first_part: Bool) -> List<Fact> {
+  match project.blocks[parent].action {
+    :branch(condition) => [:reached(parent), :outcome(parent, condition, is_first_part)]
+    :repeat_until(condition) => [:reached(parent), :outcome(parent, condition, false)]
+    else => [:reached(parent)]
+  }
+}
+
+fn finishing(project: Project, id: BlockId) -> List<Rule> {
+  match project.blocks[id].action {
+    :forever | :stop_all | :stop_script => []
+    :wait_until(condition) | :repeat_until(condition) => [
+      rule(:finished(id), [:reached(id), :outcome(id, condition, true)]),
+    ]
+    :branch(_) => [finishing_part(project, id, true), finishing_part(project, id, false)]
+    :repeat(:given(count)) if count.repeats_at_least_once() => [finishing_part(project, id, true)]
+    else => [rule(:finished(id), [:reached(id)])]
+  }
+}
+
+fn finishing_part(project: Project, id: BlockId, is_first_part: Bool) -> Rule {
+  block = project.blocks[id]
+  last = if is_first_part { block.last_inside } else { block.last_in_else }
+  if last is some(inner) { return rule(:finished(id), [:finished(inner)]) }
+  rule(:finished(id), entering(project, id, is_first_part))
+}
+
+fn sending(project: Project, candidates: Candidates, id: BlockId) -> List<Rule> {
+  :broadcast(message, _) = project.blocks[id].action else return []
+  sources(project, candidates, id, message)
+    .map(source => rule(:sent(key_of(source.value)), [Fact.reached(id)] + source.needs))
+}
+
+pub fn key_of(message: Value) -> Text? {
+  if message is :exactly(name) { message_key(name) } else { none }
+}
+
+fn assigning(project: Project, candidates: Candidates, id: BlockId) -> List<Rule> {
+  match project.blocks[id].action {
+    :set(variable, input) => sources(project, candidates, id, input)
+      .map(source => rule(:assigned(variable, source.value), [Fact.reached(id)] + source.needs))
+    :change(variable, input) => {
+      amounts = sources(project, candidates, id, input)
+      sources(project, candidates, id, :variable(variable)).flat_map(
+        start => amounts.map(
+          amount => rule(
+            :assigned(variable, start.value.changed_by(amount.value)),
+            [Fact.reached(id)] + start.needs + amount.needs,
+          )
+        )
+      )
+    }
+    else => []
+  }
+}
+
+fn testing(
+  project: Project,
+  candidates: Candidates,
+  id: BlockId,
+  condition: Condition,
+  is_true: Bool,
+) -> List<Rule> {
+  outcome = Fact.outcome(id, condition, is_true)
+  match condition {
+    :sensed => [rule(outcome, [])]
+    :empty => if is_true { [] } else { [rule(outcome, [])] }
+    :opposite(inner) => testing(project, candidates, id, inner, not is_true)
+      + [rule(outcome, [:outcome(id, inner, not is_true)])]
+    :both(a, b) | :either(a, b) => {
+      parts: List<Fact> = [:outcome(id, a, is_true), :outcome(id, b, is_true)]
+      needs_both = (condition is :both(_, _)) == is_true
+      own: List<Rule> = if needs_both {
+        [rule(outcome, parts)]
+      } else {
+        parts.map(part => rule(outcome, [part]))
+      }
+
+      testing(project, candidates, id, a, is_true)
+        + testing(project, candidates, id, b, is_true)
+        + own
+    }
+    :compare(test) => {
+      rights = sources(project, candidates, id, test.right)
+      sources(project, candidates, id, test.left).flat_map(
+        left => rights
+          .filter(right => values.can_compare(left.value, test.comparison, right.value, is_true))
+          .map(right => rule(outcome, left.needs + right.needs))
+      )
+    }
+  }
+}
+
+// A value that a slot can hold, once its needs are met.
+data Source { value: Value, needs: List<Fact> = [] }
+
+fn sources(project: Project, candidates: Candidates, id: BlockId, input: Input) -> List<Source> {
+  match input {
+    :given(value) => [Source { value }]
+    :variable(name) => {
+      var found = List<Source>()
+      if not project.is_set_before(id, name) {
+        found.push(Source { value: project.starting_value(name) })
+      }
+
+      if candidates.get(name) is some(assigned) {
+        found += assigned.map(value => Source { value, needs: [:assigned(name, value)] })
+      }
+
+      found
+    }
+  }
+}
+
+fn find_candidates(project: Project) -> Candidates {
+  var candidates: Candidates = Map(), has_grown = true
+  while has_grown {
+    has_grown = false
+    for id in 0..project.blocks.size {
+      for assignment in assigning(project, candidates, id) {
+        if assignment.gives is :assigned(name, value)
+            and candidates.get_or_insert(name, Set()).add(value) {
+          has_grown = true
+        }
+      }
+    }
+  }
+
+  candidates
+}
