@@ -52,3 +52,16 @@ test "a wait ends only if a possible value passes its test" {
   expect can_show("wait until <<mouse down?> or <(a) = (1)>>; show")
   expect can_show("variable [a v] is a slider; wait until <(a) = (5)>; show")
 }
+
+test "a starting value doesn't count once every sender has replaced it" {
+  game = "when I receive [on v]; broadcast [go v]; when I receive [go v]; wait until <(lives) = (0)>; show"
+  expect not can_show("set [lives v] to (3); broadcast [on v]; {game}")
+  expect can_show("broadcast [on v]; set [lives v] to (3); {game}")
+  expect can_show(
+    "set [lives v] to (3); broadcast [on v]; when stage clicked; broadcast [go v]; {game}"
+  )
+}
+
+test "a slider can be moved after it's set" {
+  expect can_show("variable [a v] is a slider; set [a v] to (1); wait until <(a) = (5)>; show")
+}

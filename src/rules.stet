@@ -12,6 +12,8 @@ pub type Fact =
   | finished(BlockId)  // The script gets past this block.
   | sent(key: Text?)   // With no key, it could be any message.
   | assigned(variable: Text, value: Value)
+  | starts_unset(script: BlockId, variable: Text)  // It starts before anything sets the variable.
+  | sent_unset(key: Text?, variable: Text)
   | outcome(at: BlockId, condition: Condition, is_true: Bool)
 
 pub type Rule = solver.Rule<Fact>
@@ -23,12 +25,14 @@ type Candidates = Map<Text, Set<Value>>
 
 pub fn rules_of(project: Project) -> List<Rule> {
   candidates = find_candidates(project)
+  variables = read_and_assigned(project, candidates)
   var rules = List<Rule>()
   for id in 0..project.blocks.size {
     rules += reaching(project, id)
     rules += finishing(project, id)
     rules += sending(project, candidates, id)
     rules += assigning(project, candidates, id)
+    rules += variables.flat_map(variable => leaving_unset(project, candidates, id, variable))
     if project.blocks[id].action is :wait_until(condition)
         | :repeat_until(condition)
         | :branch(condition) {
@@ -111,6 +115,44 @@ fn assigning(project: Project, candidates: Candidates, id: BlockId) -> List<Rule
   }
 }
 
+// A starting value only matters to the scripts that can start before it has been replaced.
+fn leaving_unset(
+  project: Project,
+  candidates: Candidates,
+  id: BlockId,
+  variable: Str,
+) -> List<Rule> {
+  block = project.blocks[id]
+  starts_unset = Fact.starts_unset(block.script, variable)
+  match block.action {
+    :start(:message(name)) => [
+      rule(starts_unset, [:sent_unset(message_key(name), variable)]),
+      rule(starts_unset, [:sent_unset(none, variable)]),
+    ]
+    :start(_) => [rule(starts_unset, [])]
+    :broadcast(message, _) if not project.is_set_before(id, variable) => sources(
+      project, candidates, id, message,
+    )
+      .map(
+        source => rule(
+          :sent_unset(key_of(source.value), variable),
+          [Fact.reached(id), starts_unset] + source.needs,
+        )
+      )
+    else => []
+  }
+}
+
+fn read_and_assigned(project: Project, candidates: Candidates) -> List<Text> {
+  read_names = Set.of(project.blocks.flat_map(block => if block.action is :change(name, _) {
+    block.reads + [name]
+  } else {
+    block.reads
+  }))
+
+  candidates.keys().filter(name => read_names.has(name))
+}
+
 fn testing(
   project: Project,
   candidates: Candidates,
@@ -156,8 +198,13 @@ fn sources(project: Project, candidates: Candidates, id: BlockId, input: Input) 
     :given(value) => [Source { value }]
     :variable(name) => {
       var found = List<Source>()
-      if not project.is_set_before(id, name) {
-        found.push(Source { value: project.starting_value(name) })
+      start = project.starting_value(name)
+
+      // A slider can be moved again after it's set.
+      if start is :anything or not candidates.has(name) {
+        found.push(Source { value: start })
+      } else if not project.is_set_before(id, name) {
+        found.push(Source { value: start, needs: [:starts_unset(project.blocks[id].script, name)] })
       }
 
       if candidates.get(name) is some(assigned) {
@@ -171,12 +218,15 @@ fn sources(project: Project, candidates: Candidates, id: BlockId, input: Input) 
 
 fn find_candidates(project: Project) -> Candidates {
   var candidates: Candidates = Map(), has_grown = true
+  for block in project.blocks {
+    if block.action is :set(name, _) | :change(name, _) { candidates[name] = Set() }
+  }
+
   while has_grown {
     has_grown = false
     for id in 0..project.blocks.size {
       for assignment in assigning(project, candidates, id) {
-        if assignment.gives is :assigned(name, value)
-            and candidates.get_or_insert(name, Set()).add(value) {
+        if assignment.gives is :assigned(name, value) and candidates[name].add(value) {
           has_grown = true
         }
       }
