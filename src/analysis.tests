@@ -65,3 +65,19 @@ test "a starting value doesn't count once every sender has replaced it" {
 test "a slider can be moved after it's set" {
   expect can_show("variable [a v] is a slider; set [a v] to (1); wait until <(a) = (5)>; show")
 }
+
+test "broadcast and wait goes on only when its scripts can end" {
+  waiter = "broadcast [go v] and wait; show"
+  endless = "{waiter}; when I receive [go v]; hide; when I receive [go v]; forever; end"
+  expect can_show(waiter)
+  expect can_show("{waiter}; when I receive [go v]; repeat (2); hide; end")
+  expect can_show("{waiter}; when I receive [go v]; forever; stop [this script v]; end")
+  expect not can_show("{waiter}; when I receive [go v]; stop [all v]")
+  expect not can_show(endless)
+
+  stopper = "when stage clicked; stop [other scripts in sprite v]"
+  expect can_show("{endless}; {stopper}")
+  expect not can_show("{endless}; sprite Dog; {stopper}")
+  expect can_show("{endless}; when stage clicked; broadcast " + each("[go v]", "(answer)"))
+  expect can_show("create clone of [myself v]; when this sprite clicked; {endless}")
+}

@@ -81,3 +81,13 @@ pub fn Project.receivers(self) -> Map<Text, List<BlockId>> {
 
   receivers
 }
+
+// For each script, its last block that isn't inside another.
+pub fn Project.last_blocks(self) -> Map<BlockId, BlockId> {
+  var last = Map<BlockId, BlockId>()
+  for id, block in @blocks {
+    if block.place is :top or block.place == :after(last[block.script]) { last[block.script] = id }
+  }
+
+  last
+}

@@ -6,11 +6,15 @@ import ./project { BlockId, Project, message_key }
 import ./solver
 import ./values { Value }
 
+part broadcast_waits
+
 // Each fact says that something can happen in some run.
 pub type Fact =
   | reached(BlockId)
   | finished(BlockId)  // The script gets past this block.
-  | sent(key: Text?)   // With no key, it could be any message.
+  | ended(script: BlockId)
+  | cloned
+  | sent(key: Text?)  // With no key, it could be any message.
   | assigned(variable: Text, value: Value)
   | starts_unset(script: BlockId, variable: Text)  // It starts before anything sets the variable.
   | sent_unset(key: Text?, variable: Text)
@@ -26,7 +30,7 @@ type Candidates = Map<Text, Set<Value>>
 pub fn rules_of(project: Project) -> List<Rule> {
   candidates = find_candidates(project)
   variables = read_and_assigned(project, candidates)
-  var rules = List<Rule>()
+  var rules = ending_scripts(project) + finishing_broadcasts(project, candidates)
   for id in 0..project.blocks.size {
     rules += reaching(project, id)
     rules += finishing(project, id)
@@ -70,6 +74,7 @@ fn entering(project: Project, parent: BlockId, is_first_part: Bool) -> List<Fact
 fn finishing(project: Project, id: BlockId) -> List<Rule> {
   match project.blocks[id].action {
     :forever | :stop_all | :stop_script => []
+    :broadcast(_, true) => []  // See finishing_broadcasts.
     :wait_until(condition) | :repeat_until(condition) => [
       rule(:finished(id), [:reached(id), :outcome(id, condition, true)]),
     ]

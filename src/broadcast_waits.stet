@@ -1,0 +1,69 @@
+// The rules for `broadcast and wait`, which goes on once the scripts that it started have ended.
+part of rules
+
+// `stop all` isn't a way to end, because it stops whoever is waiting too.
+fn ending_scripts(project: Project) -> List<Rule> {
+  last_blocks = project.last_blocks()
+  var rules = last_blocks.map((script, last) => rule(:ended(script), [:finished(last)]))
+  for id, block in project.blocks {
+    if block.action is :stop_script { rules.push(rule(:ended(block.script), [:reached(id)])) }
+    if block.action is :clone { rules.push(rule(:cloned, [:reached(id)])) }
+    if block.action is :stop_others {
+      others = last_blocks.keys()
+        .filter(script => script != block.script and project.blocks[script].sprite == block.sprite)
+      rules += others.map(script => rule(:ended(script), [:reached(id)]))
+    }
+  }
+
+  rules
+}
+
+fn finishing_broadcasts(project: Project, candidates: Candidates) -> List<Rule> {
+  receivers = project.receivers()
+  senders = senders_by_key(project, candidates)
+  var rules = List<Rule>()
+  for id, block in project.blocks {
+    :broadcast(message, true) = block.action else continue
+    for source in sources(project, candidates, id, message) {
+      ways = ways_to_go_on(block.script, key_of(source.value), receivers, senders)
+      rules += ways.map(way => rule(:finished(id), [Fact.reached(id)] + source.needs + way))
+    }
+  }
+
+  rules
+}
+
+data Sender { script: BlockId, needs: List<Fact> }
+
+fn senders_by_key(project: Project, candidates: Candidates) -> Map<Text?, List<Sender>> {
+  var senders = Map<Text?, List<Sender>>()
+  for id, block in project.blocks {
+    for send in sending(project, candidates, id) {
+      if send.gives is :sent(key) {
+        senders.get_or_insert(key, []).push(Sender { script: block.script, needs: send.needs })
+      }
+    }
+  }
+
+  senders
+}
+
+fn ways_to_go_on(
+  waiter: BlockId,
+  key: Text?,
+  receivers: Map<Text, List<BlockId>>,
+  senders: Map<Text?, List<Sender>>,
+) -> List<List<Fact>> {
+  known = key else return [[]]
+  scripts = receivers.get(known) else return [[]]
+
+  // Sending the message again restarts its scripts, which ends the runs that were being waited for.
+  // Another script can do that, and so can a clone's copy of this one.
+  var ways: List<List<Fact>> = [scripts.map(script => Fact.ended(script)), [:cloned]]
+  for again in [key, none] {
+    others = senders.get(again) else continue
+    ways += others.filter(other => other.script != waiter).map(other => other.needs)
+  }
+
+  ways
+}
