@@ -1,4 +1,5 @@
 import ./helpers { project_of }
+import ./player { Game }
 
 // Whether the block `show` can run. The text follows a green flag.
 fn can_show(text: Str) -> Bool {
@@ -80,4 +81,34 @@ test "broadcast and wait goes on only when its scripts can end" {
   expect not can_show("{endless}; sprite Dog; {stopper}")
   expect can_show("{endless}; when stage clicked; broadcast " + each("[go v]", "(answer)"))
   expect can_show("create clone of [myself v]; when this sprite clicked; {endless}")
+}
+
+test "whatever happens in play was found to be possible" {
+  set_time_limit(120s)
+  for seed in 0..2000 {
+    game = Game(seed)
+    project = project_of(game.text())
+    analysis = analyze(project)
+    for attempt in 0..5 {
+      play = game.play(attempt)
+      for id, block in project.blocks {
+        if play.lines_run.has(block.line) { expect analysis.can_run(id) }
+        if play.lines_passed.has(block.line) and block.action is not :branch(_) {
+          expect analysis.can_finish(id)
+        }
+      }
+
+      for (variable, number) in play.assigned {
+        expect analysis.assigned[variable].any(value => covers(value, number))
+      }
+    }
+  }
+}
+
+fn covers(value: Value, number: Int) -> Bool {
+  match value {
+    :exactly(text) => text == "{number}"
+    :between(low, high) => (low else number) <= number <= (high else number)
+    :anything => true
+  }
 }
