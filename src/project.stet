@@ -91,3 +91,13 @@ pub fn Project.last_blocks(self) -> Map<BlockId, BlockId> {
 
   last
 }
+
+// The blocks that set or change the variable.
+pub fn Project.writers(self, variable: Str) -> List<BlockId> {
+  var writers = List<BlockId>()
+  for id, block in @blocks {
+    if block.action is :set(name, _) | :change(name, _) and name == variable { writers.push(id) }
+  }
+
+  writers
+}

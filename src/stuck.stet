@@ -1,0 +1,124 @@
+// Finds what's stuck, and gathers it by root cause.
+import graph
+import ./analysis { Analysis }
+import ./expressions { Test }
+import ./project { BlockId, Project, message_key }
+import ./rules { Fact }
+import ./tracing { Root }
+
+pub type Symptom =
+  | never_starts(BlockId)
+  | never_ends(BlockId)
+  | never_runs(BlockId)  // The first of the blocks that a script can't get to.
+
+pub type Cause =
+  | nobody_sends(key: Text)
+  | no_when_block(BlockId)
+  | endless_loop(BlockId)
+  | stopped(BlockId)
+  | never_set(variable: Text)
+  | wrong_values(variable: Text)
+  | fixed_test(BlockId)
+  | circle(List<Fact>)
+
+// A test that never comes out the way that's needed.
+pub data Unmet { at: BlockId, test: Test, is_true: Bool }
+
+// What follows from one cause.
+pub data Trouble { symptoms: List<Symptom> = [], unmet: List<Unmet> = [] }
+
+// The causes are in the order of their first symptoms.
+pub fn find_stuck(project: Project, analysis: Analysis) -> Map<Cause, Trouble> {
+  symptoms = find_symptoms(project, analysis)
+  roots = tracing.roots_of(project, analysis, symptoms.map(symptom => missing_fact(symptom)))
+  var troubles = Map<Cause, Trouble>()
+  for index, symptom in symptoms {
+    cause = cause_of(project, analysis, roots[index])
+    edit trouble = troubles.get_or_insert(cause, Trouble {})
+    trouble.symptoms.push(symptom)
+    if roots[index] is :lone(:outcome(at, :compare(test), is_true)) {
+      trouble.unmet.push_unique(Unmet { at, test, is_true })
+    }
+  }
+
+  troubles
+}
+
+fn find_symptoms(project: Project, analysis: Analysis) -> List<Symptom> {
+  var symptoms = List<Symptom>()
+  for id, block in project.blocks {
+    if analysis.can_run(id) {
+      is_wait = block.action is :wait_until(_) | :repeat_until(_) | :broadcast(_, true)
+      if is_wait and not analysis.can_finish(id) and not ends_the_game(project, analysis, id) {
+        symptoms.push(:never_ends(id))
+      }
+    } else if block.previous() is some(previous) {
+      if analysis.can_run(previous) { symptoms.push(:never_runs(id)) }
+    } else {
+      symptoms.push(:never_starts(id))
+    }
+  }
+
+  symptoms
+}
+
+// Nobody is left waiting for a message whose script can run `stop all`.
+fn ends_the_game(project: Project, analysis: Analysis, id: BlockId) -> Bool {
+  :broadcast(:given(:exactly(sent)), _) = project.blocks[id].action else return false
+  for other, block in project.blocks {
+    if block.action is :stop_all
+        and analysis.can_run(other)
+        and project.blocks[block.script].action is :start(:message(heard))
+        and message_key(heard) == message_key(sent) {
+      return true
+    }
+  }
+
+  false
+}
+
+fn missing_fact(symptom: Symptom) -> Fact {
+  match symptom {
+    :never_starts(id) | :never_runs(id) => :reached(id)
+    :never_ends(id) => :finished(id)
+  }
+}
+
+fn cause_of(project: Project, analysis: Analysis, root: Root) -> Cause {
+  match root {
+    :circle(facts) => :circle(facts)
+    :lone(:reached(id)) => match project.blocks[id].action {
+      :start(:message(name)) => :nobody_sends(message_key(name))
+      else => :no_when_block(id)
+    }
+    :lone(:finished(id)) => if project.blocks[id].action is :forever {
+      :endless_loop(id)
+    } else {
+      :stopped(id)
+    }
+    :lone(:outcome(_, :compare(Test { left: :variable(name), right, .. }), _)) => {
+      var tested: List<Text> = [name]
+      if right is :variable(other) { tested.push(other) }
+      if forgotten_variable(project, analysis, tested) is some(forgotten) {
+        :never_set(forgotten)
+      } else {
+        :wrong_values(name)
+      }
+    }
+    :lone(:outcome(at, _, _)) => :fixed_test(at)
+    :lone(_) => panic("any other fact has a way that leads further")
+  }
+}
+
+// A variable that's never given a value, among these and those that their values come from.
+fn forgotten_variable(project: Project, analysis: Analysis, tested: [Text]) -> Text? {
+  feeding = graph.reachable(
+    tested,
+    variable => project.writers(variable)
+      .filter(id => analysis.can_run(id))
+      .flat_map(id => project.blocks[id].reads),
+  )
+  feeding.keys().first_where(
+    variable => project.writers(variable).is_empty() and not project.declared.has(variable)
+  )
+}

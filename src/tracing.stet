@@ -1,0 +1,90 @@
+// Follows a thing that can't happen back to where the trouble begins.
+//
+// An impossible fact points to the first obstacle on each way that could have given it. A root is a
+// fact that points nowhere, or a circle of facts with no way out.
+import graph { Graph }
+import ./analysis { Analysis }
+import ./project { Project }
+import ./rules { Fact, Rule }
+import ./solver
+
+pub type Root =
+  | lone(Fact)
+  | circle(List<Fact>)  // Each needs the next, and the last needs the first.
+
+// Returns a root for each of the facts, which have to be impossible.
+pub fn roots_of(project: Project, analysis: Analysis, stuck: [Fact]) -> List<Root> {
+  ways = intended_ways(project, analysis).group_by(rule => rule.gives)
+  facts = graph.reachable(stuck, fact => obstacles(analysis, ways, fact)).keys()
+  var nodes = Map<Fact, Int>()
+  for node, fact in facts { nodes[fact] = node }
+  needs =
+    Graph.of_lists(facts.map(fact => obstacles(analysis, ways, fact).map(next => nodes[next])))
+
+  // A `forever` or a `stop` is often there on purpose, so it's blamed only if nothing else can be.
+  goals = sinks(needs, facts)
+    .sorted_by(node => facts[node] is :finished(_) and needs.successors(node).is_empty())
+  roots = goals.map(goal => root_at(needs, facts, goal))
+  first_goals = needs.first_goal(goals)
+  stuck.map(fact => roots[first_goals[nodes[fact]] else panic("every node leads to a sink")])
+}
+
+fn obstacles(analysis: Analysis, ways: Map<Fact, List<Rule>>, fact: Fact) -> List<Fact> {
+  if fact is :finished(id) and not analysis.can_run(id) { return [:reached(id)] }
+  rules = ways.get(fact) else return []
+  rules.map(
+    rule => rule.needs.first_where(need => not analysis.facts.has(need))
+      else panic("the fact is possible")
+  )
+}
+
+// The rules that would give an impossible fact if only the blocks that they need could run.
+fn intended_ways(project: Project, analysis: Analysis) -> List<Rule> {
+  unmet = analysis.rules.filter(
+    rule => not analysis.facts.has(rule.gives) and not is_accident(project, rule)
+  )
+  hoped = solver.solve(unmet.map(rule => Rule {
+    gives: rule.gives,
+    needs: rule.needs.filter(need => not is_granted(analysis, need)),
+  }))
+
+  unmet.filter(rule => rule.needs.all(need => is_granted(analysis, need) or hoped.has(need)))
+}
+
+// Nobody means `broadcast and wait` to end because its scripts were restarted.
+fn is_accident(project: Project, rule: Rule) -> Bool {
+  rule.gives is :finished(id)
+    and project.blocks[id].action is :broadcast(_, true)
+    and not rule.needs.any(need => need is :ended(_))
+}
+
+// Suppose that any block could run. Messages and values would still need a block that gives them.
+fn is_granted(analysis: Analysis, fact: Fact) -> Bool {
+  match fact {
+    :reached(_) | :finished(_) | :ended(_) | :outcome(_, _, _) => true
+    :starts_unset(script, _) if not analysis.can_run(script) => true
+    else => analysis.facts.has(fact)
+  }
+}
+
+// One node from each group that points only to itself. For a circle, that's its earliest block.
+fn sinks(needs: Graph, facts: [Fact]) -> List<Int> {
+  components = needs.strongly_connected_components()
+  labels = components.labels
+  components.to_lists()
+    .filter(
+      members => members.all(
+        node => needs.successors(node).all(next => labels[next] == labels[node])
+      )
+    )
+    .filter_map(members => members.min_by(node => if facts[node] is :reached(id) | :finished(id) {
+      Int(id)
+    } else {
+      Int.max_value()
+    }))
+}
+
+fn root_at(needs: Graph, facts: [Fact], goal: Int) -> Root {
+  path = needs.shortest_path(goal, node => node == goal) else return :lone(facts[goal])
+  :circle(path[..path.size - 1].map(node => facts[node]))
+}
