@@ -25,3 +25,12 @@ fn assigned_values(facts: Set<Fact>) -> Map<Text, List<Value>> {
 pub fn Analysis.can_run(self, id: BlockId) -> Bool { @facts.has(:reached(id)) }
 
 pub fn Analysis.can_finish(self, id: BlockId) -> Bool { @facts.has(:finished(id)) }
+
+// The values that a block can find in a variable that it reads.
+pub fn Analysis.values_at(self, project: Project, id: BlockId, variable: Str) -> List<Value> {
+  start = project.starting_value(variable)
+  assigned = @assigned.get(variable) else return [start]
+  can_be_unset = @facts.has(:starts_unset(project.blocks[id].script, variable))
+    and not project.is_set_before(id, variable)
+  if can_be_unset or start is :anything { [start] + assigned } else { assigned }
+}

@@ -92,11 +92,15 @@ pub fn Project.last_blocks(self) -> Map<BlockId, BlockId> {
   last
 }
 
+pub fn Block.written_variable(self) -> Text? {
+  if @action is :set(name, _) | :change(name, _) { name } else { none }
+}
+
 // The blocks that set or change the variable.
 pub fn Project.writers(self, variable: Str) -> List<BlockId> {
   var writers = List<BlockId>()
   for id, block in @blocks {
-    if block.action is :set(name, _) | :change(name, _) and name == variable { writers.push(id) }
+    if block.written_variable() == variable { writers.push(id) }
   }
 
   writers

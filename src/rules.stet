@@ -224,7 +224,7 @@ fn sources(project: Project, candidates: Candidates, id: BlockId, input: Input) 
 fn find_candidates(project: Project) -> Candidates {
   var candidates: Candidates = Map(), has_grown = true
   for block in project.blocks {
-    if block.action is :set(name, _) | :change(name, _) { candidates[name] = Set() }
+    if block.written_variable() is some(name) { candidates[name] = Set() }
   }
 
   while has_grown {

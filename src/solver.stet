@@ -36,7 +36,7 @@ pub fn solve<F: Key + Copy + Owned>(rules: [Rule<F>]) -> Set<F> {
   claim is_forced(rules, result)
 
   var facts = Set<F>(), waiting = Map<F, List<Int>>()
-  var to_try = List.filled_by(rules.size, at => Int(at))
+  var to_try = List.filled_by(rules.size, at => Int(at)).reversed()
   while to_try.pop() is some(at) {
     invariant is_supported(rules, facts) and is_forced(rules, facts)
     invariant every i in 0..rules.size {

@@ -93,3 +93,11 @@ fn text_order(left: Str, right: Str) -> Comparison {
   b = unicode.lower(right)
   if a < b { :less } else if a == b { :equal } else { :greater }
 }
+
+// Whether both are numbers, and this range holds all of the other.
+pub fn Value.covers(self, other: Value) -> Bool {
+  @range() is some(outer)
+    and other.range() is some(inner)
+    and outer.low <= inner.low
+    and inner.high <= outer.high
+}

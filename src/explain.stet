@@ -1,0 +1,223 @@
+// Puts each root cause into simple sentences.
+import ./analysis { Analysis }
+import ./expressions { Input }
+import ./project { BlockId, Project, message_key }
+import ./rules { Fact }
+import ./spelling
+import ./stuck { Cause, Symptom, Trouble, Unmet }
+import ./wording { describe_input, describe_values, location, quoted, to_be }
+
+// One thing to fix. `blocks` are the lines to look at.
+pub data Explanation {
+  headline: Text,
+  blocks: List<BlockId>,
+  details: List<Text> = [],
+  effects: List<Text> = [],
+  advice: Text,
+}
+
+pub fn explain(
+  project: Project,
+  analysis: Analysis,
+  cause: Cause,
+  trouble: Trouble,
+) -> Explanation {
+  explanation = match cause {
+    :nobody_sends(key) => nobody_sends(project, key)
+    :no_when_block(id) => Explanation {
+      headline: `These blocks have no "when" block on top, so nothing starts them.`,
+      blocks: [id],
+      advice: `Put "when green flag clicked" on top, or join them to another script with no empty line between.`,
+    }
+    :endless_loop(id) => endless_loop(project, id, trouble)
+    :stopped(id) => Explanation {
+      headline: `This "stop" block runs before some other blocks get a turn.`,
+      blocks: [id],
+      advice: `Move the "stop" block so that it comes last.`,
+    }
+    :never_set(variable) => never_set(project, variable, trouble.unmet)
+    :wrong_values(variable) => wrong_values(project, analysis, variable, trouble.unmet)
+    :fixed_test(id) => fixed_test(project, id, trouble.unmet)
+    :circle(facts) => circle(project, facts)
+  }
+
+  Explanation { ..explanation, effects: trouble.symptoms.map(symptom => effect(project, symptom)) }
+}
+
+fn effect(project: Project, symptom: Symptom) -> Text {
+  match symptom {
+    :never_starts(id) => "The script on {location(project.blocks[id])} never starts."
+    :never_ends(id) => {
+      noun = if project.blocks[id].action is :repeat_until(_) { "loop" } else { "wait" }
+      "The {noun} on {location(project.blocks[id])} never ends."
+    }
+    :never_runs(id) =>
+      "{quoted(project.blocks[id].text)} on {location(project.blocks[id])} never runs."
+  }
+}
+
+fn nobody_sends(project: Project, key: Str) -> Explanation {
+  receivers = project.receivers()
+  :start(:message(name)) = project.blocks[receivers[key][0]].action else panic("not a receiver")
+  var explanation = Explanation {
+    headline: "Nobody sends the message {quoted(name)}.",
+    blocks: receivers[key],
+    advice: "Add \"broadcast [{name} v]\" where you want this to start.",
+  }
+
+  // A message that has its own receiver is unlikely to be a slip.
+  var unheard = Map<Text, BlockId>()
+  for id, block in project.blocks {
+    if block.action is :broadcast(:given(:exactly(sent)), _)
+        and not receivers.has(message_key(sent)) {
+      unheard[sent] = id
+    } else if block.action is :broadcast(:variable(variable), _) and message_key(variable) == key {
+      explanation.blocks.push(id)
+      explanation.advice =
+        "On line {block.line}, ({variable}) means a variable. Write [{name} v] for the message."
+    }
+  }
+
+  if spelling.lookalike(name, unheard.keys()) is some(similar) {
+    explanation.blocks.push(unheard[similar])
+    explanation.details.push(
+      "Line {project.blocks[unheard[similar]].line} has {quoted(similar)}, which looks almost the same."
+    )
+    explanation.advice = "Use the same message in both places."
+  }
+
+  explanation
+}
+
+fn endless_loop(project: Project, id: BlockId, trouble: Trouble) -> Explanation {
+  script = project.blocks[id].script
+  if trouble.symptoms.any(
+    symptom => symptom is :never_runs(held) and project.blocks[held].script == script
+  ) {
+    return Explanation {
+      headline: `A "forever" loop never ends, so the blocks under it never get a turn.`,
+      blocks: [id],
+      advice: "Move those blocks above the loop, or inside it.",
+    }
+  }
+
+  Explanation {
+    headline: `A "forever" loop never ends, but another script is waiting for it to.`,
+    blocks: [id],
+    advice: `Start the loop's script with "broadcast" instead of "broadcast and wait".`,
+  }
+}
+
+fn tested_blocks(unmet: [Unmet]) -> List<BlockId> { unmet.map(need => need.at) }
+
+fn needs(project: Project, unmet: [Unmet]) -> List<Text> {
+  unmet.map(need => {
+    subject = if need.test.left is :variable(name) {
+      quoted(name)
+    } else {
+      describe_input(need.test.left)
+    }
+
+    wanted = "{to_be(need.test.comparison, need.is_true)} {describe_input(need.test.right)}"
+    "Line {project.blocks[need.at].line} needs {subject} {wanted}."
+  })
+}
+
+fn never_set(project: Project, variable: Str, unmet: [Unmet]) -> Explanation {
+  written = Set.of(project.blocks.filter_map(block => block.written_variable()))
+  Explanation {
+    headline: "Nothing sets or changes {quoted(variable)}, so it stays at 0.",
+    blocks: tested_blocks(unmet),
+    details: needs(project, unmet)
+      + if unmet.any(need => not project.blocks[need.at].reads.has(variable)) {
+        ["That value is worked out from {quoted(variable)}."]
+      } else {
+        List<Text>()
+      },
+    advice: if spelling.lookalike(variable, written.keys()) is some(similar) {
+      "Another variable is called {quoted(similar)}. If you meant that one, use the same name everywhere."
+    } else {
+      "Add a \"set\" or \"change\" block for {quoted(variable)}."
+    },
+  }
+}
+
+fn wrong_values(
+  project: Project,
+  analysis: Analysis,
+  variable: Str,
+  unmet: [Unmet],
+) -> Explanation {
+  var details = List<Text>()
+  for possible, group in unmet.group_by(need => analysis.values_at(project, need.at, variable)) {
+    details += needs(project, group)
+    details.push("But there it can only be {describe_values(possible)}.")
+  }
+
+  Explanation {
+    headline: "The variable {quoted(variable)} never has the value that's needed.",
+    blocks: tested_blocks(unmet),
+    details,
+    advice: "Check the value in the test, and the blocks that set or change {quoted(variable)}.",
+  }
+}
+
+fn fixed_test(project: Project, id: BlockId, unmet: [Unmet]) -> Explanation {
+  need = unmet.first() else return Explanation {
+    headline: "This test has an empty space, which is never true.",
+    blocks: [id],
+    advice: "Put something between the < and the >.",
+  }
+
+  sides: List<Input> = [need.test.left, need.test.right]
+  var advice = "Compare something that can change, such as a variable."
+  for side in sides {
+    if side is :given(:exactly(word)) and not project.writers(word).is_empty() {
+      advice = "[{word}] is just a word. Write ({word}) to use the variable."
+    }
+  }
+
+  Explanation { headline: "This test always gives the same answer.", blocks: [id], advice }
+}
+
+// Tells the circle as pairs of sentences: who waits, and which stuck block they're waiting for.
+fn circle(project: Project, facts: [Fact]) -> Explanation {
+  var links = List<Link>()
+  for index, fact in facts {
+    if link(project, fact, facts[(index + 1) % facts.size]) is some(found) { links.push(found) }
+  }
+
+  first = links.find_where(found => found.is_waiting) else panic("something in a circle waits")
+  ordered = links[first..] + links[..first]
+  Explanation {
+    headline: "These blocks are waiting for each other, so none of them can go first.",
+    blocks: ordered.map(found => found.block),
+    details: ordered.map(found => "Line {project.blocks[found.block].line} {found.story}."),
+    advice: "Move or copy one of the stuck blocks to where it can run first, such as just under a green flag.",
+  }
+}
+
+data Link { block: BlockId, story: Text, is_waiting: Bool = false }
+
+fn link(project: Project, fact: Fact, needed: Fact) -> Link? {
+  match (fact, needed) {
+    (:reached(block), :sent(_)) => Link { block, story: "waits for its message", is_waiting: true }
+    (:outcome(block, _, _), :assigned(name, _)) => Link {
+      block,
+      story: "needs {quoted(name)} to change",
+      is_waiting: true,
+    }
+    (:finished(block), :ended(script)) => Link {
+      block,
+      story: "waits for the script on line {project.blocks[script].line} to end",
+      is_waiting: true,
+    }
+    (:sent(_), :reached(block)) => Link { block, story: "would send it, but is stuck" }
+    (:assigned(name, _), :reached(block)) => Link {
+      block,
+      story: "would change {quoted(name)}, but is stuck",
+    }
+    (:ended(_), :reached(block)) => Link { block, story: "would stop it, but is stuck" }
+    else => none
+  }
+}

@@ -1,0 +1,54 @@
+import ./analysis { analyze }
+import ./helpers { project_of }
+import ./stuck { find_stuck }
+
+// The only explanation of a project that begins with a green flag.
+fn explained(text: Str) -> Explanation {
+  project = project_of("when flag clicked; {text}")
+  analysis = analyze(project)
+  all = find_stuck(project, analysis)
+    .map((cause, trouble) => explain(project, analysis, cause, trouble))
+  expect all.size == 1
+  all[0]
+}
+
+test "a likely slip is pointed out" {
+  expect explained("broadcast [strat v]; when I receive [start v]").details
+    == [`Line 2 has "strat", which looks almost the same.`]
+  expect explained(
+    "broadcast [level1 v]; when I receive [level1 v]; when I receive [level2 v]"
+  ).details == []
+  expect explained("broadcast (go); when I receive [go v]").advice.contains("(go) means a variable")
+  expect explained("change [Score v] by (1); wait until <(score) = (1)>").advice
+    .contains(`called "Score"`)
+  expect explained("change [score v] by (1); wait until <[score] = (1)>").advice
+    .contains("Write (score)")
+  expect explained("wait until <>").headline.contains("empty")
+}
+
+test "the needed value is set beside the possible ones" {
+  expect explained(
+    "set [lives v] to (3); change [lives v] by (1); wait until <(1) > (lives)>"
+  ).details
+    == [`Line 4 needs "lives" to be less than 1.`, "But there it can only be a number from 3 up."]
+  expect explained("set [a v] to (b); wait until <not <(a) = (0)>>").details
+    == [`Line 3 needs "a" to be something other than 0.`, `That value is worked out from "b".`]
+}
+
+test "a circle is told from a block that waits" {
+  expect explained(
+    "wait until <(a) = (1)>; broadcast [b v]; when I receive [b v]; set [a v] to (1)"
+  ).details
+    == [
+      `Line 2 needs "a" to change.`,
+      `Line 5 would change "a", but is stuck.`,
+      "Line 4 waits for its message.",
+      "Line 3 would send it, but is stuck.",
+    ]
+}
+
+test "the advice for a loop depends on what it holds up" {
+  expect explained("forever; end; show").advice.contains("above the loop")
+  expect explained("broadcast [a v] and wait; show; when I receive [a v]; forever; end").advice
+    .contains("broadcast and wait")
+}
