@@ -1,0 +1,62 @@
+import server/scenarios { CommandResult, run_command, write_file }
+
+const maia: [u8] = embed "../examples/maia.txt"
+
+const maia_report = """
+  maia.txt: I found 1 thing to fix.
+
+  1. A "forever" loop never ends, so the blocks under it never get a turn.
+       line 4 (Kiwi): forever
+     Because of this:
+     - "broadcast [go v]" on line 7 (Kiwi) never runs.
+     - The script on line 11 (Tūī) never starts.
+     - The wait on line 15 (Tūī) never ends.
+     - "move (10) steps" on line 16 (Tūī) never runs.
+     Try this: Move those blocks above the loop, or inside it.
+
+  """
+
+fn with_tool(scene: fn()) {
+  scenarios.run(main, autostart: false, files: [("good.txt", "when flag clicked\nshow")], () => {
+    write_file("maia.txt", maia)
+    scene()
+  })
+}
+
+test "each project gets its report, and the worst sets the exit code" with scenarios {
+  with_tool(() => {
+    good = "good.txt: Ka pai! I found nothing to fix.\n"
+    expect run_command("good.txt") == CommandResult { stdout: good }
+    expect run_command("maia.txt good.txt")
+      == CommandResult { exit_code: 1, stdout: "{maia_report}\n{good}" }
+    expect run_command("lost.txt maia.txt") == CommandResult {
+      exit_code: 2,
+      stdout: "\n{maia_report}",
+      stderr: "I can't read \"lost.txt\": no such file or folder\n",
+    }
+
+    expect run_command("-", input: "")
+      == CommandResult { stdout: "Your project: There are no scripts here yet.\n" }
+    expect run_command("").exit_code == 2
+  })
+}
+
+test "a project that can't be read isn't judged" with scenarios {
+  with_tool(() => {
+    complaint = """
+      Your project: I can't read line 2, so I haven't checked this project.
+           brodcast [go v]
+         I don't know this block. Is it like this one? broadcast [go v]
+
+      """
+    expect run_command("-", input: "when I receive [go v]\nbrodcast [go v]")
+      == CommandResult { exit_code: 2, stderr: complaint }
+
+    zipped: List<u8> = ['P', 'K', 255]
+    write_file("a.sb3", zipped)
+    expect run_command("a.sb3") == CommandResult {
+      exit_code: 2,
+      stderr: "a.sb3: This isn't a UTF-8 text file. I need the scripts written out as text.\n",
+    }
+  })
+}

@@ -1,0 +1,78 @@
+// Checks a project, and lays out what the child reads.
+import printf
+import unicode
+import unicode/wrapping
+import ./analysis { analyze }
+import ./explain { Explanation, explain }
+import ./parse { BadLine, Mistake }
+import ./project { Project }
+import ./stuck { find_stuck }
+import ./wording { location }
+
+const page_width = 80
+
+pub fn things_to_fix(project: Project) -> List<Explanation> {
+  analysis = analyze(project)
+  find_stuck(project, analysis).map((cause, trouble) => explain(project, analysis, cause, trouble))
+}
+
+pub fn render(name: Str, project: Project, things: [Explanation]) -> Text {
+  if project.blocks.is_empty() { return page(["{name}: There are no scripts here yet."]) }
+  if things.is_empty() { return page(["{name}: Ka pai! I found nothing to fix."]) }
+
+  var lines: List<Text> = ["{name}: I found {things.size.with_noun("thing", "things")} to fix."]
+  for index, thing in things {
+    lines.push("")
+    lines += paragraph("{index + 1}. ", thing.headline)
+    for id in Set.of(thing.blocks).keys().sorted() {
+      lines.push("     {location(project.blocks[id])}: {project.blocks[id].text}")
+    }
+
+    lines += thing.details.flat_map(detail => paragraph("   ", detail))
+    if not thing.effects.is_empty() { lines.push("   Because of this:") }
+    lines += thing.effects.flat_map(effect => paragraph("   - ", effect))
+    lines += paragraph("   ", "Try this: {thing.advice}")
+  }
+
+  page(lines)
+}
+
+pub fn render_bad_line(name: Str, bad: BadLine) -> Text {
+  heading: List<Text> = [
+    "{name}: I can't read line {bad.line}, so I haven't checked this project.",
+    "     {bad.text}",
+  ]
+  page(heading + paragraph("   ", hint(bad.mistake)))
+}
+
+fn hint(mistake: Mistake) -> Text {
+  match mistake {
+    :brackets(:unclosed(bracket)) => "A {bracket} is missing."
+    :brackets(:unopened(bracket)) => "There's an extra {bracket}."
+    :too_deep => "It has too many brackets inside each other."
+    :unknown_block(some(example)) => "I don't know this block. Is it like this one? {example}"
+    :unknown_block(none) => "I don't know this block."
+    :wrong_slot(example) => "Check what's in its brackets. Here's an example: {example}"
+    :stray_else => `This "else" has no "if" to belong to.`
+    :stray_end => `This "end" has no loop or "if" to close.`
+    :missing_end => `It needs an "end" after the blocks that are inside it.`
+  }
+}
+
+fn paragraph(marker: Str, text: Str) -> List<Text> {
+  var rows = wrapping.at_spaces(
+    text,
+    F64(page_width - marker.size),
+    word => F64(unicode.display_width(word)),
+  )
+  for index, edit row in rows {
+    row = if index == 0 { marker + row } else { " ".repeat(marker.size) + row }
+  }
+
+  rows
+}
+
+// The lines quote the project, which mustn't be able to send commands to the terminal.
+fn page(lines: [Text]) -> Text {
+  lines.map(line => printf.replace_control_chars(line.replace("\t", " "))).join("\n")
+}
