@@ -111,7 +111,7 @@ fn assigning(project: Project, candidates: Candidates, id: BlockId) -> List<Rule
         start => amounts.map(
           amount => rule(
             :assigned(variable, start.value.changed_by(amount.value)),
-            [Fact.reached(id)] + start.needs + amount.needs,
+            [Fact.reached(id)] + copy start.needs + amount.needs,
           )
         )
       )
@@ -141,7 +141,7 @@ fn leaving_unset(
       .map(
         source => rule(
           :sent_unset(key_of(source.value), variable),
-          [Fact.reached(id), starts_unset] + source.needs,
+          [Fact.reached(id), copy starts_unset] + source.needs,
         )
       )
     else => []
@@ -189,7 +189,7 @@ fn testing(
       sources(project, candidates, id, test.left).flat_map(
         left => rights
           .filter(right => values.can_compare(left.value, test.comparison, right.value, is_true))
-          .map(right => rule(outcome, left.needs + right.needs))
+          .map(right => rule(outcome, copy left.needs + right.needs))
       )
     }
   }
