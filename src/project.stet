@@ -105,3 +105,16 @@ pub fn Project.writers(self, variable: Str) -> List<BlockId> {
 
   writers
 }
+
+// The variables whose values the block depends on.
+pub fn Block.used_variables(self) -> List<Text> {
+  if @action is :change(name, _) { @reads + [name] } else { @reads }
+}
+
+pub fn Block.condition(self) -> Condition? {
+  if @action is :wait_until(tested) | :repeat_until(tested) | :branch(tested) {
+    tested
+  } else {
+    none
+  }
+}

@@ -37,9 +37,7 @@ pub fn rules_of(project: Project) -> List<Rule> {
     rules += sending(project, candidates, id)
     rules += assigning(project, candidates, id)
     rules += variables.flat_map(variable => leaving_unset(project, candidates, id, variable))
-    if project.blocks[id].action is :wait_until(condition)
-        | :repeat_until(condition)
-        | :branch(condition) {
+    if project.blocks[id].condition() is some(condition) {
       rules += testing(project, candidates, id, condition, true)
       rules += testing(project, candidates, id, condition, false)
     }
@@ -149,12 +147,7 @@ fn leaving_unset(
 }
 
 fn read_and_assigned(project: Project, candidates: Candidates) -> List<Text> {
-  read_names = Set.of(project.blocks.flat_map(block => if block.action is :change(name, _) {
-    block.reads + [name]
-  } else {
-    block.reads
-  }))
-
+  read_names = Set.of(project.blocks.flat_map(block => block.used_variables()))
   candidates.keys().filter(name => read_names.has(name))
 }
 

@@ -1,0 +1,109 @@
+import ./analysis { analyze }
+import ./helpers { project_of }
+
+// Each text is a green flag script.
+fn races_of(first: Str, second: Str) -> Map<Text, Race> {
+  project = project_of("when flag clicked; {first}; when flag clicked; {second}")
+  find_races(project, analyze(project))
+}
+
+fn is_race(first: Str, second: Str) -> Bool { not races_of(first, second).is_empty() }
+
+test "all the uses of one variable are one race" {
+  expect races_of("set [a v] to (3)", "say (a); change [a v] by (1)").values()
+    == [Race { setters: Set.of([1]), users: Set.of([3, 4]) }]
+}
+
+test "a test that can act on the old value races" {
+  expect is_race(
+    "set [a v] to (3)",
+    each(
+      "wait until <(a) = (0)>",
+      "repeat until <(a) < (1)>; end",
+      "if <(a) = (3)> then; show; end",
+      "forever; if <<(a) = (0)> and <mouse down?>> then; stop [all v]; end; end",
+      "repeat (a); end",
+      "wait until <<(a) = (0)> or <mouse down?>>",
+    ),
+  )
+  expect is_race("set [a v] to (0); wait (1) secs; set [a v] to (1)", "wait until <(a) = (1)>")
+  expect is_race("set [a v] to (pick random (1) to (6))", "if <(a) = (6)> then; show; end")
+}
+
+test "a script that waits, or that looks again, doesn't race" {
+  expect not is_race(
+    "set [a v] to (3)",
+    each(
+      "wait until <(a) = (3)>; say (a)",
+      "wait (0) secs; say (a)",
+      "forever; move (a) steps; end",
+      "forever; if <(a) = (3)> then; change [a v] by (1); end; end",
+      "if <(a) < (9)> then; show; end",
+      "set [a v] to (3.0); say (a)",
+      "when this sprite clicked; say (a)",
+      "wait until <not <(a) = (0)>>",
+    ),
+  )
+}
+
+test "a message orders its receivers after the sender, but not among themselves" {
+  reader = "when I receive [go v]; say (a)"
+  expect not is_race("broadcast [go v]; set [a v] to (3)", reader)
+  expect is_race("set [a v] to (3)", "broadcast [go v]; {reader}")
+  expect is_race("wait (1) secs; broadcast [go v]; when I receive [go v]; set [a v] to (3)", reader)
+
+  setup = "when I receive [setup v]; set [a v] to (3)"
+  expect is_race("broadcast [setup v]; broadcast [go v]; {setup}", reader)
+  expect not is_race("broadcast [setup v] and wait; broadcast [go v]; {setup}", reader)
+  expect not is_race(
+    "if <mouse down?> then; broadcast [setup v]; else; broadcast [go v]; end; {setup}",
+    reader,
+  )
+}
+
+table Move | text: Str {
+  nothing  | "show"
+  set_one  | "set [a v] to (1)"
+  set_two  | "set [a v] to (2)"
+  add_ten  | "change [a v] by (10)"
+  say      | "say (a)"
+}
+
+// Returns what the script says.
+fn perform(moves: [Move], edit value: Int) -> List<Int> {
+  var said = List<Int>()
+  for move in moves {
+    match move {
+      :nothing => {}
+      :set_one => value = 1
+      :set_two => value = 2
+      :add_ten => value += 10
+      :say => said.push(value)
+    }
+  }
+
+  said
+}
+
+test "two short scripts race when their order changes what happens" {
+  scripts = Move.all.flat_map(a => Move.all.map(b => [a, b]))
+  for first in scripts {
+    for second in scripts {
+      var forward = 0, backward = 0
+      first_early = perform(first, edit forward)
+      second_late = perform(second, edit forward)
+      second_early = perform(second, edit backward)
+      first_late = perform(first, edit backward)
+      matters = (first_early, second_late, forward) != (first_late, second_early, backward)
+      found =
+        is_race(first.map(move => move.text).join(";"), second.map(move => move.text).join(";"))
+      moves = first[..] + second[..]
+      if not moves.has(:set_one) and not moves.has(:set_two) {
+        expect not found
+      } else if matters or not moves.has(:add_ten) {
+        // Sums aren't worked out, so two that happen to agree may be reported.
+        expect found == matters
+      }
+    }
+  }
+}
