@@ -2,10 +2,11 @@
 import ./analysis { Analysis }
 import ./expressions { Input }
 import ./project { BlockId, Project, message_key }
+import ./races { Race }
 import ./rules { Fact }
 import ./spelling
 import ./stuck { Cause, Symptom, Trouble, Unmet }
-import ./wording { describe_input, describe_values, location, quoted, to_be }
+import ./wording { describe_input, describe_values, listed, location, quoted, to_be }
 
 // One thing to fix. `blocks` are the lines to look at.
 pub data Explanation {
@@ -220,4 +221,27 @@ fn link(project: Project, fact: Fact, needed: Fact) -> Link? {
     (:ended(_), :reached(block)) => Link { block, story: "would stop it, but is stuck" }
     else => none
   }
+}
+
+pub fn explain_race(project: Project, variable: Str, race: Race) -> Explanation {
+  setting = "It's set on {line_numbers(project, race.setters)}"
+  Explanation {
+    headline: "These scripts are racing to get to {quoted(variable)} first.",
+    blocks: race.setters.keys() + race.users.keys(),
+    details: [
+      "They start together, so you can't be sure which one wins.",
+      if race.users.is_empty() {
+        "{setting}, and only the last to run counts."
+      } else {
+        "{setting}, but {line_numbers(project, race.users)} might use its old value."
+      },
+    ],
+    advice: "Set {quoted(variable)} in just one green flag script. Then have that script broadcast a message to start the others.",
+  }
+}
+
+fn line_numbers(project: Project, blocks: Set<BlockId>) -> Text {
+  numbers = blocks.keys().sorted().map(id => "{project.blocks[id].line}")
+  noun = if numbers.size == 1 { "line" } else { "lines" }
+  "{noun} {listed(numbers, "and")}"
 }

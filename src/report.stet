@@ -3,9 +3,10 @@ import printf
 import unicode
 import unicode/wrapping
 import ./analysis { analyze }
-import ./explain { Explanation, explain }
+import ./explain { Explanation, explain, explain_race }
 import ./parse { BadLine, Mistake }
 import ./project { Project }
+import ./races { find_races }
 import ./stuck { find_stuck }
 import ./wording { location }
 
@@ -14,6 +15,7 @@ const page_width = 80
 pub fn things_to_fix(project: Project) -> List<Explanation> {
   analysis = analyze(project)
   find_stuck(project, analysis).map((cause, trouble) => explain(project, analysis, cause, trouble))
+    + find_races(project, analysis).map((variable, race) => explain_race(project, variable, race))
 }
 
 pub fn render(name: Str, project: Project, things: [Explanation]) -> Text {

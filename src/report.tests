@@ -20,3 +20,22 @@ test "a damaged project still gets an answer" (seed: u16, position: u16, byte: u
   bytes[Int(position) % bytes.size] = byte
   expect report_on(bytes.utf8_lossy()).starts_with("a: ")
 }
+
+test "a race is explained with its lines" {
+  expect report_on(
+    "when flag clicked; set [lives v] to (3); when flag clicked; say (lives); think (lives)"
+  ) == """
+    a: I found 1 thing to fix.
+
+    1. These scripts are racing to get to "lives" first.
+         line 2: set [lives v] to (3)
+         line 4: say (lives)
+         line 5: think (lives)
+       They start together, so you can't be sure which one wins.
+       It's set on line 2, but lines 4 and 5 might use its old value.
+       Try this: Set "lives" in just one green flag script. Then have that script
+       broadcast a message to start the others.
+    """
+  expect report_on("when flag clicked; set [a v] to (1); when flag clicked; set [a v] to (2)")
+    .contains("It's set on lines 2 and 4, and only the last to run counts.")
+}
