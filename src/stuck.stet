@@ -30,13 +30,15 @@ pub data Trouble { symptoms: List<Symptom> = [], unmet: List<Unmet> = [] }
 // The causes are in the order of their first symptoms.
 pub fn find_stuck(project: Project, analysis: Analysis) -> Map<Cause, Trouble> {
   symptoms = find_symptoms(project, analysis)
-  roots = tracing.roots_of(project, analysis, symptoms.map(symptom => missing_fact(symptom)))
+  (roots, root_indexes) =
+    tracing.roots_of(project, analysis, symptoms.map(symptom => missing_fact(symptom)))
+  causes = roots.map(root => cause_of(project, analysis, root))
   var troubles = Map<Cause, Trouble>()
   for index, symptom in symptoms {
-    cause = cause_of(project, analysis, roots[index])
-    edit trouble = troubles.get_or_insert(cause, Trouble {})
+    root = root_indexes[index]
+    edit trouble = troubles.get_or_insert(causes[root], Trouble {})
     trouble.symptoms.push(symptom)
-    if roots[index] is :lone(:outcome(at, :compare(test), is_true)) {
+    if roots[root] is :lone(:outcome(at, :compare(test), is_true)) {
       trouble.unmet.push_unique(Unmet { at, test, is_true })
     }
   }

@@ -12,8 +12,8 @@ pub type Root =
   | lone(Fact)
   | circle(List<Fact>)  // Each needs the next, and the last needs the first.
 
-// Returns a root for each of the facts, which have to be impossible.
-pub fn roots_of(project: Project, analysis: Analysis, stuck: [Fact]) -> List<Root> {
+// Returns the roots, and for each stuck fact the index of its own. The facts have to be impossible.
+pub fn roots_of(project: Project, analysis: Analysis, stuck: [Fact]) -> (List<Root>, List<Int>) {
   ways = intended_ways(project, analysis).group_by(rule => rule.gives)
   facts = graph.reachable(stuck, fact => obstacles(analysis, ways, fact)).keys()
   var nodes = Map<Fact, Int>()
@@ -26,7 +26,7 @@ pub fn roots_of(project: Project, analysis: Analysis, stuck: [Fact]) -> List<Roo
     .sorted_by(node => facts[node] is :finished(_) and needs.successors(node).is_empty())
   roots = goals.map(goal => root_at(needs, facts, goal))
   first_goals = needs.first_goal(goals)
-  stuck.map(fact => roots[first_goals[nodes[fact]] else panic("every node leads to a sink")])
+  (roots, stuck.map(fact => first_goals[nodes[fact]] else panic("every node leads to a sink")))
 }
 
 fn obstacles(analysis: Analysis, ways: Map<Fact, List<Rule>>, fact: Fact) -> List<Fact> {

@@ -1,0 +1,30 @@
+#!/bin/sh
+# Runs the built program, $PROGRAM, on projects far larger than a child's.
+set -eu
+
+# Prints scripts that pass a message along, from m0 to m$1.
+relay() {
+  awk -v count="$1" 'BEGIN {
+    for (i = count - 1; i >= 0; i--) printf "when I receive [m%d v]\nbroadcast [m%d v]\n", i, i + 1
+  }'
+}
+
+# Checks project.txt, and expects an exit code, a first line and a count of scripts that never start.
+expect_report() {
+  code=0
+  "$PROGRAM" project.txt > out || code=$?
+  got="$code|$(head -n 1 out)|$(grep 'never starts' out | wc -l | tr -d ' ')"
+  [ "$got" = "$1|project.txt: $2|$3" ] || { echo "expected $*, but got $got"; exit 1; }
+}
+
+relay 50000 > project.txt
+expect_report 1 'I found 1 thing to fix.' 50000
+grep -qF 'Nobody sends the message "m0".' out
+
+printf 'when flag clicked\nbroadcast [m0 v]\n' >> project.txt
+expect_report 0 'Ka pai! I found nothing to fix.' 0
+
+relay 3000 > project.txt
+printf 'when I receive [m3000 v]\nbroadcast [m0 v]\n' >> project.txt
+expect_report 1 'I found 1 thing to fix.' 3001
+grep -qF 'waiting for each other' out
