@@ -1,5 +1,6 @@
 // Works out which blocks can ever run and which values can ever be assigned, both at once.
-import ./project { BlockId, Project }
+import ./guarantees { might_send, names_message }
+import ./project { BlockId, Project, message_key }
 import ./rules { Fact, Rule, rules_of }
 import ./solver
 import ./values { Value }
@@ -7,6 +8,42 @@ import ./values { Value }
 pub data Analysis { rules: List<Rule>, facts: Set<Fact>, assigned: Map<Text, List<Value>> }
 
 pub fn analyze(project: Project) -> Analysis {
+  // A script can start if the player can start it, or if a block that can run sends its message.
+  claim every id, block in project.blocks {
+    if block.place is :top and block.action is :start(:flag | :event) { result.can_run(id) }
+  }
+
+  claim every id, block in project.blocks {
+    every sender_id, sender in project.blocks {
+      if block.place is :top
+          and block.action is :start(:message(name))
+          and names_message(sender, name)
+          and result.can_run(sender_id) {
+        result.can_run(id)
+      }
+    }
+  }
+
+  // Only a broadcast that can run counts as a sender.
+  claim every id, block in project.blocks {
+    if block.place is :top and block.action is :start(:message(name)) and result.can_run(id) {
+      any sender_id, sender in project.blocks {
+        result.can_run(sender_id) and might_send(sender, message_key(name))
+      }
+    }
+  }
+
+  // The block after a `forever` can't run, and nor can one that follows a block that can't.
+  claim every id, block in project.blocks {
+    if result.can_run(id) and block.place is :after(previous) {
+      project.blocks[previous].action is not :forever
+    }
+  }
+
+  claim every id, block in project.blocks {
+    if result.can_run(id) and block.previous() is some(previous) { result.can_run(previous) }
+  }
+
   rules = rules_of(project)
   facts = solver.solve(rules)
   assigned = assigned_values(facts)

@@ -3,6 +3,8 @@ part of rules
 
 // `stop all` isn't a way to end, because it stops whoever is waiting too.
 fn ending_scripts(project: Project) -> List<Rule> {
+  claim are_fair(project, result)
+
   last_blocks = project.last_blocks()
   var rules = last_blocks.map((script, last) => rule(:ended(script), [:finished(last)]))
   for id, block in project.blocks {
@@ -19,6 +21,8 @@ fn ending_scripts(project: Project) -> List<Rule> {
 }
 
 fn finishing_broadcasts(project: Project, candidates: Candidates) -> List<Rule> {
+  claim are_fair(project, result)
+
   receivers = project.receivers()
   senders = senders_by_key(project, candidates)
   var rules = List<Rule>()

@@ -2,6 +2,7 @@
 //
 // The rules may allow more than can really happen, but must never allow less.
 import ./expressions { Condition, Input }
+import ./guarantees { are_fair, has_send_rule, has_start_rules }
 import ./project { BlockId, Project, message_key }
 import ./solver
 import ./values { Value }
@@ -28,10 +29,19 @@ fn rule(gives: Fact, needs: [Fact]) -> Rule { Rule { gives, needs } }
 type Candidates = Map<Text, Set<Value>>
 
 pub fn rules_of(project: Project) -> List<Rule> {
+  claim are_fair(project, result)
+  claim every id, block in project.blocks {
+    has_start_rules(block, id, result) and has_send_rule(block, id, result)
+  }
+
   candidates = find_candidates(project)
   variables = read_and_assigned(project, candidates)
   var rules = ending_scripts(project) + finishing_broadcasts(project, candidates)
   for id in 0..project.blocks.size {
+    invariant are_fair(project, rules)
+    invariant every done in 0..id { has_start_rules(project.blocks[done], done, rules) }
+    invariant every done in 0..id { has_send_rule(project.blocks[done], done, rules) }
+
     rules += reaching(project, id)
     rules += finishing(project, id)
     rules += sending(project, candidates, id)
@@ -47,6 +57,9 @@ pub fn rules_of(project: Project) -> List<Rule> {
 }
 
 fn reaching(project: Project, id: BlockId) -> List<Rule> {
+  claim are_fair(project, result)
+  claim has_start_rules(project.blocks[id], id, result)
+
   block = project.blocks[id]
   match (block.place, block.action) {
     (:top, :start(:message(name))) => [
@@ -70,6 +83,8 @@ fn entering(project: Project, parent: BlockId, is_first_part: Bool) -> List<Fact
 }
 
 fn finishing(project: Project, id: BlockId) -> List<Rule> {
+  claim are_fair(project, result)
+
   match project.blocks[id].action {
     :forever | :stop_all | :stop_script => []
     :broadcast(_, true) => []  // See finishing_broadcasts.
@@ -90,16 +105,21 @@ fn finishing_part(project: Project, id: BlockId, is_first_part: Bool) -> Rule {
 }
 
 fn sending(project: Project, candidates: Candidates, id: BlockId) -> List<Rule> {
+  claim are_fair(project, result)
+  claim has_send_rule(project.blocks[id], id, result)
+
   :broadcast(message, _) = project.blocks[id].action else return []
   sources(project, candidates, id, message)
     .map(source => rule(:sent(key_of(source.value)), [Fact.reached(id)] + source.needs))
 }
 
-pub fn key_of(message: Value) -> Text? {
+fn key_of(message: Value) -> Text? {
   if message is :exactly(name) { message_key(name) } else { none }
 }
 
 fn assigning(project: Project, candidates: Candidates, id: BlockId) -> List<Rule> {
+  claim are_fair(project, result)
+
   match project.blocks[id].action {
     :set(variable, input) => sources(project, candidates, id, input)
       .map(source => rule(:assigned(variable, source.value), [Fact.reached(id)] + source.needs))
@@ -125,6 +145,8 @@ fn leaving_unset(
   id: BlockId,
   variable: Str,
 ) -> List<Rule> {
+  claim are_fair(project, result)
+
   block = project.blocks[id]
   starts_unset = Fact.starts_unset(block.script, variable)
   match block.action {
@@ -158,6 +180,8 @@ fn testing(
   condition: Condition,
   is_true: Bool,
 ) -> List<Rule> {
+  claim are_fair(project, result)
+
   outcome = Fact.outcome(id, condition, is_true)
   match condition {
     :sensed => [rule(outcome, [])]

@@ -25,6 +25,8 @@ pub fn roots_of(project: Project, analysis: Analysis, stuck: [Fact]) -> (List<Ro
   goals = sinks(needs, facts)
     .sorted_by(node => facts[node] is :finished(_) and needs.successors(node).is_empty())
   roots = goals.map(goal => root_at(needs, facts, goal))
+
+  // allow(slow-guard): The goals are checked just once.
   first_goals = needs.first_goal(goals)
   (roots, stuck.map(fact => first_goals[nodes[fact]] else panic("every node leads to a sink")))
 }
