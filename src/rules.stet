@@ -42,15 +42,30 @@ pub fn rules_of(project: Project) -> List<Rule> {
     invariant every done in 0..id { has_start_rules(project.blocks[done], done, rules) }
     invariant every done in 0..id { has_send_rule(project.blocks[done], done, rules) }
 
-    rules += reaching(project, id)
-    rules += finishing(project, id)
-    rules += sending(project, candidates, id)
-    rules += assigning(project, candidates, id)
-    rules += variables.flat_map(variable => leaving_unset(project, candidates, id, variable))
-    if project.blocks[id].condition() is some(condition) {
-      rules += testing(project, candidates, id, condition, true)
-      rules += testing(project, candidates, id, condition, false)
-    }
+    rules += running(project, candidates, id) + valuing(project, candidates, id, variables)
+  }
+
+  rules
+}
+
+// One block's rules about what can run.
+fn running(project: Project, candidates: Candidates, id: BlockId) -> List<Rule> {
+  claim are_fair(project, result)
+  claim has_start_rules(project.blocks[id], id, result)
+  claim has_send_rule(project.blocks[id], id, result)
+
+  reaching(project, id) + finishing(project, id) + sending(project, candidates, id)
+}
+
+// One block's rules about what variables can hold, and how tests can come out.
+fn valuing(project: Project, candidates: Candidates, id: BlockId, variables: [Text]) -> List<Rule> {
+  claim are_fair(project, result)
+
+  var rules = assigning(project, candidates, id)
+  for variable in variables { rules += leaving_unset(project, candidates, id, variable) }
+  if project.blocks[id].condition() is some(condition) {
+    rules += testing(project, candidates, id, condition, true)
+    rules += testing(project, candidates, id, condition, false)
   }
 
   rules
@@ -155,15 +170,13 @@ fn leaving_unset(
       rule(starts_unset, [:sent_unset(none, variable)]),
     ]
     :start(_) => [rule(starts_unset, [])]
-    :broadcast(message, _) if not project.is_set_before(id, variable) => sources(
-      project, candidates, id, message,
-    )
-      .map(
-        source => rule(
-          :sent_unset(key_of(source.value), variable),
-          [Fact.reached(id), copy starts_unset] + source.needs,
-        )
-      )
+    :broadcast(message, _) if not project.is_set_before(id, variable) => {
+      messages = sources(project, candidates, id, message)
+      messages.map(source => {
+        needs = [Fact.reached(id), copy starts_unset] + source.needs
+        rule(:sent_unset(key_of(source.value), variable), needs)
+      })
+    }
     else => []
   }
 }
