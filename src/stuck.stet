@@ -47,6 +47,10 @@ pub fn find_stuck(project: Project, analysis: Analysis) -> Map<Cause, Trouble> {
 }
 
 fn find_symptoms(project: Project, analysis: Analysis) -> List<Symptom> {
+  claim every id, block in project.blocks {
+    result.has(:never_starts(id)) == (block.place is :top and not analysis.can_run(id))
+  }
+
   var symptoms = List<Symptom>()
   for id, block in project.blocks {
     if analysis.can_run(id) {
