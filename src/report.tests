@@ -39,3 +39,15 @@ test "a race is explained with its lines" {
   expect report_on("when flag clicked; set [a v] to (1); when flag clicked; set [a v] to (2)")
     .contains("It's set on lines 2 and 4, and only the last to run counts.")
 }
+
+const aroha: [u8] = embed "../examples/aroha.txt"
+const nikau: [u8] = embed "../examples/nikau.txt"
+
+test "a working game is praised, and three mistakes are three things to fix" {
+  expect report_on(aroha.utf8_lossy()) == "a: Ka pai! I found nothing to fix."
+  expect things_to_fix(project_of(nikau.utf8_lossy())).map(thing => thing.headline) == [
+    `Nobody sends the message "start".`,
+    "These blocks are waiting for each other, so none of them can go first.",
+    `These scripts are racing to get to "lives" first.`,
+  ]
+}
