@@ -15,3 +15,23 @@
 4. Every stuck script is traced to one root cause, and problems with the same cause are one thing to fix.
 5. A race is reported only between scripts that can go in either order.
 6. If the checker can't understand a line, it says which. It never skips the line and guesses.
+
+## Other rules
+- Messages, and words in a test, ignore case. Variables' names don't. Macrons always count.
+- All sprites share one variable of each name. There's no "for this sprite only".
+- A list, a cloud variable, or a variable with the name of a sensor, such as `timer`, may hold anything.
+- A number is written in decimal, or as `Infinity`. Anything else, such as `0x10`, is a word.
+- Scripts that start as a clone, or on a backdrop or a timer, are assumed to be able to start.
+- Blocks that can't run in a script that does start, as in an `if` that's never true, are reported too.
+- A message that nobody receives isn't reported, except as a likely slip for one that nobody sends.
+- `broadcast and wait` is assumed able to end if another script or a clone can send its message again,
+  since that restarts the receivers. It isn't called endless if a receiver can `stop all`.
+- A problem with several causes is listed under just one, so fixing that may bring up the next. A
+  `forever` or a `stop` is blamed only if nothing else can be.
+- Tests that fail for want of one variable's values are one thing to fix.
+- Races are looked for among the scripts that the green flag starts, those that their messages start,
+  and those that any of these start at once, each up to its first pause.
+- A race is one script's `set` against another's use of that variable, or against a different `set`.
+  The variable may still hold a value from the last game. Each variable's races are one thing to fix.
+- A loop that only shows or moves by a variable isn't in a race, since it looks again.
+- Brackets can be nested less than 1,000 deep.
