@@ -38,6 +38,7 @@ pub fn rules_of(project: Project) -> List<Rule> {
   variables = read_and_assigned(project, candidates)
   var rules = ending_scripts(project) + finishing_broadcasts(project, candidates)
   for id in 0..project.blocks.size {
+    // No rule skips what has to come first, and no block that is done lacks its rules.
     invariant are_fair(project, rules)
     invariant every done in 0..id { has_start_rules(project.blocks[done], done, rules) }
     invariant every done in 0..id { has_send_rule(project.blocks[done], done, rules) }
