@@ -1,4 +1,5 @@
 import ./helpers { project_of }
+import ./model { Model }
 import ./player { Game }
 
 // Whether the block `show` can run. The text follows a green flag.
@@ -100,6 +101,30 @@ test "whatever happens in play was found to be possible" {
 
       for (variable, number) in play.assigned {
         expect analysis.assigned[variable].any(value => covers(value, number))
+      }
+    }
+  }
+}
+
+test "the checker allows just what its stated assumptions do" {
+  set_time_limit(120s)
+  for seed in 0..2000 {
+    game = Game(seed)
+    project = project_of(game.text())
+    analysis = analyze(project)
+    allowed = Model(game)
+    for id, block in project.blocks {
+      at = block.line - 1
+      expect analysis.can_run(id) == allowed.runs(at)
+      if block.action is :wait_until(_) | :repeat_until(_) | :broadcast(_, true) {
+        expect analysis.can_finish(id) == allowed.ends_wait(at)
+      }
+
+      if not analysis.can_run(id) { continue }
+      for variable in [0, 1].filter(index => block.used_variables().has("v{index}")) {
+        possible = analysis.values_at(project, id, "v{variable}")
+        expect Set.of(model.numbers.filter(number => possible.any(value => covers(value, number))))
+          == allowed.numbers_at(at, variable)
       }
     }
   }

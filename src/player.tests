@@ -1,9 +1,9 @@
 // Makes up small projects and really plays them. It shares no code with the checker.
 import random { Rng }
 
-type Term = number(Int) | variable(Int) | dice
+pub type Term = number(Int) | variable(Int) | dice
 
-type Question =
+pub type Question =
   | compare(Term, Text, Term)
   | both(Question, Question)
   | either(Question, Question)
@@ -11,7 +11,7 @@ type Question =
   | mouse
 
 // One for each line. A jump holds the index of a line, and a message is a number.
-type Step =
+pub type Step =
   | on_flag
   | on_click
   | on_message(Int)
@@ -25,7 +25,13 @@ type Step =
   | stop_all
   | nothing
 
-pub type Game { rng: Rng, lines: List<Text> = [], steps: List<Step> = [] }
+pub type Game {
+  rng: Rng,
+  lines: List<Text> = [],
+  pub readonly steps: List<Step> = [],
+  pub readonly indents: List<Int> = [],  // How many loops and `if`s each line is inside.
+  indent: Int = 0,
+}
 
 pub fn Game.new(seed: Int) -> Game {
   var game = Game { rng: random.new(seed) }
@@ -48,6 +54,7 @@ pub fn Game.text(self) -> Text { @lines.join("\n") }
 fn Game.add(edit self, line: Str, step: Step) {
   @lines.push(line)
   @steps.push(step)
+  @indents.push(@indent)
 }
 
 fn Game.add_blocks(edit self, depth: Int) {
@@ -85,17 +92,23 @@ fn Game.add_control(edit self, depth: Int) {
     },
     :nothing,
   )
-  @add_blocks(depth)
+  @add_body(depth)
   if kind == 3 {
     middle = @steps.size
     @add("else", :nothing)
-    @add_blocks(depth)
+    @add_body(depth)
     @steps[top] = :jump_unless(question, middle + 1)
     @steps[middle] = :jump(@steps.size)
   }
 
   @add("end", if kind <= 1 { :jump(top) } else { :nothing })
   if kind == 1 { @steps[top] = :jump_unless(:opposite(question), @steps.size) }
+}
+
+fn Game.add_body(edit self, depth: Int) {
+  @indent += 1
+  @add_blocks(depth)
+  @indent -= 1
 }
 
 fn Game.term(edit self) -> (Text, Term) {
