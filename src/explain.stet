@@ -203,9 +203,14 @@ data Link { block: BlockId, story: Text, is_waiting: Bool = false }
 fn link(project: Project, fact: Fact, needed: Fact) -> Link? {
   match (fact, needed) {
     (:reached(block), :sent(_)) => Link { block, story: "waits for its message", is_waiting: true }
-    (:outcome(block, _, _), :assigned(name, _)) => Link {
+    (:outcome(block, _, _) | :finished(block), :assigned(name, _)) => Link {
       block,
       story: "needs {quoted(name)} to change",
+      is_waiting: true,
+    }
+    (:outcome(block, _, _) | :finished(block), :starts_unset(_, name)) => Link {
+      block,
+      story: "needs {quoted(name)} to still have its starting value",
       is_waiting: true,
     }
     (:finished(block), :ended(script)) => Link {
@@ -214,6 +219,10 @@ fn link(project: Project, fact: Fact, needed: Fact) -> Link? {
       is_waiting: true,
     }
     (:sent(_), :reached(block)) => Link { block, story: "would send it, but is stuck" }
+    (:sent_unset(_, name), :reached(block)) => Link {
+      block,
+      story: "would send a message before {quoted(name)} is set, but is stuck",
+    }
     (:assigned(name, _), :reached(block)) => Link {
       block,
       story: "would change {quoted(name)}, but is stuck",

@@ -47,6 +47,31 @@ test "a circle is told from a block that waits" {
     ]
 }
 
+test "a circle can wait for starting values" {
+  text = """
+    set [a v] to (1); broadcast [x v]
+    when flag clicked; set [b v] to (1); broadcast [y v]
+    when I receive [x v]; wait until <(a) = (0)>; broadcast [y v]
+    when I receive [y v]; wait until <(b) = (0)>; broadcast [x v]
+    """
+  expect explained(text).details == [
+    `Line 8 needs "a" to still have its starting value.`,
+    `Line 12 would send a message before "a" is set, but is stuck.`,
+    `Line 11 needs "b" to still have its starting value.`,
+    `Line 9 would send a message before "b" is set, but is stuck.`,
+  ]
+}
+
+test "a circle can wait for the variable that holds a message" {
+  text = """
+    broadcast (a) and wait; set [a v] to (1); set [b v] to (1)
+    when I receive [0 v]; wait until <(b) = (1)>
+    when I receive [1 v]
+    """
+  expect explained(text).details
+    == [`Line 2 needs "a" to change.`, `Line 3 would change "a", but is stuck.`]
+}
+
 test "the advice for a loop depends on what it holds up" {
   expect explained("forever; end; show").advice.contains("above the loop")
   expect explained("broadcast [a v] and wait; show; when I receive [a v]; forever; end").advice
