@@ -68,6 +68,12 @@ test "a slider can be moved after it's set" {
   expect can_show("variable [a v] is a slider; set [a v] to (1); wait until <(a) = (5)>; show")
 }
 
+test "a slider that has a starting value is still a slider" {
+  slider = "variable [a v] is a slider"
+  start = "variable [a v] starts at (3)"
+  expect can_show(each("{slider}; {start}", "{start}; {slider}") + "; wait until <(a) = (5)>; show")
+}
+
 test "broadcast and wait goes on only when its scripts can end" {
   waiter = "broadcast [go v] and wait; show"
   endless = "{waiter}; when I receive [go v]; hide; when I receive [go v]; forever; end"

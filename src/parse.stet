@@ -81,7 +81,10 @@ fn Reader.read_block(edit self, entry: Entry, slots: [Piece]) {
     (:end, []) => @next_place = :after((@open.pop() else fail @error(:stray_end)).id)
     (:starts_at, [name, slot]) => {
       :given(value) = read_input(slot) else fail wrong
-      @project.declared[name.choice() else fail wrong] = value
+      variable = name.choice() else fail wrong
+
+      // A slider can be moved from wherever it starts.
+      if @project.starting_value(variable) is not :anything { @project.declared[variable] = value }
     }
     (:slider, [name]) => @project.declared[name.choice() else fail wrong] = :anything
     (:fill_list, [.., name]) => {
