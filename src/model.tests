@@ -41,6 +41,16 @@ pub fn Model.numbers_at(self, at: Int, variable: Int) -> Set<Int> {
   Set.of(@values(at, :variable(variable)).map(number => number.value))
 }
 
+// The line waits for a message, and a script that it starts can stop everything.
+pub fn Model.waits_for_game_over(self, at: Int) -> Bool {
+  :send(term, true) = @steps[at] else return false
+  @found.run.any(
+    other => @steps[other] is :stop_all
+      and @steps[@script_of(other)] is :on_message(heard)
+      and @values(at, term).any(message => means(message, heard))
+  )
+}
+
 fn Model.start(edit self, script: Int, unset: [Int]) {
   @found.run.add(script)
   for variable in unset { @found.unset_for[variable].add(script) }

@@ -5,6 +5,7 @@ import ./expressions { Test }
 import ./project { BlockId, Project, message_key }
 import ./rules { Fact }
 import ./tracing { Root }
+import ./values { Value }
 
 pub type Symptom =
   | never_starts(BlockId)
@@ -51,11 +52,12 @@ fn find_symptoms(project: Project, analysis: Analysis) -> List<Symptom> {
     result.has(:never_starts(id)) == (block.place is :top and not analysis.can_run(id))
   }
 
+  game_ending = game_ending_broadcasts(project, analysis)
   var symptoms = List<Symptom>()
   for id, block in project.blocks {
     if analysis.can_run(id) {
       is_wait = block.action is :wait_until(_) | :repeat_until(_) | :broadcast(_, true)
-      if is_wait and not analysis.can_finish(id) and not ends_the_game(project, analysis, id) {
+      if is_wait and not analysis.can_finish(id) and not game_ending.has(id) {
         symptoms.push(:never_ends(id))
       }
     } else if block.previous() is some(previous) {
@@ -69,18 +71,29 @@ fn find_symptoms(project: Project, analysis: Analysis) -> List<Symptom> {
 }
 
 // Nobody is left waiting for a message whose script can run `stop all`.
-fn ends_the_game(project: Project, analysis: Analysis, id: BlockId) -> Bool {
-  :broadcast(:given(:exactly(sent)), _) = project.blocks[id].action else return false
-  for other, block in project.blocks {
+fn game_ending_broadcasts(project: Project, analysis: Analysis) -> Set<BlockId> {
+  var last_messages = Set<Text>(), broadcasts = Set<BlockId>()
+  for id, block in project.blocks {
     if block.action is :stop_all
-        and analysis.can_run(other)
-        and project.blocks[block.script].action is :start(:message(heard))
-        and message_key(heard) == message_key(sent) {
-      return true
+        and analysis.can_run(id)
+        and project.blocks[block.script].action is :start(:message(heard)) {
+      last_messages.add(message_key(heard))
     }
   }
 
-  false
+  for id, block in project.blocks {
+    :broadcast(message, true) = block.action else continue
+    possible: List<Value> = match message {
+      :given(value) => [value]
+      :variable(name) => analysis.values_at(project, id, name)
+    }
+
+    if possible.any(value => value is :exactly(sent) and last_messages.has(message_key(sent))) {
+      broadcasts.add(id)
+    }
+  }
+
+  broadcasts
 }
 
 fn missing_fact(symptom: Symptom) -> Fact {

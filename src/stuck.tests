@@ -1,5 +1,7 @@
 import ./analysis { analyze }
 import ./helpers { project_of }
+import ./model { Model }
+import ./planted { Link, Mistake, Plan }
 import ./player { Game }
 
 fn findings(text: Str) -> List<(Cause, List<Symptom>)> {
@@ -62,16 +64,38 @@ test "a loop with a way out isn't blamed for a wait" {
   expect causes("{waiter}; stop [all v]") == []
 }
 
-test "each script that can't start is reported just once" {
+test "a wait for the end of the game isn't endless, even if a variable holds its message" {
+  waiter = "broadcast (a) and wait; when I receive [over v]; stop [all v]"
+  spinner = "when I receive [spin v]; forever; end"
+  expect causes("set [a v] to [Over]; {waiter}") == []
+  expect causes("set [a v] to [spin]; broadcast [over v]; {waiter}; {spinner}")
+    == [:endless_loop(7)]
+}
+
+test "each stuck script, wait and block is listed just once, and nothing else is" {
   set_time_limit(120s)
   for seed in 0..3000 {
-    project = project_of(Game(seed).text())
-    analysis = analyze(project)
-    symptoms = find_stuck(project, analysis).values().flat_map(trouble => trouble.symptoms)
+    game = Game(seed)
+    project = project_of(game.text())
+    allowed = Model(game)
+    var expected = Set<Symptom>()
     for id, block in project.blocks {
-      is_stuck = block.place is :top and not analysis.can_run(id)
-      expect symptoms.count(symptom => symptom == :never_starts(id)) == if is_stuck { 1 } else { 0 }
+      at = block.line - 1
+      is_wait = block.text.contains("until") or block.text.ends_with("and wait")
+      if allowed.runs(at) {
+        if is_wait and not allowed.ends_wait(at) and not allowed.waits_for_game_over(at) {
+          expected.add(:never_ends(id))
+        }
+      } else if block.text.starts_with("when") {
+        expected.add(:never_starts(id))
+      } else if block.previous() is some(above) and allowed.runs(project.blocks[above].line - 1) {
+        expected.add(:never_runs(id))
+      }
     }
+
+    listed = find_stuck(project, analyze(project)).values().flat_map(trouble => trouble.symptoms)
+    expect Set.of(listed) == expected
+    expect listed.size == expected.size
   }
 }
 
@@ -89,4 +113,67 @@ test "sending a missing message starts its scripts, and stops nothing" (seed: u1
 
 test "a script that waits for itself isn't reported, since its other sender may restart it" {
   expect causes("broadcast [a v]; when I receive [a v]; broadcast [a v] and wait") == []
+}
+
+type Mistakes = List<Mistake> where 1 <= it.size <= 4
+type Links = List<(Link, u8)> where it.size <= 12
+
+fn is_blamed(project: Project, cause: Cause, mistake: Mistake, index: Int) -> Bool {
+  match mistake {
+    :unsent_message => cause == :nobody_sends("lost{index}")
+    :loose_blocks => cause is :no_when_block(id) and project.blocks[id].text == "hide"
+    :forever_loop => cause is :endless_loop(id) and project.blocks[id].text == "forever"
+    :early_stop => cause is :stopped(id) and project.blocks[id].text.starts_with("stop")
+    :unset_variable => cause == :never_set("y{index}")
+    :wrong_number => cause == :wrong_values("x{index}")
+    :empty_test => cause is :fixed_test(id) and project.blocks[id].text == "if <> then"
+    :word_for_number => cause is :fixed_test(id) and project.blocks[id].text.contains("[x{index}]")
+    :message_circle | :value_circle => cause is :circle(_)
+  }
+}
+
+// Mends the mistakes one at a time. Each that's left has to be one thing to fix, with all that's
+// stuck in its sprite and nothing from another.
+fn expect_one_thing_each(mistakes: [Mistake], links: [(Link, u8)], seed: Int) {
+  var plan = Plan(mistakes, links)
+  for mended in 0..=mistakes.size {
+    project = project_of(plan.text(seed))
+    analysis = analyze(project)
+    troubles = find_stuck(project, analysis)
+    expect troubles.size == mistakes.size - mended
+    for index in mended..mistakes.size {
+      expect troubles.any(
+        (cause, trouble) => is_blamed(project, cause, mistakes[index], index)
+          and trouble.symptoms.all(
+            symptom => symptom is :never_starts(id) | :never_ends(id) | :never_runs(id)
+              and sprite_of(project, id) == index
+          )
+      )
+    }
+
+    for id, block in project.blocks {
+      if block.text == "show" {
+        expect analysis.can_run(id) == (sprite_of(project, id) < mended)
+      }
+    }
+
+    if mended < mistakes.size { plan.mend(mended) }
+  }
+}
+
+fn sprite_of(project: Project, id: BlockId) -> Int {
+  project.blocks[id].sprite?.to_int() else panic("each sprite is named by a number")
+}
+
+test "each kind of mistake is traced through each pair of links" {
+  set_time_limit(120s)
+  expect_one_thing_each([each(Mistake.all)], [(each(Link.all), 0), (each(Link.all), 1)], 0)
+}
+
+test "each mistake is one thing to fix, until it's mended" (
+  mistakes: Mistakes,
+  links: Links,
+  seed: u8,
+) {
+  expect_one_thing_each(mistakes, links, seed)
 }
