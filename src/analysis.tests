@@ -23,6 +23,9 @@ test "a block after an endless loop isn't a sender" {
   blocker = each(
     "forever; end",
     "repeat (2); forever; end; end",
+    "set [a v] to (2); repeat (a); forever; end; end",
+    "repeat (Infinity); end",
+    "set [a v] to (Infinity); repeat (a); end",
     "repeat until <(a) = (1)>; end",
     "stop [this script v]",
     "if <mouse down?> then; forever; end; else; stop [all v]; end",
@@ -31,7 +34,9 @@ test "a block after an endless loop isn't a sender" {
 }
 
 test "an endless loop that can be skipped holds nothing up" {
-  expect can_show(each("if <mouse down?> then", "repeat (0)") + "; forever; end; end; show")
+  expect can_show(
+    each("if <mouse down?> then", "repeat (0)", "repeat (a)") + "; forever; end; end; show"
+  )
 }
 
 test "scripts and values grow together" {

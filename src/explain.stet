@@ -92,18 +92,19 @@ fn nobody_sends(project: Project, key: Str) -> Explanation {
 
 fn endless_loop(project: Project, id: BlockId, trouble: Trouble) -> Explanation {
   script = project.blocks[id].script
+  kind = if project.blocks[id].action is :forever { "forever" } else { "repeat (Infinity)" }
   if trouble.symptoms.any(
     symptom => symptom is :never_runs(held) and project.blocks[held].script == script
   ) {
     return Explanation {
-      headline: `A "forever" loop never ends, so the blocks under it never get a turn.`,
+      headline: "A {quoted(kind)} loop never ends, so the blocks under it never get a turn.",
       blocks: [id],
       advice: "Move those blocks above the loop, or inside it.",
     }
   }
 
   Explanation {
-    headline: `A "forever" loop never ends, but another script is waiting for it to.`,
+    headline: "A {quoted(kind)} loop never ends, but another script is waiting for it to.",
     blocks: [id],
     advice: `Start the loop's script with "broadcast" instead of "broadcast and wait".`,
   }

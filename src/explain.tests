@@ -77,3 +77,6 @@ test "the advice for a loop depends on what it holds up" {
   expect explained("broadcast [a v] and wait; show; when I receive [a v]; forever; end").advice
     .contains("broadcast and wait")
 }
+
+expect explained("repeat (Infinity); end; show").headline
+  .starts_with(`A "repeat (Infinity)" loop never ends`)

@@ -79,12 +79,13 @@ fn Model.follow(edit self, at: Int) {
       if target == at and goes_on or target != at and jumps { @found.waits_ended.add(at) }
     }
     :jump(target) => return @go(at, target)
+    :repeat(count, target) => if @values(at, count).any(laps => laps.value < 1) { @go(at, target) }
     :stop_script => return @go(at, @steps.size)
     :stop_others => for other in 0..@steps.size {
       if @is_top(other) and other != @script_of(at) { @found.scripts_ended.add(other) }
     }
     :stop_all => return
-    :nothing | :on_flag | :on_click | :on_message(_) => {}
+    :nothing | :repeat_end(_) | :on_flag | :on_click | :on_message(_) => {}
   }
 
   if goes_on { @go(at, at + 1) }

@@ -20,6 +20,8 @@ pub type Step =
   | change(Int, Term)
   | jump_unless(Question, Int)
   | jump(Int)
+  | repeat(Term, Int)  // It jumps if the count is below 1.
+  | repeat_end(top: Int)
   | stop_script
   | stop_others
   | stop_all
@@ -82,12 +84,13 @@ fn Game.add_blocks(edit self, depth: Int) {
 fn Game.add_control(edit self, depth: Int) {
   top = @steps.size
   (asked, question) = @question(2)
+  (written, count) = @term()
   kind = @rng.below(4)
   @add(
     match kind {
       0 => "forever"
       1 => "repeat until {asked}"
-      2 => "repeat (1)"
+      2 => "repeat {written}"
       else => "if {asked} then"
     },
     :nothing,
@@ -101,8 +104,9 @@ fn Game.add_control(edit self, depth: Int) {
     @steps[middle] = :jump(@steps.size)
   }
 
-  @add("end", if kind <= 1 { :jump(top) } else { :nothing })
+  @add("end", if kind <= 1 { :jump(top) } else if kind == 2 { :repeat_end(top) } else { :nothing })
   if kind == 1 { @steps[top] = :jump_unless(:opposite(question), @steps.size) }
+  if kind == 2 { @steps[top] = :repeat(count, @steps.size) }
 }
 
 fn Game.add_body(edit self, depth: Int) {
@@ -145,7 +149,13 @@ fn Game.question(edit self, depth: Int) -> (Text, Question) {
 }
 
 // One run of a script. `awaited` holds the ids of the runs that its broadcast is waiting for.
-data Run { id: Int, script: Int, at: Int, awaited: List<Int>? = none }
+data Run {
+  id: Int,
+  script: Int,
+  at: Int,
+  awaited: List<Int>? = none,
+  laps_left: Map<Int, Int> = Map(),
+}
 
 pub data Play {
   rng: Rng,
@@ -217,6 +227,15 @@ fn Play.step(edit self, steps: [Step], turn: Int) {
       if is_true == (target == run.at) { @lines_passed.add(run.at + 1) }
     }
     :jump(target) => @runs[turn].at = target
+    :repeat(count, target) => {
+      laps = @value(count)
+      @runs[turn].laps_left[run.at] = laps
+      if laps < 1 { @runs[turn].at = target }
+    }
+    :repeat_end(top) => {
+      @runs[turn].laps_left[top] -= 1
+      if @runs[turn].laps_left[top] > 0 { @runs[turn].at = top + 1 }
+    }
     :stop_script => @runs.retain(other => other.id != run.id)
     :stop_others => @runs.retain(other => other.id == run.id)
     :stop_all => @runs.clear()

@@ -55,7 +55,7 @@ fn running(project: Project, candidates: Candidates, id: BlockId) -> List<Rule> 
   claim has_start_rules(project.blocks[id], id, result)
   claim has_send_rule(project.blocks[id], id, result)
 
-  reaching(project, id) + finishing(project, id) + sending(project, candidates, id)
+  reaching(project, id) + finishing(project, candidates, id) + sending(project, candidates, id)
 }
 
 // One block's rules about what variables can hold, and how tests can come out.
@@ -98,7 +98,7 @@ fn entering(project: Project, parent: BlockId, is_first_part: Bool) -> List<Fact
   }
 }
 
-fn finishing(project: Project, id: BlockId) -> List<Rule> {
+fn finishing(project: Project, candidates: Candidates, id: BlockId) -> List<Rule> {
   claim are_fair(project, result)
 
   match project.blocks[id].action {
@@ -108,7 +108,9 @@ fn finishing(project: Project, id: BlockId) -> List<Rule> {
       rule(:finished(id), [:reached(id), :outcome(id, condition, true)]),
     ]
     :branch(_) => [finishing_part(project, id, true), finishing_part(project, id, false)]
-    :repeat(:given(count)) if count.repeats_at_least_once() => [finishing_part(project, id, true)]
+    :repeat(count) => sources(project, candidates, id, count)
+      .filter(source => not source.value.repeats_endlessly())
+      .map(source => finishing_repeat(project, id, source))
     else => [rule(:finished(id), [:reached(id)])]
   }
 }
@@ -118,6 +120,15 @@ fn finishing_part(project: Project, id: BlockId, is_first_part: Bool) -> Rule {
   last = if is_first_part { block.last_inside } else { block.last_in_else }
   if last is some(inner) { return rule(:finished(id), [:finished(inner)]) }
   rule(:finished(id), entering(project, id, is_first_part))
+}
+
+fn finishing_repeat(project: Project, id: BlockId, count: Source) -> Rule {
+  var needs = [Fact.reached(id)] + count.needs
+  if count.value.repeats_at_least_once() and project.blocks[id].last_inside is some(last) {
+    needs.push(:finished(last))
+  }
+
+  rule(:finished(id), needs)
 }
 
 fn sending(project: Project, candidates: Candidates, id: BlockId) -> List<Rule> {

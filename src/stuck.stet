@@ -110,7 +110,7 @@ fn cause_of(project: Project, analysis: Analysis, root: Root) -> Cause {
       :start(:message(name)) => :nobody_sends(message_key(name))
       else => :no_when_block(id)
     }
-    :lone(:finished(id)) => if project.blocks[id].action is :forever {
+    :lone(:finished(id)) => if project.blocks[id].action is :forever | :repeat(_) {
       :endless_loop(id)
     } else {
       :stopped(id)

@@ -67,6 +67,8 @@ pub fn Value.changed_by(self, amount: Value) -> Value {
 // Whether `repeat` with this count is sure to run its blocks. The count is rounded.
 pub fn Value.repeats_at_least_once(self) -> Bool { @range_as_number().low >= 0.5 }
 
+pub fn Value.repeats_endlessly(self) -> Bool { @range_as_number().low == F64.infinity() }
+
 // Whether the test `left comparison right` can come out as `outcome`.
 pub fn can_compare(left: Value, comparison: Comparison, right: Value, outcome: Bool) -> Bool {
   Comparison.all.any(order => (order == comparison) == outcome and can_order(left, order, right))
