@@ -5,7 +5,7 @@ import ./expressions { Condition, Input }
 import ./guarantees { are_fair, has_send_rule, has_start_rules }
 import ./project { BlockId, Project, message_key }
 import ./solver
-import ./values { Value }
+import ./values { Direction, Value }
 
 part broadcast_waits
 
@@ -17,9 +17,16 @@ pub type Fact =
   | cloned
   | sent(key: Text?)  // With no key, it could be any message.
   | assigned(variable: Text, value: Value)
+  | changed(Change)
   | starts_unset(script: BlockId, variable: Text)  // It starts before anything sets the variable.
   | sent_unset(key: Text?, variable: Text)
   | outcome(at: BlockId, condition: Condition, is_true: Bool)
+
+// What a `change` block does. Many blocks do the same, and so share its rules.
+pub data Change { variable: Text, from: Pool, direction: Direction }
+
+// Values that don't depend on which block reads them.
+pub type Pool = just(Value) | assigned_to(variable: Text)
 
 pub type Rule = solver.Rule<Fact>
 
@@ -34,9 +41,9 @@ pub fn rules_of(project: Project) -> List<Rule> {
     has_start_rules(block, id, result) and has_send_rule(block, id, result)
   }
 
-  candidates = find_candidates(project)
+  (candidates, assignments) = find_assignments(project)
   variables = read_and_assigned(project, candidates)
-  var rules = ending_scripts(project) + finishing_broadcasts(project, candidates)
+  var rules = assignments + ending_scripts(project) + finishing_broadcasts(project, candidates)
   for id in 0..project.blocks.size {
     // No rule skips what has to come first, and no block that is done lacks its rules.
     invariant are_fair(project, rules)
@@ -58,11 +65,11 @@ fn running(project: Project, candidates: Candidates, id: BlockId) -> List<Rule> 
   reaching(project, id) + finishing(project, candidates, id) + sending(project, candidates, id)
 }
 
-// One block's rules about what variables can hold, and how tests can come out.
+// One block's rules about starting values, and how tests can come out.
 fn valuing(project: Project, candidates: Candidates, id: BlockId, variables: [Text]) -> List<Rule> {
   claim are_fair(project, result)
 
-  var rules = assigning(project, candidates, id)
+  var rules = List<Rule>()
   for variable in variables { rules += leaving_unset(project, candidates, id, variable) }
   if project.blocks[id].condition() is some(condition) {
     rules += testing(project, candidates, id, condition, true)
@@ -152,17 +159,26 @@ fn assigning(project: Project, candidates: Candidates, id: BlockId) -> List<Rule
       .map(source => rule(:assigned(variable, source.value), [Fact.reached(id)] + source.needs))
     :change(variable, input) => {
       amounts = sources(project, candidates, id, input)
-      sources(project, candidates, id, :variable(variable)).flat_map(
-        start => amounts.map(
+      supplies(project, candidates, id, :variable(variable)).flat_map(
+        from => amounts.map(
           amount => rule(
-            :assigned(variable, start.value.changed_by(amount.value)),
-            [Fact.reached(id)] + copy start.needs + amount.needs,
+            :changed(Change { variable, from: from.pool, direction: amount.value.direction() }),
+            [Fact.reached(id)] + copy from.needs + amount.needs,
           )
         )
       )
     }
     else => []
   }
+}
+
+fn changing(candidates: Candidates, change: Change) -> List<Rule> {
+  contents(candidates, change.from).map(
+    from => rule(
+      :assigned(change.variable, from.value.moved(change.direction)),
+      [Fact.changed(change)] + from.needs,
+    )
+  )
 }
 
 // A starting value only matters to the scripts that can start before it has been replaced.
@@ -240,45 +256,91 @@ fn testing(
 // A value that a slot can hold, once its needs are met.
 data Source { value: Value, needs: List<Fact> = [] }
 
+// A pool that a slot can draw on, once its needs are met.
+data Supply { pool: Pool, needs: List<Fact> = [] }
+
 fn sources(project: Project, candidates: Candidates, id: BlockId, input: Input) -> List<Source> {
+  supplies(project, candidates, id, input)
+    .flat_map(supply => contents(candidates, supply.pool)
+      .map(source => Source { value: source.value, needs: copy supply.needs + source.needs }))
+}
+
+fn supplies(project: Project, candidates: Candidates, id: BlockId, input: Input) -> List<Supply> {
   match input {
-    :given(value) => [Source { value }]
+    :given(value) => [Supply { pool: :just(value) }]
     :variable(name) => {
-      var found = List<Source>()
       start = project.starting_value(name)
+      assigned = Supply { pool: :assigned_to(name) }
 
       // A slider can be moved again after it's set.
       if start is :anything or not candidates.has(name) {
-        found.push(Source { value: start })
-      } else if not project.is_set_before(id, name) {
-        found.push(Source { value: start, needs: [:starts_unset(project.blocks[id].script, name)] })
+        [Supply { pool: :just(start) }, assigned]
+      } else if project.is_set_before(id, name) {
+        [assigned]
+      } else {
+        [
+          Supply { pool: :just(start), needs: [:starts_unset(project.blocks[id].script, name)] },
+          assigned,
+        ]
       }
-
-      if candidates.get(name) is some(assigned) {
-        found += assigned.map(value => Source { value, needs: [:assigned(name, value)] })
-      }
-
-      found
     }
   }
 }
 
-fn find_candidates(project: Project) -> Candidates {
-  var candidates: Candidates = Map(), has_grown = true
+fn contents(candidates: Candidates, pool: Pool) -> List<Source> {
+  match pool {
+    :just(value) => [Source { value }]
+    :assigned_to(name) => {
+      assigned = candidates.get(name) else return []
+      assigned.map(value => Source { value, needs: [:assigned(name, value)] })
+    }
+  }
+}
+
+// The rules for `set` and `change` both read candidates and give them, so they're made again until
+// they give no new one.
+fn find_assignments(project: Project) -> (Candidates, List<Rule>) {
+  var candidates: Candidates = Map()
   for block in project.blocks {
     if block.written_variable() is some(name) { candidates[name] = Set() }
   }
 
-  while has_grown {
-    has_grown = false
+  loop {
+    var rules = List<Rule>(), has_grown = false
     for id in 0..project.blocks.size {
-      for assignment in assigning(project, candidates, id) {
-        if assignment.gives is :assigned(name, value) and candidates[name].add(value) {
-          has_grown = true
-        }
-      }
+      found = assigning(project, candidates, id)
+      if add_candidates(edit candidates, found) { has_grown = true }
+      rules += found
+    }
+
+    for change in changes_given(rules) {
+      found = changing(candidates, change)
+      if add_candidates(edit candidates, found) { has_grown = true }
+      rules += found
+    }
+
+    if not has_grown { return (candidates, rules) }
+  }
+}
+
+// Returns whether any value was new.
+fn add_candidates(edit candidates: Candidates, rules: [Rule]) -> Bool {
+  var has_grown = false
+  for assignment in rules {
+    if assignment.gives is :assigned(name, value) and not candidates[name].has(value) {
+      candidates[name].add(value)
+      has_grown = true
     }
   }
 
-  candidates
+  has_grown
+}
+
+fn changes_given(rules: [Rule]) -> List<Change> {
+  var changes = Set<Change>()
+  for assignment in rules {
+    if assignment.gives is :changed(change) { changes.add(change) }
+  }
+
+  changes.keys()
 }

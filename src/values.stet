@@ -53,16 +53,26 @@ pub fn random_between(first: Value, second: Value) -> Value {
   covering(min(a.low, b.low), max(a.high, b.high))
 }
 
-// What this value can become when it's changed by `amount` any number of times. The ends of the
-// range never move a step at a time, so repeating this soon stops giving new values.
-pub fn Value.changed_by(self, amount: Value) -> Value {
+// All that matters about the amount in a `change`.
+pub data Direction { can_fall: Bool, can_rise: Bool }
+
+pub fn Value.direction(self) -> Direction {
+  step = @range_as_number()
+  Direction { can_fall: step.low < 0.0, can_rise: step.high > 0.0 }
+}
+
+// The ends of the range never move a step at a time, so repeating this soon stops giving new
+// values.
+pub fn Value.moved(self, direction: Direction) -> Value {
   start = @range_as_number()
-  step = amount.range_as_number()
   covering(
-    if step.low < 0.0 { -F64.infinity() } else { start.low },
-    if step.high > 0.0 { F64.infinity() } else { start.high },
+    if direction.can_fall { -F64.infinity() } else { start.low },
+    if direction.can_rise { F64.infinity() } else { start.high },
   )
 }
+
+// What this value can become when it's changed by `amount` any number of times.
+pub fn Value.changed_by(self, amount: Value) -> Value { @moved(amount.direction()) }
 
 // Whether `repeat` with this count is sure to run its blocks. The count is rounded.
 pub fn Value.repeats_at_least_once(self) -> Bool { @range_as_number().low >= 0.5 }
