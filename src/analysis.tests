@@ -95,6 +95,16 @@ test "broadcast and wait goes on only when its scripts can end" {
   expect can_show("create clone of [myself v]; when this sprite clicked; {endless}")
 }
 
+test "blocks that change and compare the same variables share their rules" {
+  scripts = List.filled_by(40, i => """
+    when this sprite clicked; set [a v] to ({i}); set [b v] to (-{i})
+    change [a v] by (b); change [b v] by (1); wait until <(a) = (b)>
+    """)
+  analysis = analyze(project_of(scripts.join(";")))
+  pairs = analysis.assigned["a"].size * analysis.assigned["b"].size
+  expect analysis.rules.size < 2 * pairs
+}
+
 test "whatever happens in play was found to be possible" {
   set_time_limit(120s)
   for seed in 0..2000 {

@@ -39,7 +39,7 @@ pub fn explain(
     :never_set(variable) => never_set(project, variable, trouble.unmet)
     :wrong_values(variable) => wrong_values(project, analysis, variable, trouble.unmet)
     :fixed_test(id) => fixed_test(project, id, trouble.unmet)
-    :circle(facts) => circle(project, facts)
+    :circle(facts) => circle(project, facts.filter(fact => fact is not :compares(_)))
   }
 
   Explanation { ..explanation, effects: trouble.symptoms.map(symptom => effect(project, symptom)) }

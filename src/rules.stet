@@ -5,7 +5,7 @@ import ./expressions { Condition, Input }
 import ./guarantees { are_fair, has_send_rule, has_start_rules }
 import ./project { BlockId, Project, message_key }
 import ./solver
-import ./values { Direction, Value }
+import ./values { Comparison, Direction, Value }
 
 part broadcast_waits
 
@@ -21,9 +21,13 @@ pub type Fact =
   | starts_unset(script: BlockId, variable: Text)  // It starts before anything sets the variable.
   | sent_unset(key: Text?, variable: Text)
   | outcome(at: BlockId, condition: Condition, is_true: Bool)
+  | compares(Question)
 
 // What a `change` block does. Many blocks do the same, and so share its rules.
 pub data Change { variable: Text, from: Pool, direction: Direction }
+
+// What a test asks of its two sides. Its rules are shared in the same way.
+pub data Question { left: Pool, comparison: Comparison, right: Pool, is_true: Bool }
 
 // Values that don't depend on which block reads them.
 pub type Pool = just(Value) | assigned_to(variable: Text)
@@ -53,6 +57,7 @@ pub fn rules_of(project: Project) -> List<Rule> {
     rules += running(project, candidates, id) + valuing(project, candidates, id, variables)
   }
 
+  for question in questions_asked(rules) { rules += comparing(candidates, question) }
   rules
 }
 
@@ -73,7 +78,11 @@ fn valuing(project: Project, candidates: Candidates, id: BlockId, variables: [Te
   for variable in variables { rules += leaving_unset(project, candidates, id, variable) }
   if project.blocks[id].condition() is some(condition) {
     rules += testing(project, candidates, id, condition, true)
-    rules += testing(project, candidates, id, condition, false)
+
+    // Nothing comes of a wait's test being false.
+    if project.blocks[id].action is not :wait_until(_) {
+      rules += testing(project, candidates, id, condition, false)
+    }
   }
 
   rules
@@ -243,14 +252,39 @@ fn testing(
         + own
     }
     :compare(test) => {
-      rights = sources(project, candidates, id, test.right)
-      sources(project, candidates, id, test.left).flat_map(
-        left => rights
-          .filter(right => values.can_compare(left.value, test.comparison, right.value, is_true))
-          .map(right => rule(outcome, copy left.needs + right.needs))
-      )
+      rights = supplies(project, candidates, id, test.right)
+      supplies(project, candidates, id, test.left).flat_map(left => rights.map(right => {
+        question = Question {
+          left: left.pool,
+          comparison: test.comparison,
+          right: right.pool,
+          is_true,
+        }
+
+        rule(outcome, copy left.needs + right.needs + [Fact.compares(question)])
+      }))
     }
   }
+}
+
+fn questions_asked(rules: [Rule]) -> List<Question> {
+  var questions = Set<Question>()
+  for asker in rules {
+    if asker.needs.last() is some(:compares(question)) { questions.add(question) }
+  }
+
+  questions.keys()
+}
+
+fn comparing(candidates: Candidates, question: Question) -> List<Rule> {
+  rights = contents(candidates, question.right)
+  contents(candidates, question.left).flat_map(
+    left => rights
+      .filter(
+        right => values.can_compare(left.value, question.comparison, right.value, question.is_true)
+      )
+      .map(right => rule(:compares(question), copy left.needs + right.needs))
+  )
 }
 
 // A value that a slot can hold, once its needs are met.

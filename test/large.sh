@@ -28,3 +28,20 @@ relay 3000 > project.txt
 printf 'when I receive [m3000 v]\nbroadcast [m0 v]\n' >> project.txt
 expect_report 1 'I found 1 thing to fix.' 3001
 grep -qF 'waiting for each other' out
+
+# Prints scripts that begin with $2, and that each give two variables values of their own.
+counters() {
+  awk -v count="$1" -v top="$2" 'BEGIN {
+    for (i = 0; i < count; i++) {
+      printf "%s\nset [a v] to (%d)\nset [b v] to (-%d)\n", top, i, i
+      printf "change [a v] by (b)\nchange [b v] by (1)\nwait until <(a) = (b)>\n"
+    }
+  }'
+}
+
+counters 160 'when this sprite clicked' > project.txt
+expect_report 0 'Ka pai! I found nothing to fix.' 0
+
+counters 160 'when I receive [go v]' > project.txt
+printf 'when flag clicked\nwait until <(a) > (b)>\n' >> project.txt
+expect_report 1 'I found 1 thing to fix.' 160
