@@ -3,7 +3,7 @@ import ./analysis { Analysis }
 import ./expressions { Input }
 import ./project { BlockId, Project, message_key }
 import ./races { Race }
-import ./rules { Change, Fact }
+import ./rules { Fact, Update }
 import ./spelling
 import ./stuck { Cause, Symptom, Trouble, Unmet }
 import ./wording { describe_input, describe_values, listed, location, quoted, to_be }
@@ -224,7 +224,7 @@ fn link(project: Project, fact: Fact, needed: Fact) -> Link? {
       block,
       story: "would send a message before {quoted(name)} is set, but is stuck",
     }
-    (:assigned(name, _) | :changed(Change { variable: name, .. }), :reached(block)) => Link {
+    (:updated(Update { variable: name, .. }), :reached(block)) => Link {
       block,
       story: "would change {quoted(name)}, but is stuck",
     }

@@ -47,6 +47,11 @@ test "a circle is told from a block that waits" {
     ]
 }
 
+test "a circle names the first block that would help, be it a set or a change" {
+  blocks = each("change [a v] by (1); set [a v] to (1)", "set [a v] to (1); change [a v] by (1)")
+  expect explained("wait until <(a) = (1)>; {blocks}").blocks == [1, 2]
+}
+
 test "a circle can wait for starting values" {
   text = """
     set [a v] to (1); broadcast [x v]

@@ -17,14 +17,14 @@ pub type Fact =
   | cloned
   | sent(key: Text?)  // With no key, it could be any message.
   | assigned(variable: Text, value: Value)
-  | changed(Change)
+  | updated(Update)
   | starts_unset(script: BlockId, variable: Text)  // It starts before anything sets the variable.
   | sent_unset(key: Text?, variable: Text)
   | outcome(at: BlockId, condition: Condition, is_true: Bool)
   | compares(Question)
 
-// What a `change` block does. Many blocks do the same, and so share its rules.
-pub data Change { variable: Text, from: Pool, direction: Direction }
+// What a `set` does, or with a direction a `change`. Blocks that do the same share its rules.
+pub data Update { variable: Text, from: Pool, direction: Direction? = none }
 
 // What a test asks of its two sides. Its rules are shared in the same way.
 pub data Question { left: Pool, comparison: Comparison, right: Pool, is_true: Bool }
@@ -160,18 +160,19 @@ fn key_of(message: Value) -> Text? {
   if message is :exactly(name) { message_key(name) } else { none }
 }
 
-fn assigning(project: Project, candidates: Candidates, id: BlockId) -> List<Rule> {
+fn updating(project: Project, candidates: Candidates, id: BlockId) -> List<Rule> {
   claim are_fair(project, result)
 
   match project.blocks[id].action {
-    :set(variable, input) => sources(project, candidates, id, input)
-      .map(source => rule(:assigned(variable, source.value), [Fact.reached(id)] + source.needs))
+    :set(variable, input) => supplies(project, candidates, id, input).map(
+      from => rule(:updated(Update { variable, from: from.pool }), [Fact.reached(id)] + from.needs)
+    )
     :change(variable, input) => {
       amounts = sources(project, candidates, id, input)
       supplies(project, candidates, id, :variable(variable)).flat_map(
         from => amounts.map(
           amount => rule(
-            :changed(Change { variable, from: from.pool, direction: amount.value.direction() }),
+            :updated(Update { variable, from: from.pool, direction: amount.value.direction() }),
             [Fact.reached(id)] + copy from.needs + amount.needs,
           )
         )
@@ -181,13 +182,16 @@ fn assigning(project: Project, candidates: Candidates, id: BlockId) -> List<Rule
   }
 }
 
-fn changing(candidates: Candidates, change: Change) -> List<Rule> {
-  contents(candidates, change.from).map(
-    from => rule(
-      :assigned(change.variable, from.value.moved(change.direction)),
-      [Fact.changed(change)] + from.needs,
-    )
-  )
+fn assigning(candidates: Candidates, update: Update) -> List<Rule> {
+  contents(candidates, update.from).map(from => {
+    value = if update.direction is some(direction) {
+      from.value.moved(direction)
+    } else {
+      from.value
+    }
+
+    rule(:assigned(update.variable, value), [Fact.updated(update)] + from.needs)
+  })
 }
 
 // A starting value only matters to the scripts that can start before it has been replaced.
@@ -341,16 +345,11 @@ fn find_assignments(project: Project) -> (Candidates, List<Rule>) {
 
   loop {
     var rules = List<Rule>(), has_grown = false
-    for id in 0..project.blocks.size {
-      found = assigning(project, candidates, id)
+    for id in 0..project.blocks.size { rules += updating(project, candidates, id) }
+    for update in updates_made(rules) {
+      found = assigning(candidates, update)
       if add_candidates(edit candidates, found) { has_grown = true }
-      rules += found
-    }
-
-    for change in changes_given(rules) {
-      found = changing(candidates, change)
-      if add_candidates(edit candidates, found) { has_grown = true }
-      rules += found
+      if not has_grown { rules += found }
     }
 
     if not has_grown { return (candidates, rules) }
@@ -370,11 +369,11 @@ fn add_candidates(edit candidates: Candidates, rules: [Rule]) -> Bool {
   has_grown
 }
 
-fn changes_given(rules: [Rule]) -> List<Change> {
-  var changes = Set<Change>()
-  for assignment in rules {
-    if assignment.gives is :changed(change) { changes.add(change) }
+fn updates_made(rules: [Rule]) -> List<Update> {
+  var updates = Set<Update>()
+  for maker in rules {
+    if maker.gives is :updated(update) { updates.add(update) }
   }
 
-  changes.keys()
+  updates.keys()
 }

@@ -56,6 +56,12 @@ test "scripts that wait for each other are one circle" {
   expect causes(text) is [:circle(_)]
 }
 
+test "a stuck change isn't blamed if one like it can run" {
+  circle = "change [a v] by (1); wait until <(a) = (-1)>; set [a v] to (-1)"
+  expect causes("{circle}; when I receive [go v]; change [a v] by (2)")
+    is [:circle(_), :nobody_sends(_)]
+}
+
 test "a loop with a way out isn't blamed for a wait" {
   waiter = "broadcast [go v] and wait; when I receive [go v]"
   expect causes("{waiter}; forever; end") == [:endless_loop(3)]
