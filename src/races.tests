@@ -107,3 +107,41 @@ test "two short scripts race when their order changes what happens" {
     }
   }
 }
+
+// Message 0 stands for the green flag, and is never sent.
+data Relay { hears: Int, sends: Int }
+
+// Runs the ready scripts in every order, and returns the orders in which each first runs.
+fn orders(scripts: [Relay], done: [Int]) -> List<List<Int>> {
+  var found = List<List<Int>>()
+  for next, script in scripts {
+    is_ready = script.hears == 0 or done.any(earlier => scripts[earlier].sends == script.hears)
+    if is_ready and not done.has(next) { found += orders(scripts, done + [next]) }
+  }
+
+  if found.is_empty() { [done] } else { found }
+}
+
+test "a set and a use race just when messages let them go in either order" {
+  set_time_limit(120s)
+  scripts = List.filled_by(4, _ => Relay { hears: each(0..3), sends: each(0..3) })
+  var text = ""
+  for index, script in scripts {
+    text += if script.hears == 0 {
+      "when flag clicked;"
+    } else {
+      "when I receive [{script.hears} v];"
+    }
+
+    if script.sends != 0 { text += "broadcast [{script.sends} v];" }
+    text += ["set [a v] to (1);", "say (a);", "show;", "hide;"][index]
+  }
+
+  winners = Set.of(
+    orders(scripts, [])
+      .filter(order => order.has(0) and order.has(1))
+      .filter_map(order => order.first_where(script => script < 2))
+  )
+  project = project_of(text)
+  expect find_races(project, analyze(project)).has("a") == (winners.size == 2)
+}
