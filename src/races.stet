@@ -29,9 +29,10 @@ pub fn find_races(project: Project, analysis: Analysis) -> Map<Text, Race> {
     for step in scripts.flat_map(script => openings[script]) {
       for variable in variables_relied_on(project, step) {
         rivals = setters.get(variable) else continue
+        risks = risks_of(project, analysis, step, variable)
         rival = rivals.first_where(
           setter => launch.can_swap(setter.script, project.blocks[step.block].script)
-            and is_misled(project, analysis, step, setter)
+            and is_misled(project, analysis, step, setter, risks)
         ) else continue
         edit race = races.get_or_insert(variable, Race {})
         race.setters.add(rival.step.block)
@@ -84,33 +85,60 @@ fn variables_relied_on(project: Project, step: Step) -> List<Text> {
     .filter(variable => not project.is_set_before(step.block, variable))
 }
 
+// With this old value in the variable, a test has this chance of an outcome that's acted on.
+data Risk { stale: Value, outcome: Bool, chance: Chance }
+
+fn risks_of(project: Project, analysis: Analysis, step: Step, variable: Str) -> List<Risk> {
+  condition = project.blocks[step.block].condition() else return []
+  var held = values_read(project, analysis, step.block), risks = List<Risk>()
+  for stale in analysis.values_at(project, step.block, variable) {
+    held[variable] = [stale]
+    for outcome in outcomes_acted_on(project, step) {
+      risks.push(Risk { stale, outcome, chance: chance_of(condition, outcome, held) })
+    }
+  }
+
+  risks
+}
+
+fn values_read(project: Project, analysis: Analysis, id: BlockId) -> Map<Text, List<Value>> {
+  Map.of(project.blocks[id].reads, name => (name, analysis.values_at(project, id, name)))
+}
+
 // Whether it matters if this step comes before the setter. The variable then holds an old value,
 // which may be left from the last game.
-fn is_misled(project: Project, analysis: Analysis, step: Step, setter: Setter) -> Bool {
+fn is_misled(
+  project: Project,
+  analysis: Analysis,
+  step: Step,
+  setter: Setter,
+  risks: [Risk],
+) -> Bool {
   block = project.blocks[step.block]
-  stale_values = analysis.values_at(project, step.block, setter.variable)
-    .filter(stale => values.can_compare(stale, :equal, known(setter.leaves), false))
   condition = block.condition() else {
     // A loop gets the right value the next time round, but a change that's overwritten is lost.
     if block.action is :change(name, _) and name == setter.variable { return true }
-    return step.context != :in_loop and not stale_values.is_empty()
+    return step.context != :in_loop
+      and analysis.values_at(project, step.block, setter.variable)
+        .any(stale => setter.replaces(stale))
   }
 
-  var held = Map.of(block.reads, name => (name, analysis.values_at(project, step.block, name)))
-  for outcome in outcomes_acted_on(project, step) {
-    held[setter.variable] = match setter.leaves {
-      :given(value) => [value]
-      :variable(name) => analysis.values_at(project, setter.step.block, name)
-    }
+  var held = values_read(project, analysis, step.block)
+  held[setter.variable] = match setter.leaves {
+    :given(value) => [value]
+    :variable(name) => analysis.values_at(project, setter.step.block, name)
+  }
 
+  outcomes_acted_on(project, step).any(outcome => {
     once_set = chance_of(condition, outcome, held)
-    for stale in stale_values {
-      held[setter.variable] = [stale]
-      if chance_of(condition, outcome, held) > once_set { return true }
-    }
-  }
+    risks.any(
+      risk => risk.outcome == outcome and risk.chance > once_set and setter.replaces(risk.stale)
+    )
+  })
+}
 
-  false
+fn Setter.replaces(self, stale: Value) -> Bool {
+  values.can_compare(stale, :equal, known(@leaves), false)
 }
 
 // A test that's tried again does no harm by coming out the way that does nothing.

@@ -45,3 +45,7 @@ expect_report 0 'Ka pai! I found nothing to fix.' 0
 counters 160 'when I receive [go v]' > project.txt
 printf 'when flag clicked\nwait until <(a) > (b)>\n' >> project.txt
 expect_report 1 'I found 1 thing to fix.' 160
+
+counters 80 'when flag clicked\nif <(a) = (b)> then\nend' > project.txt
+expect_report 1 'I found 2 things to fix.' 0
+grep -qF 'racing to get to "b"' out
