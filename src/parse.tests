@@ -1,3 +1,5 @@
+import ./player { Game }
+
 const nested = """
   sprite Cat  // the hero
   when flag clicked
@@ -72,4 +74,19 @@ test "a line that isn't understood is refused" {
   expect parse(
     "show\nforever\n" + each("", "when flag clicked\nend", "sprite Dog\nend")
   ) fails BadLine { line: 2, mistake: :missing_end, .. }
+}
+
+test "every line is read, or else is the one that's refused" (seed: u16, position: u8) {
+  var lines: List<Text> = Game(seed).text().lines().map(line => copy line)
+  expect parse(lines.join("\n")).blocks.map(block => lines[block.line - 1])
+    == lines.filter(line => line != "else" and line != "end")
+
+  at = Int(position) % (lines.size + 1)
+  lines.insert(at, each("dance", "broadcast go", "show now", "wait until <(a) is (1)>", "say [hi"))
+  expect refused_line(lines.join("\n")) == at + 1
+}
+
+fn refused_line(source: Str) -> Int? {
+  _ = parse(source) catch bad { return bad.line }
+  none
 }
