@@ -7,7 +7,7 @@ import ./project { BlockId, Project, message_key }
 import ./solver
 import ./values { Comparison, Direction, Value }
 
-part broadcast_waits
+part assignments, broadcast_waits, conditions, slots
 
 // Each fact says that something can happen in some run.
 pub type Fact =
@@ -35,9 +35,6 @@ pub type Pool = just(Value) | assigned_to(variable: Text)
 pub type Rule = solver.Rule<Fact>
 
 fn rule(gives: Fact, needs: [Fact]) -> Rule { Rule { gives, needs } }
-
-// Every value that each variable would be assigned if all the blocks ran.
-type Candidates = Map<Text, Set<Value>>
 
 pub fn rules_of(project: Project) -> List<Rule> {
   claim are_fair(project, result)
@@ -160,40 +157,6 @@ fn key_of(message: Value) -> Text? {
   if message is :exactly(name) { message_key(name) } else { none }
 }
 
-fn updating(project: Project, candidates: Candidates, id: BlockId) -> List<Rule> {
-  claim are_fair(project, result)
-
-  match project.blocks[id].action {
-    :set(variable, input) => supplies(project, candidates, id, input).map(
-      from => rule(:updated(Update { variable, from: from.pool }), [Fact.reached(id)] + from.needs)
-    )
-    :change(variable, input) => {
-      amounts = sources(project, candidates, id, input)
-      supplies(project, candidates, id, :variable(variable)).flat_map(
-        from => amounts.map(
-          amount => rule(
-            :updated(Update { variable, from: from.pool, direction: amount.value.direction() }),
-            [Fact.reached(id)] + copy from.needs + amount.needs,
-          )
-        )
-      )
-    }
-    else => []
-  }
-}
-
-fn assigning(candidates: Candidates, update: Update) -> List<Rule> {
-  contents(candidates, update.from).map(from => {
-    value = if update.direction is some(direction) {
-      from.value.moved(direction)
-    } else {
-      from.value
-    }
-
-    rule(:assigned(update.variable, value), [Fact.updated(update)] + from.needs)
-  })
-}
-
 // A starting value only matters to the scripts that can start before it has been replaced.
 fn leaving_unset(
   project: Project,
@@ -225,155 +188,4 @@ fn leaving_unset(
 fn read_and_assigned(project: Project, candidates: Candidates) -> List<Text> {
   read_names = Set.of(project.blocks.flat_map(block => block.used_variables()))
   candidates.keys().filter(name => read_names.has(name))
-}
-
-fn testing(
-  project: Project,
-  candidates: Candidates,
-  id: BlockId,
-  condition: Condition,
-  is_true: Bool,
-) -> List<Rule> {
-  claim are_fair(project, result)
-
-  outcome = Fact.outcome(id, condition, is_true)
-  match condition {
-    :sensed => [rule(outcome, [])]
-    :empty => if is_true { [] } else { [rule(outcome, [])] }
-    :opposite(inner) => testing(project, candidates, id, inner, not is_true)
-      + [rule(outcome, [:outcome(id, inner, not is_true)])]
-    :both(a, b) | :either(a, b) => {
-      parts: List<Fact> = [:outcome(id, a, is_true), :outcome(id, b, is_true)]
-      needs_both = (condition is :both(_, _)) == is_true
-      own: List<Rule> = if needs_both {
-        [rule(outcome, parts)]
-      } else {
-        parts.map(part => rule(outcome, [part]))
-      }
-
-      testing(project, candidates, id, a, is_true)
-        + testing(project, candidates, id, b, is_true)
-        + own
-    }
-    :compare(test) => {
-      rights = supplies(project, candidates, id, test.right)
-      supplies(project, candidates, id, test.left).flat_map(left => rights.map(right => {
-        question = Question {
-          left: left.pool,
-          comparison: test.comparison,
-          right: right.pool,
-          is_true,
-        }
-
-        rule(outcome, copy left.needs + right.needs + [Fact.compares(question)])
-      }))
-    }
-  }
-}
-
-fn questions_asked(rules: [Rule]) -> List<Question> {
-  var questions = Set<Question>()
-  for asker in rules {
-    if asker.needs.last() is some(:compares(question)) { questions.add(question) }
-  }
-
-  questions.keys()
-}
-
-fn comparing(candidates: Candidates, question: Question) -> List<Rule> {
-  rights = contents(candidates, question.right)
-  contents(candidates, question.left).flat_map(
-    left => rights
-      .filter(
-        right => values.can_compare(left.value, question.comparison, right.value, question.is_true)
-      )
-      .map(right => rule(:compares(question), copy left.needs + right.needs))
-  )
-}
-
-// A value that a slot can hold, once its needs are met.
-data Source { value: Value, needs: List<Fact> = [] }
-
-// A pool that a slot can draw on, once its needs are met.
-data Supply { pool: Pool, needs: List<Fact> = [] }
-
-fn sources(project: Project, candidates: Candidates, id: BlockId, input: Input) -> List<Source> {
-  supplies(project, candidates, id, input)
-    .flat_map(supply => contents(candidates, supply.pool)
-      .map(source => Source { value: source.value, needs: copy supply.needs + source.needs }))
-}
-
-fn supplies(project: Project, candidates: Candidates, id: BlockId, input: Input) -> List<Supply> {
-  match input {
-    :given(value) => [Supply { pool: :just(value) }]
-    :variable(name) => {
-      start = project.starting_value(name)
-      assigned = Supply { pool: :assigned_to(name) }
-
-      // A slider can be moved again after it's set.
-      if start is :anything or not candidates.has(name) {
-        [Supply { pool: :just(start) }, assigned]
-      } else if project.is_set_before(id, name) {
-        [assigned]
-      } else {
-        [
-          Supply { pool: :just(start), needs: [:starts_unset(project.blocks[id].script, name)] },
-          assigned,
-        ]
-      }
-    }
-  }
-}
-
-fn contents(candidates: Candidates, pool: Pool) -> List<Source> {
-  match pool {
-    :just(value) => [Source { value }]
-    :assigned_to(name) => {
-      assigned = candidates.get(name) else return []
-      assigned.map(value => Source { value, needs: [:assigned(name, value)] })
-    }
-  }
-}
-
-// The rules for `set` and `change` both read candidates and give them, so they're made again until
-// they give no new one.
-fn find_assignments(project: Project) -> (Candidates, List<Rule>) {
-  var candidates: Candidates = Map()
-  for block in project.blocks {
-    if block.written_variable() is some(name) { candidates[name] = Set() }
-  }
-
-  loop {
-    var rules = List<Rule>(), has_grown = false
-    for id in 0..project.blocks.size { rules += updating(project, candidates, id) }
-    for update in updates_made(rules) {
-      found = assigning(candidates, update)
-      if add_candidates(edit candidates, found) { has_grown = true }
-      if not has_grown { rules += found }
-    }
-
-    if not has_grown { return (candidates, rules) }
-  }
-}
-
-// Returns whether any value was new.
-fn add_candidates(edit candidates: Candidates, rules: [Rule]) -> Bool {
-  var has_grown = false
-  for assignment in rules {
-    if assignment.gives is :assigned(name, value) and not candidates[name].has(value) {
-      candidates[name].add(value)
-      has_grown = true
-    }
-  }
-
-  has_grown
-}
-
-fn updates_made(rules: [Rule]) -> List<Update> {
-  var updates = Set<Update>()
-  for maker in rules {
-    if maker.gives is :updated(update) { updates.add(update) }
-  }
-
-  updates.keys()
 }

@@ -1,0 +1,78 @@
+// The rules for `set` and `change`.
+part of rules
+
+// These rules both read candidates and give them, so they're made again until they give no new one.
+fn find_assignments(project: Project) -> (Candidates, List<Rule>) {
+  var candidates: Candidates = Map()
+  for block in project.blocks {
+    if block.written_variable() is some(name) { candidates[name] = Set() }
+  }
+
+  loop {
+    var rules = List<Rule>(), has_grown = false
+    for id in 0..project.blocks.size { rules += updating(project, candidates, id) }
+    for update in updates_made(rules) {
+      found = assigning(candidates, update)
+      if add_candidates(edit candidates, found) { has_grown = true }
+      if not has_grown { rules += found }
+    }
+
+    if not has_grown { return (candidates, rules) }
+  }
+}
+
+// Returns whether any value was new.
+fn add_candidates(edit candidates: Candidates, rules: [Rule]) -> Bool {
+  var has_grown = false
+  for assignment in rules {
+    if assignment.gives is :assigned(name, value) and not candidates[name].has(value) {
+      candidates[name].add(value)
+      has_grown = true
+    }
+  }
+
+  has_grown
+}
+
+fn updates_made(rules: [Rule]) -> List<Update> {
+  var updates = Set<Update>()
+  for maker in rules {
+    if maker.gives is :updated(update) { updates.add(update) }
+  }
+
+  updates.keys()
+}
+
+fn updating(project: Project, candidates: Candidates, id: BlockId) -> List<Rule> {
+  claim are_fair(project, result)
+
+  match project.blocks[id].action {
+    :set(variable, input) => supplies(project, candidates, id, input).map(
+      from => rule(:updated(Update { variable, from: from.pool }), [Fact.reached(id)] + from.needs)
+    )
+    :change(variable, input) => {
+      amounts = sources(project, candidates, id, input)
+      supplies(project, candidates, id, :variable(variable)).flat_map(
+        from => amounts.map(
+          amount => rule(
+            :updated(Update { variable, from: from.pool, direction: amount.value.direction() }),
+            [Fact.reached(id)] + copy from.needs + amount.needs,
+          )
+        )
+      )
+    }
+    else => []
+  }
+}
+
+fn assigning(candidates: Candidates, update: Update) -> List<Rule> {
+  contents(candidates, update.from).map(from => {
+    value = if update.direction is some(direction) {
+      from.value.moved(direction)
+    } else {
+      from.value
+    }
+
+    rule(:assigned(update.variable, value), [Fact.updated(update)] + from.needs)
+  })
+}

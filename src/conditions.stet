@@ -1,0 +1,66 @@
+// The rules for how a test can come out.
+part of rules
+
+fn testing(
+  project: Project,
+  candidates: Candidates,
+  id: BlockId,
+  condition: Condition,
+  is_true: Bool,
+) -> List<Rule> {
+  claim are_fair(project, result)
+
+  outcome = Fact.outcome(id, condition, is_true)
+  match condition {
+    :sensed => [rule(outcome, [])]
+    :empty => if is_true { [] } else { [rule(outcome, [])] }
+    :opposite(inner) => testing(project, candidates, id, inner, not is_true)
+      + [rule(outcome, [:outcome(id, inner, not is_true)])]
+    :both(a, b) | :either(a, b) => {
+      parts: List<Fact> = [:outcome(id, a, is_true), :outcome(id, b, is_true)]
+      needs_both = (condition is :both(_, _)) == is_true
+      own: List<Rule> = if needs_both {
+        [rule(outcome, parts)]
+      } else {
+        parts.map(part => rule(outcome, [part]))
+      }
+
+      testing(project, candidates, id, a, is_true)
+        + testing(project, candidates, id, b, is_true)
+        + own
+    }
+    :compare(test) => {
+      rights = supplies(project, candidates, id, test.right)
+      supplies(project, candidates, id, test.left).flat_map(left => rights.map(right => {
+        question = Question {
+          left: left.pool,
+          comparison: test.comparison,
+          right: right.pool,
+          is_true,
+        }
+
+        rule(outcome, copy left.needs + right.needs + [Fact.compares(question)])
+      }))
+    }
+  }
+}
+
+fn questions_asked(rules: [Rule]) -> List<Question> {
+  var questions = Set<Question>()
+  for asker in rules {
+    if asker.needs.last() is some(:compares(question)) { questions.add(question) }
+  }
+
+  questions.keys()
+}
+
+fn comparing(candidates: Candidates, question: Question) -> List<Rule> {
+  rights = contents(candidates, question.right)
+  contents(candidates, question.left).flat_map(
+    left => rights
+      .filter(
+        right => values.can_compare(left.value, question.comparison, right.value, question.is_true)
+      )
+      .map(right => rule(:compares(question), copy left.needs + right.needs))
+  )
+}

@@ -1,0 +1,49 @@
+// What a block's slot can hold, and what each of those values needs.
+part of rules
+
+// Every value that each variable would be assigned if all the blocks ran.
+type Candidates = Map<Text, Set<Value>>
+
+// A value that a slot can hold, once its needs are met.
+data Source { value: Value, needs: List<Fact> = [] }
+
+// A pool that a slot can draw on, once its needs are met.
+data Supply { pool: Pool, needs: List<Fact> = [] }
+
+fn sources(project: Project, candidates: Candidates, id: BlockId, input: Input) -> List<Source> {
+  supplies(project, candidates, id, input)
+    .flat_map(supply => contents(candidates, supply.pool)
+      .map(source => Source { value: source.value, needs: copy supply.needs + source.needs }))
+}
+
+fn supplies(project: Project, candidates: Candidates, id: BlockId, input: Input) -> List<Supply> {
+  match input {
+    :given(value) => [Supply { pool: :just(value) }]
+    :variable(name) => {
+      start = project.starting_value(name)
+      assigned = Supply { pool: :assigned_to(name) }
+
+      // A slider can be moved again after it's set.
+      if start is :anything or not candidates.has(name) {
+        [Supply { pool: :just(start) }, assigned]
+      } else if project.is_set_before(id, name) {
+        [assigned]
+      } else {
+        [
+          Supply { pool: :just(start), needs: [:starts_unset(project.blocks[id].script, name)] },
+          assigned,
+        ]
+      }
+    }
+  }
+}
+
+fn contents(candidates: Candidates, pool: Pool) -> List<Source> {
+  match pool {
+    :just(value) => [Source { value }]
+    :assigned_to(name) => {
+      assigned = candidates.get(name) else return []
+      assigned.map(value => Source { value, needs: [:assigned(name, value)] })
+    }
+  }
+}
