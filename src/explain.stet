@@ -23,6 +23,8 @@ pub fn explain(
   cause: Cause,
   trouble: Trouble,
 ) -> Explanation {
+  claim result.effects.size == trouble.symptoms.size
+
   explanation = match cause {
     :nobody_sends(key) => nobody_sends(project, key)
     :no_when_block(id) => Explanation {

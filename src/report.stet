@@ -13,6 +13,11 @@ import ./wording { location }
 const page_width = 80
 
 pub fn things_to_fix(project: Project) -> List<Explanation> {
+  // Each cause is one thing to fix, with a sentence for each symptom. So is each variable's race.
+  spec troubles = find_stuck(project, analyze(project)).values()
+  claim result.size == troubles.size + find_races(project, analyze(project)).size
+  claim every index, trouble in troubles { result[index].effects.size == trouble.symptoms.size }
+
   analysis = analyze(project)
   find_stuck(project, analysis).map((cause, trouble) => explain(project, analysis, cause, trouble))
     + find_races(project, analysis).map((variable, race) => explain_race(project, variable, race))

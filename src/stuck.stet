@@ -7,6 +7,8 @@ import ./rules { Fact }
 import ./tracing { Root }
 import ./values { Value }
 
+part listing
+
 pub type Symptom =
   | never_starts(BlockId)
   | never_ends(BlockId)
@@ -30,18 +32,50 @@ pub data Trouble { symptoms: List<Symptom> = [], unmet: List<Unmet> = [] }
 
 // The causes are in the order of their first symptoms.
 pub fn find_stuck(project: Project, analysis: Analysis) -> Map<Cause, Trouble> {
+  // Nothing that's stuck is lost or told twice, and nothing that can happen is called stuck.
+  claim every symptom: Symptom {
+    if must_be_listed(project, analysis, symptom) { times_listed(result, symptom) == 1 }
+  }
+
+  claim every symptom: Symptom {
+    times_listed(result, symptom) <= if is_stuck(project, analysis, symptom) { 1 } else { 0 }
+  }
+
   symptoms = find_symptoms(project, analysis)
   (roots, root_indexes) =
     tracing.roots_of(project, analysis, symptoms.map(symptom => missing_fact(symptom)))
-  causes = roots.map(root => cause_of(project, analysis, root))
+  diagnoses = roots.map(root => Diagnosis {
+    cause: cause_of(project, analysis, root),
+    unmet: unmet_test(root),
+  })
+
+  gather(symptoms, diagnoses, root_indexes)
+}
+
+// What's wrong at one root.
+data Diagnosis { cause: Cause, unmet: Unmet? }
+
+fn unmet_test(root: Root) -> Unmet? {
+  :lone(:outcome(at, :compare(test), is_true)) = root else return none
+  Unmet { at, test, is_true }
+}
+
+// `roots` has the index of each symptom's diagnosis.
+fn gather(symptoms: [Symptom], diagnoses: [Diagnosis], roots: [Int]) -> Map<Cause, Trouble> {
+  // Each symptom goes under its own cause and no other, so those with one cause are together.
+  claim every index, symptom in symptoms {
+    result.get(diagnoses[roots[index]].cause) is some(trouble) and trouble.symptoms.has(symptom)
+  }
+
+  claim every symptom: Symptom { times_listed(result, symptom) == symptoms.count_of(symptom) }
+  claim every _, trouble in result { not trouble.symptoms.is_empty() }
+
   var troubles = Map<Cause, Trouble>()
   for index, symptom in symptoms {
-    root = root_indexes[index]
-    edit trouble = troubles.get_or_insert(causes[root], Trouble {})
+    diagnosis = diagnoses[roots[index]]
+    edit trouble = troubles.get_or_insert(diagnosis.cause, Trouble {})
     trouble.symptoms.push(symptom)
-    if roots[root] is :lone(:outcome(at, :compare(test), is_true)) {
-      trouble.unmet.push_unique(Unmet { at, test, is_true })
-    }
+    if diagnosis.unmet is some(unmet) { trouble.unmet.push_unique(unmet) }
   }
 
   troubles
@@ -52,9 +86,28 @@ fn find_symptoms(project: Project, analysis: Analysis) -> List<Symptom> {
     result.has(:never_starts(id)) == (block.place is :top and not analysis.can_run(id))
   }
 
+  claim every symptom: Symptom {
+    if must_be_listed(project, analysis, symptom) { result.count_of(symptom) == 1 }
+  }
+
+  claim every symptom: Symptom {
+    result.count_of(symptom) <= if is_stuck(project, analysis, symptom) { 1 } else { 0 }
+  }
+
   game_ending = game_ending_broadcasts(project, analysis)
   var symptoms = List<Symptom>()
   for id, block in project.blocks {
+    invariant every symptom: Symptom {
+      if symptom.block() < id and must_be_listed(project, analysis, symptom) {
+        symptoms.count_of(symptom) == 1
+      }
+    }
+
+    invariant every symptom: Symptom {
+      symptoms.count_of(symptom)
+        <= if symptom.block() < id and is_stuck(project, analysis, symptom) { 1 } else { 0 }
+    }
+
     if analysis.can_run(id) {
       is_wait = block.action is :wait_until(_) | :repeat_until(_) | :broadcast(_, true)
       if is_wait and not analysis.can_finish(id) and not game_ending.has(id) {
@@ -72,8 +125,12 @@ fn find_symptoms(project: Project, analysis: Analysis) -> List<Symptom> {
 
 // Nobody is left waiting for a message whose script can run `stop all`.
 fn game_ending_broadcasts(project: Project, analysis: Analysis) -> Set<BlockId> {
+  claim every id in result { may_end_the_game(project, analysis, id) }
+
   var last_messages = Set<Text>(), broadcasts = Set<BlockId>()
   for id, block in project.blocks {
+    invariant last_messages.is_empty() or can_stop_all(project, analysis)
+
     if block.action is :stop_all
         and analysis.can_run(id)
         and project.blocks[block.script].action is :start(:message(heard)) {
@@ -82,6 +139,8 @@ fn game_ending_broadcasts(project: Project, analysis: Analysis) -> Set<BlockId> 
   }
 
   for id, block in project.blocks {
+    invariant every found in broadcasts { may_end_the_game(project, analysis, found) }
+
     :broadcast(message, true) = block.action else continue
     possible: List<Value> = match message {
       :given(value) => [value]
