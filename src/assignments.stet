@@ -3,15 +3,19 @@ part of rules
 
 // These rules both read candidates and give them, so they're made again until they give no new one.
 fn find_assignments(project: Project) -> (Candidates, List<Rule>) {
-  var candidates: Candidates = Map()
-  for block in project.blocks {
-    if block.written_variable() is some(name) { candidates[name] = Set() }
-  }
+  claim has_each_variable(project, result.0)
+  claim are_fair(project, result.1)
 
+  var candidates = no_candidates(project)
   loop {
+    invariant has_each_variable(project, candidates)
+
     var rules = List<Rule>(), has_grown = false
     for id in 0..project.blocks.size { rules += updating(project, candidates, id) }
     for update in updates_made(rules) {
+      invariant has_each_variable(project, candidates)
+      invariant are_fair(project, rules)
+
       found = assigning(candidates, update)
       if add_candidates(edit candidates, found) { has_grown = true }
       if not has_grown { rules += found }
@@ -21,8 +25,25 @@ fn find_assignments(project: Project) -> (Candidates, List<Rule>) {
   }
 }
 
+fn no_candidates(project: Project) -> Candidates {
+  claim has_each_variable(project, result)
+
+  var candidates: Candidates = Map()
+  for at, block in project.blocks {
+    invariant every name: Text {
+      candidates.has(name) == any done in 0..at { project.blocks[done].written_variable() == name }
+    }
+
+    if block.written_variable() is some(name) { candidates[name] = Set() }
+  }
+
+  candidates
+}
+
 // Returns whether any value was new.
 fn add_candidates(edit candidates: Candidates, rules: [Rule]) -> Bool {
+  claim every name: Text { candidates.has(name) == (old candidates).has(name) }
+
   var has_grown = false
   for assignment in rules {
     if assignment.gives is :assigned(name, value) and not candidates[name].has(value) {
@@ -44,6 +65,7 @@ fn updates_made(rules: [Rule]) -> List<Update> {
 }
 
 fn updating(project: Project, candidates: Candidates, id: BlockId) -> List<Rule> {
+  proved require has_each_variable(project, candidates)
   claim are_fair(project, result)
 
   match project.blocks[id].action {

@@ -21,6 +21,7 @@ fn ending_scripts(project: Project) -> List<Rule> {
 }
 
 fn finishing_broadcasts(project: Project, candidates: Candidates) -> List<Rule> {
+  proved require has_each_variable(project, candidates)
   claim are_fair(project, result)
 
   receivers = project.receivers()
@@ -40,6 +41,8 @@ fn finishing_broadcasts(project: Project, candidates: Candidates) -> List<Rule> 
 data Sender { script: BlockId, needs: List<Fact> }
 
 fn senders_by_key(project: Project, candidates: Candidates) -> Map<Text?, List<Sender>> {
+  proved require has_each_variable(project, candidates)
+
   var senders = Map<Text?, List<Sender>>()
   for id, block in project.blocks {
     for send in sending(project, candidates, id) {

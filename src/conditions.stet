@@ -8,6 +8,7 @@ fn testing(
   condition: Condition,
   is_true: Bool,
 ) -> List<Rule> {
+  proved require has_each_variable(project, candidates)
   claim are_fair(project, result)
 
   outcome = Fact.outcome(id, condition, is_true)

@@ -58,13 +58,34 @@ pub fn Block.previous(self) -> BlockId? {
 
 // Whether every way from the top of the script to this block sets the variable.
 pub fn Project.is_set_before(self, id: BlockId, variable: Str) -> Bool {
+  claim result == @has_set_above(id, variable)
+
   var at = id
   while @blocks[at].previous() is some(previous) {
+    invariant @has_set_above(at, variable) == @has_set_above(id, variable)
+
+    if previous >= at { panic("blocks are in the order of their lines") }
     if @blocks[previous].action is :set(name, _) and name == variable { return true }
     at = previous
   }
 
   false
+}
+
+pub spec fn Project.has_set_above(self, id: BlockId, variable: Str) -> Bool {
+  decreases id
+
+  id < @blocks.size
+    and @blocks[id].previous() is some(previous)
+    and previous < id
+    and (@blocks[previous].action is :set(name, _) and name == variable
+      or @has_set_above(previous, variable))
+}
+
+pub spec fn Project.is_written(self, variable: Str) -> Bool {
+  any block in @blocks {
+    block.action is :set(name, _) | :change(name, _) and name == variable
+  }
 }
 
 // Two messages are the same if their keys are.

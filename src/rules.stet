@@ -4,6 +4,7 @@
 import ./expressions { Condition, Input }
 import ./guarantees { are_fair, has_send_rule, has_start_rules }
 import ./project { BlockId, Project, message_key }
+import ./reasons { are_met, can_hold, draws_on, is_in_pool }
 import ./solver
 import ./values { Comparison, Direction, Value }
 
@@ -60,6 +61,7 @@ pub fn rules_of(project: Project) -> List<Rule> {
 
 // One block's rules about what can run.
 fn running(project: Project, candidates: Candidates, id: BlockId) -> List<Rule> {
+  proved require has_each_variable(project, candidates)
   claim are_fair(project, result)
   claim has_start_rules(project.blocks[id], id, result)
   claim has_send_rule(project.blocks[id], id, result)
@@ -69,6 +71,7 @@ fn running(project: Project, candidates: Candidates, id: BlockId) -> List<Rule> 
 
 // One block's rules about starting values, and how tests can come out.
 fn valuing(project: Project, candidates: Candidates, id: BlockId, variables: [Text]) -> List<Rule> {
+  proved require has_each_variable(project, candidates)
   claim are_fair(project, result)
 
   var rules = List<Rule>()
@@ -112,6 +115,7 @@ fn entering(project: Project, parent: BlockId, is_first_part: Bool) -> List<Fact
 }
 
 fn finishing(project: Project, candidates: Candidates, id: BlockId) -> List<Rule> {
+  proved require has_each_variable(project, candidates)
   claim are_fair(project, result)
 
   match project.blocks[id].action {
@@ -145,6 +149,7 @@ fn finishing_repeat(project: Project, id: BlockId, count: Source) -> Rule {
 }
 
 fn sending(project: Project, candidates: Candidates, id: BlockId) -> List<Rule> {
+  proved require has_each_variable(project, candidates)
   claim are_fair(project, result)
   claim has_send_rule(project.blocks[id], id, result)
 
@@ -164,6 +169,7 @@ fn leaving_unset(
   id: BlockId,
   variable: Str,
 ) -> List<Rule> {
+  proved require has_each_variable(project, candidates)
   claim are_fair(project, result)
 
   block = project.blocks[id]
@@ -186,6 +192,8 @@ fn leaving_unset(
 }
 
 fn read_and_assigned(project: Project, candidates: Candidates) -> List<Text> {
+  proved require has_each_variable(project, candidates)
+
   read_names = Set.of(project.blocks.flat_map(block => block.used_variables()))
   candidates.keys().filter(name => read_names.has(name))
 }

@@ -4,6 +4,10 @@ part of rules
 // Every value that each variable would be assigned if all the blocks ran.
 type Candidates = Map<Text, Set<Value>>
 
+spec fn has_each_variable(project: Project, candidates: Candidates) -> Bool {
+  every name: Text { candidates.has(name) == project.is_written(name) }
+}
+
 // A value that a slot can hold, once its needs are met.
 data Source { value: Value, needs: List<Fact> = [] }
 
@@ -11,12 +15,26 @@ data Source { value: Value, needs: List<Fact> = [] }
 data Supply { pool: Pool, needs: List<Fact> = [] }
 
 fn sources(project: Project, candidates: Candidates, id: BlockId, input: Input) -> List<Source> {
+  proved require has_each_variable(project, candidates)
+  claim every facts: Set<Fact> {
+    every source in result {
+      if are_met(source.needs, facts) { can_hold(project, facts, id, input, source.value) }
+    }
+  }
+
   supplies(project, candidates, id, input)
     .flat_map(supply => contents(candidates, supply.pool)
       .map(source => Source { value: source.value, needs: copy supply.needs + source.needs }))
 }
 
 fn supplies(project: Project, candidates: Candidates, id: BlockId, input: Input) -> List<Supply> {
+  proved require has_each_variable(project, candidates)
+  claim every facts: Set<Fact> {
+    every supply in result {
+      if are_met(supply.needs, facts) { draws_on(project, facts, id, input, supply.pool) }
+    }
+  }
+
   match input {
     :given(value) => [Supply { pool: :just(value) }]
     :variable(name) => {
@@ -39,6 +57,12 @@ fn supplies(project: Project, candidates: Candidates, id: BlockId, input: Input)
 }
 
 fn contents(candidates: Candidates, pool: Pool) -> List<Source> {
+  claim every facts: Set<Fact> {
+    every source in result {
+      if are_met(source.needs, facts) { is_in_pool(facts, pool, source.value) }
+    }
+  }
+
   match pool {
     :just(value) => [Source { value }]
     :assigned_to(name) => {
