@@ -1,6 +1,7 @@
 // Works out which blocks can ever run and which values can ever be assigned, both at once.
 import ./guarantees { might_send, names_message }
 import ./project { BlockId, Project, message_key }
+import ./reasons { can_come_out, have_reasons, outcome_is_possible }
 import ./rules { Fact, Rule, rules_of }
 import ./solver
 import ./values { Value }
@@ -44,8 +45,25 @@ pub fn analyze(project: Project) -> Analysis {
     if result.can_run(id) and block.previous() is some(previous) { result.can_run(previous) }
   }
 
+  // Nor can the block after one that doesn't end. A `repeat until` or a `wait until` ends only if
+  // its test can be true.
+  claim every id, block in project.blocks {
+    if result.can_run(id) and block.place is :after(previous) { result.can_finish(previous) }
+  }
+
+  claim every id, block in project.blocks {
+    if block.action is :wait_until(condition) | :repeat_until(condition) and result.can_finish(id) {
+      can_come_out(project, result.facts, id, condition, true)
+    }
+  } by {
+    if block.condition() is some(tested) {
+      outcome_is_possible(project, result.facts, id, tested, true)
+    }
+  }
+
   rules = rules_of(project)
   facts = solver.solve(rules)
+  prove have_reasons(project, facts)
   assigned = assigned_values(facts)
   Analysis { rules, facts, assigned }
 }

@@ -30,20 +30,40 @@ fn testing(
         + testing(project, candidates, id, b, is_true)
         + own
     }
-    :compare(test) => {
-      rights = supplies(project, candidates, id, test.right)
-      supplies(project, candidates, id, test.left).flat_map(left => rights.map(right => {
-        question = Question {
-          left: left.pool,
-          comparison: test.comparison,
-          right: right.pool,
-          is_true,
-        }
+    :compare(test) => asking(project, candidates, id, test, is_true)
+  }
+}
 
-        rule(outcome, copy left.needs + right.needs + [Fact.compares(question)])
+fn asking(
+  project: Project,
+  candidates: Candidates,
+  id: BlockId,
+  test: Test,
+  is_true: Bool,
+) -> List<Rule> {
+  proved require has_each_variable(project, candidates)
+  claim are_fair(project, result)
+
+  rights = supplies(project, candidates, id, test.right)
+  supplies(project, candidates, id, test.left)
+    .flat_map(left => rights.map(right => asking_of(id, test, is_true, left, right)))
+}
+
+fn asking_of(id: BlockId, test: Test, is_true: Bool, left: Supply, right: Supply) -> Rule {
+  claim result.gives == :outcome(id, :compare(test), is_true)
+  claim every facts: Set<Fact> {
+    if are_met(result.needs, facts) {
+      are_met(left.needs, facts) and are_met(right.needs, facts) and facts.has(:compares(Question {
+        left: left.pool,
+        comparison: test.comparison,
+        right: right.pool,
+        is_true,
       }))
     }
   }
+
+  question = Question { left: left.pool, comparison: test.comparison, right: right.pool, is_true }
+  rule(:outcome(id, :compare(test), is_true), left.needs + right.needs + [Fact.compares(question)])
 }
 
 fn questions_asked(rules: [Rule]) -> List<Question> {
@@ -56,6 +76,8 @@ fn questions_asked(rules: [Rule]) -> List<Question> {
 }
 
 fn comparing(candidates: Candidates, question: Question) -> List<Rule> {
+  claim every project: Project { are_fair(project, result) }
+
   rights = contents(candidates, question.right)
   contents(candidates, question.left).flat_map(
     left => rights

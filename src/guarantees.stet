@@ -1,5 +1,6 @@
 // The terms in which the claims about senders are stated.
 import ./project { Block, BlockId, Project, message_key }
+import ./reasons { are_met, has_reason }
 import ./rules { Fact, Rule }
 
 // The block broadcasts this message by name, or one that the checker can't work out.
@@ -44,7 +45,16 @@ pub spec fn lets_in(block: Block, needs: [Fact]) -> Bool {
 }
 
 pub spec fn are_fair(project: Project, rules: [Rule]) -> Bool {
-  every rule in rules { is_fair(project, rule) }
+  every rule in rules { is_fair(project, rule) and needs_reason(project, rule) }
+}
+
+// Whatever the facts are, the rule gives nothing without its reason.
+pub spec fn needs_reason(project: Project, rule: Rule) -> Bool {
+  opaque
+
+  every facts: Set<Fact> {
+    if are_met(rule.needs, facts) { has_reason(project, facts, rule.gives) }
+  }
 }
 
 // Some rule gives this fact, and needs nothing but `given`.

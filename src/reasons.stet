@@ -1,8 +1,8 @@
 // The terms in which the claims about values and waits are stated. They say what has to be among a
 // set of facts for a value or an outcome to be possible, and don't mention the rules.
-import ./expressions { Condition, Input }
+import ./expressions { Condition, Input, Test }
 import ./project { BlockId, Project }
-import ./rules { Fact, Pool, Question, Update }
+import ./rules { Fact, Pool, Question }
 import ./values { Value, can_compare }
 
 // The block may find this value in its slot.
@@ -51,4 +51,122 @@ pub spec fn is_in_pool(facts: Set<Fact>, pool: Pool, value: Value) -> Bool {
 
 pub spec fn are_met(needs: [Fact], facts: Set<Fact>) -> Bool {
   every need in needs { facts.has(need) }
+}
+
+// The block's test can give this answer, on values that its slots can hold.
+pub spec fn can_come_out(
+  project: Project,
+  facts: Set<Fact>,
+  id: BlockId,
+  condition: Condition,
+  is_true: Bool,
+) -> Bool {
+  match condition {
+    :sensed => true
+    :empty => not is_true
+    :opposite(inner) => can_come_out(project, facts, id, inner, not is_true)
+    :both(a, b) => if is_true {
+      can_come_out(project, facts, id, a, true) and can_come_out(project, facts, id, b, true)
+    } else {
+      can_come_out(project, facts, id, a, false) or can_come_out(project, facts, id, b, false)
+    }
+    :either(a, b) => if is_true {
+      can_come_out(project, facts, id, a, true) or can_come_out(project, facts, id, b, true)
+    } else {
+      can_come_out(project, facts, id, a, false) and can_come_out(project, facts, id, b, false)
+    }
+    :compare(test) => has_values_for(project, facts, id, test, is_true)
+  }
+}
+
+pub spec fn has_values_for(
+  project: Project,
+  facts: Set<Fact>,
+  id: BlockId,
+  test: Test,
+  is_true: Bool,
+) -> Bool {
+  any left: Value {
+    any right: Value {
+      can_hold(project, facts, id, test.left, left)
+        and can_hold(project, facts, id, test.right, right)
+        and can_compare(left, test.comparison, right, is_true)
+    }
+  }
+}
+
+// What has to be among the facts for this one to be, going just one step back.
+pub spec fn has_reason(project: Project, facts: Set<Fact>, fact: Fact) -> Bool {
+  match fact {
+    :finished(id) => if id < project.blocks.size
+        and project.blocks[id].action is :wait_until(condition) | :repeat_until(condition) {
+      facts.has(:outcome(id, condition, true))
+    } else {
+      true
+    }
+    :outcome(id, condition, is_true) => has_outcome_reason(project, facts, id, condition, is_true)
+    :compares(question) => has_answer(facts, question)
+    else => true
+  }
+}
+
+pub spec fn has_outcome_reason(
+  project: Project,
+  facts: Set<Fact>,
+  id: BlockId,
+  condition: Condition,
+  is_true: Bool,
+) -> Bool {
+  match (condition, is_true) {
+    (:sensed, _) => true
+    (:empty, _) => not is_true
+    (:opposite(inner), _) => facts.has(:outcome(id, inner, not is_true))
+    (:both(a, b), true) | (:either(a, b), false) =>
+      facts.has(:outcome(id, a, is_true)) and facts.has(:outcome(id, b, is_true))
+    (:both(a, b), false) | (:either(a, b), true) =>
+      facts.has(:outcome(id, a, is_true)) or facts.has(:outcome(id, b, is_true))
+    (:compare(test), _) => any question: Question {
+      facts.has(:compares(question))
+        and question.comparison == test.comparison
+        and question.is_true == is_true
+        and draws_on(project, facts, id, test.left, question.left)
+        and draws_on(project, facts, id, test.right, question.right)
+    }
+  }
+}
+
+pub spec fn has_answer(facts: Set<Fact>, question: Question) -> Bool {
+  any left: Value {
+    any right: Value {
+      is_in_pool(facts, question.left, left)
+        and is_in_pool(facts, question.right, right)
+        and can_compare(left, question.comparison, right, question.is_true)
+    }
+  }
+}
+
+pub spec fn have_reasons(project: Project, facts: Set<Fact>) -> Bool {
+  every fact in facts { has_reason(project, facts, fact) }
+}
+
+pub proof fn outcome_is_possible(
+  project: Project,
+  facts: Set<Fact>,
+  id: BlockId,
+  condition: Condition,
+  is_true: Bool,
+) {
+  require have_reasons(project, facts)
+  claim if facts.has(:outcome(id, condition, is_true)) {
+    can_come_out(project, facts, id, condition, is_true)
+  }
+
+  match condition {
+    :opposite(inner) => outcome_is_possible(project, facts, id, inner, not is_true)
+    :both(a, b) | :either(a, b) => {
+      outcome_is_possible(project, facts, id, a, is_true)
+      outcome_is_possible(project, facts, id, b, is_true)
+    }
+    else => {}
+  }
 }

@@ -1,7 +1,7 @@
 // Says what each block needs before it can run, and what it then makes possible.
 //
 // The rules may allow more than can really happen, but must never allow less.
-import ./expressions { Condition, Input }
+import ./expressions { Condition, Input, Test }
 import ./guarantees { are_fair, has_send_rule, has_start_rules }
 import ./project { BlockId, Project, message_key }
 import ./reasons { are_met, can_hold, draws_on, is_in_pool }
@@ -55,8 +55,9 @@ pub fn rules_of(project: Project) -> List<Rule> {
     rules += running(project, candidates, id) + valuing(project, candidates, id, variables)
   }
 
-  for question in questions_asked(rules) { rules += comparing(candidates, question) }
-  rules
+  answers = questions_asked(rules).flat_map(question => comparing(candidates, question))
+  prove are_fair(project, answers)
+  rules + answers
 }
 
 // One block's rules about what can run.
