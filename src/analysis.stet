@@ -1,7 +1,10 @@
 // Works out which blocks can ever run and which values can ever be assigned, both at once.
+import ./expressions { Test }
 import ./guarantees { might_send, names_message }
 import ./project { BlockId, Project, message_key }
-import ./reasons { can_come_out, have_reasons, outcome_is_possible }
+import ./reasons {
+  can_assign, can_come_out, has_sender, have_reasons, outcome_is_possible, value_has_a_source,
+}
 import ./rules { Fact, Rule, rules_of }
 import ./solver
 import ./values { Value }
@@ -34,6 +37,13 @@ pub fn analyze(project: Project) -> Analysis {
     }
   }
 
+  // If that broadcast reads a variable, the variable can hold the message.
+  claim every id, block in project.blocks {
+    if block.place is :top and block.action is :start(:message(name)) and result.can_run(id) {
+      has_sender(project, result.facts, name)
+    }
+  }
+
   // The block after a `forever` can't run, and nor can one that follows a block that can't.
   claim every id, block in project.blocks {
     if result.can_run(id) and block.place is :after(previous) {
@@ -58,6 +68,32 @@ pub fn analyze(project: Project) -> Analysis {
   } by {
     if block.condition() is some(tested) {
       outcome_is_possible(project, result.facts, id, tested, true)
+    }
+  }
+
+  // A value is assigned only by a block that can run, from values that it can find in its slots.
+  claim every variable: Text, value: Value {
+    if result.facts.has(:assigned(variable, value)) {
+      any id: BlockId {
+        result.can_run(id) and can_assign(project, result.facts, id, variable, value)
+      }
+    }
+  } by {
+    value_has_a_source(project, result.facts, variable, value)
+  }
+
+  // So nothing gets past a loop that's waiting for a variable which no running block touches.
+  claim every id, block in project.blocks {
+    if block.action is :repeat_until(:compare(Test {
+      left: :variable(name),
+      comparison,
+      right: :given(goal),
+    }))
+        and not values.can_compare(project.starting_value(name), comparison, goal, true)
+        and result.can_finish(id) {
+      any writer_id, writer in project.blocks {
+        result.can_run(writer_id) and writer.written_variable() == name
+      }
     }
   }
 

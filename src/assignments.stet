@@ -88,13 +88,16 @@ fn updating(project: Project, candidates: Candidates, id: BlockId) -> List<Rule>
 }
 
 fn assigning(candidates: Candidates, update: Update) -> List<Rule> {
-  contents(candidates, update.from).map(from => {
-    value = if update.direction is some(direction) {
-      from.value.moved(direction)
-    } else {
-      from.value
-    }
+  claim every project: Project { are_fair(project, result) }
 
-    rule(:assigned(update.variable, value), [Fact.updated(update)] + from.needs)
-  })
+  contents(candidates, update.from).map(
+    from => rule(
+      :assigned(update.variable, update.applied_to(from.value)),
+      [Fact.updated(update)] + from.needs,
+    )
+  )
+}
+
+pub fn Update.applied_to(self, from: Value) -> Value {
+  if @direction is some(direction) { from.moved(direction) } else { from }
 }

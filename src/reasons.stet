@@ -1,8 +1,8 @@
 // The terms in which the claims about values and waits are stated. They say what has to be among a
 // set of facts for a value or an outcome to be possible, and don't mention the rules.
 import ./expressions { Condition, Input, Test }
-import ./project { BlockId, Project }
-import ./rules { Fact, Pool, Question }
+import ./project { Block, BlockId, Project, message_key }
+import ./rules { Fact, Pool, Question, Update }
 import ./values { Value, can_compare }
 
 // The block may find this value in its slot.
@@ -95,9 +95,52 @@ pub spec fn has_values_for(
   }
 }
 
+// The block is a `set` or a `change` that can leave this value in the variable.
+pub spec fn can_assign(
+  project: Project,
+  facts: Set<Fact>,
+  id: BlockId,
+  variable: Text,
+  value: Value,
+) -> Bool {
+  id < project.blocks.size and match project.blocks[id].action {
+    :set(name, slot) => name == variable and can_hold(project, facts, id, slot, value)
+    :change(name, slot) => name == variable and any from: Value {
+      any amount: Value {
+        can_hold(project, facts, id, :variable(name), from)
+          and can_hold(project, facts, id, slot, amount)
+          and value == from.changed_by(amount)
+      }
+    }
+    else => false
+  }
+}
+
+pub spec fn has_sender(project: Project, facts: Set<Fact>, message: Str) -> Bool {
+  any id: BlockId {
+    facts.has(:reached(id))
+      and (can_send(project, facts, id, message_key(message)) or can_send(project, facts, id, none))
+  }
+}
+
+// The block is a broadcast whose slot can hold the message with this key.
+pub spec fn can_send(project: Project, facts: Set<Fact>, id: BlockId, key: Text?) -> Bool {
+  id < project.blocks.size
+    and project.blocks[id].action is :broadcast(slot, _)
+    and any value: Value {
+      can_hold(project, facts, id, slot, value) and spells(value, key)
+    }
+}
+
+// A value that isn't known exactly has no key, and could be any message.
+pub spec fn spells(value: Value, key: Text?) -> Bool {
+  if value is :exactly(name) { key == message_key(name) } else { key is none }
+}
+
 // What has to be among the facts for this one to be, going just one step back.
 pub spec fn has_reason(project: Project, facts: Set<Fact>, fact: Fact) -> Bool {
   match fact {
+    :reached(id) => id < project.blocks.size and is_let_in(facts, project.blocks[id])
     :finished(id) => if id < project.blocks.size
         and project.blocks[id].action is :wait_until(condition) | :repeat_until(condition) {
       facts.has(:outcome(id, condition, true))
@@ -106,7 +149,43 @@ pub spec fn has_reason(project: Project, facts: Set<Fact>, fact: Fact) -> Bool {
     }
     :outcome(id, condition, is_true) => has_outcome_reason(project, facts, id, condition, is_true)
     :compares(question) => has_answer(facts, question)
+    :sent(key) => any id: BlockId {
+      facts.has(:reached(id)) and can_send(project, facts, id, key)
+    }
+    :updated(update) => any id: BlockId {
+      facts.has(:reached(id)) and makes(project, facts, id, update)
+    }
+    :assigned(variable, value) => any update: Update {
+      facts.has(:updated(update)) and update.variable == variable and leaves(facts, update, value)
+    }
     else => true
+  }
+}
+
+pub spec fn is_let_in(facts: Set<Fact>, block: Block) -> Bool {
+  match (block.place, block.action) {
+    (:top, :start(:message(name))) => facts.has(:sent(message_key(name))) or facts.has(:sent(none))
+    else => true
+  }
+}
+
+pub spec fn makes(project: Project, facts: Set<Fact>, id: BlockId, update: Update) -> Bool {
+  id < project.blocks.size and match project.blocks[id].action {
+    :set(name, slot) => name == update.variable
+      and draws_on(project, facts, id, slot, update.from)
+      and update.direction is none
+    :change(name, slot) => name == update.variable
+      and draws_on(project, facts, id, :variable(name), update.from)
+      and any amount: Value {
+        can_hold(project, facts, id, slot, amount) and update.direction == amount.direction()
+      }
+    else => false
+  }
+}
+
+pub spec fn leaves(facts: Set<Fact>, update: Update, value: Value) -> Bool {
+  any from: Value {
+    is_in_pool(facts, update.from, from) and value == update.applied_to(from)
   }
 }
 
@@ -168,5 +247,14 @@ pub proof fn outcome_is_possible(
       outcome_is_possible(project, facts, id, b, is_true)
     }
     else => {}
+  }
+}
+
+pub proof fn value_has_a_source(project: Project, facts: Set<Fact>, variable: Text, value: Value) {
+  require have_reasons(project, facts)
+  claim if facts.has(:assigned(variable, value)) {
+    any id: BlockId {
+      facts.has(:reached(id)) and can_assign(project, facts, id, variable, value)
+    }
   }
 }

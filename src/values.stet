@@ -81,6 +81,21 @@ pub fn Value.repeats_endlessly(self) -> Bool { @range_as_number().low == F64.inf
 
 // Whether the test `left comparison right` can come out as `outcome`.
 pub fn can_compare(left: Value, comparison: Comparison, right: Value, outcome: Bool) -> Bool {
+  // Two numbers that are written out give the right answer, and only that.
+  claim if left is :exactly(a)
+      and right is :exactly(b)
+      and parse_number(a) is some(x)
+      and parse_number(b) is some(y)
+      and not x.is_nan()
+      and not y.is_nan() {
+    result
+      == (outcome == match comparison {
+        :less => x < y
+        :equal => x == y
+        :greater => x > y
+      })
+  }
+
   Comparison.all.any(order => (order == comparison) == outcome and can_order(left, order, right))
 }
 
