@@ -37,10 +37,10 @@ pub fn analyze(project: Project) -> Analysis {
     }
   }
 
-  // If that broadcast reads a variable, the variable can hold the message.
+  // A broadcast that reads a variable sends each message that the variable can hold, and no other.
   claim every id, block in project.blocks {
-    if block.place is :top and block.action is :start(:message(name)) and result.can_run(id) {
-      has_sender(project, result.facts, name)
+    if block.place is :top and block.action is :start(:message(name)) {
+      result.can_run(id) == has_sender(project, result.facts, name)
     }
   }
 

@@ -5,6 +5,7 @@ part of rules
 fn find_assignments(project: Project) -> (Candidates, List<Rule>) {
   claim has_each_variable(project, result.0)
   claim are_fair(project, result.1)
+  claim stay_within(result.0, result.1)
 
   var candidates = no_candidates(project)
   loop {
@@ -15,6 +16,7 @@ fn find_assignments(project: Project) -> (Candidates, List<Rule>) {
     for update in updates_made(rules) {
       invariant has_each_variable(project, candidates)
       invariant are_fair(project, rules)
+      invariant has_grown or stay_within(candidates, rules)
 
       found = assigning(candidates, update)
       if add_candidates(edit candidates, found) { has_grown = true }
@@ -43,6 +45,7 @@ fn no_candidates(project: Project) -> Candidates {
 // Returns whether any value was new.
 fn add_candidates(edit candidates: Candidates, rules: [Rule]) -> Bool {
   claim every name: Text { candidates.has(name) == (old candidates).has(name) }
+  claim result or identical(candidates, old candidates) and stay_within(candidates, rules)
 
   var has_grown = false
   for assignment in rules {
@@ -67,6 +70,7 @@ fn updates_made(rules: [Rule]) -> List<Update> {
 fn updating(project: Project, candidates: Candidates, id: BlockId) -> List<Rule> {
   proved require has_each_variable(project, candidates)
   claim are_fair(project, result)
+  claim assign_nothing(result)
 
   match project.blocks[id].action {
     :set(variable, input) => supplies(project, candidates, id, input).map(

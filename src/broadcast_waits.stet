@@ -4,6 +4,7 @@ part of rules
 // `stop all` isn't a way to end, because it stops whoever is waiting too.
 fn ending_scripts(project: Project) -> List<Rule> {
   claim are_fair(project, result)
+  claim assign_nothing(result)
 
   last_blocks = project.last_blocks()
   var rules = last_blocks.map((script, last) => rule(:ended(script), [:finished(last)]))
@@ -23,6 +24,7 @@ fn ending_scripts(project: Project) -> List<Rule> {
 fn finishing_broadcasts(project: Project, candidates: Candidates) -> List<Rule> {
   proved require has_each_variable(project, candidates)
   claim are_fair(project, result)
+  claim assign_nothing(result)
 
   receivers = project.receivers()
   senders = senders_by_key(project, candidates)

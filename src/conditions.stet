@@ -10,6 +10,7 @@ fn testing(
 ) -> List<Rule> {
   proved require has_each_variable(project, candidates)
   claim are_fair(project, result)
+  claim assign_nothing(result)
 
   outcome = Fact.outcome(id, condition, is_true)
   match condition {
@@ -43,6 +44,7 @@ fn asking(
 ) -> List<Rule> {
   proved require has_each_variable(project, candidates)
   claim are_fair(project, result)
+  claim assign_nothing(result)
 
   rights = supplies(project, candidates, id, test.right)
   supplies(project, candidates, id, test.left)
@@ -66,6 +68,13 @@ fn asking_of(id: BlockId, test: Test, is_true: Bool, left: Supply, right: Supply
   rule(:outcome(id, :compare(test), is_true), left.needs + right.needs + [Fact.compares(question)])
 }
 
+fn answering(candidates: Candidates, askers: [Rule]) -> List<Rule> {
+  claim every project: Project { are_fair(project, result) }
+  claim assign_nothing(result)
+
+  questions_asked(askers).flat_map(question => comparing(candidates, question))
+}
+
 fn questions_asked(rules: [Rule]) -> List<Question> {
   var questions = Set<Question>()
   for asker in rules {
@@ -77,6 +86,7 @@ fn questions_asked(rules: [Rule]) -> List<Question> {
 
 fn comparing(candidates: Candidates, question: Question) -> List<Rule> {
   claim every project: Project { are_fair(project, result) }
+  claim assign_nothing(result)
 
   rights = contents(candidates, question.right)
   contents(candidates, question.left).flat_map(

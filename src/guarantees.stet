@@ -23,6 +23,8 @@ pub spec fn might_send(block: Block, key: Text?) -> Bool {
 
 // The rule lets no block run, and no message be sent, without what has to come first.
 pub spec fn is_fair(project: Project, rule: Rule) -> Bool {
+  opaque
+
   blocks = project.blocks
   match rule.gives {
     :reached(id) => id < blocks.size and lets_in(blocks[id], rule.needs)

@@ -137,6 +137,13 @@ pub spec fn spells(value: Value, key: Text?) -> Bool {
   if value is :exactly(name) { key == message_key(name) } else { key is none }
 }
 
+// If the block can run, then all that it can send is sent.
+pub spec fn sends_all(project: Project, facts: Set<Fact>, id: BlockId) -> Bool {
+  every key: Text? {
+    if facts.has(:reached(id)) and can_send(project, facts, id, key) { facts.has(:sent(key)) }
+  }
+}
+
 // What has to be among the facts for this one to be, going just one step back.
 pub spec fn has_reason(project: Project, facts: Set<Fact>, fact: Fact) -> Bool {
   match fact {

@@ -4,8 +4,8 @@
 import ./expressions { Condition, Input, Test }
 import ./guarantees { are_fair, has_send_rule, has_start_rules }
 import ./project { BlockId, Project, message_key }
-import ./reasons { are_met, can_hold, draws_on, is_in_pool }
-import ./solver
+import ./reasons { are_met, can_hold, draws_on, is_in_pool, sends_all }
+import ./solver { is_settled, is_supported }
 import ./values { Comparison, Direction, Value }
 
 part assignments, broadcast_waits, conditions, slots
@@ -43,29 +43,78 @@ pub fn rules_of(project: Project) -> List<Rule> {
     has_start_rules(block, id, result) and has_send_rule(block, id, result)
   }
 
+  claim every facts: Set<Fact> {
+    if is_settled(result, facts) and is_supported(result, facts) {
+      every id in 0..project.blocks.size { sends_all(project, facts, id) }
+    }
+  }
+
   (candidates, assignments) = find_assignments(project)
+  own = block_rules(project, candidates)
+  answers = answering(candidates, own)
+  prove are_fair(project, answers)
+  spec own_rules = own
+  rules = assignments
+    + own
+    + answers
+    + ending_scripts(project)
+    + finishing_broadcasts(project, candidates)
+  prove stay_within(candidates, rules)
+  prove every facts: Set<Fact> {
+    if is_supported(rules, facts) { foresees(candidates, facts) }
+  }
+
+  prove every facts: Set<Fact> {
+    if is_settled(rules, facts) { is_settled(own_rules, facts) }
+  }
+
+  rules
+}
+
+fn block_rules(project: Project, candidates: Candidates) -> List<Rule> {
+  proved require has_each_variable(project, candidates)
+  claim are_fair(project, result)
+  claim assign_nothing(result)
+  claim every id, block in project.blocks {
+    has_start_rules(block, id, result) and has_send_rule(block, id, result)
+  }
+
+  claim every facts: Set<Fact> {
+    if follow(facts, candidates, result) {
+      every id in 0..project.blocks.size { sends_all(project, facts, id) }
+    }
+  }
+
   variables = read_and_assigned(project, candidates)
-  var rules = assignments + ending_scripts(project) + finishing_broadcasts(project, candidates)
+  var rules = List<Rule>()
   for id in 0..project.blocks.size {
     // No rule skips what has to come first, and no block that is done lacks its rules.
     invariant are_fair(project, rules)
+    invariant assign_nothing(rules)
     invariant every done in 0..id { has_start_rules(project.blocks[done], done, rules) }
     invariant every done in 0..id { has_send_rule(project.blocks[done], done, rules) }
+    invariant every facts: Set<Fact> {
+      if follow(facts, candidates, rules) {
+        every done in 0..id { sends_all(project, facts, done) }
+      }
+    }
 
     rules += running(project, candidates, id) + valuing(project, candidates, id, variables)
   }
 
-  answers = questions_asked(rules).flat_map(question => comparing(candidates, question))
-  prove are_fair(project, answers)
-  rules + answers
+  rules
 }
 
 // One block's rules about what can run.
 fn running(project: Project, candidates: Candidates, id: BlockId) -> List<Rule> {
   proved require has_each_variable(project, candidates)
   claim are_fair(project, result)
+  claim assign_nothing(result)
   claim has_start_rules(project.blocks[id], id, result)
   claim has_send_rule(project.blocks[id], id, result)
+  claim every facts: Set<Fact> {
+    if follow(facts, candidates, result) { sends_all(project, facts, id) }
+  }
 
   reaching(project, id) + finishing(project, candidates, id) + sending(project, candidates, id)
 }
@@ -74,6 +123,7 @@ fn running(project: Project, candidates: Candidates, id: BlockId) -> List<Rule> 
 fn valuing(project: Project, candidates: Candidates, id: BlockId, variables: [Text]) -> List<Rule> {
   proved require has_each_variable(project, candidates)
   claim are_fair(project, result)
+  claim assign_nothing(result)
 
   var rules = List<Rule>()
   for variable in variables { rules += leaving_unset(project, candidates, id, variable) }
@@ -91,6 +141,7 @@ fn valuing(project: Project, candidates: Candidates, id: BlockId, variables: [Te
 
 fn reaching(project: Project, id: BlockId) -> List<Rule> {
   claim are_fair(project, result)
+  claim assign_nothing(result)
   claim has_start_rules(project.blocks[id], id, result)
 
   block = project.blocks[id]
@@ -118,6 +169,7 @@ fn entering(project: Project, parent: BlockId, is_first_part: Bool) -> List<Fact
 fn finishing(project: Project, candidates: Candidates, id: BlockId) -> List<Rule> {
   proved require has_each_variable(project, candidates)
   claim are_fair(project, result)
+  claim assign_nothing(result)
 
   match project.blocks[id].action {
     :forever | :stop_all | :stop_script => []
@@ -152,7 +204,11 @@ fn finishing_repeat(project: Project, id: BlockId, count: Source) -> Rule {
 fn sending(project: Project, candidates: Candidates, id: BlockId) -> List<Rule> {
   proved require has_each_variable(project, candidates)
   claim are_fair(project, result)
+  claim assign_nothing(result)
   claim has_send_rule(project.blocks[id], id, result)
+  claim every facts: Set<Fact> {
+    if follow(facts, candidates, result) { sends_all(project, facts, id) }
+  }
 
   :broadcast(message, _) = project.blocks[id].action else return []
   sources(project, candidates, id, message)
@@ -172,6 +228,7 @@ fn leaving_unset(
 ) -> List<Rule> {
   proved require has_each_variable(project, candidates)
   claim are_fair(project, result)
+  claim assign_nothing(result)
 
   block = project.blocks[id]
   starts_unset = Fact.starts_unset(block.script, variable)

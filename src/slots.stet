@@ -8,6 +8,31 @@ spec fn has_each_variable(project: Project, candidates: Candidates) -> Bool {
   every name: Text { candidates.has(name) == project.is_written(name) }
 }
 
+spec fn is_candidate(candidates: Candidates, fact: Fact) -> Bool {
+  if fact is :assigned(name, value) {
+    candidates.has(name) and candidates[name].has(value)
+  } else {
+    true
+  }
+}
+
+spec fn foresees(candidates: Candidates, facts: Set<Fact>) -> Bool {
+  every fact in facts { is_candidate(candidates, fact) }
+}
+
+spec fn stay_within(candidates: Candidates, rules: [Rule]) -> Bool {
+  every one in rules { is_candidate(candidates, one.gives) }
+}
+
+spec fn assign_nothing(rules: [Rule]) -> Bool {
+  every one in rules { one.gives is not :assigned(_, _) }
+}
+
+// The facts have all that the rules give, and no value that the rules weren't made for.
+spec fn follow(facts: Set<Fact>, candidates: Candidates, rules: [Rule]) -> Bool {
+  foresees(candidates, facts) and is_settled(rules, facts)
+}
+
 // A value that a slot can hold, once its needs are met.
 data Source { value: Value, needs: List<Fact> = [] }
 
@@ -22,6 +47,12 @@ fn sources(project: Project, candidates: Candidates, id: BlockId, input: Input) 
     }
   }
 
+  claim every facts: Set<Fact>, value: Value {
+    if foresees(candidates, facts) and can_hold(project, facts, id, input, value) {
+      any source in result { source.value == value and are_met(source.needs, facts) }
+    }
+  }
+
   supplies(project, candidates, id, input)
     .flat_map(supply => contents(candidates, supply.pool)
       .map(source => Source { value: source.value, needs: copy supply.needs + source.needs }))
@@ -32,6 +63,14 @@ fn supplies(project: Project, candidates: Candidates, id: BlockId, input: Input)
   claim every facts: Set<Fact> {
     every supply in result {
       if are_met(supply.needs, facts) { draws_on(project, facts, id, input, supply.pool) }
+    }
+  }
+
+  claim every facts: Set<Fact>, value: Value {
+    if can_hold(project, facts, id, input, value) {
+      any supply in result {
+        is_in_pool(facts, supply.pool, value) and are_met(supply.needs, facts)
+      }
     }
   }
 
@@ -60,6 +99,12 @@ fn contents(candidates: Candidates, pool: Pool) -> List<Source> {
   claim every facts: Set<Fact> {
     every source in result {
       if are_met(source.needs, facts) { is_in_pool(facts, pool, source.value) }
+    }
+  }
+
+  claim every facts: Set<Fact>, value: Value {
+    if foresees(candidates, facts) and is_in_pool(facts, pool, value) {
+      any source in result { source.value == value and are_met(source.needs, facts) }
     }
   }
 
