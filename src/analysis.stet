@@ -3,7 +3,8 @@ import ./expressions { Test }
 import ./guarantees { might_send, names_message }
 import ./project { BlockId, Project, message_key }
 import ./reasons {
-  can_assign, can_come_out, has_sender, have_reasons, outcome_is_possible, value_has_a_source,
+  assigns_all, can_assign, can_come_out, has_sender, have_reasons, outcome_is_possible,
+  value_has_a_source,
 }
 import ./rules { Fact, Rule, rules_of }
 import ./solver
@@ -44,10 +45,10 @@ pub fn analyze(project: Project) -> Analysis {
     }
   }
 
-  // The block after a `forever` can't run, and nor can one that follows a block that can't.
+  // The block after a `forever` or a `stop` can't run, and nor can one after a block that can't.
   claim every id, block in project.blocks {
     if result.can_run(id) and block.place is :after(previous) {
-      project.blocks[previous].action is not :forever
+      project.blocks[previous].action is not :forever | :stop_all | :stop_script
     }
   }
 
@@ -82,7 +83,10 @@ pub fn analyze(project: Project) -> Analysis {
     value_has_a_source(project, result.facts, variable, value)
   }
 
-  // So nothing gets past a loop that's waiting for a variable which no running block touches.
+  // Each such value is assigned.
+  claim every id in 0..project.blocks.size { assigns_all(project, result.facts, id) }
+
+  // Nothing gets past a loop that's waiting for a variable which no running block touches.
   claim every id, block in project.blocks {
     if block.action is :repeat_until(:compare(Test {
       left: :variable(name),

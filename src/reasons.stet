@@ -144,16 +144,22 @@ pub spec fn sends_all(project: Project, facts: Set<Fact>, id: BlockId) -> Bool {
   }
 }
 
+// If the block can run, then all that it can assign is assigned.
+pub spec fn assigns_all(project: Project, facts: Set<Fact>, id: BlockId) -> Bool {
+  opaque
+
+  every variable: Text, value: Value {
+    if facts.has(:reached(id)) and can_assign(project, facts, id, variable, value) {
+      facts.has(:assigned(variable, value))
+    }
+  }
+}
+
 // What has to be among the facts for this one to be, going just one step back.
 pub spec fn has_reason(project: Project, facts: Set<Fact>, fact: Fact) -> Bool {
   match fact {
     :reached(id) => id < project.blocks.size and is_let_in(facts, project.blocks[id])
-    :finished(id) => if id < project.blocks.size
-        and project.blocks[id].action is :wait_until(condition) | :repeat_until(condition) {
-      facts.has(:outcome(id, condition, true))
-    } else {
-      true
-    }
+    :finished(id) => id < project.blocks.size and is_let_out(facts, id, project.blocks[id])
     :outcome(id, condition, is_true) => has_outcome_reason(project, facts, id, condition, is_true)
     :compares(question) => has_answer(facts, question)
     :sent(key) => any id: BlockId {
@@ -172,6 +178,16 @@ pub spec fn has_reason(project: Project, facts: Set<Fact>, fact: Fact) -> Bool {
 pub spec fn is_let_in(facts: Set<Fact>, block: Block) -> Bool {
   match (block.place, block.action) {
     (:top, :start(:message(name))) => facts.has(:sent(message_key(name))) or facts.has(:sent(none))
+    (:top, action) => action is :start(_)
+    (:after(previous), _) => facts.has(:reached(previous)) and facts.has(:finished(previous))
+    (:first_inside(parent) | :first_in_else(parent), _) => facts.has(:reached(parent))
+  }
+}
+
+pub spec fn is_let_out(facts: Set<Fact>, id: BlockId, block: Block) -> Bool {
+  match block.action {
+    :forever | :stop_all | :stop_script => false
+    :wait_until(condition) | :repeat_until(condition) => facts.has(:outcome(id, condition, true))
     else => true
   }
 }

@@ -4,7 +4,9 @@
 import ./expressions { Condition, Input, Test }
 import ./guarantees { are_fair, has_send_rule, has_start_rules }
 import ./project { BlockId, Project, message_key }
-import ./reasons { are_met, can_hold, draws_on, is_in_pool, sends_all }
+import ./reasons {
+  are_met, assigns_all, can_assign, can_hold, draws_on, is_in_pool, leaves, sends_all,
+}
 import ./solver { is_settled, is_supported }
 import ./values { Comparison, Direction, Value }
 
@@ -45,7 +47,9 @@ pub fn rules_of(project: Project) -> List<Rule> {
 
   claim every facts: Set<Fact> {
     if is_settled(result, facts) and is_supported(result, facts) {
-      every id in 0..project.blocks.size { sends_all(project, facts, id) }
+      every id in 0..project.blocks.size {
+        sends_all(project, facts, id) and assigns_all(project, facts, id)
+      }
     }
   }
 
