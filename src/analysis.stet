@@ -3,8 +3,8 @@ import ./expressions { Test }
 import ./guarantees { might_send, names_message }
 import ./project { BlockId, Project, message_key }
 import ./reasons {
-  assigns_all, can_assign, can_come_out, has_sender, have_reasons, outcome_is_possible,
-  value_has_a_source,
+  assigns_all, can_assign, can_come_out, ends_if_it_can, has_sender, have_reasons,
+  outcome_is_possible, value_has_a_source,
 }
 import ./rules { Fact, Rule, rules_of }
 import ./solver
@@ -71,6 +71,9 @@ pub fn analyze(project: Project) -> Analysis {
       outcome_is_possible(project, result.facts, id, tested, true)
     }
   }
+
+  // One that's reached does end if its test can be true.
+  claim every id in 0..project.blocks.size { ends_if_it_can(project, result.facts, id) }
 
   // A value is assigned only by a block that can run, from values that it can find in its slots.
   claim every variable: Text, value: Value {

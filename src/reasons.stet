@@ -3,7 +3,7 @@
 import ./expressions { Condition, Input, Test }
 import ./project { Block, BlockId, Project, message_key }
 import ./rules { Fact, Pool, Question, Update }
-import ./values { Value, can_compare }
+import ./values { Comparison, Value, can_compare }
 
 // The block may find this value in its slot.
 pub spec fn can_hold(
@@ -90,9 +90,14 @@ pub spec fn has_values_for(
     any right: Value {
       can_hold(project, facts, id, test.left, left)
         and can_hold(project, facts, id, test.right, right)
-        and can_compare(left, test.comparison, right, is_true)
+        and can_give(left, test.comparison, right, is_true)
     }
   }
+}
+
+pub spec fn can_give(left: Value, comparison: Comparison, right: Value, is_true: Bool) -> Bool {
+  can_compare(left, comparison, right, is_true) returns _
+    and can_compare(left, comparison, right, is_true)
 }
 
 // The block is a `set` or a `change` that can leave this value in the variable.
@@ -152,6 +157,20 @@ pub spec fn assigns_all(project: Project, facts: Set<Fact>, id: BlockId) -> Bool
     if facts.has(:reached(id)) and can_assign(project, facts, id, variable, value) {
       facts.has(:assigned(variable, value))
     }
+  }
+}
+
+// If the block is a wait that can run, and its test can be true, then it can end.
+pub spec fn ends_if_it_can(project: Project, facts: Set<Fact>, id: BlockId) -> Bool {
+  opaque
+
+  if id < project.blocks.size
+      and project.blocks[id].action is :wait_until(condition) | :repeat_until(condition)
+      and facts.has(:reached(id))
+      and can_come_out(project, facts, id, condition, true) {
+    facts.has(:finished(id))
+  } else {
+    true
   }
 }
 
@@ -242,7 +261,7 @@ pub spec fn has_answer(facts: Set<Fact>, question: Question) -> Bool {
     any right: Value {
       is_in_pool(facts, question.left, left)
         and is_in_pool(facts, question.right, right)
-        and can_compare(left, question.comparison, right, question.is_true)
+        and can_give(left, question.comparison, right, question.is_true)
     }
   }
 }

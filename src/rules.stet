@@ -3,9 +3,10 @@
 // The rules may allow more than can really happen, but must never allow less.
 import ./expressions { Condition, Input, Test }
 import ./guarantees { are_fair, has_send_rule, has_start_rules }
-import ./project { BlockId, Project, message_key }
+import ./project { Block, BlockId, Project, message_key }
 import ./reasons {
-  are_met, assigns_all, can_assign, can_hold, draws_on, is_in_pool, leaves, sends_all,
+  are_met, assigns_all, can_assign, can_come_out, can_give, can_hold, draws_on, ends_if_it_can,
+  has_answer, has_values_for, is_in_pool, leaves, sends_all,
 }
 import ./solver { is_settled, is_supported }
 import ./values { Comparison, Direction, Value }
@@ -48,7 +49,9 @@ pub fn rules_of(project: Project) -> List<Rule> {
   claim every facts: Set<Fact> {
     if is_settled(result, facts) and is_supported(result, facts) {
       every id in 0..project.blocks.size {
-        sends_all(project, facts, id) and assigns_all(project, facts, id)
+        sends_all(project, facts, id)
+          and assigns_all(project, facts, id)
+          and ends_if_it_can(project, facts, id)
       }
     }
   }
@@ -72,6 +75,10 @@ pub fn rules_of(project: Project) -> List<Rule> {
     if is_settled(rules, facts) { is_settled(own_rules, facts) }
   }
 
+  prove every facts: Set<Fact> {
+    if follow(facts, candidates, rules) { are_answered(own_rules, facts) }
+  }
+
   rules
 }
 
@@ -89,6 +96,12 @@ fn block_rules(project: Project, candidates: Candidates) -> List<Rule> {
     }
   }
 
+  claim every facts: Set<Fact> {
+    if is_settled(result, facts) and are_answered(result, facts) {
+      every id in 0..project.blocks.size { ends_if_it_can(project, facts, id) }
+    }
+  }
+
   variables = read_and_assigned(project, candidates)
   var rules = List<Rule>()
   for id in 0..project.blocks.size {
@@ -100,6 +113,12 @@ fn block_rules(project: Project, candidates: Candidates) -> List<Rule> {
     invariant every facts: Set<Fact> {
       if follow(facts, candidates, rules) {
         every done in 0..id { sends_all(project, facts, done) }
+      }
+    }
+
+    invariant every facts: Set<Fact> {
+      if is_settled(rules, facts) and are_answered(rules, facts) {
+        every done in 0..id { ends_if_it_can(project, facts, done) }
       }
     }
 
@@ -120,7 +139,21 @@ fn running(project: Project, candidates: Candidates, id: BlockId) -> List<Rule> 
     if follow(facts, candidates, result) { sends_all(project, facts, id) }
   }
 
+  claim every facts: Set<Fact> {
+    if is_settled(result, facts) { ends_once_true(project.blocks[id], id, facts) }
+  }
+
   reaching(project, id) + finishing(project, candidates, id) + sending(project, candidates, id)
+}
+
+spec fn ends_once_true(block: Block, id: BlockId, facts: Set<Fact>) -> Bool {
+  if block.action is :wait_until(condition) | :repeat_until(condition)
+      and facts.has(:reached(id))
+      and facts.has(:outcome(id, condition, true)) {
+    facts.has(:finished(id))
+  } else {
+    true
+  }
 }
 
 // One block's rules about starting values, and how tests can come out.
@@ -128,6 +161,14 @@ fn valuing(project: Project, candidates: Candidates, id: BlockId, variables: [Te
   proved require has_each_variable(project, candidates)
   claim are_fair(project, result)
   claim assign_nothing(result)
+  claim every facts: Set<Fact> {
+    if is_settled(result, facts)
+        and are_answered(result, facts)
+        and project.blocks[id].condition() is some(tested)
+        and can_come_out(project, facts, id, tested, true) {
+      facts.has(:outcome(id, tested, true))
+    }
+  }
 
   var rules = List<Rule>()
   for variable in variables { rules += leaving_unset(project, candidates, id, variable) }
