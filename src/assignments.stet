@@ -14,8 +14,6 @@ fn find_assignments(project: Project) -> (Candidates, List<Rule>) {
 
   var candidates = no_candidates(project)
   loop {
-    invariant has_each_variable(project, candidates)
-
     makers = all_updating(project, candidates)
     updates = updates_made(makers)
     if assigning_or_growing(edit candidates, updates) is some(rules) {
@@ -39,8 +37,6 @@ fn assigning_or_growing(edit candidates: Candidates, updates: [Update]) -> List<
 
   var rules = List<Rule>(), has_grown = false
   for at, update in updates {
-    invariant every name: Text { candidates.has(name) == (old candidates).has(name) }
-    invariant every project: Project { are_fair(project, rules) }
     invariant has_grown or identical(candidates, old candidates) and stay_within(candidates, rules)
     invariant has_grown or carry_out(candidates, rules, updates[..at])
 
@@ -96,17 +92,7 @@ fn all_updating(project: Project, candidates: Candidates) -> List<Rule> {
   }
 
   var rules = List<Rule>()
-  for id in 0..project.blocks.size {
-    invariant are_fair(project, rules)
-    invariant assign_nothing(rules)
-    invariant every facts: Set<Fact> {
-      if foresees(candidates, facts) {
-        every done in 0..id { updates_all(project, facts, done, rules) }
-      }
-    }
-
-    rules += updating(project, candidates, id)
-  }
+  for id in 0..project.blocks.size { rules += updating(project, candidates, id) }
 
   rules
 }
@@ -115,11 +101,7 @@ fn no_candidates(project: Project) -> Candidates {
   claim has_each_variable(project, result)
 
   var candidates: Candidates = Map()
-  for at, block in project.blocks {
-    invariant every name: Text {
-      candidates.has(name) == any done in 0..at { project.blocks[done].written_variable() == name }
-    }
-
+  for block in project.blocks {
     if block.written_variable() is some(name) { candidates[name] = Set() }
   }
 

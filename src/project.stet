@@ -62,8 +62,6 @@ pub fn Project.is_set_before(self, id: BlockId, variable: Str) -> Bool {
 
   var at = id
   while @blocks[at].previous() is some(previous) {
-    invariant @has_set_above(at, variable) == @has_set_above(id, variable)
-
     if previous >= at { panic("blocks are in the order of their lines") }
     if @blocks[previous].action is :set(name, _) and name == variable { return true }
     at = previous

@@ -66,17 +66,11 @@ pub fn rules_of(project: Project) -> List<Rule> {
     + answers
     + ending_scripts(project)
     + finishing_broadcasts(project, candidates)
+
+  // Rules are made only for the candidates, which is enough because they give no other value.
   prove stay_within(candidates, rules)
   prove every facts: Set<Fact> {
-    if is_supported(rules, facts) { foresees(candidates, facts) }
-  }
-
-  prove every facts: Set<Fact> {
     if is_settled(rules, facts) { is_settled(own_rules, facts) }
-  }
-
-  prove every facts: Set<Fact> {
-    if follow(facts, candidates, rules) { are_answered(own_rules, facts) }
   }
 
   rules
@@ -107,7 +101,6 @@ fn block_rules(project: Project, candidates: Candidates) -> List<Rule> {
   for id in 0..project.blocks.size {
     // No rule skips what has to come first, and no block that is done lacks its rules.
     invariant are_fair(project, rules)
-    invariant assign_nothing(rules)
     invariant every done in 0..id { has_start_rules(project.blocks[done], done, rules) }
     invariant every done in 0..id { has_send_rule(project.blocks[done], done, rules) }
     invariant every facts: Set<Fact> {

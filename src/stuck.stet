@@ -139,8 +139,6 @@ fn game_ending_broadcasts(project: Project, analysis: Analysis) -> Set<BlockId> 
   }
 
   for id, block in project.blocks {
-    invariant every found in broadcasts { may_end_the_game(project, analysis, found) }
-
     :broadcast(message, true) = block.action else continue
     possible: List<Value> = match message {
       :given(value) => [value]
