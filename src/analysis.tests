@@ -39,6 +39,13 @@ test "an endless loop that can be skipped holds nothing up" {
   )
 }
 
+test "a repeat ends unless its count has to be infinite" {
+  expect can_show(
+    each("repeat (answer)", "set [a v] to (pick random (1) to (Infinity)); repeat (a)")
+      + "; end; show"
+  )
+}
+
 test "scripts and values grow together" {
   rest = """
     when I receive [two v]; wait until <(b) = (7)>; show
@@ -69,8 +76,19 @@ test "a starting value doesn't count once every sender has replaced it" {
   )
 }
 
+test "a message that a variable never holds brings no starting value with it" {
+  expect not can_show("""
+    set [lives v] to (3); broadcast [go v]
+    when stage clicked; broadcast (a); forever; end; set [a v] to [go]
+    when I receive [go v]; wait until <(lives) = (0)>; show
+    """)
+}
+
 test "a slider can be moved after it's set" {
   expect can_show("variable [a v] is a slider; set [a v] to (1); wait until <(a) = (5)>; show")
+
+  project = project_of("variable [a v] is a slider; when flag clicked; set [a v] to (1); say (a)")
+  expect analyze(project).values_at(project, 2, "a") == [:anything, :exactly("1")]
 }
 
 test "a slider that has a starting value is still a slider" {
@@ -93,6 +111,7 @@ test "broadcast and wait goes on only when its scripts can end" {
   expect not can_show("{endless}; sprite Dog; {stopper}")
   expect can_show("{endless}; when stage clicked; broadcast " + each("[go v]", "(answer)"))
   expect can_show("create clone of [myself v]; when this sprite clicked; {endless}")
+  expect not can_show("{endless}; create clone of [myself v]")
 }
 
 test "blocks that change and compare the same variables share their rules" {

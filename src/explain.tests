@@ -35,6 +35,10 @@ test "the needed value is set beside the possible ones" {
     == [`Line 3 needs "a" to be something other than 0.`, `That value is worked out from "b".`]
 }
 
+test "a test that holds up several blocks is described once" {
+  expect explained("wait until <(a) = (1)>; show").details == [`Line 2 needs "a" to be 1.`]
+}
+
 test "a circle is told from a block that waits" {
   expect explained(
     "wait until <(a) = (1)>; broadcast [b v]; when I receive [b v]; set [a v] to (1)"

@@ -46,6 +46,13 @@ test "a script that waits, or that looks again, doesn't race" {
   )
 }
 
+test "sets in two ifs don't race, since they may be for different cases" {
+  expect not is_race(
+    "if <mouse down?> then; set [a v] to (1); end",
+    "if <not <mouse down?>> then; set [a v] to (2); end",
+  )
+}
+
 test "a message orders its receivers after the sender, but not among themselves" {
   reader = "when I receive [go v]; say (a)"
   expect not is_race("broadcast [go v]; set [a v] to (3)", reader)

@@ -46,6 +46,12 @@ test "a variable is blamed once, at its source" {
   expect causes("set [a v] to (1); wait until <(a) < (b)>") == [:never_set("b")]
 }
 
+test "a variable isn't called forgotten if it's declared, or feeds only a block that can't run" {
+  expect causes("variable [a v] starts at (3); wait until <(a) = (1)>") == [:wrong_values("a")]
+  expect causes("set [a v] to (2); wait until <(a) = (1)>; set [a v] to (b)")
+    == [:wrong_values("a")]
+}
+
 test "scripts that wait for each other are one circle" {
   text = each(
     "wait until <(a) = (1)>; set [a v] to (1)",
@@ -68,6 +74,13 @@ test "a loop with a way out isn't blamed for a wait" {
   expect causes("{waiter}; forever; if <(a) = (1)> then; stop [this script v]; end; end")
     == [:never_set("a")]
   expect causes("{waiter}; stop [all v]") == []
+}
+
+test "a wait is traced to the first loop that holds it up, and not to a missing restart" {
+  spinning = "broadcast [go v] and wait; when I receive [go v]; forever; end"
+  expect causes("{spinning}; forever; end") == [:endless_loop(3)]
+  expect causes("{spinning}; when I receive [lost v]; broadcast [go v]")
+    == [:endless_loop(3), :nobody_sends("lost")]
 }
 
 test "a wait for the end of the game isn't endless, even if a variable holds its message" {

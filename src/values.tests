@@ -21,6 +21,11 @@ test "a counter only goes the way that it's changed" {
   expect Value.exactly("1e300").changed_by(:exactly("1")) == :between(none, none)
 }
 
+test "a counter may sort on either side of a word" {
+  expect can_compare(:between(0, none), :greater, :exactly(""), true)
+  expect can_compare(:between(0, none), :less, :exactly("kiwi"), true)
+}
+
 expect random_between(:exactly("6"), :exactly("1.5")) == :between(1, 6)
 expect random_between(:exactly("1"), :anything) == :between(none, none)
 expect Value.exactly("0.5").repeats_at_least_once()
