@@ -20,7 +20,9 @@
 - Messages, and words in a test, ignore case. Variables' names don't. Macrons always count.
 - All sprites share one variable of each name. There's no "for this sprite only".
 - A list, a cloud variable, or a variable with the name of a sensor, such as `timer`, may hold anything.
+- A slider is still a slider if it's also given a starting value.
 - A number is written in decimal, or as `Infinity`. Anything else, such as `0x10`, is a word.
+- A `repeat` whose count can only be `Infinity` is an endless loop.
 - Scripts that start as a clone, or on a backdrop or a timer, are assumed to be able to start.
 - Blocks that can't run in a script that does start, as in an `if` that's never true, are reported too.
 - A message that nobody receives isn't reported, except as a likely slip for one that nobody sends.
@@ -28,7 +30,8 @@
   since that restarts the receivers. It isn't called endless if a receiver can `stop all`.
 - A problem with several causes is listed under just one, so fixing that may bring up the next. A
   `forever` or a `stop` is blamed only if nothing else can be.
-- Tests that fail for want of one variable's values are one thing to fix.
+- Tests that fail for want of one variable's values are one thing to fix. A test between two
+  variables goes under the one on its left, unless it depends on one that nothing sets.
 - Races are looked for among the scripts that the green flag starts, those that their messages start,
   and those that any of these start at once, each up to its first pause.
 - A race is one script's `set` against another's use of that variable, or against a different `set`.

@@ -49,21 +49,51 @@ blocks. Any other, including a custom block (`define`), is pointed out, and that
 It calls something stuck only when it's sure, so "nothing to fix" doesn't mean that a game works. It
 assumes that any click, key or touch can happen, that a calculation can give anything, and that a
 `change` may run any number of times. It mostly ignores when a value is assigned, and judges the two
-sides of an `and` separately. A race is a warning of what might happen.
+sides of an `and` separately. The blocks in a `repeat` count as able to run even if its count is 0. A
+race is a warning of what might happen.
 
 ## What's proved, and what's tested
-Proved, of the blocks once they've been read:
-- A script is picked out as never starting only if the player can't start it, and no block that was
-  found able to run broadcasts its message by name or broadcasts a calculated one.
-- A script that waits for a message is found able to start only if some broadcast that was found able
-  to run might send it.
-- The block after a `forever` is never found able to run, and nor is any block below or inside one
-  that can't. So none of them counts as a sender.
+The proofs start from the blocks once they've been read, and stop before the wording. They're about what
+the checker finds, and not about Scratch itself. Here, a variable "can hold" any value that was found
+to be assigned to it. It can hold its starting value too, unless that was found to be always replaced.
+
+Proved:
+- A script with a `when` block is listed as never starting exactly when the player can't start it, and
+  no broadcast that was found able to run can send its message: by name, from a variable that can hold
+  it, or by a calculation.
+- A `repeat until` or a `wait until` that was found able to run is listed as endless exactly when its
+  test can't be true on the values that its variables can hold.
+- The block after such a loop or wait, a `forever`, a `stop all` or a `stop this script` is never found
+  able to run, and nor is any block below or inside one that can't. So none of them counts as a sender.
+- A value counts as assigned exactly when a `set` or a `change` that was found able to run can leave it.
+- Each script that never starts, each endless wait, and the first of each run of blocks that can't be
+  reached is listed just once, and nothing else is listed as stuck. The exception is that a
+  `broadcast and wait` may be left out if some `stop all` can run.
+- Problems that were traced to the same cause are gathered together, and each cause is one thing to fix.
 - The growing stops at exactly what the rules for the blocks force, so scripts can't start each other
   in a circle.
 
 Only tested:
-- That those rules match real play, including values, waits, other endless loops and messages held in
-  variables. They're checked against a separate player, on 2,000 made-up projects.
-- Races, by examples and by running pairs of short scripts in both orders.
-- Reading the text, matching names, tracing and grouping causes, and the printed report.
+- Which scripts start before a variable is set, when a script goes on to its next block or into or past
+  an `if` or a loop, and when a `broadcast and wait` ends or is left out. On 2,000 made-up projects, the
+  checker allows all that a separate player does, and just what a plain model of its assumptions does.
+  Those projects use numbers and one sprite, so words, clones and sprites have only examples.
+- How two values compare, what range a `change` gives, and which names are the same message. The claims
+  share those helpers with the code. Comparing two written numbers, once they've been read, is proved.
+- That a problem is traced to the right cause. Each kind of mistake is planted in made-up projects, and
+  has to be one thing to fix until it's mended.
+- Races, by examples, by running pairs of short scripts in both orders, and by trying every order that
+  four scripts' messages allow.
+- Reading the text, the printed report, and that the checker ends without crashing.
+
+Checked on every run, by stopping if it's false: each thing that's stuck leads to some cause.
+
+## Large projects
+A chain of 50,000 messages takes half a second. Time and memory grow faster than the project does in
+these cases, which are all far beyond a child's.
+
+| Project | Time | Memory | Twice the scripts take |
+|-|-|-|-|
+| 80 scripts that each set, change and compare the same two variables | 0.03 s | 23 MB | 4 times that |
+| 80 scripts that each put a new message in one variable, send it and wait | 0.4 s | 360 MB | 8 times |
+| A chain of 1,000 messages, whose scripts each have their own variable | 4 s | 2.6 GB | 4 times |

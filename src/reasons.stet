@@ -1,5 +1,5 @@
 // The terms in which the claims about values and waits are stated. They say what has to be among a
-// set of facts for a value or an outcome to be possible, and don't mention the rules.
+// set of facts for a value or an outcome to be possible.
 import ./expressions { Condition, Input, Test }
 import ./project { Block, BlockId, Project, message_key }
 import ./rules { Fact, Pool, Question, Update }
