@@ -19,6 +19,19 @@ test "a script starts only if its message can be sent" {
   expect not can_show("; show")
 }
 
+test "a name is the same wherever it's written" {
+  expect can_show(
+    each(
+      "broadcast [go v ]; when I receive [go v ]; show",
+      "broadcast (go\u{a0}v); when I receive [go\u{a0}v]; show",
+      "set [my\u{a0}score v] to (1); wait until <(my\u{a0}score) = (1)>; show",
+      "set [score v] to (1); wait until <(score::variables) = (1)>; show",
+      `set [a\:b v] to (1); wait until <(a\:b) = (1)>; show`,
+      "set [a>b v] to (1); wait until <(a>b) = (1)>; show",
+    )
+  )
+}
+
 test "a block after an endless loop isn't a sender" {
   blocker = each(
     "forever; end",
