@@ -1,3 +1,4 @@
+import random
 import ./player { Game }
 
 const nested = """
@@ -43,6 +44,35 @@ test "a blank line, a heading or a `when` block begins a script" {
 
 test "a macron is the same however it was typed" {
   expect parse("when I receive [tu\u{304}i v]").blocks[0].action == :start(:message("tūi"))
+}
+
+fn meaning(source: Str) -> List<(Place, Action, List<Text>)> {
+  parse(source).blocks.map(block => (block.place, block.action, block.reads))
+}
+
+test "spaces and colors don't change what a project means" (seed: u16) {
+  var rng = random.new(seed), retyped = ""
+  plain = Game(seed).text().replace("v0", "my score").replace("cast (1)", "cast [go on v]")
+  gaps = [" ", " ", "  ", "\t", "\u{a0}", "\u{202f}", "\u{3000} "]
+  colors = ["", "::variables", " ::variables", ":: variables", " :: #ff8c1a"]
+  colored = plain.replace("(v1)", "(v1{colors[rng.below(colors.size)]})")
+  for c in colored.chars {
+    if c is ' ' | ']' | ')' { retyped += gaps[rng.below(gaps.size)] }
+    if c != ' ' { retyped.push_char(c) }
+    if c is '[' | '(' { retyped += gaps[rng.below(gaps.size)] }
+  }
+
+  expect meaning(retyped) == meaning(plain)
+}
+
+test "a test never reads some other variable than the one that was set" {
+  for sign in "!\"#$%&'()*+,-./:;<=>?@[\\]^_`\{|}~ā☺".chars {
+    name = if sign is '(' | ')' | '[' | ']' | '\\' { "a\\{sign}b" } else { "a{sign}b" }
+    for written in [name, "a\\{sign}b"] {
+      blocks = parse("set [{written} v] to (1)\nwait until <({written}) = (1)>").blocks
+      expect blocks[1].reads.all(variable => variable == blocks[0].written_variable())
+    }
+  }
 }
 
 test "a variable starts at 0 unless it's declared" {
