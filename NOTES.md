@@ -18,6 +18,7 @@
 
 ## Other rules
 - Messages, and words in a test, ignore case. Variables' names don't. Macrons always count.
+- Any kind of space counts as a plain one. A backslash makes a bracket part of a name.
 - All sprites share one variable of each name. There's no "for this sprite only".
 - A list, a cloud variable, or a variable with the name of a sensor, such as `timer`, may hold anything.
 - A slider is still a slider if it's also given a starting value.

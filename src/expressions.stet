@@ -33,8 +33,9 @@ const sensed_shapes: List<Text> = [
 ]
 
 pub fn read_input(slot: Piece) -> Input {
+  if slot.is_menu() and slot.choice() is some(name) { return :given(:exactly(name)) }
   match slot {
-    :square(text) => :given(:exactly(text.trim_suffix(" v")))
+    :square(text) => :given(:exactly(text))
     :round(group) => if slot.label() is some(label) {
       read_label(label)
     } else {
@@ -45,9 +46,7 @@ pub fn read_input(slot: Piece) -> Input {
 }
 
 fn read_label(label: Str) -> Input {
-  if label.is_empty() or label.ends_with(" v") or values.parse_number(label) is not none {
-    return :given(:exactly(label.trim_suffix(" v")))
-  }
+  if label.is_empty() or values.parse_number(label) is not none { return :given(:exactly(label)) }
 
   is_set_elsewhere = sensors.has(label) or label.starts_with("☁")
   if is_set_elsewhere or is_bare_calculation(label) { :given(:anything) } else { :variable(label) }
@@ -55,7 +54,7 @@ fn read_label(label: Str) -> Input {
 
 // (score + 1) lacks its inner brackets, but it would be wrong to take it for a variable's name.
 fn is_bare_calculation(label: Str) -> Bool {
-  ["+", " - ", "*", "/", " mod ", "pick random "].any(sign => label.contains(sign))
+  ["+", " - ", "*", "/", "<", ">", " mod ", "pick random "].any(sign => label.contains(sign))
 }
 
 fn calculated(group: [Piece]) -> Value {

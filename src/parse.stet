@@ -22,13 +22,16 @@ pub fn parse(source: Str) -> Project fails BadLine {
   normalized = unicode.nfc(source.trim_prefix("\u{feff}"))
   for index, line in normalized.lines() {
     reader.line = index + 1
-    reader.text = unicode.trim(line)
+    reader.text = with_plain_spaces(unicode.trim(line))
     reader.read_line()
   }
 
   reader.end_script()
   reader.project
 }
+
+// Text that's pasted from a worksheet often has no-break spaces.
+fn with_plain_spaces(line: Str) -> Text { unicode.split_where(line, c => c.is_space()).join(" ") }
 
 // A loop or an `if` whose `end` is still to come.
 data Open { id: BlockId, is_in_else: Bool = false }

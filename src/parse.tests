@@ -67,7 +67,7 @@ test "spaces and colors don't change what a project means" (seed: u16) {
 
 test "a test never reads some other variable than the one that was set" {
   for sign in "!\"#$%&'()*+,-./:;<=>?@[\\]^_`\{|}~ā☺".chars {
-    name = if sign is '(' | ')' | '[' | ']' | '\\' { "a\\{sign}b" } else { "a{sign}b" }
+    name = if sign is '(' | ')' | '[' | ']' | '<' | '\\' { "a\\{sign}b" } else { "a{sign}b" }
     for written in [name, "a\\{sign}b"] {
       blocks = parse("set [{written} v] to (1)\nwait until <({written}) = (1)>").blocks
       expect blocks[1].reads.all(variable => variable == blocks[0].written_variable())

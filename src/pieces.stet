@@ -10,7 +10,8 @@ pub type Piece =
 
 pub type BracketError = unclosed(Text) | unopened(Text)
 
-// Everything after // is a comment, unless it's in square brackets.
+// Everything after // is a comment, unless it's in square brackets. A backslash makes the next
+// character part of a word or a text.
 pub fn split(line: Str) -> List<Piece> {
   var input = scan.new(line)
   read_group(edit input, none)
@@ -58,12 +59,20 @@ fn is_at_comparison(input: scan.Scanner) -> Bool {
 }
 
 fn read_word(edit input: scan.Scanner) -> Text {
-  for sign in ["<", ">"] {
+  for sign in ["<", ">", "::"] {
     if input.eat(sign) { return sign }
   }
 
-  input.eat_chars_while(c => not c.is_space() and c is not '(' | ')' | '[' | ']' | '<' | '>')
+  var word = ""
+  while input.peek() is some(c) and not ends_word(c) and not input.rest.starts_with("::") {
+    _ = input.eat("\\")
+    word.push_char(input.next() else break)
+  }
+
+  word
 }
+
+fn ends_word(c: Char) -> Bool { c.is_space() or c is '(' | ')' | '[' | ']' | '<' | '>' }
 
 fn read_text(edit input: scan.Scanner) -> Text {
   var text = ""
@@ -112,3 +121,5 @@ pub fn Piece.choice(self) -> Text? {
   label = try @label()
   label.trim_suffix(" v")
 }
+
+pub fn Piece.is_menu(self) -> Bool { @label() != @choice() }
