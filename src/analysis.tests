@@ -97,6 +97,17 @@ test "a message that a variable never holds brings no starting value with it" {
     """)
 }
 
+test "a sensor or a list isn't taken for a variable that nothing sets" {
+  expect can_show(
+    each(
+      "next costume; wait until <(costume #) = (3)>; show",
+      "ask [Ready?] and wait; wait until <(Answer) = [yes]>; show",
+      "replace item (1) of [birds v] with [kea]; wait until <(birds) = [kea]>; show",
+      "wait until <(birds :: list) = [kea]>; show",
+    )
+  )
+}
+
 test "a slider can be moved after it's set" {
   expect can_show("variable [a v] is a slider; set [a v] to (1); wait until <(a) = (5)>; show")
 
