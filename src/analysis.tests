@@ -1,3 +1,4 @@
+import unicode
 import ./helpers { project_of }
 import ./model { Model }
 import ./player { Game }
@@ -106,6 +107,49 @@ test "a sensor or a list isn't taken for a variable that nothing sets" {
       "wait until <(birds :: list) = [kea]>; show",
     )
   )
+}
+
+// These are from the palettes of Scratch 2 and 3, whose blocks the catalog both has.
+test "each round block with no slot may hold anything, in either case" {
+  name = each(
+    "x position",
+    "y position",
+    "direction",
+    "costume #",
+    "backdrop #",
+    "backdrop name",
+    "size",
+    "volume",
+    "tempo",
+    "answer",
+    "mouse x",
+    "mouse y",
+    "loudness",
+    "timer",
+    "days since 2000",
+    "username",
+    "language",
+  )
+  expect can_show("wait until <({each(copy name, unicode.upper(name))}) = (3)>; show")
+}
+
+test "whatever a list block names may hold anything, and nothing else does" {
+  block = each(
+    "add (a) to [birds v]",
+    "delete (a) of [birds v]",
+    "delete all of [birds v]",
+    "insert (a) at (a) of [birds v]",
+    "replace item (a) of [birds v] with (a)",
+    "show list [birds v]",
+    "hide list [birds v]",
+  )
+  expect can_show("wait until <(birds) = (3)>; show; {block}")
+  expect not can_show("wait until <(a) = (3)>; show; {block}")
+}
+
+test "a child's own variable is still followed if only a capital tells it from a sensor" {
+  own = each("set [Timer v] to (9)", "variable [Timer v] starts at (9)")
+  expect not can_show("{own}; wait until <(Timer) = (3)>; show")
 }
 
 test "a slider can be moved after it's set" {
