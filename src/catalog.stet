@@ -20,7 +20,8 @@ pub type Kind =
   | stop
   | clone
   | pause
-  | fill_list
+  | use_list
+  | replace_item
   | other
   | starts_at
   | slider
@@ -73,7 +74,15 @@ fn examples(kind: Kind) -> List<Text> {
       "rest for (1) beats",
       "speak [Kia ora]",
     ]
-    :fill_list => ["add [kiwi] to [birds v]", "insert [kiwi] at (1) of [birds v]"]
+    :use_list => [
+      "add [kiwi] to [birds v]",
+      "insert [kiwi] at (1) of [birds v]",
+      "delete (1) of [birds v]",
+      "delete all of [birds v]",
+      "show list [birds v]",
+      "hide list [birds v]",
+    ]
+    :replace_item => ["replace item (1) of [birds v] with [kea]"]
     :other => motion + looks + sound + pen + sensing_and_data
     :starts_at => ["variable [lives v] starts at (3)"]
     :slider => ["variable [speed v] is a slider"]
@@ -152,11 +161,6 @@ const sensing_and_data: List<Text> = [
   "set drag mode [draggable v]",
   "show variable [score v]",
   "hide variable [score v]",
-  "delete (1) of [birds v]",
-  "delete all of [birds v]",
-  "replace item (1) of [birds v] with [kea]",
-  "show list [birds v]",
-  "hide list [birds v]",
   "delete this clone",  // This doesn't end the script of the original sprite.
 ]
 

@@ -15,10 +15,10 @@ pub type Condition =
   | sensed  // It depends on the player or the stage, so it can be true or false.
   | empty   // Nothing was put in the slot, which counts as false.
 
-const sensors: List<Text> = [
+pub const sensors: List<Text> = [
   "x position", "y position", "direction", "size", "volume", "tempo", "answer", "mouse x",
   "mouse y", "loudness", "timer", "days since 2000", "username", "language", "costume number",
-  "costume name", "backdrop number", "backdrop name",
+  "costume name", "backdrop number", "backdrop name", "costume #", "backdrop #",
 ]
 
 const sensed_shapes: List<Text> = [
@@ -41,7 +41,7 @@ pub fn read_input(slot: Piece) -> Input {
     } else {
       :given(calculated(group))
     }
-    :angle(_) | :word(_) => :given(:anything)
+    :list(_) | :angle(_) | :word(_) => :given(:anything)
   }
 }
 

@@ -27,7 +27,19 @@ pub fn parse(source: Str) -> Project fails BadLine {
   }
 
   reader.end_script()
+  declare_sensors(edit reader.project)
   reader.project
+}
+
+// (Answer) is the sensor, unless the project has a variable that's spelled that way.
+fn declare_sensors(edit project: Project) {
+  for name in Set.of(project.blocks.flat_map(block => block.reads)) {
+    if expressions.sensors.has(name.lower_ascii())
+        and not project.declared.has(name)
+        and project.writers(name).is_empty() {
+      project.declared[name] = :anything
+    }
+  }
 }
 
 // Text that's pasted from a worksheet often has no-break spaces.
@@ -90,7 +102,7 @@ fn Reader.read_block(edit self, entry: Entry, slots: [Piece]) {
       if @project.starting_value(variable) is not :anything { @project.declared[variable] = value }
     }
     (:slider, [name]) => @project.declared[name.choice() else fail wrong] = :anything
-    (:fill_list, [.., name]) => {
+    (:use_list, [.., name]) | (:replace_item, [_, name, _]) => {
       // A list is read just as a variable is, and its items aren't followed.
       @project.declared[name.choice() else fail wrong] = :anything
       @add(:other, slots)

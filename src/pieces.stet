@@ -6,6 +6,7 @@ pub type Piece =
   | word(Text)
   | square(Text)        // Typed text, or a choice from a menu.
   | round(List<Piece>)  // A number, a variable or a calculation.
+  | list(List<Piece>)   // A list's name. Only its color tells it from a variable's.
   | angle(List<Piece>)  // A test.
 
 pub type BracketError = unclosed(Text) | unopened(Text)
@@ -14,7 +15,7 @@ pub type BracketError = unclosed(Text) | unopened(Text)
 // character part of a word or a text.
 pub fn split(line: Str) -> List<Piece> {
   var input = scan.new(line)
-  read_group(edit input, none)
+  uncolored(read_group(edit input, none))
 }
 
 // Reads up to the closing bracket, or to the end of the line if none is expected.
@@ -29,16 +30,16 @@ fn read_group(edit input: scan.Scanner, closer: Str?) -> List<Piece> {
       break
     }
 
-    if closer == ">" and group is [:round(_) | :square(_)] and is_at_comparison(input) {
+    if closer == ">" and group is [:round(_) | :list(_) | :square(_)] and is_at_comparison(input) {
       group.push(:word(read_word(edit input)))
     } else if closer is some(expected) and input.eat(expected) {
       break
     } else if input.eat("[") {
       group.push(:square(read_text(edit input)))
     } else if input.eat("(") {
-      group.push(:round(read_group(edit input, ")")))
+      group.push(round_slot(read_group(edit input, ")")))
     } else if input.eat("<") {
-      group.push(:angle(read_group(edit input, ">")))
+      group.push(:angle(uncolored(read_group(edit input, ">"))))
     } else if input.peek() is some(c) and c is ')' | ']' {
       if closer is some(missing) { fail BracketError.unclosed(missing) }
       fail BracketError.unopened("{c}")
@@ -47,7 +48,16 @@ fn read_group(edit input: scan.Scanner, closer: Str?) -> List<Piece> {
     }
   }
 
-  // What follows :: only chooses the color that a block is drawn in.
+  group
+}
+
+fn round_slot(take group: List<Piece>) -> Piece {
+  is_list = group is [.., :word("::"), :word("list")]
+  if is_list { :list(uncolored(group)) } else { :round(uncolored(group)) }
+}
+
+// What follows :: chooses the color that a block is drawn in.
+fn uncolored(take group: List<Piece>) -> List<Piece> {
   if group.find(:word("::")) is some(at) { group.truncate(at) }
   group
 }
@@ -103,7 +113,7 @@ pub fn slots(group: [Piece]) -> List<Piece> { group.filter(piece => piece is not
 pub fn Piece.label(self) -> Text? {
   match self {
     :square(text) => text.words().list().join(" ")
-    :round(group) => {
+    :round(group) | :list(group) => {
       var words = List<Text>()
       for piece in group {
         :word(word) = piece else return none
