@@ -42,6 +42,11 @@ test "a blank line, a heading or a `when` block begins a script" {
   expect blocks[4].sprite == "Stage"
 }
 
+test "a comment or a heading doesn't swallow the lines under it" {
+  source = each("sprite Kiwi\rwhen flag clicked\rshow", "when flag clicked // go\u{2028}show")
+  expect parse(source).blocks.size == 2
+}
+
 test "a macron is the same however it was typed" {
   expect parse("when I receive [tu\u{304}i v]").blocks[0].action == :start(:message("tūi"))
 }
