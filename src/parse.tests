@@ -121,6 +121,12 @@ test "every line is read, or else is the one that's refused" (seed: u16, positio
   expect refused_line(lines.join("\n")) == at + 1
 }
 
+test "each of Unicode's line breaks ends a line" (seed: u16) {
+  line_break = each("\r\n", "\r", "\u{b}", "\u{c}", "\u{85}", "\u{2028}", "\u{2029}")
+  plain = "sprite Kiwi\n{Game(seed).text()}\n\nshow".replace(")\n", ")  // Ka pai\n")
+  expect parse(plain.replace("\n", line_break)).blocks == parse(plain).blocks
+}
+
 fn refused_line(source: Str) -> Int? {
   _ = parse(source) catch bad { return bad.line }
   none
