@@ -18,7 +18,7 @@
 
 ## Other rules
 - Messages, and words in a test, ignore case. Variables' names don't. Macrons always count.
-- Any kind of space counts as a plain one. A backslash makes a bracket part of a name.
+- Any kind of space or line break counts as a plain one. A backslash makes a bracket part of a name.
 - All sprites share one variable of each name. There's no "for this sprite only".
 - A list, a cloud variable, or a variable with the name of a sensor, such as `timer`, may hold anything.
   A name is a list's if it's marked `:: list`, or if some block changes, shows or hides that list.

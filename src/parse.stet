@@ -20,7 +20,7 @@ pub data BadLine { line: Int, text: Text, mistake: Mistake }
 pub fn parse(source: Str) -> Project fails BadLine {
   var reader = Reader {}
   normalized = unicode.nfc(source.trim_prefix("\u{feff}"))
-  for index, line in normalized.lines() {
+  for index, line in lines_of(normalized) {
     reader.line = index + 1
     reader.text = with_plain_spaces(unicode.trim(line))
     reader.read_line()
@@ -40,6 +40,19 @@ fn declare_sensors(edit project: Project) {
       project.declared[name] = :anything
     }
   }
+}
+
+// Word processors and older Macs have line breaks of their own. One at the end of a line, or a page
+// break at its start, doesn't make an empty line, which would end the script.
+fn lines_of(source: Str) -> List<Str> {
+  source.lines().flat_map(line => {
+    (text, _) = unicode.split_suffix_where(line.trim_prefix("\u{c}"), c => is_line_break(c))
+    unicode.split_where(text, c => is_line_break(c))
+  })
+}
+
+fn is_line_break(c: Char) -> Bool {
+  c is '\r' | '\u{b}' | '\u{c}' | '\u{85}' | '\u{2028}' | '\u{2029}'
 }
 
 // Text that's pasted from a worksheet often has no-break spaces.

@@ -47,6 +47,11 @@ test "a comment or a heading doesn't swallow the lines under it" {
   expect parse(source).blocks.size == 2
 }
 
+test "a doubled line ending or a page break doesn't cut a script in two" {
+  line_break = each("\r\r\n", "\u{2028}\n", "\n\u{c}")
+  expect parse("when flag clicked{line_break}show").blocks.map(block => block.script) == [0, 0]
+}
+
 test "a macron is the same however it was typed" {
   expect parse("when I receive [tu\u{304}i v]").blocks[0].action == :start(:message("tūi"))
 }
