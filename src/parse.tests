@@ -93,6 +93,10 @@ test "a variable starts at 0 unless it's declared" {
   expect project.starting_value("score") == :exactly("0")
 }
 
+test "a second, different starting value is refused" {
+  expect refused_line("variable [speed v] starts at (3)\nvariable [speed v] starts at (5)") == 2
+}
+
 test "a line that isn't understood is refused" {
   expect parse("show\ndefine jump") fails BadLine { line: 2, mistake: :unknown_block(none), .. }
   expect parse("brodcast [a v]") fails BadLine {
