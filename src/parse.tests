@@ -1,5 +1,6 @@
 import random
 import ./player { Game }
+import ./values { Value }
 
 const nested = """
   sprite Cat  // the hero
@@ -95,6 +96,29 @@ test "a variable starts at 0 unless it's declared" {
 
 test "a second, different starting value is refused" {
   expect refused_line("variable [speed v] starts at (3)\nvariable [speed v] starts at (5)") == 2
+}
+
+// Returns none if the lines are refused.
+fn declared_by(lines: [Text]) -> Map<Text, Value>? {
+  project = parse(lines.join("\n")) catch _ { return none }
+  project.declared
+}
+
+test "the order of the lines about a variable doesn't matter" {
+  lines: List<Text> = List.filled_by(
+    3,
+    _ => each(
+      "variable [a v] starts at (3)",
+      "variable [a v] starts at (5)",
+      "variable [b v] starts at (5)",
+      "variable [a v] is a slider",
+      "add [kea] to [a v]",
+    ),
+  )
+  declared = declared_by(lines)
+  expect declared == declared_by(lines.reversed())
+  expect declared == declared_by(lines[1..] + lines[..1])
+  if lines.all(line => not line.contains("(3)")) { expect declared is not none }
 }
 
 test "a line that isn't understood is refused" {
