@@ -23,7 +23,8 @@
 - A list, a cloud variable, or a variable with the name of a sensor, such as `timer`, may hold anything.
   A name is a list's if it's marked `:: list`, or if some block changes, shows or hides that list.
 - `(Timer)` is the sensor too, unless the project sets, changes or declares a variable spelled that way.
-- A slider is still a slider if it's also given a starting value.
+- A slider is still a slider if it's also given a starting value. Two different starting values are
+  refused.
 - A number is written in decimal, or as `Infinity`. Anything else, such as `0x10`, is a word.
 - A `repeat` whose count can only be `Infinity` is an endless loop.
 - Scripts that start as a clone, or on a backdrop or a timer, are assumed to be able to start.

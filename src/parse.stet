@@ -4,12 +4,14 @@ import ./catalog { Entry }
 import ./expressions { read_condition, read_input }
 import ./pieces { BracketError, Piece }
 import ./project { Action, Block, BlockId, Place, Project }
+import ./values { Value }
 
 pub type Mistake =
   | brackets(BracketError)
   | too_deep
   | unknown_block(example: Text?)
   | wrong_slot(example: Text)
+  | second_start
   | stray_else
   | stray_end
   | missing_end
@@ -69,6 +71,7 @@ type Reader {
   script: BlockId = 0,
   next_place: Place = :top,
   open: List<Open> = [],
+  starts: Map<Text, Value> = Map(),
 }
 
 fn Reader.error(self, mistake: Mistake) -> BadLine { BadLine { line: @line, text: @text, mistake } }
@@ -110,6 +113,7 @@ fn Reader.read_block(edit self, entry: Entry, slots: [Piece]) {
     (:starts_at, [name, slot]) => {
       :given(value) = read_input(slot) else fail wrong
       variable = name.choice() else fail wrong
+      if @starts.get_or_insert(variable, value) != value { fail @error(:second_start) }
 
       // A slider can be moved from wherever it starts.
       if @project.starting_value(variable) is not :anything { @project.declared[variable] = value }

@@ -60,6 +60,7 @@ fn hint(mistake: Mistake) -> Text {
     :unknown_block(some(example)) => "I don't know this block. Is it like this one? {example}"
     :unknown_block(none) => "I don't know this block."
     :wrong_slot(example) => "Check what's in its brackets. Here's an example: {example}"
+    :second_start => "This variable already has a different starting value. If there are two variables, give each its own name."
     :stray_else => `This "else" has no "if" to belong to.`
     :stray_end => `This "end" has no loop or "if" to close.`
     :missing_end => `It needs an "end" after the blocks that are inside it.`
