@@ -91,6 +91,15 @@ test "a wait for the end of the game isn't endless, even if a variable holds its
     == [:endless_loop(7)]
 }
 
+test "a wait for a script that waits for the end of the game isn't endless" {
+  expect causes("""
+    broadcast [play v] and wait
+    when I receive [play v]; move (10) steps; broadcast [over v] and wait
+    when I receive [over v]; stop [all v]
+    """)
+    == []
+}
+
 test "each stuck script, wait and block is listed just once, and nothing else is" {
   set_time_limit(120s)
   for seed in 0..3000 {
