@@ -100,6 +100,22 @@ test "a wait for a script that waits for the end of the game isn't endless" {
     == []
 }
 
+test "a stop is blamed only if it keeps some block from running" {
+  bodies = [
+    "broadcast [1 v] and wait",
+    "broadcast [2 v] and wait",
+    "set [a v] to (3); broadcast (a) and wait",
+    "if <mouse down?> then; broadcast [2 v] and wait; else; stop [all v]; end",
+    "broadcast [3 v]",
+    "stop [all v]",
+    "stop [this script v]; show",
+  ]
+  scripts = [1, 2, 3].map(message => "when I receive [{message} v]; {each(bodies)}")
+  for (cause, symptoms) in findings("broadcast [1 v] and wait; {scripts.join(";")}") {
+    if cause is :stopped(_) { expect symptoms.any(symptom => symptom is :never_runs(_)) }
+  }
+}
+
 test "each stuck script, wait and block is listed just once, and nothing else is" {
   set_time_limit(120s)
   for seed in 0..3000 {
