@@ -41,14 +41,15 @@ pub fn Model.numbers_at(self, at: Int, variable: Int) -> Set<Int> {
   Set.of(@values(at, :variable(variable)).map(number => number.value))
 }
 
-// The line waits for a message, and a script that it starts can stop everything.
-pub fn Model.waits_for_game_over(self, at: Int) -> Bool {
+// The line waits for a script that can stop everything, itself or through others that it waits for.
+pub fn Model.waits_for_game_over(self, at: Int, path: [Int] = []) -> Bool {
   :send(term, true) = @steps[at] else return false
-  @found.run.any(
-    other => @steps[other] is :stop_all
-      and @steps[@script_of(other)] is :on_message(heard)
-      and @values(at, term).any(message => means(message, heard))
-  )
+  not path.has(at)
+    and @found.run.any(
+      other => @steps[@script_of(other)] is :on_message(heard)
+        and @values(at, term).any(message => means(message, heard))
+        and (@steps[other] is :stop_all or @waits_for_game_over(other, path + [at]))
+    )
 }
 
 fn Model.start(edit self, script: Int, unset: [Int]) {

@@ -123,34 +123,44 @@ fn find_symptoms(project: Project, analysis: Analysis) -> List<Symptom> {
   symptoms
 }
 
-// Nobody is left waiting for a message whose script can run `stop all`.
+// Nobody is left waiting for a script that can run `stop all`, or that waits for one that can.
 fn game_ending_broadcasts(project: Project, analysis: Analysis) -> Set<BlockId> {
   claim every id in result { may_end_the_game(project, analysis, id) }
 
-  var last_messages = Set<Text>(), broadcasts = Set<BlockId>()
+  var stops = List<BlockId>()
   for id, block in project.blocks {
-    invariant last_messages.is_empty() or can_stop_all(project, analysis)
+    invariant stops.is_empty() or can_stop_all(project, analysis)
 
-    if block.action is :stop_all
-        and analysis.can_run(id)
-        and project.blocks[block.script].action is :start(:message(heard)) {
-      last_messages.add(message_key(heard))
-    }
+    if block.action is :stop_all and analysis.can_run(id) { stops.push(id) }
   }
 
+  if stops.is_empty() { return Set() }
+  waiters = waiters_by_key(project, analysis)
+  last_blocks = graph.reachable(stops, id => {
+    :start(:message(heard)) = project.blocks[project.blocks[id].script].action else return []
+    waiters.get(message_key(heard)) else []
+  })
+
+  Set.of(last_blocks.keys().filter(id => project.blocks[id].action is :broadcast(_, _)))
+}
+
+// For each message, the `broadcast and wait` blocks that can run and send it.
+fn waiters_by_key(project: Project, analysis: Analysis) -> Map<Text, List<BlockId>> {
+  var waiters = Map<Text, List<BlockId>>()
   for id, block in project.blocks {
     :broadcast(message, true) = block.action else continue
+    if not analysis.can_run(id) { continue }
     possible: List<Value> = match message {
       :given(value) => [value]
       :variable(name) => analysis.values_at(project, id, name)
     }
 
-    if possible.any(value => value is :exactly(sent) and last_messages.has(message_key(sent))) {
-      broadcasts.add(id)
+    for value in possible {
+      if value is :exactly(sent) { waiters.get_or_insert(message_key(sent), []).push(id) }
     }
   }
 
-  broadcasts
+  waiters
 }
 
 fn missing_fact(symptom: Symptom) -> Fact {

@@ -100,6 +100,16 @@ test "a wait for a script that waits for the end of the game isn't endless" {
     == []
 }
 
+test "a wait for the end of the game that can't be reached excuses nothing" {
+  expect findings("""
+    broadcast [play v] and wait
+    when I receive [play v]; forever; end; broadcast [over v] and wait
+    when I receive [over v]; stop [all v]
+    when stage clicked; broadcast [over v]
+    """)
+    == [(:endless_loop(3), [:never_ends(1), :never_runs(4)])]
+}
+
 test "a stop is blamed only if it keeps some block from running" {
   bodies = [
     "broadcast [1 v] and wait",
