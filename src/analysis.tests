@@ -182,6 +182,18 @@ test "broadcast and wait goes on only when its scripts can end" {
   expect not can_show("{endless}; create clone of [myself v]")
 }
 
+test "a clone ends a wait only if it could be running that very script" {
+  spinner = "when I receive [go v]; forever; end"
+  waiter = "broadcast [go v] and wait; show; {spinner}"
+  cloner = "when this sprite clicked; create clone of"
+  cat = "sprite Cat; when this sprite clicked; {waiter}"
+  expect not can_show("{cat}; sprite Star; {cloner} " + each("[myself v]", "[Star v]"))
+  expect can_show("{cat}; sprite Star; {cloner} " + each("[cat v]", "[Unheaded v]", "(answer)"))
+
+  // The green flag deletes every clone.
+  expect not can_show("{waiter}; {cloner} [myself v]")
+}
+
 test "blocks that change and compare the same variables share their rules" {
   scripts = List.filled_by(40, i => """
     when this sprite clicked; set [a v] to ({i}); set [b v] to (-{i})
