@@ -165,6 +165,21 @@ test "sending a missing message starts its scripts, and stops nothing" (seed: u1
   }
 }
 
+test "a sprite with messages and variables of its own changes nothing for another" {
+  set_time_limit(120s)
+  star = """
+    sprite Star; when flag clicked; create clone of [{each("myself", "Star")} v]
+    when I start as a clone; set [own v] to (1); broadcast [own v] and wait
+    when I receive [own v]; stop [other scripts in sprite v]; delete this clone
+    """
+  for seed in 0..500 {
+    kiwi = "sprite Kiwi; {Game(seed).text().replace("flag", "this sprite")}"
+    alone = project_of(kiwi)
+    together = project_of("{kiwi}; {star}")
+    expect find_stuck(together, analyze(together)) == find_stuck(alone, analyze(alone))
+  }
+}
+
 test "a script that waits for itself isn't reported, since its other sender may restart it" {
   expect causes("broadcast [a v]; when I receive [a v]; broadcast [a v] and wait") == []
 }
