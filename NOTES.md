@@ -30,9 +30,10 @@
 - Scripts that start as a clone, or on a backdrop or a timer, are assumed to be able to start.
 - Blocks that can't run in a script that does start, as in an `if` that's never true, are reported too.
 - A message that nobody receives isn't reported, except as a likely slip for one that nobody sends.
-- `broadcast and wait` is assumed able to end if another script or a clone can send its message again,
-  since that restarts the receivers. It isn't called endless if a receiver can `stop all`, or can
-  wait for a script that ends the game in that way.
+- `broadcast and wait` is assumed able to end if another script, or a clone that runs the same one,
+  can send its message again, since that restarts the receivers. It isn't called endless if a receiver
+  can `stop all`, or can wait for a script that ends the game in that way.
+- A clone of a sprite that has no heading may be a clone of any.
 - A problem with several causes is listed under just one, so fixing that may bring up the next. A
   `forever` or a `stop` is blamed only if nothing else can be.
 - Tests that fail for want of one variable's values are one thing to fix. A test between two

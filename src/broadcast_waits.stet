@@ -7,10 +7,15 @@ fn ending_scripts(project: Project) -> List<Rule> {
   claim assign_nothing(result)
 
   last_blocks = project.last_blocks()
+  sprites = Set.of(project.blocks.map(block => block.sprite)).keys()
   var rules = last_blocks.map((script, last) => rule(:ended(script), [:finished(last)]))
   for id, block in project.blocks {
     if block.action is :stop_script { rules.push(rule(:ended(block.script), [:reached(id)])) }
-    if block.action is :clone { rules.push(rule(:cloned, [:reached(id)])) }
+    if block.action is :clone(target) {
+      rules += cloned_sprites(block, target, sprites)
+        .map(sprite => rule(:cloned(sprite), [:reached(id)]))
+    }
+
     if block.action is :stop_others {
       others = last_blocks.keys()
         .filter(script => script != block.script and project.blocks[script].sprite == block.sprite)
@@ -19,6 +24,15 @@ fn ending_scripts(project: Project) -> List<Rule> {
   }
 
   rules
+}
+
+// Headings are optional, so a name that none of them has could be any sprite's.
+fn cloned_sprites(block: Block, target: Input, sprites: [Text?]) -> List<Text?> {
+  :given(:exactly(name)) = target else return sprites
+  key = unicode.name_key(name)
+  if key == "myself" { return [block.sprite] }
+  named = sprites.filter(sprite => sprite is some(heading) and unicode.name_key(heading) == key)
+  if named.is_empty() { sprites } else { named }
 }
 
 fn finishing_broadcasts(project: Project, candidates: Candidates) -> List<Rule> {
@@ -32,7 +46,7 @@ fn finishing_broadcasts(project: Project, candidates: Candidates) -> List<Rule> 
   for id, block in project.blocks {
     :broadcast(message, true) = block.action else continue
     for source in sources(project, candidates, id, message) {
-      ways = ways_to_go_on(block.script, key_of(source.value), receivers, senders)
+      ways = ways_to_go_on(project.blocks[block.script], key_of(source.value), receivers, senders)
       rules += ways.map(way => rule(:finished(id), [Fact.reached(id)] + source.needs + way))
     }
   }
@@ -58,7 +72,7 @@ fn senders_by_key(project: Project, candidates: Candidates) -> Map<Text?, List<S
 }
 
 fn ways_to_go_on(
-  waiter: BlockId,
+  waiter: Block,  // The top of the script that waits.
   key: Text?,
   receivers: Map<Text, List<BlockId>>,
   senders: Map<Text?, List<Sender>>,
@@ -67,11 +81,13 @@ fn ways_to_go_on(
   scripts = receivers.get(known) else return [[]]
 
   // Sending the message again restarts its scripts, which ends the runs that were being waited for.
-  // Another script can do that, and so can a clone's copy of this one.
-  var ways: List<List<Fact>> = [scripts.map(script => Fact.ended(script)), [:cloned]]
+  // Another script can do that, and so can a clone's copy of this one. The green flag starts no
+  // clone.
+  var ways: List<List<Fact>> = [scripts.map(script => Fact.ended(script))]
+  if waiter.action is not :start(:flag) { ways.push([:cloned(waiter.sprite)]) }
   for again in [key, none] {
     others = senders.get(again) else continue
-    ways += others.filter(other => other.script != waiter).map(other => other.needs)
+    ways += others.filter(other => other.script != waiter.script).map(other => other.needs)
   }
 
   ways

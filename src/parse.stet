@@ -144,7 +144,7 @@ fn action_of(kind: catalog.Kind, slots: [Piece]) -> Action? {
     (:repeat, [count]) => :repeat(read_input(count))
     (:forever, _) => :forever
     (:stop, [what]) => stop_action((try what.choice()).lower_ascii())
-    (:clone, _) => :clone
+    (:clone, [sprite]) => :clone(read_input(sprite))
     (:pause, _) => :pause
     (:other, _) => :other
     else => none

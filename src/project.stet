@@ -24,7 +24,7 @@ pub type Action =
   | stop_all
   | stop_script
   | stop_others
-  | clone
+  | clone(of: Input)
   | pause  // It takes some time, and then always ends.
   | other  // It ends at once, and affects no other script.
 

@@ -1,6 +1,7 @@
 // Says what each block needs before it can run, and what it then makes possible.
 //
 // The rules may allow more than can really happen, but must never allow less.
+import unicode
 import ./expressions { Condition, Input, Test }
 import ./guarantees { are_fair, has_send_rule, has_start_rules }
 import ./project { Block, BlockId, Project, message_key }
@@ -18,7 +19,7 @@ pub type Fact =
   | reached(BlockId)
   | finished(BlockId)  // The script gets past this block.
   | ended(script: BlockId)
-  | cloned
+  | cloned(sprite: Text?)
   | sent(key: Text?)  // With no key, it could be any message.
   | assigned(variable: Text, value: Value)
   | updated(Update)

@@ -49,7 +49,7 @@ fn can_pass_at_once(project: Project, earlier: Map<BlockId, Context>, id: BlockI
   context = earlier.get(id) else return false
   block = project.blocks[id]
   match block.action {
-    :start(_) | :set(_, _) | :change(_, _) | :stop_others | :clone | :other => true
+    :start(_) | :set(_, _) | :change(_, _) | :stop_others | :clone(_) | :other => true
     :broadcast(_, waits) => not waits
     :pause | :wait_until(_) | :repeat(_) | :repeat_until(_) | :forever | :stop_all | :stop_script =>
       false
