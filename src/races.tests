@@ -46,6 +46,17 @@ test "a script that waits, or that looks again, doesn't race" {
   )
 }
 
+test "a use that always comes after a pause doesn't race" {
+  pause = "if <mouse down?> then; wait (1) secs; else; wait (2) secs; end"
+  expect not is_race(
+    "set [a v] to (3)",
+    each(
+      "forever; {pause}; if <(a) = (0)> then; stop [all v]; end; end",
+      "set [b v] to (1); if <(b) = (1)> then; wait (1) secs; end; say (a)",
+    ),
+  )
+}
+
 test "sets in two ifs don't race, since they may be for different cases" {
   expect not is_race(
     "if <mouse down?> then; set [a v] to (1); end",
