@@ -57,6 +57,34 @@ test "a use that always comes after a pause doesn't race" {
   )
 }
 
+// Some blocks, and whether one of the ways through them has no pause.
+data Passage { text: Text, is_quick: Bool }
+
+fn any_if(first: Passage, second: Passage) -> Passage {
+  (test, parts) = each(
+    ("<mouse down?>", [true, true]),
+    ("<(b) = (0)>", [true, false]),
+    ("<(b) = (1)>", [false, true]),
+  )
+  Passage {
+    text: "if {test} then; {first.text}; else; {second.text}; end",
+    is_quick: parts[0] and first.is_quick or parts[1] and second.is_quick,
+  }
+}
+
+fn any_blocks() -> Passage {
+  text = each("hide", "wait (1) secs; hide", "stop [this script v]")
+  Passage { text, is_quick: text == "hide" }
+}
+
+test "a use races just when some way to it has no pause" {
+  set_time_limit(120s)
+  passage = any_if(any_if(any_blocks(), any_blocks()), any_blocks())
+  blocks = "{passage.text}; wait until <(a) = (0)>"
+  expect is_race("set [a v] to (3)", each(copy blocks, "forever; {blocks}; end"))
+    == passage.is_quick
+}
+
 test "sets in two ifs don't race, since they may be for different cases" {
   expect not is_race(
     "if <mouse down?> then; set [a v] to (1); end",
