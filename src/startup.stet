@@ -12,9 +12,10 @@ pub data Step { block: BlockId, context: Context }
 pub type Openings = Map<BlockId, List<Step>>
 
 pub fn find_openings(project: Project, analysis: Analysis) -> Openings {
+  quick = quick_blocks(project, analysis)
   var contexts = Map<BlockId, Context>()
   for id in 0..project.blocks.size {
-    if analysis.can_run(id) and context_of(project, contexts, id) is some(context) {
+    if analysis.can_run(id) and context_of(project, quick, contexts, id) is some(context) {
       contexts[id] = context
     }
   }
@@ -26,14 +27,15 @@ pub fn find_openings(project: Project, analysis: Analysis) -> Openings {
 
 // Returns none if the block isn't in an opening. A loop's first time round is, apart from the
 // blocks inside its `if`s, which are there for later.
-fn context_of(project: Project, earlier: Map<BlockId, Context>, id: BlockId) -> Context? {
+fn context_of(
+  project: Project,
+  quick: Set<BlockId>,
+  earlier: Map<BlockId, Context>,
+  id: BlockId,
+) -> Context? {
   match project.blocks[id].place {
     :top => :always
-    :after(previous) => if can_pass_at_once(project, earlier, previous) {
-      earlier[previous]
-    } else {
-      none
-    }
+    :after(previous) => if quick.has(previous) { earlier.get(previous) } else { none }
     :first_inside(parent) | :first_in_else(parent) => match (
       project.blocks[parent].action,
       try earlier.get(parent),
@@ -45,21 +47,43 @@ fn context_of(project: Project, earlier: Map<BlockId, Context>, id: BlockId) -> 
   }
 }
 
-fn can_pass_at_once(project: Project, earlier: Map<BlockId, Context>, id: BlockId) -> Bool {
-  context = earlier.get(id) else return false
-  block = project.blocks[id]
-  match block.action {
-    :start(_) | :set(_, _) | :change(_, _) | :stop_others | :clone(_) | :other => true
-    :broadcast(_, waits) => not waits
-    :pause | :wait_until(_) | :repeat(_) | :repeat_until(_) | :forever | :stop_all | :stop_script =>
-      false
-    :branch(_) => context == :in_loop
-      or [block.last_inside, block.last_in_else].any(last => if last is some(inner) {
-        can_pass_at_once(project, earlier, inner)
-      } else {
-        true
-      })
+// The blocks that a script can get past without pausing.
+fn quick_blocks(project: Project, analysis: Analysis) -> Set<BlockId> {
+  var quick = Set<BlockId>()
+
+  // Going upward, the blocks inside an `if` are judged before it is.
+  for id, block in reverse project.blocks {
+    is_quick = match block.action {
+      :start(_) | :set(_, _) | :change(_, _) | :stop_others | :clone(_) | :other => true
+      :broadcast(_, waits) => not waits
+      :pause
+        | :wait_until(_)
+        | :repeat(_)
+        | :repeat_until(_)
+        | :forever
+        | :stop_all
+        | :stop_script => false
+      :branch(condition) => [(true, block.last_inside), (false, block.last_in_else)].any(
+        ((is_true, last)) => analysis.facts.has(:outcome(id, copy condition, is_true))
+          and is_quick_up_to(project, quick, last)
+      )
+    }
+
+    if is_quick { quick.add(id) }
   }
+
+  quick
+}
+
+// Whether all the blocks are quick, in the part of an `if` that ends with this one.
+fn is_quick_up_to(project: Project, quick: Set<BlockId>, last: BlockId?) -> Bool {
+  var at = last else return true
+  while quick.has(at) {
+    :after(previous) = project.blocks[at].place else return true
+    at = previous
+  }
+
+  false
 }
 
 // The scripts that one event starts, with those that their openings start in turn.
