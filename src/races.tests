@@ -107,6 +107,16 @@ test "a message orders its receivers after the sender, but not among themselves"
   )
 }
 
+test "a message from a loop, an if or after a pause can start a race" {
+  reader = "when I receive [go v]; if <(a) = (0)> then; stop [all v]; end"
+  sender =
+    each("forever; broadcast [go v] and wait; end", "if <mouse down?> then; broadcast [go v]; end")
+  expect is_race("set [a v] to (3)", "{sender}; {reader}")
+
+  setup = "when I receive [setup v]; set [a v] to (3)"
+  expect is_race("wait (1) secs; broadcast [setup v]; broadcast [go v]; {setup}", reader)
+}
+
 table Move | text: Str {
   nothing  | "show"
   set_one  | "set [a v] to (1)"
