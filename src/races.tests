@@ -178,26 +178,84 @@ fn orders(scripts: [Relay], done: [Int]) -> List<List<Int>> {
   if found.is_empty() { [done] } else { found }
 }
 
+fn can_go_either_way(scripts: [Relay]) -> Bool {
+  winners = orders(scripts, [])
+    .filter(order => order.has(0) and order.has(1))
+    .filter_map(order => order.first_where(script => script < 2))
+  Set.of(winners).size == 2
+}
+
+fn Relay.text(self, work: Str) -> Text {
+  top = if @hears == 0 { "when flag clicked;" } else { "when I receive [{@hears} v];" }
+  if @sends == 0 { "{top}{work};" } else { "{top}broadcast [{@sends} v];{work};" }
+}
+
+fn any_relay() -> Relay { Relay { hears: each(0..3), sends: each(0..3) } }
+
 test "a set and a use race just when messages let them go in either order" {
   set_time_limit(120s)
-  scripts = List.filled_by(4, _ => Relay { hears: each(0..3), sends: each(0..3) })
+  scripts = List.filled_by(4, _ => any_relay())
   var text = ""
   for index, script in scripts {
-    text += if script.hears == 0 {
-      "when flag clicked;"
-    } else {
-      "when I receive [{script.hears} v];"
-    }
-
-    if script.sends != 0 { text += "broadcast [{script.sends} v];" }
-    text += ["set [a v] to (1);", "say (a);", "show;", "hide;"][index]
+    text += script.text(["set [a v] to (1)", "say (a)", "show", "hide"][index])
   }
 
-  winners = Set.of(
-    orders(scripts, [])
-      .filter(order => order.has(0) and order.has(1))
-      .filter_map(order => order.first_where(script => script < 2))
-  )
   project = project_of(text)
-  expect find_races(project, analyze(project)).has("a") == (winners.size == 2)
+  expect find_races(project, analyze(project)).has("a") == can_go_either_way(scripts)
+}
+
+// Blocks in which ? is a test, and !1 and !2 are broadcasts. Each list has the messages that one
+// run can send together, before its first pause or later. `looped` is a message that's sent in a
+// loop.
+data Sender { text: Text, at_once: List<List<Int>>, later: List<List<Int>> = [], looped: Int = 0 }
+
+const senders: List<Sender> = [
+  Sender { text: "if ? then; !1; end", at_once: [[1]] },
+  Sender { text: "if ? then; !1; !2; end", at_once: [[1, 2]] },
+  Sender { text: "if ? then; !1; else; !2; end", at_once: [[1], [2]] },
+  Sender { text: "!1; if ? then; if ? then; !2; end; end", at_once: [[1, 2]] },
+  Sender { text: "if ? then; !1; stop [this script v]; end; !2", at_once: [[1], [2]] },
+  Sender { text: "if ? then; !1 and wait; end; !2", at_once: [[1], [2]], later: [[2]] },
+  Sender { text: "!1; forever; !2; end", at_once: [[1, 2]], later: [[2]], looped: 2 },
+  Sender { text: "!1; wait (1) secs; !2", at_once: [[1]], later: [[2]] },
+  Sender { text: "wait (1) secs; !1; !2", at_once: [], later: [[1, 2]] },
+  Sender { text: "wait (1) secs; !1 and wait; !2", at_once: [], later: [[1], [2]] },
+  Sender {
+    text: "wait (1) secs; !1; repeat (2); !2; end",
+    at_once: [],
+    later: [[1, 2], [2]],
+    looped: 2,
+  },
+  Sender { text: "wait (1) secs; if ? then; !1; else; !2; end", at_once: [], later: [[1], [2]] },
+]
+
+// A `set` that only a loop starts isn't setting up, except for the scripts that start with it.
+fn Sender.starts_race(self, pair: [Relay], messages: [Int]) -> Bool {
+  sending = messages.map(sends => Relay { hears: 0, sends })
+  once = sending.filter(relay => relay.sends != @looped)
+  can_go_either_way(pair + sending) and (once.is_empty() or orders(pair + once, [])[0].has(0))
+}
+
+test "they race just when one run of a script can start them in either order" {
+  set_time_limit(120s)
+  sender = each(senders)
+  pair = [any_relay(), any_relay()]
+  is_flag_script = each(true, false)
+  blocks = sender.text
+    .replace("?", "<mouse down?>")
+    .replace("!1", "broadcast [1 v]")
+    .replace("!2", "broadcast [2 v]")
+  project = project_of(
+    pair[0].text("set [a v] to (1)")
+      + pair[1].text("wait until <<(a) = (0)> or <mouse down?>>")
+      + "when flag clicked;"
+      + if is_flag_script { blocks } else { "broadcast [3 v]; when I receive [3 v]; {blocks}" }
+  )
+
+  // By the time that a pause is over, the green flag's scripts have had their turns.
+  late_pair = pair.map(relay => if relay.hears == 0 { Relay { hears: 9, sends: 0 } } else { relay })
+  expect find_races(project, analyze(project)).has("a")
+    == (can_go_either_way(pair)
+      or sender.at_once.any(messages => sender.starts_race(pair, messages))
+      or is_flag_script and sender.later.any(messages => sender.starts_race(late_pair, messages)))
 }
