@@ -39,8 +39,12 @@
 - Tests that fail for want of one variable's values are one thing to fix. A test between two
   variables goes under the one on its left, unless it depends on one that nothing sets.
 - Races are looked for among the scripts that the green flag starts, those that their messages start,
-  and those that any of these start at once, each up to its first pause.
+  and those that any of these start at once, each up to its first pause. Messages that a green flag
+  script sends with no pause between them start together.
+- A script that's started from a loop or an `if` is treated as being inside it.
 - A race is one script's `set` against another's use of that variable, or against a different `set`.
   The variable may still hold a value from the last game. Each variable's races are one thing to fix.
-- A loop that only shows or moves by a variable isn't in a race, since it looks again.
+- A loop looks again, so it's in a race only if it changes that variable, or if its test can act on the
+  old value. A `set` in a loop isn't in a race, and nor are the blocks in a loop's `if`s, or two `set`s
+  that are both in `if`s.
 - Brackets can be nested less than 1,000 deep.

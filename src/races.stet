@@ -2,19 +2,18 @@
 import ./analysis { Analysis }
 import ./expressions { Condition, Input, Test }
 import ./project { BlockId, Project }
-import ./startup { Step }
+import ./startup { Startup, Step }
 import ./values { Value }
 
 // The blocks that race over one variable. `users` may get to it before `setters` have.
 pub data Race { setters: Set<BlockId> = Set(), users: Set<BlockId> = Set() }
 
 pub fn find_races(project: Project, analysis: Analysis) -> Map<Text, Race> {
-  openings = startup.find_openings(project, analysis)
+  beginning = Startup(project, analysis)
   var races = Map<Text, Race>()
-  for launch in startup.find_launches(project, analysis, openings) {
-    scripts = launch.scripts()
-    setters = scripts
-      .flat_map(script => lasting_setters(project, openings[script]))
+  beginning.each_launch(project, analysis, launch => {
+    setters = launch.starts
+      .flat_map(start => lasting_setters(project, beginning.openings[start]))
       .group_by(setter => setter.variable)
     for variable, rivals in setters {
       for setter in rivals {
@@ -26,7 +25,7 @@ pub fn find_races(project: Project, analysis: Analysis) -> Map<Text, Race> {
       }
     }
 
-    for step in scripts.flat_map(script => openings[script]) {
+    for step in launch.starts.flat_map(start => beginning.openings[start]) {
       for variable in variables_relied_on(project, step) {
         rivals = setters.get(variable) else continue
         risks = risks_of(project, analysis, step, variable)
@@ -39,7 +38,7 @@ pub fn find_races(project: Project, analysis: Analysis) -> Map<Text, Race> {
         race.users.add(step.block)
       }
     }
-  }
+  })
 
   races
 }

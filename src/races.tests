@@ -117,6 +117,22 @@ test "a message from a loop, an if or after a pause can start a race" {
   expect is_race("wait (1) secs; broadcast [setup v]; broadcast [go v]; {setup}", reader)
 }
 
+test "a script that a loop starts is treated as part of the loop" {
+  tick = "forever; broadcast [tick v]; end; when I receive [tick v]"
+  expect is_race(
+    "set [a v] to (3)",
+    "{tick}; broadcast [go v]; when I receive [go v]; change [a v] by (1)",
+  )
+  expect not is_race(
+    "set [a v] to (3)",
+    "{tick}; " + each(
+      "move (a) steps",
+      "broadcast [go v]; when I receive [go v]; move (a) steps",
+      "if <mouse down?> then; repeat (2); change [a v] by (1); end; end",
+    ),
+  )
+}
+
 table Move | text: Str {
   nothing  | "show"
   set_one  | "set [a v] to (1)"

@@ -2,49 +2,82 @@
 // pause.
 import graph { Graph }
 import ./analysis { Analysis }
-import ./project { BlockId, Project, message_key }
+import ./project { Block, BlockId, Project, message_key }
 
 pub type Context = always | in_branch | in_loop
 
 pub data Step { block: BlockId, context: Context }
 
-// For each script that can start, its opening in order.
-pub type Openings = Map<BlockId, List<Step>>
+// A script shares the context of the broadcast that starts it. One that a loop starts runs again.
+pub data Start { script: BlockId, context: Context = :always }
 
-pub fn find_openings(project: Project, analysis: Analysis) -> Openings {
+pub type Startup {
+  pub readonly openings: Map<Start, List<Step>>,  // For each script that can start, in order.
+  early: Set<BlockId>,                            // The blocks that need no pause before them.
+  quick: Set<BlockId>,
+  contexts: Map<BlockId, Context>,
+  receivers: Map<BlockId, List<BlockId>>,
+}
+
+pub fn Startup.new(project: Project, analysis: Analysis) -> Startup {
   quick = quick_blocks(project, analysis)
+  var early = Set<BlockId>(), openings = Map<Start, List<Step>>()
+  for id, block in project.blocks {
+    if block.place is :top or just_before(block, quick) is some(previous) and early.has(previous) {
+      early.add(id)
+    }
+  }
+
+  for outer in Context.all {
+    for block, context in find_contexts(project, analysis, outer) {
+      start = Start { script: project.blocks[block].script, context: outer }
+      if early.has(block) {
+        openings.get_or_insert(start, []).push(Step { block, context })
+      }
+    }
+  }
+
+  contexts = find_contexts(project, analysis, :always)
+  Startup { openings, early, quick, contexts, receivers: receivers_by_broadcast(project) }
+}
+
+// Has just the broadcasts that name their message, and only if some script listens for it.
+fn receivers_by_broadcast(project: Project) -> Map<BlockId, List<BlockId>> {
+  by_key = project.receivers()
+  var receivers = Map<BlockId, List<BlockId>>()
+  for id, block in project.blocks {
+    :broadcast(:given(:exactly(name)), _) = block.action else continue
+    receivers[id] = by_key.get(message_key(name)) else continue
+  }
+
+  receivers
+}
+
+// The block that this one can follow with no pause between.
+fn just_before(block: Block, quick: Set<BlockId>) -> BlockId? {
+  if block.place is :after(previous) and not quick.has(previous) { none } else { block.previous() }
+}
+
+// Leaves out the blocks that can't run, and those inside a loop's `if`s, which are there for later.
+fn find_contexts(project: Project, analysis: Analysis, outer: Context) -> Map<BlockId, Context> {
   var contexts = Map<BlockId, Context>()
-  for id in 0..project.blocks.size {
-    if analysis.can_run(id) and context_of(project, quick, contexts, id) is some(context) {
-      contexts[id] = context
+  for id, block in project.blocks {
+    if not analysis.can_run(id) { continue }
+    contexts[id] = match block.place {
+      :top => outer
+      :after(previous) => contexts.get(previous) else continue
+      :first_inside(parent) | :first_in_else(parent) => match (
+        project.blocks[parent].action,
+        contexts.get(parent) else continue,
+      ) {
+        (:branch(_), :in_loop) => continue
+        (:branch(_), _) => :in_branch
+        else => :in_loop
+      }
     }
   }
 
   contexts
-    .map((block, context) => Step { block, context })
-    .group_by(step => project.blocks[step.block].script)
-}
-
-// Returns none if the block isn't in an opening. A loop's first time round is, apart from the
-// blocks inside its `if`s, which are there for later.
-fn context_of(
-  project: Project,
-  quick: Set<BlockId>,
-  earlier: Map<BlockId, Context>,
-  id: BlockId,
-) -> Context? {
-  match project.blocks[id].place {
-    :top => :always
-    :after(previous) => if quick.has(previous) { earlier.get(previous) } else { none }
-    :first_inside(parent) | :first_in_else(parent) => match (
-      project.blocks[parent].action,
-      try earlier.get(parent),
-    ) {
-      (:branch(_), :in_loop) => none
-      (:branch(_), _) => :in_branch
-      else => :in_loop
-    }
-  }
 }
 
 // The blocks that a script can get past without pausing.
@@ -87,51 +120,103 @@ fn is_quick_up_to(project: Project, quick: Set<BlockId>, last: BlockId?) -> Bool
 }
 
 // The scripts that one event starts, with those that their openings start in turn.
-pub type Launch { nodes: Map<BlockId, Int>, order: graph.Dominators }
-
-pub fn Launch.scripts(self) -> List<BlockId> { @nodes.keys() }
+pub type Launch {
+  pub readonly starts: List<Start>,
+  nodes: Map<BlockId, Int>,
+  order: graph.Dominators,
+}
 
 // Two openings have a fixed order only if one script can't start without the other.
 pub fn Launch.can_swap(self, a: BlockId, b: BlockId) -> Bool {
   not @order.dominates(@nodes[a], @nodes[b]) and not @order.dominates(@nodes[b], @nodes[a])
 }
 
-// Start-up is the green flag, and each message that a green flag script sends.
-pub fn find_launches(project: Project, analysis: Analysis, openings: Openings) -> List<Launch> {
-  receivers = project.receivers()
-  var first_scripts = Set.of([openings.keys().filter(script => is_flag(project, script))])
-  for id, block in project.blocks {
-    if is_flag(project, block.script) and analysis.can_run(id) {
-      first_scripts.add(started_by(project, receivers, id))
-    }
-  }
+// Start-up is the green flag, and the messages that its scripts send.
+pub fn Startup.each_launch(self, project: Project, analysis: Analysis, visit: fn(Launch)) {
+  flag_scripts =
+    @openings.keys().filter(start => start.context == :always and is_flag(project, start.script))
+  flag = @launch(project, flag_scripts, none)
+  visit(flag)
+  for id in @detours(flag.starts) { visit(@launch(project, flag_scripts, id)) }
+  for first in @flag_messages(project, analysis) {
+    visit(@launch(project, first, none))
 
-  var starts = Map<BlockId, List<BlockId>>()
-  for script, steps in openings {
-    starts[script] = steps
-      .filter(step => step.context == :always)
-      .flat_map(step => started_by(project, receivers, step.block))
+    // Looking past the receivers, for every message, would be too slow in a large game.
+    for id in @detours(first) { visit(@launch(project, first, id)) }
   }
-
-  first_scripts.keys().filter(first => not first.is_empty()).map(first => launch(first, starts))
 }
 
 fn is_flag(project: Project, script: BlockId) -> Bool {
   project.blocks[script].action is :start(:flag)
 }
 
-fn started_by(project: Project, receivers: Map<Text, List<BlockId>>, id: BlockId) -> List<BlockId> {
-  :broadcast(:given(:exactly(name)), _) = project.blocks[id].action else return []
-  receivers.get(message_key(name)) else []
+// The broadcasts in these openings' `if`s and loops. Two of them may never both run, so each gets a
+// launch of its own.
+fn Startup.detours(self, starts: [Start]) -> List<BlockId> {
+  starts
+    .flat_map(start => @openings[start].map(step => step.block))
+    .filter(id => @receivers.has(id) and @contexts[id] != :always)
 }
 
-// Node 0 is the event itself.
-fn launch(first: [BlockId], starts: Map<BlockId, List<BlockId>>) -> Launch {
-  scripts = graph.reachable(first, script => starts[script]).keys()
-  var nodes = Map<BlockId, Int>()
-  for index, script in scripts { nodes[script] = index + 1 }
+// What each broadcast in a green flag script starts: alone, and after a pause with those before it.
+fn Startup.flag_messages(self, project: Project, analysis: Analysis) -> Set<List<Start>> {
+  var messages = Set<List<Start>>()
+  for id, _ in @receivers {
+    if not is_flag(project, project.blocks[id].script) or not analysis.can_run(id) { continue }
+    messages.add(@started_by(id, :always))
+    if @contexts.has(id) and not @early.has(id) {
+      messages.add(@way_to(project, id).flat_map(step => @started_by(step.block, step.context)))
+    }
+  }
 
-  var edges: List<List<Int>> = [first.map(script => nodes[script])]
-  for script in scripts { edges.push(starts[script].map(started => nodes[started])) }
-  Launch { nodes, order: Graph.of_lists(edges).dominators(0) }
+  messages
+}
+
+// The block, and those that are sure to have run since the last pause if it does.
+fn Startup.way_to(self, project: Project, id: BlockId) -> List<Step> {
+  var way = List<Step>(), next: BlockId? = id
+  while next is some(block) {
+    way.push(Step { block, context: @contexts[block] })
+    next = just_before(project.blocks[block], @quick)
+  }
+
+  way
+}
+
+fn Startup.started_by(self, id: BlockId, context: Context) -> List<Start> {
+  scripts = @receivers.get(id) else return []
+  scripts.map(script => Start { script, context })
+}
+
+// What a script's opening starts. If the detour is in that script, it goes that way.
+fn Startup.started_after(self, project: Project, start: Start, detour: BlockId?) -> List<Start> {
+  steps = if detour is some(id) and project.blocks[id].script == start.script {
+    @way_to(project, id)
+  } else {
+    @openings[Start { script: start.script }].filter(step => step.context == :always)
+  }
+
+  steps.flat_map(step => @started_by(step.block, deeper(step.context, start.context)))
+}
+
+fn deeper(a: Context, b: Context) -> Context {
+  if Int(a) > Int(b) { a } else { b }
+}
+
+// Node 0 is the event itself. A script that's started in several contexts takes the shallowest.
+fn Startup.launch(self, project: Project, first: [Start], detour: BlockId?) -> Launch {
+  found = graph.reachable(first, start => @started_after(project, start, detour))
+  var starts = List<Start>(), nodes = Map<BlockId, Int>()
+  for start in found.keys().sorted_by(start => Int(start.context)) {
+    if nodes.has(start.script) { continue }
+    starts.push(start)
+    nodes[start.script] = starts.size
+  }
+
+  var edges: List<List<Int>> = [first.map(start => nodes[start.script])]
+  for start in starts {
+    edges.push(@started_after(project, start, detour).map(started => nodes[started.script]))
+  }
+
+  Launch { starts, nodes, order: Graph.of_lists(edges).dominators(0) }
 }

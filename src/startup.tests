@@ -4,8 +4,8 @@ import ./helpers { project_of }
 // Where the block `show` stands in the opening of a green flag script.
 fn context_of_show(text: Str) -> Context? {
   project = project_of("when flag clicked; {text}")
-  openings = find_openings(project, analyze(project))
-  openings[0].first_where(step => project.blocks[step.block].text == "show")?.context
+  opening = Startup(project, analyze(project)).openings[Start { script: 0 }]
+  opening.first_where(step => project.blocks[step.block].text == "show")?.context
 }
 
 test "an opening lasts until the script is sure to pause" {
@@ -34,8 +34,9 @@ test "a script comes after its only sender, but not after one of two" {
     when I receive [b v]
     """)
   analysis = analyze(project)
-  launches = find_launches(project, analysis, find_openings(project, analysis))
-  expect launches.map(found => found.scripts()) == [[0, 3, 5, 6], [5], [6]]
+  var launches = List<Launch>()
+  Startup(project, analysis).each_launch(project, analysis, found => launches.push(found))
+  expect launches.map(found => found.starts.map(start => start.script)) == [[0, 3, 5, 6], [5], [6]]
   flag = launches[0]
   expect flag.can_swap(0, 3) and flag.can_swap(3, 5) and flag.can_swap(0, 6)
   expect not flag.can_swap(0, 5) and not flag.can_swap(5, 0) and not flag.can_swap(0, 0)

@@ -49,3 +49,14 @@ expect_report 1 'I found 1 thing to fix.' 160
 counters 80 'when flag clicked\nif <(a) = (b)> then\nend' > project.txt
 expect_report 1 'I found 2 things to fix.' 0
 grep -qF 'racing to get to "b"' out
+
+# Each of these loops is tried on its own, beside all of the green flag's scripts.
+awk 'BEGIN {
+  for (i = 0; i < 150; i++) {
+    printf "when flag clicked\nforever\nbroadcast [tick%d v]\nend\n", i
+    printf "when I receive [tick%d v]\nchange [a v] by (1)\n", i
+  }
+  printf "when flag clicked\nset [a v] to (0)\n"
+}' > project.txt
+expect_report 1 'I found 1 thing to fix.' 0
+[ "$(grep -c 'change \[a v\]' out)" = 150 ]
