@@ -52,6 +52,15 @@ test "a variable isn't called forgotten if it's declared, or feeds only a block 
     == [:wrong_values("a")]
 }
 
+test "a repeat whose count is never above 0 holds up its blocks" {
+  rest = "broadcast [go v]; end; show; when I receive [go v]"
+  expect findings("repeat (steps); {rest}")
+    == [(:never_set("steps"), [:never_runs(2), :never_starts(4)])]
+  expect causes("repeat (0); {rest}") == [:fixed_test(1)]
+  expect causes("change [steps v] by (-1); repeat (steps); {rest}") == [:wrong_values("steps")]
+  expect causes("repeat (steps); change [steps v] by (1); end") is [:circle(_)]
+}
+
 test "scripts that wait for each other are one circle" {
   text = each(
     "wait until <(a) = (1)>; set [a v] to (1)",
