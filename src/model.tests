@@ -80,7 +80,10 @@ fn Model.follow(edit self, at: Int) {
       if target == at and goes_on or target != at and jumps { @found.waits_ended.add(at) }
     }
     :jump(target) => return @go(at, target)
-    :repeat(count, target) => if @values(at, count).any(laps => laps.value < 1) { @go(at, target) }
+    :repeat(count, target) => {
+      goes_on = @values(at, count).any(laps => laps.value >= 1)
+      if @values(at, count).any(laps => laps.value < 1) { @go(at, target) }
+    }
     :stop_script => return @go(at, @steps.size)
     :stop_others => for other in 0..@steps.size {
       if @is_top(other) and other != @script_of(at) { @found.scripts_ended.add(other) }
