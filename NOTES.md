@@ -26,7 +26,8 @@
 - A slider is still a slider if it's also given a starting value. Two different starting values are
   refused.
 - A number is written in decimal, or as `Infinity`. Anything else, such as `0x10`, is a word.
-- A `repeat` whose count can only be `Infinity` is an endless loop.
+- A `repeat` whose count can only be `Infinity` is an endless loop. One whose count is never above 0
+  never runs its blocks.
 - Scripts that start as a clone, or on a backdrop or a timer, are assumed to be able to start.
 - Blocks that can't run in a script that does start, as in an `if` that's never true, are reported too.
 - A message that nobody receives isn't reported, except as a likely slip for one that nobody sends.

@@ -49,8 +49,7 @@ blocks. Any other, including a custom block (`define`), is pointed out, and that
 It calls something stuck only when it's sure, so "nothing to fix" doesn't mean that a game works. It
 assumes that any click, key or touch can happen, that a calculation can give anything, and that a
 `change` may run any number of times. It mostly ignores when a value is assigned, and judges the two
-sides of an `and` separately. The blocks in a `repeat` count as able to run even if its count is 0. A
-race is a warning of what might happen.
+sides of an `and` separately. A race is a warning of what might happen.
 
 ## What's proved, and what's tested
 The proofs start from the blocks once they've been read, and stop before the wording. They're about what

@@ -173,15 +173,27 @@ fn fixed_test(project: Project, id: BlockId, unmet: [Unmet]) -> Explanation {
     advice: "Put something between the < and the >.",
   }
 
+  is_repeat = project.blocks[id].action is :repeat(_)
   sides: List<Input> = [need.test.left, need.test.right]
-  var advice = "Compare something that can change, such as a variable."
+  var advice: Text = if is_repeat {
+    "Give it a number that's 1 or more."
+  } else {
+    "Compare something that can change, such as a variable."
+  }
+
   for side in sides {
     if side is :given(:exactly(word)) and not project.writers(word).is_empty() {
       advice = "[{word}] is just a word. Write ({word}) to use the variable."
     }
   }
 
-  Explanation { headline: "This test always gives the same answer.", blocks: [id], advice }
+  headline = if is_repeat {
+    `This "repeat" never goes round, not even once.`
+  } else {
+    "This test always gives the same answer."
+  }
+
+  Explanation { headline, blocks: [id], advice }
 }
 
 // Tells the circle as pairs of sentences: who waits, and which stuck block they're waiting for.

@@ -81,6 +81,13 @@ test "a circle can wait for the variable that holds a message" {
     == [`Line 2 needs "a" to change.`, `Line 3 would change "a", but is stuck.`]
 }
 
+test "a repeat that never goes round is explained by its count" {
+  expect explained("repeat (steps); show; end").details
+    == [`Line 2 needs "steps" to be more than 0.`]
+  expect explained("repeat " + each("(0)", "()", "(-3)") + "; show; end").advice
+    == "Give it a number that's 1 or more."
+}
+
 test "the advice for a loop depends on what it holds up" {
   expect explained("forever; end; show").advice.contains("above the loop")
   expect explained("broadcast [a v] and wait; show; when I receive [a v]; forever; end").advice

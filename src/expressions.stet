@@ -93,6 +93,11 @@ fn read_test(first: Piece, comparison: Comparison, second: Piece) -> Test {
   Test { left, comparison, right }
 }
 
+// What has to be true for a `repeat` to run its blocks.
+pub fn is_positive(count: Input) -> Condition {
+  :compare(Test { left: count, comparison: :greater, right: :given(:exactly("0")) })
+}
+
 // The variables in these slots, including those inside calculations.
 pub fn variables_in(slots: [Piece]) -> List<Text> {
   var names = List<Text>()

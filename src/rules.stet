@@ -2,7 +2,7 @@
 //
 // The rules may allow more than can really happen, but must never allow less.
 import unicode
-import ./expressions { Condition, Input, Test }
+import ./expressions { Condition, Input, Test, is_positive }
 import ./guarantees { are_fair, has_send_rule, has_start_rules }
 import ./project { Block, BlockId, Project, message_key }
 import ./reasons {
@@ -173,6 +173,8 @@ fn valuing(project: Project, candidates: Candidates, id: BlockId, variables: [Te
     if project.blocks[id].action is not :wait_until(_) {
       rules += testing(project, candidates, id, condition, false)
     }
+  } else if project.blocks[id].action is :repeat(count) {
+    rules += testing(project, candidates, id, is_positive(count), true)
   }
 
   rules
@@ -201,6 +203,7 @@ fn entering(project: Project, parent: BlockId, is_first_part: Bool) -> List<Fact
   match project.blocks[parent].action {
     :branch(condition) => [:reached(parent), :outcome(parent, condition, is_first_part)]
     :repeat_until(condition) => [:reached(parent), :outcome(parent, condition, false)]
+    :repeat(count) => [:reached(parent), :outcome(parent, is_positive(count), true)]
     else => [:reached(parent)]
   }
 }
