@@ -20,7 +20,8 @@ examples/maia.txt: I found 1 thing to fix.
 ```
 
 Check the whole club with `tmp/sprite-check examples/*.txt`, or give `-` to read standard input. The
-exit code is 0 if there's nothing to fix, 1 if there is, and 2 if a project couldn't be read.
+exit code is 0 if there's nothing to fix, 1 if there is, and 2 if a project couldn't be read or a report
+couldn't be written.
 
 ## Writing a project
 A project is a text file in scratchblocks notation, with one of Scratch's blocks on each line.

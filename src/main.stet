@@ -37,17 +37,25 @@ fn check_file(file: cli.FileOrDash) -> Verdict {
   }
 
   things = report.things_to_fix(project)
-  Console.print(report.render(name, project, things))
+  io.write_stdout("{report.render(name, project, things)}\n")
   if things.is_empty() { :nothing_to_fix } else { :needs_fixing }
 }
 
-fn main() -> u8 {
-  options = cli.read<Options>("sprite-check") catch e { return cli.report(e) }
+// Fails only if the reports can't be written.
+fn check_files(files: Files) -> u8 {
   var worst: u8 = 0
-  for index, file in options.files {
-    if index > 0 { Console.print("") }
+  for index, file in files {
+    if index > 0 { io.write_stdout("\n") }
     worst = max(worst, check_file(file).exit_code)
   }
 
   worst
+}
+
+fn main() -> u8 {
+  options = cli.read<Options>("sprite-check") catch e { return cli.report(e) }
+  check_files(options.files) catch e {
+    if e.reason is :closed { return 141 }  // As other tools do after `| head`.
+    io.report(2, "I can't write the report: {e}")
+  }
 }
