@@ -7,6 +7,20 @@
 - **Which script goes first?** SPEC.md doesn't say. The checker assumes that any script that's ready
   may go next, and that it runs until it pauses. So it can report a race that one version of Scratch
   happens to settle the same way every time.
+- **Should clones and backdrops be followed?** SPEC.md names only clicks and messages. So
+  `when I start as a clone` with no `create clone` gets "Ka pai!", as does a script for a backdrop that
+  nothing switches to. Following them would need every sprite to have its heading.
+- **Should a variable be able to belong to one sprite?** Two sprites that each set their own `speed` are
+  told that they race. The notation would need a way to say "for this sprite only".
+- **Should a variable called `timer` or `size` be followed?** It's written just as the sensor is, so a
+  countdown in `timer` that never counts down is missed. Taking it for the variable could raise a false
+  alarm in a game that uses both.
+- **Should a calculated message count as any message?** One `broadcast (level)`, where `level` is a
+  counter, hides every message that nobody sends. Numbers and `join` could be followed more closely.
+- **Should a circle point out a likely slip?** If the green flag sends "strat", and the "start" script
+  sends "start" to play again, the child is told of the circle, and not of the spelling.
+- **Is a loop endless if only a `stop` gets out of it?** A `repeat until` whose test can't be true is
+  said never to end, even with a `stop this script` inside it.
 
 ## Rules that must always hold
 1. My script is said never to start only when no block that can run could start it.

@@ -48,9 +48,13 @@ blocks. Any other, including a custom block (`define`), is pointed out, and that
 
 ## What it can miss
 It calls something stuck only when it's sure, so "nothing to fix" doesn't mean that a game works. It
-assumes that any click, key or touch can happen, that a calculation can give anything, and that a
-`change` may run any number of times. It mostly ignores when a value is assigned, and judges the two
-sides of an `and` separately. A race is a warning of what might happen.
+assumes that any click, key or touch can happen, that a clone's or a backdrop's script can start, that
+a calculation can give any value or message, and that a `change` may run any number of times. It mostly
+ignores when a value is assigned, and judges the two sides of an `and` separately.
+
+A race is a warning of what might happen, and some are missed. The search for them follows only messages
+that are sent by name, and takes one broadcast from a loop or an `if` at a time. Once a green flag script
+has paused, it takes those only from that script and the ones that it starts directly.
 
 ## What's proved, and what's tested
 The proofs start from the blocks once they've been read, and stop before the wording. They're about what
@@ -60,7 +64,7 @@ to be assigned to it. It can hold its starting value too, unless that was found 
 Proved:
 - A script with a `when` block is listed as never starting exactly when the player can't start it, and
   no broadcast that was found able to run can send its message: by name, from a variable that can hold
-  it, or by a calculation.
+  it, or by a calculation. Every `when` block but `when I receive` counts as one that the player can start.
 - A `repeat until` or a `wait until` that was found able to run is listed as endless exactly when its
   test can't be true on the values that its variables can hold.
 - The block after such a loop or wait, a `forever`, a `stop all` or a `stop this script` is never found
@@ -77,13 +81,14 @@ Only tested:
 - Which scripts start before a variable is set, when a script goes on to its next block or into or past
   an `if` or a loop, and when a `broadcast and wait` ends or is left out. On 2,000 made-up projects, the
   checker allows all that a separate player does, and just what a plain model of its assumptions does.
-  Those projects use numbers and one sprite, so words, clones and sprites have only examples.
+  Those projects use numbers and one sprite, so words, clones and sprites have only examples, and a
+  test that an unrelated sprite changes nothing.
 - How two values compare, what range a `change` gives, and which names are the same message. The claims
   share those helpers with the code. Comparing two written numbers, once they've been read, is proved.
 - That a problem is traced to the right cause. Each kind of mistake is planted in made-up projects, and
   has to be one thing to fix until it's mended.
 - Races, by examples, by running pairs of short scripts in both orders, and by trying every order that
-  four scripts' messages allow.
+  a few scripts' messages allow, with `if`s, loops and pauses around the broadcasts.
 - Reading the text, the printed report, and that the checker ends without crashing.
 
 Checked on every run, by stopping if it's false: each thing that's stuck leads to some cause.
@@ -97,3 +102,5 @@ these cases, which are all far beyond a child's.
 | 80 scripts that each set, change and compare the same two variables | 0.03 s | 23 MB | 4 times that |
 | 80 scripts that each put a new message in one variable, send it and wait | 0.4 s | 360 MB | 8 times |
 | A chain of 1,000 messages, whose scripts each have their own variable | 4 s | 2.6 GB | 4 times |
+| 300 scripts of 10 blocks, which send 75 messages to each other at random | 0.5 s | 42 MB | 4 times |
+| 300 green flag scripts that all set the same variable, and then broadcast in a loop | 1.2 s | 21 MB | 7 times as long |
