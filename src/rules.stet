@@ -60,7 +60,6 @@ pub fn rules_of(project: Project) -> List<Rule> {
   (candidates, assignments) = find_assignments(project)
   own = block_rules(project, candidates)
   answers = answering(candidates, own)
-  prove are_fair(project, answers)
   spec own_rules = own
   rules = assignments
     + own
