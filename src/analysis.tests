@@ -20,6 +20,36 @@ test "a script starts only if its message can be sent" {
   expect not can_show("; show")
 }
 
+test "a clone's script starts just when a block that can run may mean its sprite" {
+  // The first sprite has no heading.
+  headings = ["", "sprite Kea", "sprite Tūī", "stage"]
+  maker = each(0..4)
+  (target, meant): (Str, List<Int>) = each(
+    ("[myself v]", [maker]),
+    ("(Myself v)", [maker]),
+    ("[Kea v]", [1]),
+    ("[TŪĪ v]", [2]),
+    ("[Tui v]", [0, 1, 2, 3]),
+    ("(Kea)", [0, 1, 2, 3]),
+    ("(join [K] [ea])", [0, 1, 2, 3]),
+  )
+  can_run = each(true, false)
+  top = if can_run { "when flag clicked" } else { "when I receive [lost v]" }
+  var text = ""
+  for sprite, heading in headings {
+    text += "{heading}; when I start as a clone;"
+    if sprite == maker { text += "{top}; create clone of {target};" }
+  }
+
+  project = project_of(text)
+  analysis = analyze(project)
+  for sprite, block in project.blocks.filter(block => block.text == "when I start as a clone") {
+    expect analysis.can_run(block.script) == (can_run and meant.has(sprite))
+  }
+}
+
+expect can_show("create clone of [Myself v]; sprite Myself; when I start as a clone; show")
+
 test "a name is the same wherever it's written" {
   expect can_show(
     each(

@@ -64,6 +64,9 @@ fn Model.follow(edit self, at: Int) {
       goes_on = @send(at, term) or not waits
       if goes_on { @found.waits_ended.add(at) }
     }
+    :clone => for script in 0..@steps.size {
+      if @steps[script] is :on_clone { @start(script, [0, 1]) }
+    }
     :set(variable, term) => @found.assigned[variable].extend(@values(at, term))
     :change(variable, term) => for from in @values(at, :variable(variable)) {
       for amount in @values(at, term) {
@@ -89,7 +92,7 @@ fn Model.follow(edit self, at: Int) {
       if @is_top(other) and other != @script_of(at) { @found.scripts_ended.add(other) }
     }
     :stop_all => return
-    :nothing | :repeat_end(_) | :on_flag | :on_click | :on_message(_) => {}
+    :nothing | :repeat_end(_) | :on_flag | :on_click | :on_message(_) | :on_clone => {}
   }
 
   if goes_on { @go(at, at + 1) }
@@ -106,7 +109,7 @@ fn Model.go(edit self, from: Int, to: Int) {
 // Starts the receivers, and returns whether a sender that waits for them can go on.
 fn Model.send(edit self, at: Int, term: Term) -> Bool {
   unset = [0, 1].filter(variable => @can_be_unset(at, variable))
-  var can_go_on = false
+  var can_go_on = @can_run_in_a_clone(at)
   for message in @values(at, term) {
     var all_end = true
     for script in 0..@steps.size {
@@ -122,6 +125,10 @@ fn Model.send(edit self, at: Int, term: Term) -> Bool {
   }
 
   can_go_on
+}
+
+fn Model.can_run_in_a_clone(self, at: Int) -> Bool {
+  @steps[@script_of(at)] is not :on_flag and @found.run.any(other => @steps[other] is :clone)
 }
 
 fn means(message: Number, heard: Int) -> Bool { message.is_calculated or message.value == heard }
@@ -179,7 +186,7 @@ fn Model.can_answer(self, at: Int, question: Question, answer: Bool) -> Bool {
   }
 }
 
-fn Model.is_top(self, at: Int) -> Bool { @steps[at] is :on_flag | :on_click | :on_message(_) }
+fn Model.is_top(self, at: Int) -> Bool { @steps[at].is_top() }
 
 fn Model.script_of(self, at: Int) -> Int {
   if @is_top(at) { at } else { @script_of(at - 1) }

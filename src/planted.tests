@@ -2,9 +2,11 @@
 // of scripts that it holds up.
 import random
 
-// In these templates, # is the script's number, and * is where it does what others depend on.
+// In these templates, # is the script's number, @ is its mistake's, and * is where it does what
+// others depend on.
 pub table Mistake | template: Str {
   unsent_message  | "when I receive [lost# v]; *"
+  unmade_clone    | "when I start as a clone; *;; when I start as a clone"
   loose_blocks    | "hide; *"
   forever_loop    | "when stage clicked; forever; end; *"
   early_stop      | "when stage clicked; stop [this script v]; *"
@@ -13,23 +15,25 @@ pub table Mistake | template: Str {
   empty_test      | "when stage clicked; if <> then; *; end"
   word_for_number | "when stage clicked; wait until <[x#] = (1)>; *"
   message_circle  | "when I receive [again# v]; broadcast [again# v]; *"
+  clone_circle    | "when I start as a clone; create clone of [myself v]; *"
   value_circle    | "when stage clicked; wait until <(x#) = (1)>; change [x# v] by (1); *"
 }
 
 const mended = "when stage clicked; *"
 
 // `giving` goes in the script that's depended on.
-pub table Link | giving: Str            | template: Str {
-  message      | "broadcast [m# v]"     | "when I receive [m# v]; *"
-  two_hearers  | "broadcast [m# v]"     | "when I receive [m# v];; when I receive [M# v]; *"
-  held_message | "set [a# v] to [m#]"   | "when stage clicked; broadcast (a#);; when I receive [m# v]; *"
-  wait         | "set [a# v] to (1)"    | "when stage clicked; wait until <(a#) = (1)>; *"
-  counter      | "change [a# v] by (1)" | "when stage clicked; repeat until <(a#) > (9)>; end; *"
-  amount       | "set [a# v] to (-1)"   | "when stage clicked; change [b# v] by (a#); wait until <(b#) < (0)>; *"
-  copied       | "set [a# v] to (1)"    | "when stage clicked; set [b# v] to (a#); if <(b#) = (1)> then; *; end"
-  otherwise    | "set [a# v] to (1)"    | "when stage clicked; if <(a#) = (0)> then; else; *; end"
-  two_sides    | "set [a# v] to (1)"    | "when stage clicked; set [b# v] to (1); wait until <(b#) = (a#)>; *"
-  awaited      | "set [a# v] to (1)"    | "when I receive [m# v]; wait until <(a#) = (1)>;; when stage clicked; broadcast [m# v] and wait; *"
+pub table Link | giving: Str               | template: Str {
+  message      | "broadcast [m# v]"        | "when I receive [m# v]; *"
+  two_hearers  | "broadcast [m# v]"        | "when I receive [m# v];; when I receive [M# v]; *"
+  held_message | "set [a# v] to [m#]"      | "when stage clicked; broadcast (a#);; when I receive [m# v]; *"
+  cloned       | "create clone of [@ # v]" | "sprite @ #; when I start as a clone; *"
+  wait         | "set [a# v] to (1)"       | "when stage clicked; wait until <(a#) = (1)>; *"
+  counter      | "change [a# v] by (1)"    | "when stage clicked; repeat until <(a#) > (9)>; end; *"
+  amount       | "set [a# v] to (-1)"      | "when stage clicked; change [b# v] by (a#); wait until <(b#) < (0)>; *"
+  copied       | "set [a# v] to (1)"       | "when stage clicked; set [b# v] to (a#); if <(b#) = (1)> then; *; end"
+  otherwise    | "set [a# v] to (1)"       | "when stage clicked; if <(a#) = (0)> then; else; *; end"
+  two_sides    | "set [a# v] to (1)"       | "when stage clicked; set [b# v] to (1); wait until <(b#) = (a#)>; *"
+  awaited      | "set [a# v] to (1)"       | "when I receive [m# v]; wait until <(a#) = (1)>;; when stage clicked; broadcast [m# v] and wait; *"
 }
 
 data Script { sprite: Int, template: Text, gives: Text = "show" }
@@ -51,12 +55,12 @@ pub fn Plan.new(mistakes: [Mistake], links: [(Link, u8)]) -> Plan {
 
 pub fn Plan.mend(edit self, mistake: Int) { @scripts[mistake].template = mended }
 
-// The seed shuffles the scripts. Each sprite is named by the index of its mistake.
+// The seed shuffles the scripts. Each sprite's name begins with the index of its mistake.
 pub fn Plan.text(self, seed: Int) -> Text {
   var parts = List<Text>(), rng = random.new(seed)
   for number, script in @scripts {
     blocks = script.template.replace("#", "{number}").replace("*", script.gives)
-    parts.push("sprite {script.sprite}; {blocks}")
+    parts.push("sprite @; {blocks}".replace("@", "{script.sprite}"))
   }
 
   rng.shuffle(edit parts)

@@ -15,6 +15,8 @@ pub type Step =
   | on_flag
   | on_click
   | on_message(Int)
+  | on_clone
+  | clone
   | send(Term, Bool)
   | set(Int, Term)
   | change(Int, Term)
@@ -26,6 +28,8 @@ pub type Step =
   | stop_others
   | stop_all
   | nothing
+
+pub fn Step.is_top(self) -> Bool { self is :on_flag | :on_click | :on_message(_) | :on_clone }
 
 pub type Game {
   rng: Rng,
@@ -39,9 +43,10 @@ pub fn Game.new(seed: Int) -> Game {
   var game = Game { rng: random.new(seed) }
   for script in 0..game.rng.below(5) + 1 {
     message = game.rng.below(3)
-    match if script == 0 { 0 } else { game.rng.below(5) } {
+    match if script == 0 { 0 } else { game.rng.below(6) } {
       0 => game.add("when flag clicked", :on_flag)
       1 => game.add("when this sprite clicked", :on_click)
+      2 => game.add("when I start as a clone", :on_clone)
       else => game.add("when I receive [{message} v]", :on_message(message))
     }
 
@@ -63,7 +68,7 @@ fn Game.add_blocks(edit self, depth: Int) {
   for _ in 0..@rng.below(3 + depth) {
     (written, term) = @term()
     variable = @rng.below(2)
-    match @rng.below(if depth > 0 { 23 } else { 16 }) {
+    match @rng.below(if depth > 0 { 24 } else { 17 }) {
       0..=2 => @add("broadcast {written}", :send(term, false))
       3..=4 => @add("broadcast {written} and wait", :send(term, true))
       5..=8 => @add("set [v{variable} v] to {written}", :set(variable, term))
@@ -76,6 +81,7 @@ fn Game.add_blocks(edit self, depth: Int) {
       13 => @add("stop [other scripts in sprite v]", :stop_others)
       14 => @add("stop [all v]", :stop_all)
       15 => @add("move (10) steps", :nothing)
+      16 => @add("create clone of [myself v]", :clone)
       else => @add_control(depth - 1)
     }
   }
@@ -151,6 +157,7 @@ fn Game.question(edit self, depth: Int) -> (Text, Question) {
 // One run of a script. `awaited` holds the ids of the runs that its broadcast is waiting for.
 data Run {
   id: Int,
+  owner: Int,  // 0 is the sprite itself, and its clones count from 1.
   script: Int,
   at: Int,
   awaited: List<Int>? = none,
@@ -162,6 +169,7 @@ pub data Play {
   variables: List<Int> = [0, 0],
   runs: List<Run> = [],
   run_count: Int = 0,
+  clone_count: Int = 0,
   lines_run: Set<Int> = Set(),
   lines_passed: Set<Int> = Set(),
   assigned: Set<(Text, Int)> = Set(),
@@ -170,10 +178,11 @@ pub data Play {
 // Scripts take turns in any order, a block at a time, while the player clicks at random.
 pub fn Game.play(self, seed: Int) -> Play {
   var play = Play { rng: random.new(seed) }
-  _ = play.start(@steps, :on_flag)
+  _ = play.start(@steps, :on_flag, 0)
   for _ in 0..60 {
     if play.runs.is_empty() or play.rng.chance(0.05) {
-      _ = play.start(@steps, :on_click)
+      clicked = play.rng.below(play.clone_count + 1)
+      _ = play.start(@steps, :on_click, clicked)
     } else {
       turn = play.rng.below(play.runs.size)
       play.step(@steps, turn)
@@ -183,13 +192,13 @@ pub fn Game.play(self, seed: Int) -> Play {
   play
 }
 
-fn Play.start(edit self, steps: [Step], trigger: Step) -> List<Int> {
+fn Play.start(edit self, steps: [Step], trigger: Step, owner: Int) -> List<Int> {
   var started = List<Int>()
   for script, step in steps {
     if step != trigger { continue }
-    @runs.retain(run => run.script != script)
+    @runs.retain(run => run.script != script or run.owner != owner)
     @run_count += 1
-    @runs.push(Run { id: @run_count, script, at: script + 1 })
+    @runs.push(Run { id: @run_count, owner, script, at: script + 1 })
     @lines_run.add(script + 1)
     started.push(@run_count)
   }
@@ -205,7 +214,7 @@ fn Play.step(edit self, steps: [Step], turn: Int) {
     @runs[turn].awaited = none
   }
 
-  if run.at == steps.size or steps[run.at] is :on_flag | :on_click | :on_message(_) {
+  if run.at == steps.size or steps[run.at].is_top() {
     return @runs.retain(other => other.id != run.id)
   }
 
@@ -214,10 +223,15 @@ fn Play.step(edit self, steps: [Step], turn: Int) {
   match steps[run.at] {
     :send(term, waits) => {
       message = @value(term)
-      started = @start(steps, :on_message(message))
+      var started = List<Int>()
+      for owner in 0..=@clone_count { started += @start(steps, :on_message(message), owner) }
       if waits and edit @runs.first_where(other => other.id == run.id) is some(sender) {
         sender.awaited = started
       }
+    }
+    :clone => {
+      @clone_count += 1
+      _ = @start(steps, :on_clone, @clone_count)
     }
     :set(variable, term) => @assign(variable, 0, term)
     :change(variable, term) => @assign(variable, @variables[variable], term)
@@ -237,9 +251,9 @@ fn Play.step(edit self, steps: [Step], turn: Int) {
       if @runs[turn].laps_left[top] > 0 { @runs[turn].at = top + 1 }
     }
     :stop_script => @runs.retain(other => other.id != run.id)
-    :stop_others => @runs.retain(other => other.id == run.id)
+    :stop_others => @runs.retain(other => other.id == run.id or other.owner != run.owner)
     :stop_all => @runs.clear()
-    :nothing | :on_flag | :on_click | :on_message(_) => {}
+    :nothing | :on_flag | :on_click | :on_message(_) | :on_clone => {}
   }
 }
 

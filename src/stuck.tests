@@ -199,6 +199,7 @@ type Links = List<(Link, u8)> where it.size <= 12
 fn is_blamed(project: Project, cause: Cause, mistake: Mistake, index: Int) -> Bool {
   match mistake {
     :unsent_message => cause == :nobody_sends("lost{index}")
+    :unmade_clone => cause is not :circle(_)
     :loose_blocks => cause is :no_when_block(id) and project.blocks[id].text == "hide"
     :forever_loop => cause is :endless_loop(id) and project.blocks[id].text == "forever"
     :early_stop => cause is :stopped(id) and project.blocks[id].text.starts_with("stop")
@@ -206,7 +207,7 @@ fn is_blamed(project: Project, cause: Cause, mistake: Mistake, index: Int) -> Bo
     :wrong_number => cause == :wrong_values("x{index}")
     :empty_test => cause is :fixed_test(id) and project.blocks[id].text == "if <> then"
     :word_for_number => cause is :fixed_test(id) and project.blocks[id].text.contains("[x{index}]")
-    :message_circle | :value_circle => cause is :circle(_)
+    :message_circle | :clone_circle | :value_circle => cause is :circle(_)
   }
 }
 
@@ -240,7 +241,8 @@ fn expect_one_thing_each(mistakes: [Mistake], links: [(Link, u8)], seed: Int) {
 }
 
 fn sprite_of(project: Project, id: BlockId) -> Int {
-  project.blocks[id].sprite?.to_int() else panic("each sprite is named by a number")
+  name = project.blocks[id].sprite else panic("each sprite has a heading")
+  name.cut(' ').0.to_int() else panic("each sprite's name begins with a number")
 }
 
 test "each kind of mistake is traced through each pair of links" {
