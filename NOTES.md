@@ -7,9 +7,6 @@
 - **Which script goes first?** SPEC.md doesn't say. The checker assumes that any script that's ready
   may go next, and that it runs until it pauses. So it can report a race that one version of Scratch
   happens to settle the same way every time.
-- **Should clones and backdrops be followed?** SPEC.md names only clicks and messages. So
-  `when I start as a clone` with no `create clone` gets "Ka pai!", as does a script for a backdrop that
-  nothing switches to. Following them would need every sprite to have its heading.
 - **Should a variable be able to belong to one sprite?** Two sprites that each set their own `speed` are
   told that they race. The notation would need a way to say "for this sprite only".
 - **Should a variable called `timer` or `size` be followed?** It's written just as the sensor is, so a
@@ -23,7 +20,7 @@
   said never to end, even with a `stop this script` inside it.
 
 ## Rules that must always hold
-1. My script is said never to start only when no block that can run could start it.
+1. My script, a clone's included, is said never to start only when no block that can run could start it.
 2. A block after an endless loop never counts as a sender.
 3. I'm told that a wait can't end, or that a block never runs, only if that's so however I play.
 4. Every stuck script is traced to one root cause, and problems with the same cause are one thing to fix.
@@ -42,13 +39,16 @@
 - A number is written in decimal, or as `Infinity`. Anything else, such as `0x10`, is a word.
 - A `repeat` whose count can only be `Infinity` is an endless loop. One whose count is never above 0
   never runs its blocks.
-- Scripts that start as a clone, or on a backdrop or a timer, are assumed to be able to start.
+- Scripts that start on a backdrop or a timer are assumed to be able to start.
+- A clone's script can start only if a `create clone` of its sprite can run: `[myself v]` in that sprite,
+  or its name, ignoring case, anywhere. A variable, a calculation or a name that no heading has may mean
+  any sprite. Each sprite's unmade clone is one thing to fix.
+- Scripts with no heading are one sprite, and so are those whose headings are spelled just the same.
 - Blocks that can't run in a script that does start, as in an `if` that's never true, are reported too.
 - A message that nobody receives isn't reported, except as a likely slip for one that nobody sends.
 - `broadcast and wait` is assumed able to end if another script, or a clone that runs the same one,
   can send its message again, since that restarts the receivers. It isn't called endless if a receiver
   can `stop all`, or can wait for a script that ends the game in that way.
-- A clone of a sprite that has no heading may be a clone of any.
 - A problem with several causes is listed under just one, so fixing that may bring up the next. A
   `forever` or a `stop` is blamed only if nothing else can be.
 - Tests that fail for want of one variable's values are one thing to fix. A test between two

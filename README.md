@@ -48,7 +48,7 @@ blocks. Any other, including a custom block (`define`), is pointed out, and that
 
 ## What it can miss
 It calls something stuck only when it's sure, so "nothing to fix" doesn't mean that a game works. It
-assumes that any click, key or touch can happen, that a clone's or a backdrop's script can start, that
+assumes that any click, key or touch can happen, that a backdrop's script can start, that
 a calculation can give any value or message, and that a `change` may run any number of times. It mostly
 ignores when a value is assigned, and judges the two sides of an `and` separately.
 

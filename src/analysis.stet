@@ -3,7 +3,7 @@ import ./expressions { Test }
 import ./guarantees { might_send, names_message }
 import ./project { BlockId, Project, message_key }
 import ./reasons {
-  assigns_all, can_assign, can_come_out, ends_if_it_can, has_sender, have_reasons,
+  assigns_all, can_assign, can_come_out, ends_if_it_can, has_cloner, has_sender, have_reasons,
   outcome_is_possible, value_has_a_source,
 }
 import ./rules { Fact, Rule, rules_of }
@@ -42,6 +42,13 @@ pub fn analyze(project: Project) -> Analysis {
   claim every id, block in project.blocks {
     if block.place is :top and block.action is :start(:message(name)) {
       result.can_run(id) == has_sender(project, result.facts, name)
+    }
+  }
+
+  // A clone's script can start just when a `create clone` that may mean its sprite can run.
+  claim every id, block in project.blocks {
+    if block.place is :top and block.action is :start(:clone) {
+      result.can_run(id) == has_cloner(project, result.facts, block.sprite)
     }
   }
 

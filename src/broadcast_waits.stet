@@ -7,15 +7,9 @@ fn ending_scripts(project: Project) -> List<Rule> {
   claim assign_nothing(result)
 
   last_blocks = project.last_blocks()
-  sprites = Set.of(project.blocks.map(block => block.sprite)).keys()
   var rules = last_blocks.map((script, last) => rule(:ended(script), [:finished(last)]))
   for id, block in project.blocks {
     if block.action is :stop_script { rules.push(rule(:ended(block.script), [:reached(id)])) }
-    if block.action is :clone(target) {
-      rules += cloned_sprites(block, target, sprites)
-        .map(sprite => rule(:cloned(sprite), [:reached(id)]))
-    }
-
     if block.action is :stop_others {
       others = last_blocks.keys()
         .filter(script => script != block.script and project.blocks[script].sprite == block.sprite)
@@ -24,15 +18,6 @@ fn ending_scripts(project: Project) -> List<Rule> {
   }
 
   rules
-}
-
-// Headings are optional, so a name that none of them has could be any sprite's.
-fn cloned_sprites(block: Block, target: Input, sprites: [Text?]) -> List<Text?> {
-  :given(:exactly(name)) = target else return sprites
-  key = unicode.name_key(name)
-  if key == "myself" { return [block.sprite] }
-  named = sprites.filter(sprite => sprite is some(heading) and unicode.name_key(heading) == key)
-  if named.is_empty() { sprites } else { named }
 }
 
 fn finishing_broadcasts(project: Project, candidates: Candidates) -> List<Rule> {

@@ -5,6 +5,7 @@ import ./spelling
 pub type Kind =
   | on_flag
   | on_message
+  | on_clone
   | on_event
   | broadcast
   | broadcast_and_wait
@@ -36,11 +37,11 @@ fn examples(kind: Kind) -> List<Text> {
       "when ⚑ clicked",
     ]
     :on_message => ["when I receive [go v]"]
+    :on_clone => ["when I start as a clone"]
     :on_event => [
       "when this sprite clicked",
       "when stage clicked",
       "when [space v] key pressed",
-      "when I start as a clone",
       "when backdrop switches to [beach v]",
       "when [timer v] > (10)",
     ]

@@ -27,6 +27,7 @@ pub fn explain(
 
   explanation = match cause {
     :nobody_sends(key) => nobody_sends(project, key)
+    :nobody_clones(sprite) => nobody_clones(project, sprite)
     :no_when_block(id) => Explanation {
       headline: `These blocks have no "when" block on top, so nothing starts them.`,
       blocks: [id],
@@ -90,6 +91,17 @@ fn nobody_sends(project: Project, key: Str) -> Explanation {
   }
 
   explanation
+}
+
+fn nobody_clones(project: Project, sprite: Text?) -> Explanation {
+  who = if sprite is some(name) { quoted(name) } else { "this sprite" }
+  Explanation {
+    headline: "Nobody makes a clone of {who}.",
+    blocks: project.blocks
+      .filter(block => block.action is :start(:clone) and block.sprite == sprite)
+      .map(block => block.script),
+    advice: `Add "create clone of [myself v]" to this sprite, such as just under a green flag.`,
+  }
 }
 
 fn endless_loop(project: Project, id: BlockId, trouble: Trouble) -> Explanation {
@@ -218,6 +230,11 @@ data Link { block: BlockId, story: Text, is_waiting: Bool = false }
 fn link(project: Project, fact: Fact, needed: Fact) -> Link? {
   match (fact, needed) {
     (:reached(block), :sent(_)) => Link { block, story: "waits for its message", is_waiting: true }
+    (:reached(block), :cloned(_)) => Link {
+      block,
+      story: "waits for a clone to be made",
+      is_waiting: true,
+    }
     (:outcome(block, _, _) | :finished(block), :assigned(name, _)) => Link {
       block,
       story: "needs {quoted(name)} to change",
@@ -234,6 +251,7 @@ fn link(project: Project, fact: Fact, needed: Fact) -> Link? {
       is_waiting: true,
     }
     (:sent(_), :reached(block)) => Link { block, story: "would send it, but is stuck" }
+    (:cloned(_), :reached(block)) => Link { block, story: "would make it, but is stuck" }
     (:sent_unset(_, name), :reached(block)) => Link {
       block,
       story: "would send a message before {quoted(name)} is set, but is stuck",

@@ -71,6 +71,7 @@ pub spec fn has_start_rules(block: Block, id: BlockId, rules: [Rule]) -> Bool {
   match (block.place, block.action) {
     (:top, :start(:message(name))) => leads(rules, Fact.sent(message_key(name)), :reached(id))
       and leads(rules, Fact.sent(none), :reached(id))
+    (:top, :start(:clone)) => leads(rules, Fact.cloned(block.sprite), :reached(id))
     (:top, :start(_)) => leads(rules, none, :reached(id))
     else => true
   }

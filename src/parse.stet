@@ -132,6 +132,7 @@ fn Reader.read_block(edit self, entry: Entry, slots: [Piece]) {
 fn action_of(kind: catalog.Kind, slots: [Piece]) -> Action? {
   match (kind, slots) {
     (:on_flag, _) => :start(:flag)
+    (:on_clone, _) => :start(:clone)
     (:on_event, _) => :start(:event)
     (:on_message, [name]) => :start(:message(try name.choice()))
     (:broadcast, [message]) => :broadcast(read_input(message), false)

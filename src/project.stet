@@ -9,6 +9,7 @@ pub type BlockId = Size
 pub type Trigger =
   | flag
   | message(Text)
+  | clone
   | event  // A click, a key or anything else that's assumed to be able to happen.
 
 pub type Action =
@@ -84,6 +85,14 @@ pub spec fn Project.is_written(self, variable: Str) -> Bool {
   any block in @blocks {
     block.action is :set(name, _) | :change(name, _) and name == variable
   }
+}
+
+pub spec fn Project.has_sprite(self, sprite: Text?) -> Bool {
+  any block in @blocks { block.sprite == sprite }
+}
+
+pub fn is_called(sprite: Text?, name: Str) -> Bool {
+  sprite is some(heading) and unicode.name_key(heading) == unicode.name_key(name)
 }
 
 // Two messages are the same if their keys are.

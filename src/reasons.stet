@@ -1,7 +1,8 @@
 // The terms in which the claims about values and waits are stated. They say what has to be among a
 // set of facts for a value or an outcome to be possible.
+import unicode
 import ./expressions { Condition, Input, Test }
-import ./project { Block, BlockId, Project, message_key }
+import ./project { Block, BlockId, Project, is_called, message_key }
 import ./rules { Fact, Pool, Question, Update }
 import ./values { Comparison, Value, can_compare }
 
@@ -149,6 +150,33 @@ pub spec fn sends_all(project: Project, facts: Set<Fact>, id: BlockId) -> Bool {
   }
 }
 
+pub spec fn has_cloner(project: Project, facts: Set<Fact>, sprite: Text?) -> Bool {
+  any id: BlockId { facts.has(:reached(id)) and can_clone(project, id, sprite) }
+}
+
+// The block is a `create clone` that may mean this sprite.
+pub spec fn can_clone(project: Project, id: BlockId, sprite: Text?) -> Bool {
+  id < project.blocks.size and match project.blocks[id].action {
+    :clone(:given(:exactly(name))) => is_called(sprite, name)
+      or if unicode.name_key(name) == "myself" {
+        sprite == project.blocks[id].sprite
+      } else {
+        every block in project.blocks { not is_called(block.sprite, name) }
+      }
+    :clone(_) => true
+    else => false
+  }
+}
+
+// If the block can run, then each sprite that it may mean is cloned.
+pub spec fn clones_all(project: Project, facts: Set<Fact>, id: BlockId) -> Bool {
+  every sprite: Text? {
+    if facts.has(:reached(id)) and project.has_sprite(sprite) and can_clone(project, id, sprite) {
+      facts.has(:cloned(sprite))
+    }
+  }
+}
+
 // If the block can run, then all that it can assign is assigned.
 pub spec fn assigns_all(project: Project, facts: Set<Fact>, id: BlockId) -> Bool {
   opaque
@@ -184,6 +212,7 @@ pub spec fn has_reason(project: Project, facts: Set<Fact>, fact: Fact) -> Bool {
     :sent(key) => any id: BlockId {
       facts.has(:reached(id)) and can_send(project, facts, id, key)
     }
+    :cloned(sprite) => has_cloner(project, facts, sprite)
     :updated(update) => any id: BlockId {
       facts.has(:reached(id)) and makes(project, facts, id, update)
     }
@@ -197,6 +226,7 @@ pub spec fn has_reason(project: Project, facts: Set<Fact>, fact: Fact) -> Bool {
 pub spec fn is_let_in(facts: Set<Fact>, block: Block) -> Bool {
   match (block.place, block.action) {
     (:top, :start(:message(name))) => facts.has(:sent(message_key(name))) or facts.has(:sent(none))
+    (:top, :start(:clone)) => facts.has(:cloned(block.sprite))
     (:top, action) => action is :start(_)
     (:after(previous), _) => facts.has(:reached(previous)) and facts.has(:finished(previous))
     (:first_inside(parent) | :first_in_else(parent), _) => facts.has(:reached(parent))

@@ -4,15 +4,15 @@
 import unicode
 import ./expressions { Condition, Input, Test, is_positive }
 import ./guarantees { are_fair, has_send_rule, has_start_rules }
-import ./project { Block, BlockId, Project, message_key }
+import ./project { Block, BlockId, Project, is_called, message_key }
 import ./reasons {
-  are_met, assigns_all, can_assign, can_come_out, can_give, can_hold, draws_on, ends_if_it_can,
-  has_answer, has_values_for, is_in_pool, leaves, sends_all,
+  are_met, assigns_all, can_assign, can_clone, can_come_out, can_give, can_hold, clones_all,
+  draws_on, ends_if_it_can, has_answer, has_values_for, is_in_pool, leaves, sends_all,
 }
 import ./solver { is_settled, is_supported }
 import ./values { Comparison, Direction, Value }
 
-part assignments, broadcast_waits, conditions, slots
+part assignments, broadcast_waits, clones, conditions, slots
 
 // Each fact says that something can happen in some run.
 pub type Fact =
@@ -51,6 +51,7 @@ pub fn rules_of(project: Project) -> List<Rule> {
     if is_settled(result, facts) and is_supported(result, facts) {
       every id in 0..project.blocks.size {
         sends_all(project, facts, id)
+          and clones_all(project, facts, id)
           and assigns_all(project, facts, id)
           and ends_if_it_can(project, facts, id)
       }
@@ -62,6 +63,7 @@ pub fn rules_of(project: Project) -> List<Rule> {
   answers = answering(candidates, own)
   spec own_rules = own
   rules = assignments
+    + cloning(project)
     + own
     + answers
     + ending_scripts(project)
@@ -190,6 +192,7 @@ fn reaching(project: Project, id: BlockId) -> List<Rule> {
       rule(:reached(id), [:sent(message_key(name))]),
       rule(:reached(id), [:sent(none)]),
     ]
+    (:top, :start(:clone)) => [rule(:reached(id), [:cloned(block.sprite)])]
     (:top, :start(_)) => [rule(:reached(id), [])]
     (:top, _) => []
     (:after(previous), _) => [rule(:reached(id), [:reached(previous), :finished(previous)])]

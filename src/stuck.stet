@@ -16,6 +16,7 @@ pub type Symptom =
 
 pub type Cause =
   | nobody_sends(key: Text)
+  | nobody_clones(sprite: Text?)
   | no_when_block(BlockId)
   | endless_loop(BlockId)
   | stopped(BlockId)
@@ -175,6 +176,7 @@ fn cause_of(project: Project, analysis: Analysis, root: Root) -> Cause {
     :circle(facts) => :circle(facts)
     :lone(:reached(id)) => match project.blocks[id].action {
       :start(:message(name)) => :nobody_sends(message_key(name))
+      :start(:clone) => :nobody_clones(project.blocks[id].sprite)
       else => :no_when_block(id)
     }
     :lone(:finished(id)) => if project.blocks[id].action is :forever | :repeat(_) {

@@ -199,7 +199,7 @@ type Links = List<(Link, u8)> where it.size <= 12
 fn is_blamed(project: Project, cause: Cause, mistake: Mistake, index: Int) -> Bool {
   match mistake {
     :unsent_message => cause == :nobody_sends("lost{index}")
-    :unmade_clone => cause is not :circle(_)
+    :unmade_clone => cause == :nobody_clones("{index}")
     :loose_blocks => cause is :no_when_block(id) and project.blocks[id].text == "hide"
     :forever_loop => cause is :endless_loop(id) and project.blocks[id].text == "forever"
     :early_stop => cause is :stopped(id) and project.blocks[id].text.starts_with("stop")

@@ -1,0 +1,45 @@
+// The rules for `create clone`.
+part of rules
+
+fn cloning(project: Project) -> List<Rule> {
+  claim are_fair(project, result)
+  claim assign_nothing(result)
+  claim every facts: Set<Fact> {
+    if is_settled(result, facts) {
+      every id in 0..project.blocks.size { clones_all(project, facts, id) }
+    }
+  }
+
+  sprites = Set.of(project.blocks.map(block => block.sprite)).keys()
+  var rules = List<Rule>()
+  for id in 0..project.blocks.size {
+    invariant every facts: Set<Fact> {
+      if is_settled(rules, facts) {
+        every done in 0..id { clones_all(project, facts, done) }
+      }
+    }
+
+    rules += cloned_sprites(project, id, sprites)
+      .map(sprite => rule(:cloned(sprite), [:reached(id)]))
+  }
+
+  rules
+}
+
+fn cloned_sprites(project: Project, id: BlockId, sprites: [Text?]) -> List<Text?> {
+  proved require every sprite: Text? { sprites.has(sprite) == project.has_sprite(sprite) }
+  claim every sprite: Text? {
+    result.has(sprite) == (sprites.has(sprite) and can_clone(project, id, sprite))
+  }
+
+  block = project.blocks[id]
+  :clone(target) = block.action else return []
+  :given(:exactly(name)) = target else return sprites
+  if unicode.name_key(name) == "myself" {
+    return sprites.filter(sprite => sprite == block.sprite or is_called(sprite, name))
+  }
+
+  // Headings are optional, so a name that none of them has could be any sprite's.
+  named = sprites.filter(sprite => is_called(sprite, name))
+  if named.is_empty() { sprites } else { named }
+}
