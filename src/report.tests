@@ -131,3 +131,24 @@ test "a clone that only a clone makes is a circle" {
        such as just under a green flag.
     """
 }
+
+test "a calculated broadcast doesn't hide a message that it can't send" {
+  text = """
+    when this sprite clicked; change [level v] by (1); broadcast (level); broadcast (join [level] (level))
+
+    when I receive [2 v]; show
+
+    when I receive [Level2 v]; next costume
+
+    when I receive [go v]; move (10) steps
+    """
+  expect report_on(text) == """
+    a: I found 1 thing to fix.
+
+    1. Nobody sends the message "go".
+         line 12: when I receive [go v]
+       Because of this:
+       - The script on line 12 never starts.
+       Try this: Add "broadcast [go v]" where you want this to start.
+    """
+}
