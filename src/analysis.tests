@@ -20,6 +20,71 @@ test "a script starts only if its message can be sent" {
   expect not can_show("; show")
 }
 
+test "a calculated number sends just the messages that spell a number" {
+  sender = each(
+    "change [a v] by (1); broadcast (a)",
+    "set [a v] to (answer); change [a v] by (1); set [b v] to (0); change [b v] by (a); broadcast (b)",
+    "broadcast (pick random (1) to (3))",
+    "broadcast (pick random (1) to (levels))",
+    "set [a v] to (pick random (low) to (high)); broadcast (a)",
+  )
+  heard = each("2", "-7.5", "1E3", "Infinity", "-infinity", "go", "level2", "2 3", "0x10")
+  expect can_show("{sender}; when I receive [{heard} v]; show")
+    == (heard is not "go" | "level2" | "2 3" | "0x10")
+}
+
+// All that these parts can be joined into, as far as a message of three letters can tell.
+fn joinings(parts: [Str]) -> Set<Text> {
+  var texts = Set<Text>.of([""])
+  for part in parts {
+    fillings: List<Text> = if part == "(x)" { short_texts() } else { [part[1..part.size - 1]] }
+    texts = Set.of(texts.keys().flat_map(text => fillings.map(filling => text + filling)))
+    texts.retain(text => message_key(text).size <= 3)
+  }
+
+  texts
+}
+
+fn short_texts() -> List<Text> {
+  letters = ["", "a", "b", " "]
+  Set.of(letters.flat_map(a => letters.flat_map(b => letters.map(c => "{a}{b}{c}")))).keys()
+}
+
+fn any_part() -> Str {
+  each("(x)", "[]", "[ ]", "[a]", "[B]", "[a ]", "[ a]", "[a  b]")
+}
+
+test "a join sends just the messages that some filling of its other parts gives" {
+  set_time_limit(120s)
+  (a, b, c) = (any_part(), any_part(), any_part())
+  (join, parts): (Text, List<Str>) = each(
+    ("(join {a} (join {b} {c}))", [a, b, c]),
+    ("(join (join {a} (x)) (join {b} (join (x) {c})))", [a, "(x)", b, "(x)", c]),
+  )
+  sent = Set.of(joinings(parts).map(text => message_key(text)))
+  receivers = short_texts().map(name => "when I receive [{name}]")
+  project = project_of("when flag clicked; broadcast {join}; {receivers.join(";")}")
+  analysis = analyze(project)
+  for key, scripts in project.receivers() {
+    expect (key, analysis.can_run(scripts[0])) == (key, sent.has(key))
+  }
+}
+
+test "a join's words ignore case, but not macrons" {
+  sender = "broadcast (join [TŪ] (join (x) (2)))"
+  expect can_show("{sender}; when I receive [tūī 2 v]; show")
+  expect not can_show("{sender}; when I receive [" + each("tui 2", "tūī 3") + " v]; show")
+}
+
+test "any other calculation may send any message" {
+  sender = each(
+    "broadcast ((a) + (1))",
+    "broadcast (letter (1) of (join [level] (a)))",
+    "set [a v] to (join [level] (b)); broadcast (a)",
+  )
+  expect can_show("{sender}; when I receive [go v]; show")
+}
+
 test "a clone's script starts just when a block that can run may mean its sprite" {
   // The first sprite has no heading.
   headings = ["", "sprite Kea", "sprite Tūī", "stage"]

@@ -6,8 +6,10 @@ import ./player { Game, Question, Step, Term }
 // Projects mention -1 to 2. Each end of this list stands for all the numbers beyond those.
 pub const numbers: List<Int> = [-2, -1, 0, 1, 2, 3]
 
-// A calculated number counts as any message.
 data Number { value: Int, is_calculated: Bool = false }
+
+// A calculated number counts as any number, but the prefix has to match.
+data Message { prefix: Text, number: Number }
 
 // Lines go by their indexes, and a script by its first line.
 data Found {
@@ -43,11 +45,11 @@ pub fn Model.numbers_at(self, at: Int, variable: Int) -> Set<Int> {
 
 // The line waits for a script that can stop everything, itself or through others that it waits for.
 pub fn Model.waits_for_game_over(self, at: Int, path: [Int] = []) -> Bool {
-  :send(term, true) = @steps[at] else return false
-  not path.has(at)
+  @steps[at] is :send(_, _, true)
+    and not path.has(at)
     and @found.run.any(
       other => @steps[@script_of(other)] is :on_message(heard)
-        and @values(at, term).any(message => means(message, heard))
+        and @messages(at).any(message => means(message, heard))
         and (@steps[other] is :stop_all or @waits_for_game_over(other, path + [at]))
     )
 }
@@ -60,8 +62,8 @@ fn Model.start(edit self, script: Int, unset: [Int]) {
 fn Model.follow(edit self, at: Int) {
   var goes_on = true
   match @steps[at] {
-    :send(term, waits) => {
-      goes_on = @send(at, term) or not waits
+    :send(_, _, waits) => {
+      goes_on = @send(at) or not waits
       if goes_on { @found.waits_ended.add(at) }
     }
     :clone => for script in 0..@steps.size {
@@ -107,10 +109,10 @@ fn Model.go(edit self, from: Int, to: Int) {
 }
 
 // Starts the receivers, and returns whether a sender that waits for them can go on.
-fn Model.send(edit self, at: Int, term: Term) -> Bool {
+fn Model.send(edit self, at: Int) -> Bool {
   unset = [0, 1].filter(variable => @can_be_unset(at, variable))
   var can_go_on = @can_run_in_a_clone(at)
-  for message in @values(at, term) {
+  for message in @messages(at) {
     var all_end = true
     for script in 0..@steps.size {
       if @steps[script] is :on_message(heard) and means(message, heard) {
@@ -119,7 +121,7 @@ fn Model.send(edit self, at: Int, term: Term) -> Bool {
       }
     }
 
-    if all_end or message.is_calculated or @is_sent_elsewhere(at, message.value) {
+    if all_end or message.number.is_calculated or @is_sent_elsewhere(at, message.name()) {
       can_go_on = true
     }
   }
@@ -131,13 +133,22 @@ fn Model.can_run_in_a_clone(self, at: Int) -> Bool {
   @steps[@script_of(at)] is not :on_flag and @found.run.any(other => @steps[other] is :clone)
 }
 
-fn means(message: Number, heard: Int) -> Bool { message.is_calculated or message.value == heard }
+fn Model.messages(self, at: Int) -> List<Message> {
+  :send(prefix, term, _) = @steps[at] else return []
+  @values(at, term).map(number => Message { prefix, number })
+}
 
-fn Model.is_sent_elsewhere(self, at: Int, heard: Int) -> Bool {
+fn Message.name(self) -> Text { "{@prefix}{@number.value}" }
+
+fn means(message: Message, heard: Str) -> Bool {
+  message.name() == heard
+    or message.number.is_calculated and numbers.any(other => "{message.prefix}{other}" == heard)
+}
+
+fn Model.is_sent_elsewhere(self, at: Int, heard: Str) -> Bool {
   @found.run.any(
     other => @script_of(other) != @script_of(at)
-      and @steps[other] is :send(term, _)
-      and @values(other, term).any(message => means(message, heard))
+      and @messages(other).any(message => means(message, heard))
   )
 }
 

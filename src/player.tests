@@ -10,14 +10,15 @@ pub type Question =
   | opposite(Question)
   | mouse
 
-// One for each line. A jump holds the index of a line, and a message is a number.
+// One for each line. A jump holds the index of a line. A message is a number, which may have a
+// prefix.
 pub type Step =
   | on_flag
   | on_click
-  | on_message(Int)
+  | on_message(Text)
   | on_clone
   | clone
-  | send(Term, Bool)
+  | send(prefix: Text, number: Term, waits: Bool)
   | set(Int, Term)
   | change(Int, Term)
   | jump_unless(Question, Int)
@@ -42,7 +43,8 @@ pub type Game {
 pub fn Game.new(seed: Int) -> Game {
   var game = Game { rng: random.new(seed) }
   for script in 0..game.rng.below(5) + 1 {
-    message = game.rng.below(3)
+    prefix = game.prefix()
+    message = "{prefix}{game.rng.below(3)}"
     match if script == 0 { 0 } else { game.rng.below(6) } {
       0 => game.add("when flag clicked", :on_flag)
       1 => game.add("when this sprite clicked", :on_click)
@@ -69,8 +71,8 @@ fn Game.add_blocks(edit self, depth: Int) {
     (written, term) = @term()
     variable = @rng.below(2)
     match @rng.below(if depth > 0 { 24 } else { 17 }) {
-      0..=2 => @add("broadcast {written}", :send(term, false))
-      3..=4 => @add("broadcast {written} and wait", :send(term, true))
+      0..=2 => @add_broadcast(written, term, false)
+      3..=4 => @add_broadcast(written, term, true)
       5..=8 => @add("set [v{variable} v] to {written}", :set(variable, term))
       9 => @add("change [v{variable} v] by {written}", :change(variable, term))
       10..=11 => {
@@ -85,6 +87,22 @@ fn Game.add_blocks(edit self, depth: Int) {
       else => @add_control(depth - 1)
     }
   }
+}
+
+fn Game.add_broadcast(edit self, written: Str, term: Term, waits: Bool) {
+  prefix = @prefix()
+  slot: Text = match term {
+    _ if prefix.is_empty() => written
+    :number(number) => "[{prefix}{number} v]"
+    else => "(join [{prefix}] {written})"
+  }
+
+  ending = if waits { " and wait" } else { "" }
+  @add("broadcast {slot}{ending}", :send(prefix, term, waits))
+}
+
+fn Game.prefix(edit self) -> Text {
+  if @rng.chance(0.2) { "m" } else { "" }
 }
 
 fn Game.add_control(edit self, depth: Int) {
@@ -221,8 +239,8 @@ fn Play.step(edit self, steps: [Step], turn: Int) {
   @lines_run.add(run.at + 1)
   @runs[turn].at += 1
   match steps[run.at] {
-    :send(term, waits) => {
-      message = @value(term)
+    :send(prefix, term, waits) => {
+      message = "{prefix}{@value(term)}"
       var started = List<Int>()
       for owner in 0..=@clone_count { started += @start(steps, :on_message(message), owner) }
       if waits and edit @runs.first_where(other => other.id == run.id) is some(sender) {
