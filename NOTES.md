@@ -12,8 +12,6 @@
 - **Should a variable called `timer` or `size` be followed?** It's written just as the sensor is, so a
   countdown in `timer` that never counts down is missed. Taking it for the variable could raise a false
   alarm in a game that uses both.
-- **Should a calculated message count as any message?** One `broadcast (level)`, where `level` is a
-  counter, hides every message that nobody sends. Numbers and `join` could be followed more closely.
 - **Should a circle point out a likely slip?** If the green flag sends "strat", and the "start" script
   sends "start" to play again, the child is told of the circle, and not of the spelling.
 - **Is a loop endless if only a `stop` gets out of it?** A `repeat until` whose test can't be true is
@@ -44,6 +42,12 @@
   or its name, ignoring case, anywhere. A variable, a calculation or a name that no heading has may mean
   any sprite. Each sprite's unmade clone is one thing to fix.
 - Scripts with no heading are one sprite, and so are those whose headings are spelled just the same.
+- A number from `change` or `pick random` can send any message that spells a number, whatever its range,
+  and no other.
+- A `join` written in a broadcast, with any joins inside it, can send only a message that fits its
+  written words. Its other parts may be anything, or empty. Any other calculation may send any message,
+  and so may a `join` that was put in a variable.
+- A `broadcast and wait` of a calculated message is assumed able to end.
 - Blocks that can't run in a script that does start, as in an `if` that's never true, are reported too.
 - A message that nobody receives isn't reported, except as a likely slip for one that nobody sends.
 - `broadcast and wait` is assumed able to end if another script, or a clone that runs the same one,

@@ -49,8 +49,10 @@ blocks. Any other, including a custom block (`define`), is pointed out, and that
 ## What it can miss
 It calls something stuck only when it's sure, so "nothing to fix" doesn't mean that a game works. It
 assumes that any click, key or touch can happen, that a backdrop's script can start, that
-a calculation can give any value or message, and that a `change` may run any number of times. It mostly
-ignores when a value is assigned, and judges the two sides of an `and` separately.
+a calculation can give any value, and that a `change` may run any number of times. A number from `change`
+or `pick random` may send any message that's a number, a `join` in a broadcast any that fits its words,
+and another calculation any at all. It mostly ignores when a value is assigned, and judges the two sides
+of an `and` separately.
 
 A race is a warning of what might happen, and some are missed. The search for them follows only messages
 that are sent by name, and takes one broadcast from a loop or an `if` at a time. Once a green flag script

@@ -1,7 +1,8 @@
 // Works out which blocks can ever run and which values can ever be assigned, both at once.
 import ./expressions { Test }
 import ./guarantees { might_send, names_message }
-import ./project { BlockId, Project, message_key }
+import ./messages { message_key }
+import ./project { BlockId, Project }
 import ./reasons {
   assigns_all, can_assign, can_come_out, ends_if_it_can, has_cloner, has_sender, have_reasons,
   outcome_is_possible, value_has_a_source,
@@ -33,7 +34,7 @@ pub fn analyze(project: Project) -> Analysis {
   claim every id, block in project.blocks {
     if block.place is :top and block.action is :start(:message(name)) and result.can_run(id) {
       any sender_id, sender in project.blocks {
-        result.can_run(sender_id) and might_send(sender, message_key(name))
+        result.can_run(sender_id) and might_send(sender, :named(message_key(name)))
       }
     }
   }

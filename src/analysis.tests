@@ -349,6 +349,6 @@ fn covers(value: Value, number: Int) -> Bool {
   match value {
     :exactly(text) => text == "{number}"
     :between(low, high) => (low else number) <= number <= (high else number)
-    :anything => true
+    :fitting(_) | :anything => true
   }
 }

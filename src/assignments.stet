@@ -222,7 +222,7 @@ fn assigning(candidates: Candidates, update: Update) -> List<Rule> {
   contents(candidates, update.from).map(
     from => rule(
       :assigned(update.variable, update.applied_to(from.value)),
-      [Fact.updated(update)] + from.needs,
+      [Fact.updated(copy update)] + from.needs,
     )
   )
 }

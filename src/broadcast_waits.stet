@@ -26,12 +26,14 @@ fn finishing_broadcasts(project: Project, candidates: Candidates) -> List<Rule> 
   claim assign_nothing(result)
 
   receivers = project.receivers()
-  senders = senders_by_key(project, candidates)
+  senders = senders_by_message(project, candidates)
+  calculated = senders.keys().filter(sent => sent is not :named(_))
   var rules = List<Rule>()
   for id, block in project.blocks {
     :broadcast(message, true) = block.action else continue
     for source in sources(project, candidates, id, message) {
-      ways = ways_to_go_on(project.blocks[block.script], key_of(source.value), receivers, senders)
+      sent = pattern_of(source.value)
+      ways = ways_to_go_on(project.blocks[block.script], sent, receivers, senders, calculated)
       rules += ways.map(way => rule(:finished(id), [Fact.reached(id)] + source.needs + way))
     }
   }
@@ -41,14 +43,14 @@ fn finishing_broadcasts(project: Project, candidates: Candidates) -> List<Rule> 
 
 data Sender { script: BlockId, needs: List<Fact> }
 
-fn senders_by_key(project: Project, candidates: Candidates) -> Map<Text?, List<Sender>> {
+fn senders_by_message(project: Project, candidates: Candidates) -> Map<Pattern, List<Sender>> {
   proved require has_each_variable(project, candidates)
 
-  var senders = Map<Text?, List<Sender>>()
+  var senders = Map<Pattern, List<Sender>>()
   for id, block in project.blocks {
     for send in sending(project, candidates, id) {
-      if send.gives is :sent(key) {
-        senders.get_or_insert(key, []).push(Sender { script: block.script, needs: send.needs })
+      if send.gives is :sent(message) {
+        senders.get_or_insert(message, []).push(Sender { script: block.script, needs: send.needs })
       }
     }
   }
@@ -58,19 +60,20 @@ fn senders_by_key(project: Project, candidates: Candidates) -> Map<Text?, List<S
 
 fn ways_to_go_on(
   waiter: Block,  // The top of the script that waits.
-  key: Text?,
+  message: Pattern,
   receivers: Map<Text, List<BlockId>>,
-  senders: Map<Text?, List<Sender>>,
+  senders: Map<Pattern, List<Sender>>,
+  calculated: [Pattern],
 ) -> List<List<Fact>> {
-  known = key else return [[]]
-  scripts = receivers.get(known) else return [[]]
+  :named(key) = message else return [[]]
+  scripts = receivers.get(key) else return [[]]
 
   // Sending the message again restarts its scripts, which ends the runs that were being waited for.
   // Another script can do that, and so can a clone's copy of this one. The green flag starts no
   // clone.
   var ways: List<List<Fact>> = [scripts.map(script => Fact.ended(script))]
   if waiter.action is not :start(:flag) { ways.push([:cloned(waiter.sprite)]) }
-  for again in [key, none] {
+  for again in patterns_for(key, calculated) {
     others = senders.get(again) else continue
     ways += others.filter(other => other.script != waiter.script).map(other => other.needs)
   }

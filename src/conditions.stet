@@ -106,7 +106,7 @@ fn asking_of(id: BlockId, test: Test, is_true: Bool, left: Supply, rights: [Supp
 
   rights.map(right => {
     asked = Fact.compares(question_of(test, is_true, left, right))
-    rule(:outcome(id, :compare(test), is_true), copy left.needs + right.needs + [asked])
+    rule(:outcome(id, :compare(copy test), is_true), copy left.needs + right.needs + [asked])
   })
 }
 
@@ -180,5 +180,5 @@ fn pairing(question: Question, left: Source, rights: [Source]) -> List<Rule> {
     .filter(
       right => values.can_compare(left.value, question.comparison, right.value, question.is_true)
     )
-    .map(right => rule(:compares(question), copy left.needs + right.needs))
+    .map(right => rule(:compares(copy question), copy left.needs + right.needs))
 }

@@ -1,7 +1,8 @@
 // Puts each root cause into simple sentences.
 import ./analysis { Analysis }
 import ./expressions { Input }
-import ./project { BlockId, Project, message_key }
+import ./messages { message_key }
+import ./project { BlockId, Project }
 import ./races { Race }
 import ./rules { Fact, Update }
 import ./spelling

@@ -58,12 +58,36 @@ fn is_bare_calculation(label: Str) -> Bool {
 }
 
 fn calculated(group: [Piece]) -> Value {
-  if pieces.shape(group) == "pick random _ to _"
-      and pieces.slots(group).map(slot => read_input(slot)) is [:given(first), :given(second)] {
-    return values.random_between(first, second)
+  if pieces.shape(group) != "pick random _ to _" { return :anything }
+  match pieces.slots(group).map(slot => read_input(slot)) {
+    [:given(first), :given(second)] => values.random_between(first, second)
+    else => :fitting(:number)
   }
+}
 
-  :anything
+// A `join` is followed only where it's written in the broadcast itself.
+pub fn read_message(slot: Piece) -> Input {
+  if joined_slots(slot) is none { return read_input(slot) }
+  var written: List<Text> = [""]
+  add_written(edit written, slot)
+  :given(:fitting(:joined(written)))
+}
+
+fn joined_slots(slot: Piece) -> List<Piece>? {
+  :round(group) = slot else return none
+  slots = pieces.slots(group)
+  if pieces.shape(group) == "join _ _" and slots.size == 2 { slots } else { none }
+}
+
+// Written words go on the end of the last text, and any other part begins a new one.
+fn add_written(edit written: List<Text>, slot: Piece) {
+  if joined_slots(slot) is some(slots) {
+    for inner in slots { add_written(edit written, inner) }
+  } else if read_input(slot) is :given(:exactly(words)) {
+    written[written.size - 1] += words
+  } else {
+    written.push("")
+  }
 }
 
 // Returns none if the slot doesn't hold a test.

@@ -135,7 +135,11 @@ fn Model.can_run_in_a_clone(self, at: Int) -> Bool {
 
 fn Model.messages(self, at: Int) -> List<Message> {
   :send(prefix, term, _) = @steps[at] else return []
-  @values(at, term).map(number => Message { prefix, number })
+
+  // What a variable holds isn't followed into a join.
+  is_join = not prefix.is_empty() and term is not :number(_)
+  possible = if is_join { calculated(numbers) } else { @values(at, term) }
+  possible.map(number => Message { prefix, number })
 }
 
 fn Message.name(self) -> Text { "{@prefix}{@number.value}" }

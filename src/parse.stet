@@ -1,7 +1,7 @@
 // Reads a project from its text.
 import unicode
 import ./catalog { Entry }
-import ./expressions { read_condition, read_input }
+import ./expressions { read_condition, read_input, read_message }
 import ./pieces { BracketError, Piece }
 import ./project { Action, Block, BlockId, Place, Project }
 import ./values { Value }
@@ -135,8 +135,8 @@ fn action_of(kind: catalog.Kind, slots: [Piece]) -> Action? {
     (:on_clone, _) => :start(:clone)
     (:on_event, _) => :start(:event)
     (:on_message, [name]) => :start(:message(try name.choice()))
-    (:broadcast, [message]) => :broadcast(read_input(message), false)
-    (:broadcast_and_wait, [message]) => :broadcast(read_input(message), true)
+    (:broadcast, [message]) => :broadcast(read_message(message), false)
+    (:broadcast_and_wait, [message]) => :broadcast(read_message(message), true)
     (:set, [name, value]) => :set(try name.choice(), read_input(value))
     (:change, [name, amount]) => :change(try name.choice(), read_input(amount))
     (:wait_until, [slot]) => :wait_until(try read_condition(slot))

@@ -67,13 +67,15 @@ test "spaces and colors don't change what a project means" (seed: u16) {
   gaps = [" ", " ", "  ", "\t", "\u{a0}", "\u{202f}", "\u{3000} "]
   colors = ["", "::variables", " ::variables", ":: variables", " :: #ff8c1a"]
   colored = plain.replace("(v1)", "(v1{colors[rng.below(colors.size)]})")
-  for c in colored.chars {
+
+  // Spaces do count in a join's words, so those are kept aside.
+  for c in colored.replace("[m]", "§").chars {
     if c is ' ' | ']' | ')' { retyped += gaps[rng.below(gaps.size)] }
     if c != ' ' { retyped.push_char(c) }
     if c is '[' | '(' { retyped += gaps[rng.below(gaps.size)] }
   }
 
-  expect meaning(retyped) == meaning(plain)
+  expect meaning(retyped.replace("§", "[m]")) == meaning(plain)
 }
 
 test "a test never reads some other variable than the one that was set" {

@@ -1,6 +1,7 @@
 // A child's project, as one list of blocks in the order of their lines.
 import unicode
 import ./expressions { Condition, Input }
+import ./messages { message_key }
 import ./values { Value }
 
 // A block's position in its project. A script is known by the id of its top block.
@@ -94,9 +95,6 @@ pub spec fn Project.has_sprite(self, sprite: Text?) -> Bool {
 pub fn is_called(sprite: Text?, name: Str) -> Bool {
   sprite is some(heading) and unicode.name_key(heading) == unicode.name_key(name)
 }
-
-// Two messages are the same if their keys are.
-pub fn message_key(message: Str) -> Text { unicode.name_key(message.words().list().join(" ")) }
 
 // The scripts that listen for each message, by its key.
 pub fn Project.receivers(self) -> Map<Text, List<BlockId>> {

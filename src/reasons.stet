@@ -2,7 +2,8 @@
 // set of facts for a value or an outcome to be possible.
 import unicode
 import ./expressions { Condition, Input, Test }
-import ./project { Block, BlockId, Project, is_called, message_key }
+import ./messages { Pattern, message_key }
+import ./project { Block, BlockId, Project, is_called }
 import ./rules { Fact, Pool, Question, Update }
 import ./values { Comparison, Value, can_compare }
 
@@ -122,31 +123,63 @@ pub spec fn can_assign(
   }
 }
 
-pub spec fn has_sender(project: Project, facts: Set<Fact>, message: Str) -> Bool {
-  any id: BlockId {
+pub spec fn has_sender(project: Project, facts: Set<Fact>, name: Str) -> Bool {
+  any id: BlockId, message: Pattern {
     facts.has(:reached(id))
-      and (can_send(project, facts, id, message_key(message)) or can_send(project, facts, id, none))
+      and can_send(project, facts, id, message)
+      and can_be(message, message_key(name))
   }
 }
 
-// The block is a broadcast whose slot can hold the message with this key.
-pub spec fn can_send(project: Project, facts: Set<Fact>, id: BlockId, key: Text?) -> Bool {
+// The block is a broadcast whose slot can hold this message.
+pub spec fn can_send(project: Project, facts: Set<Fact>, id: BlockId, message: Pattern) -> Bool {
   id < project.blocks.size
     and project.blocks[id].action is :broadcast(slot, _)
     and any value: Value {
-      can_hold(project, facts, id, slot, value) and spells(value, key)
+      can_hold(project, facts, id, slot, value) and message == spelled_by(value)
     }
 }
 
-// A value that isn't known exactly has no key, and could be any message.
-pub spec fn spells(value: Value, key: Text?) -> Bool {
-  if value is :exactly(name) { key == message_key(name) } else { key is none }
+pub spec fn spelled_by(value: Value) -> Pattern {
+  match value {
+    :exactly(name) => :named(message_key(name))
+    :between(_, _) => :number
+    :fitting(pattern) => pattern
+    :anything => :unknown
+  }
+}
+
+// What's sent may be the message with this key.
+pub spec fn can_be(message: Pattern, key: Str) -> Bool {
+  match message {
+    :named(own) => own == key
+    :number | :joined(_) => message.fits(key) returns _ and message.fits(key)
+    :unknown => true
+  }
 }
 
 // If the block can run, then all that it can send is sent.
 pub spec fn sends_all(project: Project, facts: Set<Fact>, id: BlockId) -> Bool {
-  every key: Text? {
-    if facts.has(:reached(id)) and can_send(project, facts, id, key) { facts.has(:sent(key)) }
+  every message: Pattern {
+    if facts.has(:reached(id)) and can_send(project, facts, id, message) {
+      facts.has(:sent(message))
+    }
+  }
+}
+
+// If the block waits for a message, and a broadcast has sent what may be that, then it can run.
+pub spec fn hears_all(project: Project, facts: Set<Fact>, id: BlockId) -> Bool {
+  opaque
+
+  every sender: BlockId, message: Pattern {
+    if id < project.blocks.size
+        and project.blocks[id].place is :top
+        and project.blocks[id].action is :start(:message(name))
+        and can_send(project, facts, sender, message)
+        and facts.has(:sent(message))
+        and can_be(message, message_key(name)) {
+      facts.has(:reached(id))
+    }
   }
 }
 
@@ -209,8 +242,8 @@ pub spec fn has_reason(project: Project, facts: Set<Fact>, fact: Fact) -> Bool {
     :finished(id) => id < project.blocks.size and is_let_out(facts, id, project.blocks[id])
     :outcome(id, condition, is_true) => has_outcome_reason(project, facts, id, condition, is_true)
     :compares(question) => has_answer(facts, question)
-    :sent(key) => any id: BlockId {
-      facts.has(:reached(id)) and can_send(project, facts, id, key)
+    :sent(message) => any id: BlockId {
+      facts.has(:reached(id)) and can_send(project, facts, id, message)
     }
     :cloned(sprite) => has_cloner(project, facts, sprite)
     :updated(update) => any id: BlockId {
@@ -225,7 +258,9 @@ pub spec fn has_reason(project: Project, facts: Set<Fact>, fact: Fact) -> Bool {
 
 pub spec fn is_let_in(facts: Set<Fact>, block: Block) -> Bool {
   match (block.place, block.action) {
-    (:top, :start(:message(name))) => facts.has(:sent(message_key(name))) or facts.has(:sent(none))
+    (:top, :start(:message(name))) => any message: Pattern {
+      facts.has(:sent(message)) and can_be(message, message_key(name))
+    }
     (:top, :start(:clone)) => facts.has(:cloned(block.sprite))
     (:top, action) => action is :start(_)
     (:after(previous), _) => facts.has(:reached(previous)) and facts.has(:finished(previous))

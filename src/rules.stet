@@ -4,10 +4,12 @@
 import unicode
 import ./expressions { Condition, Input, Test, is_positive }
 import ./guarantees { are_fair, has_send_rule, has_start_rules }
-import ./project { Block, BlockId, Project, is_called, message_key }
+import ./messages { Pattern, message_key }
+import ./project { Block, BlockId, Project, is_called }
 import ./reasons {
-  are_met, assigns_all, can_assign, can_clone, can_come_out, can_give, can_hold, clones_all,
-  draws_on, ends_if_it_can, has_answer, has_values_for, is_in_pool, leaves, sends_all,
+  are_met, assigns_all, can_assign, can_clone, can_come_out, can_give, can_hold, can_be, can_send,
+  clones_all, draws_on, ends_if_it_can, has_answer, has_values_for, hears_all, is_in_pool, leaves,
+  sends_all,
 }
 import ./solver { is_settled, is_supported }
 import ./values { Comparison, Direction, Value }
@@ -20,11 +22,11 @@ pub type Fact =
   | finished(BlockId)  // The script gets past this block.
   | ended(script: BlockId)
   | cloned(sprite: Text?)
-  | sent(key: Text?)  // With no key, it could be any message.
+  | sent(Pattern)
   | assigned(variable: Text, value: Value)
   | updated(Update)
   | starts_unset(script: BlockId, variable: Text)  // It starts before anything sets the variable.
-  | sent_unset(key: Text?, variable: Text)
+  | sent_unset(message: Pattern, variable: Text)
   | outcome(at: BlockId, condition: Condition, is_true: Bool)
   | compares(Question)
 
@@ -51,6 +53,7 @@ pub fn rules_of(project: Project) -> List<Rule> {
     if is_settled(result, facts) and is_supported(result, facts) {
       every id in 0..project.blocks.size {
         sends_all(project, facts, id)
+          and hears_all(project, facts, id)
           and clones_all(project, facts, id)
           and assigns_all(project, facts, id)
           and ends_if_it_can(project, facts, id)
@@ -88,7 +91,9 @@ fn block_rules(project: Project, candidates: Candidates) -> List<Rule> {
 
   claim every facts: Set<Fact> {
     if follow(facts, candidates, result) {
-      every id in 0..project.blocks.size { sends_all(project, facts, id) }
+      every id in 0..project.blocks.size {
+        sends_all(project, facts, id) and hears_all(project, facts, id)
+      }
     }
   }
 
@@ -99,6 +104,7 @@ fn block_rules(project: Project, candidates: Candidates) -> List<Rule> {
   }
 
   variables = read_and_assigned(project, candidates)
+  calculated = calculated_messages(project, candidates)
   var rules = List<Rule>()
   for id in 0..project.blocks.size {
     // No rule skips what has to come first, and no block that is done lacks its rules.
@@ -107,7 +113,9 @@ fn block_rules(project: Project, candidates: Candidates) -> List<Rule> {
     invariant every done in 0..id { has_send_rule(project.blocks[done], done, rules) }
     invariant every facts: Set<Fact> {
       if follow(facts, candidates, rules) {
-        every done in 0..id { sends_all(project, facts, done) }
+        every done in 0..id {
+          sends_all(project, facts, done) and hears_all(project, facts, done)
+        }
       }
     }
 
@@ -117,14 +125,44 @@ fn block_rules(project: Project, candidates: Candidates) -> List<Rule> {
       }
     }
 
-    rules += running(project, candidates, id) + valuing(project, candidates, id, variables)
+    heard = messages_heard(project.blocks[id], calculated)
+    rules += running(project, candidates, id, heard)
+      + valuing(project, candidates, id, heard, variables)
   }
 
   rules
 }
 
+// What the broadcasts would send if they all ran, apart from the messages that they name.
+fn calculated_messages(project: Project, candidates: Candidates) -> List<Pattern> {
+  proved require has_each_variable(project, candidates)
+  claim every facts: Set<Fact>, id: BlockId, message: Pattern {
+    if foresees(candidates, facts) and can_send(project, facts, id, message) {
+      message is :named(_) or result.has(message)
+    }
+  }
+
+  var sent = List<Pattern>()
+  for id, block in project.blocks {
+    :broadcast(message, _) = block.action else continue
+    sent += sources(project, candidates, id, message).map(source => pattern_of(source.value))
+  }
+
+  Set.of(sent.filter(message => message is not :named(_))).keys()
+}
+
+// If the block waits for a message, each of these can start it.
+fn messages_heard(block: Block, calculated: [Pattern]) -> List<Pattern> {
+  :start(:message(name)) = block.action else return []
+  patterns_for(message_key(name), calculated)
+}
+
+fn patterns_for(key: Str, calculated: [Pattern]) -> List<Pattern> {
+  [Pattern.named(key)] + calculated.filter(message => message.fits(key))
+}
+
 // One block's rules about what can run.
-fn running(project: Project, candidates: Candidates, id: BlockId) -> List<Rule> {
+fn running(project: Project, candidates: Candidates, id: BlockId, heard: [Pattern]) -> List<Rule> {
   proved require has_each_variable(project, candidates)
   claim are_fair(project, result)
   claim assign_nothing(result)
@@ -138,7 +176,9 @@ fn running(project: Project, candidates: Candidates, id: BlockId) -> List<Rule> 
     if is_settled(result, facts) { ends_once_true(project.blocks[id], id, facts) }
   }
 
-  reaching(project, id) + finishing(project, candidates, id) + sending(project, candidates, id)
+  reaching(project, id, heard)
+    + finishing(project, candidates, id)
+    + sending(project, candidates, id)
 }
 
 spec fn ends_once_true(block: Block, id: BlockId, facts: Set<Fact>) -> Bool {
@@ -152,7 +192,13 @@ spec fn ends_once_true(block: Block, id: BlockId, facts: Set<Fact>) -> Bool {
 }
 
 // One block's rules about starting values, and how tests can come out.
-fn valuing(project: Project, candidates: Candidates, id: BlockId, variables: [Text]) -> List<Rule> {
+fn valuing(
+  project: Project,
+  candidates: Candidates,
+  id: BlockId,
+  heard: [Pattern],
+  variables: [Text],
+) -> List<Rule> {
   proved require has_each_variable(project, candidates)
   claim are_fair(project, result)
   claim assign_nothing(result)
@@ -166,7 +212,10 @@ fn valuing(project: Project, candidates: Candidates, id: BlockId, variables: [Te
   }
 
   var rules = List<Rule>()
-  for variable in variables { rules += leaving_unset(project, candidates, id, variable) }
+  for variable in variables {
+    rules += leaving_unset(project, candidates, id, heard, variable)
+  }
+
   if project.blocks[id].condition() is some(condition) {
     rules += testing(project, candidates, id, condition, true)
 
@@ -181,17 +230,14 @@ fn valuing(project: Project, candidates: Candidates, id: BlockId, variables: [Te
   rules
 }
 
-fn reaching(project: Project, id: BlockId) -> List<Rule> {
+fn reaching(project: Project, id: BlockId, heard: [Pattern]) -> List<Rule> {
   claim are_fair(project, result)
   claim assign_nothing(result)
   claim has_start_rules(project.blocks[id], id, result)
 
   block = project.blocks[id]
   match (block.place, block.action) {
-    (:top, :start(:message(name))) => [
-      rule(:reached(id), [:sent(message_key(name))]),
-      rule(:reached(id), [:sent(none)]),
-    ]
+    (:top, :start(:message(_))) => heard.map(message => rule(:reached(id), [:sent(message)]))
     (:top, :start(:clone)) => [rule(:reached(id), [:cloned(block.sprite)])]
     (:top, :start(_)) => [rule(:reached(id), [])]
     (:top, _) => []
@@ -256,11 +302,16 @@ fn sending(project: Project, candidates: Candidates, id: BlockId) -> List<Rule> 
 
   :broadcast(message, _) = project.blocks[id].action else return []
   sources(project, candidates, id, message)
-    .map(source => rule(:sent(key_of(source.value)), [Fact.reached(id)] + source.needs))
+    .map(source => rule(:sent(pattern_of(source.value)), [Fact.reached(id)] + source.needs))
 }
 
-fn key_of(message: Value) -> Text? {
-  if message is :exactly(name) { message_key(name) } else { none }
+fn pattern_of(message: Value) -> Pattern {
+  match message {
+    :exactly(name) => :named(message_key(name))
+    :between(_, _) => :number
+    :fitting(pattern) => pattern
+    :anything => :unknown
+  }
 }
 
 // A starting value only matters to the scripts that can start before it has been replaced.
@@ -268,6 +319,7 @@ fn leaving_unset(
   project: Project,
   candidates: Candidates,
   id: BlockId,
+  heard: [Pattern],
   variable: Str,
 ) -> List<Rule> {
   proved require has_each_variable(project, candidates)
@@ -277,16 +329,14 @@ fn leaving_unset(
   block = project.blocks[id]
   starts_unset = Fact.starts_unset(block.script, variable)
   match block.action {
-    :start(:message(name)) => [
-      rule(starts_unset, [:sent_unset(message_key(name), variable)]),
-      rule(starts_unset, [:sent_unset(none, variable)]),
-    ]
+    :start(:message(_)) =>
+      heard.map(message => rule(starts_unset, [:sent_unset(message, variable)]))
     :start(_) => [rule(starts_unset, [])]
     :broadcast(message, _) if not project.is_set_before(id, variable) => {
-      messages = sources(project, candidates, id, message)
-      messages.map(source => {
+      possible = sources(project, candidates, id, message)
+      possible.map(source => {
         needs = [Fact.reached(id), copy starts_unset] + source.needs
-        rule(:sent_unset(key_of(source.value), variable), needs)
+        rule(:sent_unset(pattern_of(source.value), variable), needs)
       })
     }
     else => []

@@ -2,7 +2,8 @@
 // pause.
 import graph { Graph }
 import ./analysis { Analysis }
-import ./project { Block, BlockId, Project, message_key }
+import ./messages { message_key }
+import ./project { Block, BlockId, Project }
 
 pub type Context = always | in_branch | in_loop
 

@@ -2,7 +2,8 @@
 import graph
 import ./analysis { Analysis }
 import ./expressions { Test }
-import ./project { BlockId, Project, message_key }
+import ./messages { message_key }
+import ./project { BlockId, Project }
 import ./rules { Fact }
 import ./tracing { Root }
 import ./values { Value }

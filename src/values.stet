@@ -1,9 +1,11 @@
 // What the checker knows about a value, and how two such values can compare.
 import unicode
+import ./messages { Pattern }
 
 pub type Value =
   | exactly(Text)
   | between(low: Int?, high: Int?)  // Any number in this range. A missing end is unlimited.
+  | fitting(Pattern)                // A calculation. Except as a message, it counts as anything.
   | anything
 
 pub type Comparison = less | equal | greater
@@ -34,13 +36,13 @@ fn Value.range(self) -> Range? {
       low: low.map(end => F64(end)) else -F64.infinity(),
       high: high.map(end => F64(end)) else F64.infinity(),
     }
-    :anything => none
+    :fitting(_) | :anything => none
   }
 }
 
 // Where a number is needed, a word counts as 0.
 fn Value.range_as_number(self) -> Range {
-  if self is :anything { return Range { low: -F64.infinity(), high: F64.infinity() } }
+  if self is :fitting(_) | :anything { return Range { low: -F64.infinity(), high: F64.infinity() } }
   @range() else Range { low: 0.0, high: 0.0 }
 }
 
@@ -110,7 +112,7 @@ fn can_order(left: Value, order: Comparison, right: Value) -> Bool {
 
   match (left, right) {
     (:exactly(a), :exactly(b)) => order == text_order(a, b)
-    (:anything, _) | (_, :anything) => true
+    (:fitting(_) | :anything, _) | (_, :fitting(_) | :anything) => true
     else => order != :equal  // A number never equals a word, but may sort on either side of it.
   }
 }

@@ -26,7 +26,7 @@ pub fn describe_value(value: Value) -> Text {
     :between(some(low), none) => "a number from {low} up"
     :between(none, some(high)) => "a number from {high} down"
     :between(none, none) => "a number"
-    :anything => "anything"
+    :fitting(_) | :anything => "anything"
   }
 }
 
