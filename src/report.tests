@@ -152,3 +152,25 @@ test "a calculated broadcast doesn't hide a message that it can't send" {
        Try this: Add "broadcast [go v]" where you want this to start.
     """
 }
+
+test "a circle points out a misspelled message" {
+  text = """
+    when green flag clicked; broadcast [strat v]
+
+    when I receive [start v]; move (10) steps; wait (1) seconds; broadcast [start v]
+    """
+  expect report_on(text) == """
+    a: I found 1 thing to fix.
+
+    1. These blocks are waiting for each other, so none of them can go first.
+         line 2: broadcast [strat v]
+         line 4: when I receive [start v]
+         line 7: broadcast [start v]
+       Line 4 waits for its message.
+       Line 7 would send it, but is stuck.
+       Line 2 has "strat", which looks almost the same as "start".
+       Because of this:
+       - The script on line 4 never starts.
+       Try this: Use "start" on line 2 too.
+    """
+}
