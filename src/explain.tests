@@ -51,6 +51,54 @@ test "a circle is told from a block that waits" {
     ]
 }
 
+fn hints(text: Str) -> List<Text> {
+  explained(text).details.filter(detail => detail.contains("looks almost the same"))
+}
+
+test "a slip is pointed out however the scripts that it holds up send to each other" {
+  set_time_limit(120s)
+  names = ["menu", "start", "finish"]
+  meant = each(names)
+  var scripts = ""
+  for heard in names {
+    scripts += "; when I receive [{heard} v]"
+    for sent in names {
+      if each(true, false) { scripts += "; broadcast [{sent} v]" }
+    }
+  }
+
+  // The slip has to be the only mistake.
+  mended = project_of("when flag clicked; broadcast [{meant} v]{scripts}")
+  if find_stuck(mended, analyze(mended)).is_empty() {
+    text = "broadcast [{meant}x v]{scripts}"
+    expect explained(text).blocks.has(1)
+    expect hints(text) is [hint] and hint.starts_with("Line 2 has \"{meant}x\"")
+  }
+}
+
+const replay = "when I receive [Start v]; broadcast [start v]"
+
+test "a circle's one hint is for the earliest broadcast, and the message that's most like it" {
+  expect hints("broadcast [sart v]; broadcast [st art v]; broadcast [sart v]; {replay}")
+    == [`Line 2 has "sart", which looks almost the same as "Start".`]
+  expect explained("""
+    broadcast [level 2 v] and wait
+    when I receive [level1 v]; broadcast [level2 v]
+    when I receive [level2 v]; broadcast [level1 v]
+    """).advice
+    == `Use "level2" on line 2 too.`
+}
+
+test "a circle gets no hint that wouldn't start it" {
+  text = each(
+    "broadcast [stop v]; {replay}",
+    "broadcast [strat v]; {replay}; when I receive [STRAT v]",
+    "{replay}; broadcast [strat v]",
+    "broadcast [finsh v]; {replay}; broadcast [finish v]; when I receive [finish v]",
+  )
+  expect hints(text) == []
+}
+
 test "a circle names the first block that would help, be it a set or a change" {
   blocks = each("change [a v] by (1); set [a v] to (1)", "set [a v] to (1); change [a v] by (1)")
   expect explained("wait until <(a) = (1)>; {blocks}").blocks == [1, 2]
