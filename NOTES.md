@@ -12,8 +12,6 @@
 - **Should a variable called `timer` or `size` be followed?** It's written just as the sensor is, so a
   countdown in `timer` that never counts down is missed. Taking it for the variable could raise a false
   alarm in a game that uses both.
-- **Should a circle point out a likely slip?** If the green flag sends "strat", and the "start" script
-  sends "start" to play again, the child is told of the circle, and not of the spelling.
 - **Is a loop endless if only a `stop` gets out of it?** A `repeat until` whose test can't be true is
   said never to end, even with a `stop this script` inside it.
 
@@ -49,7 +47,9 @@
   and so may a `join` that was put in a variable.
 - A `broadcast and wait` of a calculated message is assumed able to end.
 - Blocks that can't run in a script that does start, as in an `if` that's never true, are reported too.
-- A message that nobody receives isn't reported, except as a likely slip for one that nobody sends.
+- A message that nobody receives isn't reported, except as a likely slip for one that nobody sends,
+  or that a circle waits for. A circle gets one hint at most, for the earliest such broadcast that can
+  run. Just one way round a circle is shown, but the hint may be for a message on another.
 - `broadcast and wait` is assumed able to end if another script, or a clone that runs the same one,
   can send its message again, since that restarts the receivers. It isn't called endless if a receiver
   can `stop all`, or can wait for a script that ends the game in that way.

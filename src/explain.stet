@@ -6,7 +6,7 @@ import ./project { BlockId, Project }
 import ./races { Race }
 import ./rules { Fact, Update }
 import ./spelling
-import ./stuck { Cause, Symptom, Trouble, Unmet }
+import ./stuck { Cause, Slip, Symptom, Trouble, Unmet }
 import ./wording { describe_input, describe_values, listed, location, quoted, to_be }
 
 // One thing to fix. `blocks` are the lines to look at.
@@ -43,7 +43,7 @@ pub fn explain(
     :never_set(variable) => never_set(project, variable, trouble.unmet)
     :wrong_values(variable) => wrong_values(project, analysis, variable, trouble.unmet)
     :fixed_test(id) => fixed_test(project, id, trouble.unmet)
-    :circle(facts) => circle(project, facts.filter(fact => fact is not :compares(_)))
+    :circle(facts) => circle(project, facts.filter(fact => fact is not :compares(_)), trouble.slip)
   }
 
   Explanation { ..explanation, effects: trouble.symptoms.map(symptom => effect(project, symptom)) }
@@ -70,19 +70,15 @@ fn nobody_sends(project: Project, key: Str) -> Explanation {
     advice: "Add \"broadcast [{name} v]\" where you want this to start.",
   }
 
-  // A message that has its own receiver is unlikely to be a slip.
-  var unheard = Map<Text, BlockId>()
   for id, block in project.blocks {
-    if block.action is :broadcast(:given(:exactly(sent)), _)
-        and not receivers.has(message_key(sent)) {
-      unheard[sent] = id
-    } else if block.action is :broadcast(:variable(variable), _) and message_key(variable) == key {
+    if block.action is :broadcast(:variable(variable), _) and message_key(variable) == key {
       explanation.blocks.push(id)
       explanation.advice =
         "On line {block.line}, ({variable}) means a variable. Write [{name} v] for the message."
     }
   }
 
+  unheard = Map.of_pairs(project.unheard_broadcasts(receivers))
   if spelling.lookalike(name, unheard.keys()) is some(similar) {
     explanation.blocks.push(unheard[similar])
     explanation.details.push(
@@ -210,7 +206,7 @@ fn fixed_test(project: Project, id: BlockId, unmet: [Unmet]) -> Explanation {
 }
 
 // Tells the circle as pairs of sentences: who waits, and which stuck block they're waiting for.
-fn circle(project: Project, facts: [Fact]) -> Explanation {
+fn circle(project: Project, facts: [Fact], slip: Slip?) -> Explanation {
   var links = List<Link>()
   for index, fact in facts {
     if link(project, fact, facts[(index + 1) % facts.size]) is some(found) { links.push(found) }
@@ -218,12 +214,23 @@ fn circle(project: Project, facts: [Fact]) -> Explanation {
 
   first = links.find_where(found => found.is_waiting) else panic("something in a circle waits")
   ordered = links[first..] + links[..first]
-  Explanation {
+  var explanation = Explanation {
     headline: "These blocks are waiting for each other, so none of them can go first.",
     blocks: ordered.map(found => found.block),
     details: ordered.map(found => "Line {project.blocks[found.block].line} {found.story}."),
     advice: "Move or copy one of the stuck blocks to where it can run first, such as just under a green flag.",
   }
+
+  if slip is some(Slip { at, sent, meant }) {
+    line = project.blocks[at].line
+    explanation.blocks.push(at)
+    explanation.details.push(
+      "Line {line} has {quoted(sent)}, which looks almost the same as {quoted(meant)}."
+    )
+    explanation.advice = "Use {quoted(meant)} on line {line} too."
+  }
+
+  explanation
 }
 
 data Link { block: BlockId, story: Text, is_waiting: Bool = false }

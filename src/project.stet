@@ -108,6 +108,22 @@ pub fn Project.receivers(self) -> Map<Text, List<BlockId>> {
   receivers
 }
 
+// The broadcasts that name a message which nobody receives. Any other is unlikely to be a slip.
+pub fn Project.unheard_broadcasts(
+  self,
+  receivers: Map<Text, List<BlockId>>,
+) -> List<(Text, BlockId)> {
+  var unheard = List<(Text, BlockId)>()
+  for id, block in @blocks {
+    if block.action is :broadcast(:given(:exactly(sent)), _)
+        and not receivers.has(message_key(sent)) {
+      unheard.push((sent, id))
+    }
+  }
+
+  unheard
+}
+
 // For each script, its last block that isn't inside another.
 pub fn Project.last_blocks(self) -> Map<BlockId, BlockId> {
   var last = Map<BlockId, BlockId>()

@@ -35,6 +35,13 @@ pub fn lookalike(name: Str, others: [Text]) -> Text? {
   close.min_by(other => slips_between(name, other))
 }
 
+// The closest of the names that this one is a lookalike of.
+pub fn meant_by(typed: Text, names: [Text]) -> Text? {
+  names
+    .filter(name => lookalike(name, [typed]) is not none)
+    .min_by(name => slips_between(name, typed))
+}
+
 expect slips_between("start", "strat") == 1
 expect slips_between("kitten", "sitting") == 3
 expect slips_between("Game Over", "game_over") == 0

@@ -5,6 +5,7 @@ import ./expressions { Test }
 import ./messages { message_key }
 import ./project { BlockId, Project }
 import ./rules { Fact }
+import ./spelling
 import ./tracing { Root }
 import ./values { Value }
 
@@ -29,8 +30,11 @@ pub type Cause =
 // A test that never comes out the way that's needed.
 pub data Unmet { at: BlockId, test: Test, is_true: Bool }
 
+// A broadcast that seems meant to send a message that a circle waits for.
+pub data Slip { at: BlockId, sent: Text, meant: Text }
+
 // What follows from one cause.
-pub data Trouble { symptoms: List<Symptom> = [], unmet: List<Unmet> = [] }
+pub data Trouble { symptoms: List<Symptom> = [], unmet: List<Unmet> = [], slip: Slip? = none }
 
 // The causes are in the order of their first symptoms.
 pub fn find_stuck(project: Project, analysis: Analysis) -> Map<Cause, Trouble> {
@@ -46,20 +50,43 @@ pub fn find_stuck(project: Project, analysis: Analysis) -> Map<Cause, Trouble> {
   symptoms = find_symptoms(project, analysis)
   (roots, root_indexes) =
     tracing.roots_of(project, analysis, symptoms.map(symptom => missing_fact(symptom)))
+  unheard =
+    project.unheard_broadcasts(project.receivers()).filter(((_, id)) => analysis.can_run(id))
   diagnoses = roots.map(root => Diagnosis {
     cause: cause_of(project, analysis, root),
     unmet: unmet_test(root),
+    slip: earliest_slip(unheard, awaited_messages(project, root)),
   })
 
   gather(symptoms, diagnoses, root_indexes)
 }
 
 // What's wrong at one root.
-data Diagnosis { cause: Cause, unmet: Unmet? }
+data Diagnosis { cause: Cause, unmet: Unmet?, slip: Slip? }
 
 fn unmet_test(root: Root) -> Unmet? {
   :lone(:outcome(at, :compare(test), is_true)) = root else return none
   Unmet { at, test, is_true }
+}
+
+fn awaited_messages(project: Project, root: Root) -> List<Text> {
+  :circle(_, members) = root else return []
+  var names = Set<Text>()
+  for fact in members {
+    if fact is :reached(id) and project.blocks[id].action is :start(:message(name)) {
+      names.add(name)
+    }
+  }
+
+  names.keys()
+}
+
+fn earliest_slip(unheard: [(Text, BlockId)], awaited: [Text]) -> Slip? {
+  for (sent, at) in unheard {
+    if spelling.meant_by(sent, awaited) is some(meant) { return Slip { at, sent, meant } }
+  }
+
+  none
 }
 
 // `roots` has the index of each symptom's diagnosis.
@@ -75,7 +102,7 @@ fn gather(symptoms: [Symptom], diagnoses: [Diagnosis], roots: [Int]) -> Map<Caus
   var troubles = Map<Cause, Trouble>()
   for index, symptom in symptoms {
     diagnosis = diagnoses[roots[index]]
-    edit trouble = troubles.get_or_insert(diagnosis.cause, Trouble {})
+    edit trouble = troubles.get_or_insert(diagnosis.cause, Trouble { slip: diagnosis.slip })
     trouble.symptoms.push(symptom)
     if diagnosis.unmet is some(unmet) { trouble.unmet.push_unique(unmet) }
   }
@@ -174,7 +201,7 @@ fn missing_fact(symptom: Symptom) -> Fact {
 
 fn cause_of(project: Project, analysis: Analysis, root: Root) -> Cause {
   match root {
-    :circle(facts) => :circle(facts)
+    :circle(path, _) => :circle(path)
     :lone(:reached(id)) => match project.blocks[id].action {
       :start(:message(name)) => :nobody_sends(message_key(name))
       :start(:clone) => :nobody_clones(project.blocks[id].sprite)

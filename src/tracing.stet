@@ -8,9 +8,9 @@ import ./project { Project }
 import ./rules { Fact, Rule }
 import ./solver
 
-pub type Root =
-  | lone(Fact)
-  | circle(List<Fact>)  // Each needs the next, and the last needs the first.
+// A circle may have several ways round its members. `path` is one of them, on which each fact needs
+// the next, and the last needs the first.
+pub type Root = lone(Fact) | circle(path: List<Fact>, members: List<Fact>)
 
 // Returns the roots, and for each stuck fact the index of its own. The facts have to be impossible.
 pub fn roots_of(project: Project, analysis: Analysis, stuck: [Fact]) -> (List<Root>, List<Int>) {
@@ -88,5 +88,6 @@ fn sinks(needs: Graph, facts: [Fact]) -> List<Int> {
 
 fn root_at(needs: Graph, facts: [Fact], goal: Int) -> Root {
   path = needs.shortest_path(goal, node => node == goal) else return :lone(facts[goal])
-  :circle(path[..path.size - 1].map(node => facts[node]))
+  members = graph.reachable([goal], node => needs.successors(node).map(next => Int(next)))
+  :circle(path[..path.size - 1].map(node => facts[node]), members.map(node => facts[node]))
 }
