@@ -174,3 +174,27 @@ test "a circle points out a misspelled message" {
        Try this: Use "start" on line 2 too.
     """
 }
+
+test "a loop that a stop can leave isn't said never to end" {
+  text = """
+    when green flag clicked
+    repeat until <(done) = (1)>
+      move (10) steps
+      if <touching [edge v]?> then
+        stop [this script v]
+      end
+    end
+    say [Ka kite!]
+    """
+  expect report_on(text) == """
+    a: I found 1 thing to fix.
+
+    1. Nothing sets or changes "done", so it stays at 0.
+         line 2: repeat until <(done) = (1)>
+       Line 2 needs "done" to be 1.
+       Because of this:
+       - The loop on line 2 can only end at a "stop" block.
+       - "say [Ka kite!]" on line 8 never runs.
+       Try this: Add a "set" or "change" block for "done".
+    """
+}
