@@ -43,6 +43,16 @@ pub fn Model.numbers_at(self, at: Int, variable: Int) -> Set<Int> {
   Set.of(@values(at, :variable(variable)).map(number => number.value))
 }
 
+// The line begins a loop, in which its script can stop itself.
+pub fn Model.stops_inside(self, at: Int) -> Bool {
+  for inner in at + 1..@steps.size {
+    if @indents[inner] <= @indents[at] { break }
+    if @runs(inner) and @steps[inner] is :stop_script | :stop_all { return true }
+  }
+
+  false
+}
+
 // The line waits for a script that can stop everything, itself or through others that it waits for.
 pub fn Model.waits_for_game_over(self, at: Int, path: [Int] = []) -> Bool {
   @steps[at] is :send(_, _, true)

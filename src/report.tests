@@ -1,4 +1,5 @@
 import ./helpers { project_of }
+import ./model { Model }
 import ./player { Game }
 
 fn report_on(text: Str) -> Text {
@@ -12,6 +13,22 @@ test "each thing to fix points at a line" {
   set_time_limit(120s)
   for seed in 0..3000 {
     expect things_to_fix(project_of(Game(seed).text())).all(thing => not thing.blocks.is_empty())
+  }
+}
+
+test "a stuck loop is said never to end just when no stop in it can run" {
+  set_time_limit(120s)
+  for seed in 0..3000 {
+    game = Game(seed)
+    project = project_of(game.text())
+    allowed = Model(game)
+    effects = things_to_fix(project).flat_map(thing => thing.effects)
+    for block in project.blocks.filter(block => block.text.starts_with("repeat until")) {
+      at = block.line - 1
+      if not allowed.runs(at) or allowed.ends_wait(at) { continue }
+      fate = if allowed.stops_inside(at) { `can only end at a "stop" block` } else { "never ends" }
+      expect effects.has("The loop on line {block.line} {fate}.")
+    }
   }
 }
 
