@@ -12,8 +12,6 @@
 - **Should a variable called `timer` or `size` be followed?** It's written just as the sensor is, so a
   countdown in `timer` that never counts down is missed. Taking it for the variable could raise a false
   alarm in a game that uses both.
-- **Is a loop endless if only a `stop` gets out of it?** A `repeat until` whose test can't be true is
-  said never to end, even with a `stop this script` inside it.
 
 ## Rules that must always hold
 1. My script, a clone's included, is said never to start only when no block that can run could start it.
@@ -35,6 +33,8 @@
 - A number is written in decimal, or as `Infinity`. Anything else, such as `0x10`, is a word.
 - A `repeat` whose count can only be `Infinity` is an endless loop. One whose count is never above 0
   never runs its blocks.
+- A `repeat until` whose test can't be true is something to fix, even if a `stop this script` or a
+  `stop all` inside it can run. It's then said to end only at a "stop" block.
 - Scripts that start on a backdrop or a timer are assumed to be able to start.
 - A clone's script can start only if a `create clone` of its sprite can run: `[myself v]` in that sprite,
   or its name, ignoring case, anywhere. A variable, a calculation or a name that no heading has may mean

@@ -46,19 +46,38 @@ pub fn explain(
     :circle(facts) => circle(project, facts.filter(fact => fact is not :compares(_)), trouble.slip)
   }
 
-  Explanation { ..explanation, effects: trouble.symptoms.map(symptom => effect(project, symptom)) }
+  Explanation {
+    ..explanation,
+    effects: trouble.symptoms.map(symptom => effect(project, analysis, symptom)),
+  }
 }
 
-fn effect(project: Project, symptom: Symptom) -> Text {
+fn effect(project: Project, analysis: Analysis, symptom: Symptom) -> Text {
   match symptom {
     :never_starts(id) => "The script on {location(project.blocks[id])} never starts."
     :never_ends(id) => {
       noun = if project.blocks[id].action is :repeat_until(_) { "loop" } else { "wait" }
-      "The {noun} on {location(project.blocks[id])} never ends."
+      fate = if can_stop_inside(project, analysis, id) {
+        `can only end at a "stop" block`
+      } else {
+        "never ends"
+      }
+
+      "The {noun} on {location(project.blocks[id])} {fate}."
     }
     :never_runs(id) =>
       "{quoted(project.blocks[id].text)} on {location(project.blocks[id])} never runs."
   }
+}
+
+fn can_stop_inside(project: Project, analysis: Analysis, id: BlockId) -> Bool {
+  for inner in id + 1..=project.last_within(id) {
+    if project.blocks[inner].action is :stop_script | :stop_all and analysis.can_run(inner) {
+      return true
+    }
+  }
+
+  false
 }
 
 fn nobody_sends(project: Project, key: Str) -> Explanation {

@@ -134,6 +134,13 @@ pub fn Project.last_blocks(self) -> Map<BlockId, BlockId> {
   last
 }
 
+// The last of the blocks in a loop or an `if`, at any depth. With none, it's the block itself.
+pub fn Project.last_within(self, id: BlockId) -> BlockId {
+  var last = id
+  while (@blocks[last].last_in_else else @blocks[last].last_inside) is some(inner) { last = inner }
+  last
+}
+
 pub fn Block.written_variable(self) -> Text? {
   if @action is :set(name, _) | :change(name, _) { name } else { none }
 }
