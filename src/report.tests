@@ -215,3 +215,31 @@ test "a loop that a stop can leave isn't said never to end" {
        Try this: Add a "set" or "change" block for "done".
     """
 }
+
+test "a wrong value and its copy are one thing to fix" {
+  text = """
+    when green flag clicked; set [door v] to [opne]; set [gate v] to (door)
+
+    when this sprite clicked; wait until <(door) = [open]>; show
+
+    when [space v] key pressed; wait until <(gate) = [open]>; move (10) steps
+    """
+  expect report_on(text) == """
+    a: I found 1 thing to fix.
+
+    1. The variable "door" never has the value that's needed.
+         line 6: wait until <(door) = [open]>
+         line 10: wait until <(gate) = [open]>
+       Line 6 needs "door" to be "open".
+       Line 10 needs "gate" to be "open".
+       But there it can only be 0 or "opne".
+       "gate" is a copy of "door".
+       Because of this:
+       - The wait on line 6 never ends.
+       - "show" on line 7 never runs.
+       - The wait on line 10 never ends.
+       - "move (10) steps" on line 11 never runs.
+       Try this: Check the value in the test, and the blocks that set or change
+       "door".
+    """
+}
