@@ -35,6 +35,22 @@ test "the needed value is set beside the possible ones" {
     == [`Line 3 needs "a" to be something other than 0.`, `That value is worked out from "b".`]
 }
 
+test "each tested copy shows its own values, and is then named once with its original" {
+  text = """
+    set [door v] to [opne]; set [gate v] to (door); set [latch v] to (gate)
+    if <(latch) = [open]> then; show; end; wait until <(latch) = [ajar]>
+    when stage clicked; wait until <(door) = [open]>
+    """
+  expect explained(text).details == [
+    `Line 5 needs "latch" to be "open".`,
+    `Line 8 needs "latch" to be "ajar".`,
+    `But there it can only be "opne".`,
+    `Line 10 needs "door" to be "open".`,
+    `But there it can only be 0 or "opne".`,
+    `"latch" is a copy of "door".`,
+  ]
+}
+
 test "a test that holds up several blocks is described once" {
   expect explained("wait until <(a) = (1)>; show").details == [`Line 2 needs "a" to be 1.`]
 }

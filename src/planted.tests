@@ -12,6 +12,7 @@ pub table Mistake | template: Str {
   early_stop      | "when stage clicked; stop [this script v]; *"
   unset_variable  | "when stage clicked; set [x# v] to (y#); wait until <(x#) = (1)>; *;; when stage clicked; wait until <(y#) > (1)>"
   wrong_number    | "when stage clicked; change [x# v] by (1); repeat until <(x#) < (0)>; end; *;; when stage clicked; wait until <(-1) = (x#)>"
+  wrong_original  | "when stage clicked; set [x# v] to [opne]; set [y# v] to (x#); set [z# v] to (y#); wait until <(z#) = [open]>; *;; when stage clicked; wait until <(x#) = [open]>"
   empty_test      | "when stage clicked; if <> then; *; end"
   word_for_number | "when stage clicked; wait until <[x#] = (1)>; *"
   message_circle  | "when I receive [again# v]; broadcast [again# v]; *"

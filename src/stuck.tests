@@ -52,6 +52,44 @@ test "a variable isn't called forgotten if it's declared, or feeds only a block 
     == [:wrong_values("a")]
 }
 
+test "the waits that one mended word frees are one thing to fix" {
+  set_time_limit(120s)
+  names = ["a", "b", "c", "d"]
+  var text = ""
+  for name in names {
+    slot = each("[opne {name}]", "(a)", "(b)", "(c)", "(d)")
+    text += "when stage clicked; set [{name} v] to {slot}; wait until <({name}) = [open]>;"
+  }
+
+  before = findings(text)
+  for name in names.filter(name => text.contains("opne {name}")) {
+    left = findings(text.replace("opne {name}", "open"))
+    expect left.size == before.size - 1
+    expect left == before.filter(((cause, _)) => cause != :wrong_values(name))
+  }
+}
+
+test "a variable with any value of its own isn't a copy" {
+  text = "set [a v] to (1); set [b v] to (a); set [b v] to (a); wait until <(b) = [open]>"
+  expect causes(text) == [:wrong_values("a")]
+  own = each(
+    "variable [b v] starts at (0)",
+    "change [b v] by (a)",
+    "set [b v] to (1)",
+    "set [c v] to (1); set [b v] to (c)",
+  )
+  expect causes(each("{own}; {text}", "{text}; {own}")) == [:wrong_values("b")]
+}
+
+test "a copy keeps its wrong values if it has no original that's given a value" {
+  wait = "wait until <(c) = [open]>"
+  expect causes("set [a v] to (b); set [b v] to (a); set [c v] to (b); {wait}")
+    == [:wrong_values("c")]
+  expect causes("{wait}; set [c v] to (a)") == [:wrong_values("c")]
+  expect causes("set [c v] to (a); {wait}") == [:never_set("a")]
+  expect causes("variable [a v] starts at [opne]; set [c v] to (a); {wait}") == [:wrong_values("a")]
+}
+
 test "a repeat whose count is never above 0 holds up its blocks" {
   rest = "broadcast [go v]; end; show; when I receive [go v]"
   expect findings("repeat (steps); {rest}")
@@ -204,7 +242,7 @@ fn is_blamed(project: Project, cause: Cause, mistake: Mistake, index: Int) -> Bo
     :forever_loop => cause is :endless_loop(id) and project.blocks[id].text == "forever"
     :early_stop => cause is :stopped(id) and project.blocks[id].text.starts_with("stop")
     :unset_variable => cause == :never_set("y{index}")
-    :wrong_number => cause == :wrong_values("x{index}")
+    :wrong_number | :wrong_original => cause == :wrong_values("x{index}")
     :empty_test => cause is :fixed_test(id) and project.blocks[id].text == "if <> then"
     :word_for_number => cause is :fixed_test(id) and project.blocks[id].text.contains("[x{index}]")
     :message_circle | :clone_circle | :value_circle => cause is :circle(_)
