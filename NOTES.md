@@ -1,6 +1,9 @@
 # Notes
 
 ## Open questions
+- **Does a `variable` line count as setting an original?** A copy of "an original that nothing sets"
+  isn't put under it. But `variable [door v] starts at [opne]` is one wrong value, even with no `set`
+  block for "door", so the checker does put its copies under it.
 - **What does a project look like?** SPEC.md gives no format, but asks for line numbers. So a project
   is a text file in scratchblocks, the notation of Scratch's forums and of club worksheets. Scratch's
   own .sb3 files aren't read.
@@ -57,6 +60,10 @@
   `forever` or a `stop` is blamed only if nothing else can be.
 - Tests that fail for want of one variable's values are one thing to fix. A test between two
   variables goes under the one on its left, unless it depends on one that nothing sets.
+- A variable is a copy if it has no `variable` line, is never changed, and is only ever set to one other
+  variable, counting blocks that can't run. Its wrong values go under the original at the end of the
+  chain of copies, which is the one that it's said to be a copy of. A chain that ends in a ring, or in a
+  variable that nothing gives a value, has no original.
 - Races are looked for among the scripts that the green flag starts, those that their messages start,
   and those that any of these start at once, each up to its first pause. Messages that a green flag
   script sends with no pause between them start together.

@@ -181,9 +181,17 @@ fn wrong_values(
   unmet: [Unmet],
 ) -> Explanation {
   var details = List<Text>()
-  for possible, group in unmet.group_by(need => analysis.values_at(project, need.at, variable)) {
+  for possible, group in unmet.group_by(
+    need => analysis.values_at(project, need.at, tested_variable(need))
+  ) {
     details += needs(project, group)
     details.push("But there it can only be {describe_values(possible)}.")
+  }
+
+  for tested in Set.of(unmet.map(need => tested_variable(need))) {
+    if tested != variable {
+      details.push("{quoted(tested)} is a copy of {quoted(variable)}.")
+    }
   }
 
   Explanation {
@@ -192,6 +200,11 @@ fn wrong_values(
     details,
     advice: "Check the value in the test, and the blocks that set or change {quoted(variable)}.",
   }
+}
+
+fn tested_variable(need: Unmet) -> Text {
+  :variable(name) = need.test.left else panic("only a variable has wrong values")
+  name
 }
 
 fn fixed_test(project: Project, id: BlockId, unmet: [Unmet]) -> Explanation {

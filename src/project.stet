@@ -155,6 +155,15 @@ pub fn Project.writers(self, variable: Str) -> List<BlockId> {
   writers
 }
 
+// If the variable is a copy, the one other variable that all its values come from.
+pub fn Project.copied_from(self, variable: Str) -> Text? {
+  writes = @writers(variable).map(id => @blocks[id].action)
+  [:set(_, :variable(source)), ..] = writes else return none
+  is_copy =
+    source != variable and not @declared.has(variable) and writes.all(write => write == writes[0])
+  if is_copy { source } else { none }
+}
+
 // The variables whose values the block depends on.
 pub fn Block.used_variables(self) -> List<Text> {
   if @action is :change(name, _) { @reads + [name] } else { @reads }

@@ -218,7 +218,7 @@ fn cause_of(project: Project, analysis: Analysis, root: Root) -> Cause {
       if forgotten_variable(project, analysis, tested) is some(forgotten) {
         :never_set(forgotten)
       } else {
-        :wrong_values(name)
+        :wrong_values(original_of(project, name))
       }
     }
     :lone(:outcome(at, _, _)) => :fixed_test(at)
@@ -234,7 +234,21 @@ fn forgotten_variable(project: Project, analysis: Analysis, tested: [Text]) -> T
       .filter(id => analysis.can_run(id))
       .flat_map(id => project.blocks[id].reads),
   )
-  feeding.keys().first_where(
-    variable => project.writers(variable).is_empty() and not project.declared.has(variable)
-  )
+  feeding.keys().first_where(variable => is_forgotten(project, variable))
+}
+
+fn is_forgotten(project: Project, variable: Str) -> Bool {
+  project.writers(variable).is_empty() and not project.declared.has(variable)
+}
+
+// Follows a chain of copies. If that leads to a ring or a forgotten variable, there's no original
+// to blame, so the variable stands for itself.
+fn original_of(project: Project, variable: Text) -> Text {
+  var original = variable, copies = Set<Text>()
+  while project.copied_from(original) is some(source) {
+    if not copies.add(original) { return variable }
+    original = source
+  }
+
+  if is_forgotten(project, original) { variable } else { original }
 }
