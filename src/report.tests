@@ -243,3 +243,24 @@ test "a wrong value and its copy are one thing to fix" {
        "door".
     """
 }
+
+test "a countdown called timer is checked if it's marked as a variable" {
+  text = """
+    when green flag clicked; set [timer v] to (30); wait until <(timer :: variables) = (0)>; say [Time!]
+
+    when this sprite clicked; wait until <(timer) > (60)>; hide
+    """
+  expect report_on(text) == """
+    a: I found 1 thing to fix.
+
+    1. The variable "timer" never has the value that's needed.
+         line 3: wait until <(timer :: variables) = (0)>
+       Line 3 needs "timer" to be 0.
+       But there it can only be 30.
+       Because of this:
+       - The wait on line 3 never ends.
+       - "say [Time!]" on line 4 never runs.
+       Try this: Check the value in the test, and the blocks that set or change
+       "timer".
+    """
+}
