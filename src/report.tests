@@ -1,3 +1,4 @@
+import ./expressions { sensors }
 import ./helpers { project_of }
 import ./model { Model }
 import ./player { Game }
@@ -30,6 +31,36 @@ test "a stuck loop is said never to end just when no stop in it can run" {
       expect effects.has("The loop on line {block.line} {fate}.")
     }
   }
+}
+
+// All that's said about a project, before it's laid out.
+fn said_about(text: Str) -> Text {
+  things_to_fix(project_of(text))
+    .flat_map(
+      thing => ["{thing.headline} {thing.blocks} {thing.advice}"] + thing.details + thing.effects
+    )
+    .join("\n")
+}
+
+test "a marked variable is checked in the same way, whichever sensor's name it has" {
+  set_time_limit(120s)
+  names = sensors + sensors.map(name => name.upper_ascii())
+  for seed in 0..600 {
+    name = names[seed % names.size]
+
+    // The second green flag makes races likely.
+    plain = "{Game(seed).text()}; when flag clicked; say (join (v0) [!])"
+    marked = plain.replace("(v0)", "(v0 :: variables)").replace("v0", name)
+    expect said_about(marked).replace(" :: variables", "") == said_about(plain).replace("v0", name)
+  }
+}
+
+test "an unmarked name is still the sensor, beside a marked one" {
+  name = each("timer", "Timer")
+  things = things_to_fix(project_of("""
+    when flag clicked; wait until <({name}) > (9)>; wait until <({name} :: variables) > (9)>
+    """))
+  expect things.flat_map(thing => thing.effects) == ["The wait on line 3 never ends."]
 }
 
 test "a damaged project still gets an answer" (seed: u16, position: u16, byte: u8) {
