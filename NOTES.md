@@ -12,9 +12,6 @@
   happens to settle the same way every time.
 - **Should a variable be able to belong to one sprite?** Two sprites that each set their own `speed` are
   told that they race. The notation would need a way to say "for this sprite only".
-- **Should a variable called `timer` or `size` be followed?** It's written just as the sensor is, so a
-  countdown in `timer` that never counts down is missed. Taking it for the variable could raise a false
-  alarm in a game that uses both.
 
 ## Rules that must always hold
 1. My script, a clone's included, is said never to start only when no block that can run could start it.
@@ -28,9 +25,11 @@
 - Messages, and words in a test, ignore case. Variables' names don't. Macrons always count.
 - Any kind of space or line break counts as a plain one. A backslash makes a bracket part of a name.
 - All sprites share one variable of each name. There's no "for this sprite only".
-- A list, a cloud variable, or a variable with the name of a sensor, such as `timer`, may hold anything.
+- A list, a cloud variable, or the unmarked name of a sensor, such as `timer`, may hold anything.
   A name is a list's if it's marked `:: list`, or if some block changes, shows or hides that list.
 - `(Timer)` is the sensor too, unless the project sets, changes or declares a variable spelled that way.
+- A sensor's name that's marked `:: variables` is an ordinary variable, in races too. The mark counts only
+  where it's written.
 - A slider is still a slider if it's also given a starting value. Two different starting values are
   refused.
 - A number is written in decimal, or as `Infinity`. Anything else, such as `0x10`, is a word.

@@ -46,6 +46,9 @@ Numbers and variables go in `( )`, words in `[ ]`, menu choices in `[ v]` and te
 and `if` needs its `end`, and outside those an empty line ends the script. src/catalog.stet lists the
 blocks. Any other, including a custom block (`define`), is pointed out, and that project isn't checked.
 
+If a variable has a sensor's name, such as `timer` or `size`, mark it wherever it's read, as in
+`wait until <(timer :: variables) = (0)>`. A plain `(timer)` is the sensor, which may hold anything.
+
 ## What it can miss
 It calls something stuck only when it's sure, so "nothing to fix" doesn't mean that a game works. It
 assumes that any click, key or touch can happen, that a backdrop's script can start, that

@@ -247,6 +247,8 @@ test "a child's own variable is still followed if only a capital tells it from a
   expect not can_show("{own}; wait until <(Timer) = (3)>; show")
 }
 
+expect can_show("say (Answer); broadcast [Answer v]; when I receive (Answer); show")
+
 test "a slider can be moved after it's set" {
   expect can_show("variable [a v] is a slider; set [a v] to (1); wait until <(a) = (5)>; show")
 

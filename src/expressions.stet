@@ -36,8 +36,8 @@ pub fn read_input(slot: Piece) -> Input {
   if slot.is_menu() and slot.choice() is some(name) { return :given(:exactly(name)) }
   match slot {
     :square(text) => :given(:exactly(text))
-    :round(group) => if slot.label() is some(label) {
-      read_label(label)
+    :round(group) | :variable(group) => if slot.label() is some(label) {
+      read_label(label, is_marked: slot is :variable(_))
     } else {
       :given(calculated(group))
     }
@@ -45,10 +45,10 @@ pub fn read_input(slot: Piece) -> Input {
   }
 }
 
-fn read_label(label: Str) -> Input {
+fn read_label(label: Str, is_marked: Bool) -> Input {
   if label.is_empty() or values.parse_number(label) is not none { return :given(:exactly(label)) }
 
-  is_set_elsewhere = sensors.has(label) or label.starts_with("☁")
+  is_set_elsewhere = sensors.has(label) and not is_marked or label.starts_with("☁")
   if is_set_elsewhere or is_bare_calculation(label) { :given(:anything) } else { :variable(label) }
 }
 

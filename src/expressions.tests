@@ -5,6 +5,8 @@ test "a slot holds a value, a variable or something unknown" {
   expect input("(-2.5)") == :given(:exactly("-2.5"))
   expect input(each("[go]", "[go v]", "(go v)")) == :given(:exactly("go"))
   expect input("(high score)") == :variable("high score")
+  expect input("(timer::variables)") == :variable("timer")
+  expect input(each("(timer :: sensing)", "(☁ best :: variables)")) == :given(:anything)
   expect input("(pick random (1) to (6))") == :given(:between(1, 6))
   expect input(each("(timer)", "(☁ best)", "((a) + (1))", "(a + 1)")) == :given(:anything)
   expect input("(pick random (1) to (a))") == :given(:fitting(:number))

@@ -20,28 +20,37 @@ pub data BadLine { line: Int, text: Text, mistake: Mistake }
 
 // Fails at the first line that it can't understand, since skipping one could hide a sender.
 pub fn parse(source: Str) -> Project fails BadLine {
-  var reader = Reader {}
   normalized = unicode.nfc(source.trim_prefix("\u{feff}"))
-  for index, line in lines_of(normalized) {
+  lines = lines_of(normalized)
+  project = read_lines(lines, Set())
+
+  // It takes the whole project to tell whether a name such as (Answer) means the sensor.
+  sensors = respelled_sensors(project)
+  if sensors.is_empty() { project } else { read_lines(lines, sensors) }
+}
+
+fn read_lines(lines: [Str], take sensors: Set<Text>) -> Project {
+  var reader = Reader { sensors }
+  for index, line in lines {
     reader.line = index + 1
     reader.text = with_plain_spaces(unicode.trim(line))
     reader.read_line()
   }
 
   reader.end_script()
-  declare_sensors(edit reader.project)
   reader.project
 }
 
 // (Answer) is the sensor, unless the project has a variable that's spelled that way.
-fn declare_sensors(edit project: Project) {
-  for name in Set.of(project.blocks.flat_map(block => block.reads)) {
-    if expressions.sensors.has(name.lower_ascii())
-        and not project.declared.has(name)
-        and project.writers(name).is_empty() {
-      project.declared[name] = :anything
-    }
-  }
+fn respelled_sensors(project: Project) -> Set<Text> {
+  var names = Set.of(project.blocks.flat_map(block => block.reads))
+  names.retain(
+    name => expressions.sensors.has(name.lower_ascii())
+      and not expressions.sensors.has(name)
+      and not project.declared.has(name)
+      and project.writers(name).is_empty()
+  )
+  names
 }
 
 // Word processors and older Macs have line breaks of their own. One at the end of a line, or a page
@@ -64,6 +73,7 @@ fn with_plain_spaces(line: Str) -> Text { unicode.split_where(line, c => c.is_sp
 data Open { id: BlockId, is_in_else: Bool = false }
 
 type Reader {
+  sensors: Set<Text>,  // Other spellings that mean a sensor in this project.
   project: Project = Project {},
   line: Int = 0,
   text: Text = "",
@@ -93,7 +103,22 @@ fn Reader.read_line(edit self) {
 
   shape = pieces.shape(group)
   entry = catalog.find(shape) else fail @error(:unknown_block(catalog.closest_example(shape)))
-  @read_block(entry, pieces.slots(group))
+  var slots = pieces.slots(group)
+  if not @sensors.is_empty() and entry.kind != :on_message { @declare_sensors(edit slots) }
+  @read_block(entry, slots)
+}
+
+// Each becomes a variable that may hold anything. Its new name keeps it apart from a marked one.
+fn Reader.declare_sensors(edit self, edit group: List<Piece>) {
+  for edit piece in group {
+    if piece is :round(_) and piece.label() is some(name) and @sensors.has(name) {
+      sensor = "{name} :: sensing"
+      @project.declared[sensor] = :anything
+      piece = :variable([:word(sensor)])
+    } else if edit piece is :round(inner) | :angle(inner) {
+      @declare_sensors(edit inner)
+    }
+  }
 }
 
 fn sprite_heading(line: Str) -> Text? {

@@ -4,10 +4,11 @@ import unicode
 
 pub type Piece =
   | word(Text)
-  | square(Text)        // Typed text, or a choice from a menu.
-  | round(List<Piece>)  // A number, a variable or a calculation.
-  | list(List<Piece>)   // A list's name. Only its color tells it from a variable's.
-  | angle(List<Piece>)  // A test.
+  | square(Text)           // Typed text, or a choice from a menu.
+  | round(List<Piece>)     // A number, a variable or a calculation.
+  | list(List<Piece>)      // A list's name. Only its color tells it from a variable's.
+  | variable(List<Piece>)  // A name that's marked as a variable's, even if a sensor has it too.
+  | angle(List<Piece>)     // A test.
 
 pub type BracketError = unclosed(Text) | unopened(Text)
 
@@ -30,7 +31,9 @@ fn read_group(edit input: scan.Scanner, closer: Str?) -> List<Piece> {
       break
     }
 
-    if closer == ">" and group is [:round(_) | :list(_) | :square(_)] and is_at_comparison(input) {
+    if closer == ">"
+        and group is [:round(_) | :list(_) | :variable(_) | :square(_)]
+        and is_at_comparison(input) {
       group.push(:word(read_word(edit input)))
     } else if closer is some(expected) and input.eat(expected) {
       break
@@ -52,8 +55,12 @@ fn read_group(edit input: scan.Scanner, closer: Str?) -> List<Piece> {
 }
 
 fn round_slot(take group: List<Piece>) -> Piece {
-  is_list = group is [.., :word("::"), :word("list")]
-  if is_list { :list(uncolored(group)) } else { :round(uncolored(group)) }
+  match group {
+    [.., :word("::"), :word("list")] => :list(uncolored(group))
+    [.., :word("::"), :word("variables")] if group.all(piece => piece is :word(_)) =>
+      :variable(uncolored(group))
+    else => :round(uncolored(group))
+  }
 }
 
 // What follows :: chooses the color that a block is drawn in.
@@ -113,7 +120,7 @@ pub fn slots(group: [Piece]) -> List<Piece> { group.filter(piece => piece is not
 pub fn Piece.label(self) -> Text? {
   match self {
     :square(text) => text.words().list().join(" ")
-    :round(group) | :list(group) => {
+    :round(group) | :list(group) | :variable(group) => {
       var words = List<Text>()
       for piece in group {
         :word(word) = piece else return none

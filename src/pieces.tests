@@ -1,6 +1,8 @@
 expect shape(split("  Go to x:(1) y: (2) // home")) == "go to x _ y _"
 expect split(`say [a <b> // (c\]]`) == [:word("say"), :square("a <b> // (c]")]
-expect split("(score :: variables)") == split("(score)")
+expect split("(score :: #ff8c1a)") == split("(score)")
+expect split("(score :: variables)") == [:variable([:word("score")])]
+expect split("((a) + (1) :: variables)") == split("((a) + (1))")
 expect split("[my  score v]")[0].choice() == "my score"
 expect split("( my score )")[0].choice() == "my score"
 expect split("((1) + (2))")[0].choice() is none
