@@ -11,6 +11,7 @@ fn cloning(project: Project) -> List<Rule> {
   }
 
   sprites = Set.of(project.blocks.map(block => block.sprite)).keys()
+  by_key = sprites.group_by(sprite => sprite_key(sprite))
   var rules = List<Rule>()
   for id in 0..project.blocks.size {
     invariant every facts: Set<Fact> {
@@ -19,15 +20,25 @@ fn cloning(project: Project) -> List<Rule> {
       }
     }
 
-    rules += cloned_sprites(project, id, sprites)
+    rules += cloned_sprites(project, id, sprites, by_key)
       .map(sprite => rule(:cloned(sprite), [:reached(id)]))
   }
 
   rules
 }
 
-fn cloned_sprites(project: Project, id: BlockId, sprites: [Text?]) -> List<Text?> {
+fn cloned_sprites(
+  project: Project,
+  id: BlockId,
+  sprites: [Text?],
+  by_key: Map<Text?, List<Text?>>,
+) -> List<Text?> {
   proved require every sprite: Text? { sprites.has(sprite) == project.has_sprite(sprite) }
+  proved require every key: Text?, sprite: Text? {
+    (by_key.has(key) and by_key[key].has(sprite))
+      == (sprites.has(sprite) and sprite_key(sprite) == key)
+  }
+
   claim every sprite: Text? {
     result.has(sprite) == (sprites.has(sprite) and can_clone(project, id, sprite))
   }
@@ -35,11 +46,10 @@ fn cloned_sprites(project: Project, id: BlockId, sprites: [Text?]) -> List<Text?
   block = project.blocks[id]
   :clone(target) = block.action else return []
   :given(:exactly(name)) = target else return sprites
-  if unicode.name_key(name) == "myself" {
-    return sprites.filter(sprite => sprite == block.sprite or is_called(sprite, name))
-  }
+  key = unicode.name_key(name)
+  named = by_key.get(key) else []
+  if key == "myself" { return [block.sprite] + named }
 
   // Headings are optional, so a name that none of them has could be any sprite's.
-  named = sprites.filter(sprite => is_called(sprite, name))
   if named.is_empty() { sprites } else { named }
 }

@@ -92,9 +92,8 @@ pub spec fn Project.has_sprite(self, sprite: Text?) -> Bool {
   any block in @blocks { block.sprite == sprite }
 }
 
-pub fn is_called(sprite: Text?, name: Str) -> Bool {
-  sprite is some(heading) and unicode.name_key(heading) == unicode.name_key(name)
-}
+// `create clone` means a sprite if it names the same key.
+pub fn sprite_key(sprite: Text?) -> Text? { unicode.name_key(try sprite) }
 
 // The scripts that listen for each message, by its key.
 pub fn Project.receivers(self) -> Map<Text, List<BlockId>> {

@@ -3,7 +3,7 @@
 import unicode
 import ./expressions { Condition, Input, Test }
 import ./messages { Pattern, message_key }
-import ./project { Block, BlockId, Project, is_called }
+import ./project { Block, BlockId, Project, sprite_key }
 import ./rules { Fact, Pool, Question, Update }
 import ./values { Comparison, Value, can_compare }
 
@@ -190,11 +190,11 @@ pub spec fn has_cloner(project: Project, facts: Set<Fact>, sprite: Text?) -> Boo
 // The block is a `create clone` that may mean this sprite.
 pub spec fn can_clone(project: Project, id: BlockId, sprite: Text?) -> Bool {
   id < project.blocks.size and match project.blocks[id].action {
-    :clone(:given(:exactly(name))) => is_called(sprite, name)
+    :clone(:given(:exactly(name))) => sprite_key(sprite) == unicode.name_key(name)
       or if unicode.name_key(name) == "myself" {
         sprite == project.blocks[id].sprite
       } else {
-        every block in project.blocks { not is_called(block.sprite, name) }
+        every block in project.blocks { sprite_key(block.sprite) != unicode.name_key(name) }
       }
     :clone(_) => true
     else => false

@@ -5,7 +5,7 @@ import unicode
 import ./expressions { Condition, Input, Test, is_positive }
 import ./guarantees { are_fair, has_send_rule, has_start_rules }
 import ./messages { Pattern, message_key }
-import ./project { Block, BlockId, Project, is_called }
+import ./project { Block, BlockId, Project, sprite_key }
 import ./reasons {
   are_met, assigns_all, can_assign, can_clone, can_come_out, can_give, can_hold, can_be, can_send,
   clones_all, draws_on, ends_if_it_can, has_answer, has_values_for, hears_all, is_in_pool, leaves,

@@ -29,6 +29,26 @@ printf 'when I receive [m3000 v]\nbroadcast [m0 v]\n' >> project.txt
 expect_report 1 'I found 1 thing to fix.' 3001
 grep -qF 'waiting for each other' out
 
+# Each clone would make one of its own sprite, and one of the next.
+awk 'BEGIN {
+  for (i = 0; i < 10000; i++) {
+    printf "sprite s%d\nwhen I start as a clone\n", i
+    printf "create clone of [myself v]\ncreate clone of [S%d v]\n", i + 1
+  }
+  printf "sprite s10000\nwhen flag clicked\n"
+}' > project.txt
+expect_report 1 'I found 1 thing to fix.' 10000
+
+# Thousands of calculated broadcasts can each start thousands of scripts, but not the last.
+awk 'BEGIN {
+  for (i = 0; i < 5000; i++) {
+    printf "when stage clicked\nchange [a v] by (1)\nbroadcast (a)\nbroadcast (join [m] (a))\n"
+    printf "when I receive [%d v]\nwhen I receive [m%d v]\n", i, i
+  }
+  printf "when I receive [go v]\n"
+}' > project.txt
+expect_report 1 'I found 1 thing to fix.' 1
+
 # Prints scripts that begin with $2, and that each give two variables values of their own.
 counters() {
   awk -v count="$1" -v top="$2" 'BEGIN {
