@@ -5,7 +5,7 @@ import ./messages { message_key }
 import ./project { BlockId, Project }
 import ./reasons {
   assigns_all, can_assign, can_come_out, ends_if_it_can, has_cloner, has_sender, have_reasons,
-  outcome_is_possible, value_has_a_source,
+  outcome_is_possible, start_has_a_source, value_has_a_source,
 }
 import ./rules { Fact, Rule, rules_of }
 import ./solver
@@ -44,6 +44,8 @@ pub fn analyze(project: Project) -> Analysis {
     if block.place is :top and block.action is :start(:message(name)) {
       result.can_run(id) == has_sender(project, result.facts, name)
     }
+  } by {
+    start_has_a_source(project, result.facts, id)
   }
 
   // A clone's script can start just when a `create clone` that may mean its sprite can run.
@@ -51,6 +53,8 @@ pub fn analyze(project: Project) -> Analysis {
     if block.place is :top and block.action is :start(:clone) {
       result.can_run(id) == has_cloner(project, result.facts, block.sprite)
     }
+  } by {
+    start_has_a_source(project, result.facts, id)
   }
 
   // The block after a `forever` or a `stop` can't run, and nor can one after a block that can't.

@@ -51,5 +51,6 @@ fn cloned_sprites(
   if key == "myself" { return [block.sprite] + named }
 
   // Headings are optional, so a name that none of them has could be any sprite's.
+  prove if named.first() is some(first) { project.has_sprite(first) and sprite_key(first) == key }
   if named.is_empty() { sprites } else { named }
 }

@@ -357,6 +357,15 @@ pub proof fn outcome_is_possible(
   }
 }
 
+pub proof fn start_has_a_source(project: Project, facts: Set<Fact>, id: BlockId) {
+  require have_reasons(project, facts), id < project.blocks.size
+
+  spec block = project.blocks[id]
+  spec starts = block.place is :top and facts.has(:reached(id))
+  claim if starts and block.action is :start(:message(name)) { has_sender(project, facts, name) }
+  claim if starts and block.action is :start(:clone) { has_cloner(project, facts, block.sprite) }
+}
+
 pub proof fn value_has_a_source(project: Project, facts: Set<Fact>, variable: Text, value: Value) {
   require have_reasons(project, facts)
   claim if facts.has(:assigned(variable, value)) {

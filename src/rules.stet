@@ -144,8 +144,14 @@ fn calculated_messages(project: Project, candidates: Candidates) -> List<Pattern
 
   var sent = List<Pattern>()
   for id, block in project.blocks {
-    :broadcast(message, _) = block.action else continue
-    sent += sources(project, candidates, id, message).map(source => pattern_of(source.value))
+    invariant every facts: Set<Fact>, done: BlockId, message: Pattern {
+      if done < id and foresees(candidates, facts) and can_send(project, facts, done, message) {
+        sent.has(message)
+      }
+    }
+
+    :broadcast(slot, _) = block.action else continue
+    sent += sources(project, candidates, id, slot).map(source => pattern_of(source.value))
   }
 
   Set.of(sent.filter(message => message is not :named(_))).keys()
@@ -153,6 +159,13 @@ fn calculated_messages(project: Project, candidates: Candidates) -> List<Pattern
 
 // If the block waits for a message, each of these can start it.
 fn messages_heard(block: Block, calculated: [Pattern]) -> List<Pattern> {
+  claim listens_for(block, result)
+  claim every message in calculated {
+    if block.action is :start(:message(name)) and can_be(message, message_key(name)) {
+      result.has(message)
+    }
+  }
+
   :start(:message(name)) = block.action else return []
   patterns_for(message_key(name), calculated)
 }
@@ -161,9 +174,25 @@ fn patterns_for(key: Str, calculated: [Pattern]) -> List<Pattern> {
   [Pattern.named(key)] + calculated.filter(message => message.fits(key))
 }
 
+// If the block waits for a message, these have its name, and nothing that can't be it.
+spec fn listens_for(block: Block, heard: [Pattern]) -> Bool {
+  :start(:message(name)) = block.action else return true
+  heard.has(:named(message_key(name)))
+    and every message in heard { can_be(message, message_key(name)) }
+}
+
+spec fn starts_once_sent(block: Block, id: BlockId, heard: [Pattern], facts: Set<Fact>) -> Bool {
+  every message in heard {
+    if block.place is :top and block.action is :start(:message(_)) and facts.has(:sent(message)) {
+      facts.has(:reached(id))
+    }
+  }
+}
+
 // One block's rules about what can run.
 fn running(project: Project, candidates: Candidates, id: BlockId, heard: [Pattern]) -> List<Rule> {
   proved require has_each_variable(project, candidates)
+  proved require id < project.blocks.size and listens_for(project.blocks[id], heard)
   claim are_fair(project, result)
   claim assign_nothing(result)
   claim has_start_rules(project.blocks[id], id, result)
@@ -173,7 +202,10 @@ fn running(project: Project, candidates: Candidates, id: BlockId, heard: [Patter
   }
 
   claim every facts: Set<Fact> {
-    if is_settled(result, facts) { ends_once_true(project.blocks[id], id, facts) }
+    if is_settled(result, facts) {
+      ends_once_true(project.blocks[id], id, facts)
+        and starts_once_sent(project.blocks[id], id, heard, facts)
+    }
   }
 
   reaching(project, id, heard)
@@ -231,9 +263,13 @@ fn valuing(
 }
 
 fn reaching(project: Project, id: BlockId, heard: [Pattern]) -> List<Rule> {
+  proved require id < project.blocks.size and listens_for(project.blocks[id], heard)
   claim are_fair(project, result)
   claim assign_nothing(result)
   claim has_start_rules(project.blocks[id], id, result)
+  claim every facts: Set<Fact> {
+    if is_settled(result, facts) { starts_once_sent(project.blocks[id], id, heard, facts) }
+  }
 
   block = project.blocks[id]
   match (block.place, block.action) {
