@@ -4,14 +4,6 @@
 - **Does a `variable` line count as setting an original?** A copy of "an original that nothing sets"
   isn't put under it. But `variable [door v] starts at [opne]` is one wrong value, even with no `set`
   block for "door", so the checker does put its copies under it.
-- **What does a project look like?** SPEC.md gives no format, but asks for line numbers. So a project
-  is a text file in scratchblocks, the notation of Scratch's forums and of club worksheets. Scratch's
-  own .sb3 files aren't read.
-- **Which script goes first?** SPEC.md doesn't say. The checker assumes that any script that's ready
-  may go next, and that it runs until it pauses. So it can report a race that one version of Scratch
-  happens to settle the same way every time.
-- **Should a variable be able to belong to one sprite?** Two sprites that each set their own `speed` are
-  told that they race. The notation would need a way to say "for this sprite only".
 
 ## Rules that must always hold
 1. My script, a clone's included, is said never to start only when no block that can run could start it.
@@ -22,9 +14,11 @@
 6. If the checker can't understand a line, it says which. It never skips the line and guesses.
 
 ## Other rules
+- Scratch's own .sb3 files aren't read.
+- Any script that's ready may go next, and it runs until it pauses. So a race can be reported that one
+  version of Scratch happens to settle the same way every time.
 - Messages, and words in a test, ignore case. Variables' names don't. Macrons always count.
 - Any kind of space or line break counts as a plain one. A backslash makes a bracket part of a name.
-- All sprites share one variable of each name. There's no "for this sprite only".
 - A list, a cloud variable, or the unmarked name of a sensor, such as `timer`, may hold anything.
   A name is a list's if it's marked `:: list`, or if some block changes, shows or hides that list.
 - `(Timer)` is the sensor too, unless the project sets, changes or declares a variable spelled that way.
@@ -32,7 +26,6 @@
   where it's written.
 - A slider is still a slider if it's also given a starting value. Two different starting values are
   refused.
-- A number is written in decimal, or as `Infinity`. Anything else, such as `0x10`, is a word.
 - A `repeat` whose count can only be `Infinity` is an endless loop. One whose count is never above 0
   never runs its blocks.
 - A `repeat until` whose test can't be true is something to fix, even if a `stop this script` or a

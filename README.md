@@ -46,6 +46,10 @@ Numbers and variables go in `( )`, words in `[ ]`, menu choices in `[ v]` and te
 and `if` needs its `end`, and outside those an empty line ends the script. src/catalog.stet lists the
 blocks. Any other, including a custom block (`define`), is pointed out, and that project isn't checked.
 
+All sprites share one variable of each name, so two sprites' own variables need different names, such as
+`kea speed` and `moa speed`. A number is written in decimal, or as `Infinity`. Anything else, such as
+`0x10`, is a word.
+
 If a variable has a sensor's name, such as `timer` or `size`, mark it wherever it's read, as in
 `wait until <(timer :: variables) = (0)>`. A plain `(timer)` is the sensor, which may hold anything.
 
@@ -67,10 +71,11 @@ the checker finds, and not about Scratch itself. Here, a variable "can hold" any
 to be assigned to it. It can hold its starting value too, unless that was found to be always replaced.
 
 Proved:
-- A script with a `when` block is listed as never starting exactly when the player can't start it, and
-  no broadcast that was found able to run can send its message: by name, from a variable that can hold
-  it, or by a calculation. Every `when` block but `when I receive` counts as one that the player can start.
-- A `repeat until` or a `wait until` that was found able to run is listed as endless exactly when its
+- A `when I receive` script is listed as never starting exactly when no broadcast that was found able to
+  run can send its message: by name, from a variable that can hold it, or by a calculation that fits it.
+- A clone's script is listed as never starting exactly when no `create clone` that was found able to run
+  may mean its sprite. No script with any other `when` block is listed as never starting.
+- A `repeat until` or a `wait until` that was found able to run is listed as stuck exactly when its
   test can't be true on the values that its variables can hold.
 - The block after such a loop or wait, a `forever`, a `stop all` or a `stop this script` is never found
   able to run, and nor is any block below or inside one that can't. So none of them counts as a sender.
@@ -86,12 +91,14 @@ Only tested:
 - Which scripts start before a variable is set, when a script goes on to its next block or into or past
   an `if` or a loop, and when a `broadcast and wait` ends or is left out. On 2,000 made-up projects, the
   checker allows all that a separate player does, and just what a plain model of its assumptions does.
-  Those projects use numbers and one sprite, so words, clones and sprites have only examples, and a
-  test that an unrelated sprite changes nothing.
-- How two values compare, what range a `change` gives, and which names are the same message. The claims
-  share those helpers with the code. Comparing two written numbers, once they've been read, is proved.
+  Those projects have one sprite and its clones, and their variables hold numbers. So words and several
+  sprites have only examples, and a test that an unrelated sprite changes nothing.
+- How two values compare, what range a `change` gives, which names are the same message or sprite, and
+  which messages a number or a `join` fits. The claims share those helpers with the code. Small joins are
+  tried against every way to fill them in. Comparing two written numbers, once they've been read, is proved.
 - That a problem is traced to the right cause. Each kind of mistake is planted in made-up projects, and
-  has to be one thing to fix until it's mended.
+  has to be one thing to fix until it's mended. So does a wrong value, however four variables copy it.
+- Hints about spelling, and whether a stuck loop is said never to end or to end only at a `stop`.
 - Races, by examples, by running pairs of short scripts in both orders, and by trying every order that
   a few scripts' messages allow, with `if`s, loops and pauses around the broadcasts.
 - Reading the text, the printed report, and that the checker ends without crashing.
@@ -109,3 +116,5 @@ these cases, which are all far beyond a child's.
 | A chain of 1,000 messages, whose scripts each have their own variable | 4 s | 2.6 GB | 4 times |
 | 300 scripts of 10 blocks, which send 75 messages to each other at random | 0.5 s | 42 MB | 4 times |
 | 300 green flag scripts that all set the same variable, and then broadcast in a loop | 1.2 s | 21 MB | 7 times as long |
+| 2,000 different joins that are broadcast, and 2,000 scripts that receive them | 0.3 s | 25 MB | 4 times as long |
+| A circle of 1,000 messages, and 1,000 other messages that nobody receives | 0.3 s | 25 MB | 4 times as long |
