@@ -1,20 +1,23 @@
 # Notes
 
 ## Open questions
-- **Does a `variable` line count as setting an original?** A copy of "an original that nothing sets"
-  isn't put under it. But `variable [door v] starts at [opne]` is one wrong value, even with no `set`
-  block for "door", so the checker does put its copies under it.
+- **Is a list with a variable's name something that text can't say?** Scratch keeps the two apart, but in
+  text that variable may hold anything. Such a file is checked and not refused, so a wait on that variable
+  is never reported.
 
 ## Rules that must always hold
 1. My script, a clone's included, is said never to start only when no block that can run could start it.
 2. A block after an endless loop never counts as a sender.
-3. I'm told that a wait can't end, or that a block never runs, only if that's so however I play.
+3. I'm told that a wait can't end, or that a block never runs, only if that's so however I play, for
+   every clone too.
 4. Every stuck script is traced to one root cause, and problems with the same cause are one thing to fix.
 5. A race is reported only between scripts that can go in either order.
 6. If the checker can't understand a line, it says which. It never skips the line and guesses.
+7. Checking what `--show` prints finds exactly what checking the Scratch file finds, on the same lines.
+   No block of a script is ever dropped or guessed at.
+8. No file, however damaged, crashes or hangs the checker.
 
 ## Other rules
-- Scratch's own .sb3 files aren't read.
 - Any script that's ready may go next, and it runs until it pauses. So a race can be reported that one
   version of Scratch happens to settle the same way every time.
 - Messages, and words in a test, ignore case. Variables' names don't. Macrons always count.
@@ -23,7 +26,11 @@
   A name is a list's if it's marked `:: list`, or if some block changes, shows or hides that list.
 - `(Timer)` is the sensor too, unless the project sets, changes or declares a variable spelled that way.
 - A sensor's name that's marked `:: variables` is an ordinary variable, in races too. The mark counts only
-  where it's written.
+  where it's written. A marked name is never a number, a calculation or a menu's choice.
+- A sprite's own variable hides a shared one of that name, in that sprite. `sprite Stage` may have its own
+  variables, though `stage` may not.
+- A clone starts with its parent's values. If one can be made before a sprite's own variable is set, any of
+  that sprite's scripts may find the starting value, unless it has set the variable itself.
 - A slider is still a slider if it's also given a starting value. Two different starting values are
   refused.
 - A `repeat` whose count can only be `Infinity` is an endless loop. One whose count is never above 0
@@ -52,10 +59,10 @@
   `forever` or a `stop` is blamed only if nothing else can be.
 - Tests that fail for want of one variable's values are one thing to fix. A test between two
   variables goes under the one on its left, unless it depends on one that nothing sets.
-- A variable is a copy if it has no `variable` line, is never changed, and is only ever set to one other
-  variable, counting blocks that can't run. Its wrong values go under the original at the end of the
+- A variable is a copy if it's never changed, and is only ever set to one other variable, counting blocks
+  that can't run. It may have `variable` lines. Its wrong values go under the original at the end of the
   chain of copies, which is the one that it's said to be a copy of. A chain that ends in a ring, or in a
-  variable that nothing gives a value, has no original.
+  variable with no `set`, `change` or starting value, has no original.
 - Races are looked for among the scripts that the green flag starts, those that their messages start,
   and those that any of these start at once, each up to its first pause. Messages that a green flag
   script sends with no pause between them start together.
@@ -66,3 +73,14 @@
   old value. A `set` in a loop isn't in a race, and nor are the blocks in a loop's `if`s, or two `set`s
   that are both in `if`s.
 - Brackets can be nested less than 1,000 deep.
+
+## Other rules, for Scratch's files
+- A file is Scratch's if it begins as a zip or a JSON object does. Only the project.json at the top of a
+  zip is unpacked, so only its checksum is checked. 20 MB is 20 × 1,024 × 1,024 bytes.
+- `--show` prints the stage, and then each sprite in the file's order, with its heading, its `variable`
+  lines and its scripts. Scripts go top to bottom, then left to right, then in the file's order. Comments,
+  and reporters that lie alone, are left out.
+- A variable starts at its saved value, and is a slider if its monitor is one, even a hidden one.
+- The report ends with each script that it names a line of, in any sentence. A report on text doesn't.
+- A file is refused if it has My Blocks or a block that text doesn't know, even in a script that never
+  starts. So is an older Scratch's file, a damaged one, and one that text can't say faithfully.
