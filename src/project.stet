@@ -158,8 +158,7 @@ pub fn Project.writers(self, variable: Str) -> List<BlockId> {
 pub fn Project.copied_from(self, variable: Str) -> Text? {
   writes = @writers(variable).map(id => @blocks[id].action)
   [:set(_, :variable(source)), ..] = writes else return none
-  is_copy =
-    source != variable and not @declared.has(variable) and writes.all(write => write == writes[0])
+  is_copy = source != variable and writes.all(write => write == writes[0])
   if is_copy { source } else { none }
 }
 

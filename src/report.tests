@@ -295,3 +295,37 @@ test "a countdown called timer is checked if it's marked as a variable" {
        "timer".
     """
 }
+
+test "a copy may have a starting value" {
+  text = """
+    stage
+
+    variable [door v] starts at [opne]; variable [gate v] starts at [opne]
+
+    when green flag clicked; set [door v] to [opne]; set [gate v] to (door)
+
+    sprite Kea
+
+    when this sprite clicked; wait until <(door) = [open]>; show
+
+    when [space v] key pressed; wait until <(gate) = [open]>; move (10) steps
+    """
+  expect report_on(text) == """
+    a: I found 1 thing to fix.
+
+    1. The variable "door" never has the value that's needed.
+         line 13 (Kea): wait until <(door) = [open]>
+         line 17 (Kea): wait until <(gate) = [open]>
+       Line 13 needs "door" to be "open".
+       Line 17 needs "gate" to be "open".
+       But there it can only be "opne".
+       "gate" is a copy of "door".
+       Because of this:
+       - The wait on line 13 (Kea) never ends.
+       - "show" on line 14 (Kea) never runs.
+       - The wait on line 17 (Kea) never ends.
+       - "move (10) steps" on line 18 (Kea) never runs.
+       Try this: Check the value in the test, and the blocks that set or change
+       "door".
+    """
+}

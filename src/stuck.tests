@@ -69,15 +69,11 @@ test "the waits that one mended word frees are one thing to fix" {
   }
 }
 
-test "a variable with any value of its own isn't a copy" {
+test "a variable that a block gives any value of its own isn't a copy" {
   text = "set [a v] to (1); set [b v] to (a); set [b v] to (a); wait until <(b) = [open]>"
   expect causes(text) == [:wrong_values("a")]
-  own = each(
-    "variable [b v] starts at (0)",
-    "change [b v] by (a)",
-    "set [b v] to (1)",
-    "set [c v] to (1); set [b v] to (c)",
-  )
+  expect causes("variable [b v] starts at (0); {text}") == [:wrong_values("a")]
+  own = each("change [b v] by (a)", "set [b v] to (1)", "set [c v] to (1); set [b v] to (c)")
   expect causes(each("{own}; {text}", "{text}; {own}")) == [:wrong_values("b")]
 }
 
