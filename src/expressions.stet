@@ -35,7 +35,7 @@ const sensed_shapes: List<Text> = [
 pub fn read_input(slot: Piece) -> Input {
   if slot.is_menu() and slot.choice() is some(name) { return :given(:exactly(name)) }
   match slot {
-    :square(text) => :given(:exactly(text))
+    :square(text) | :literal(text) => :given(:exactly(text))
     :round(group) | :variable(group) => if slot.label() is some(label) {
       read_label(label, is_marked: slot is :variable(_))
     } else {
@@ -46,10 +46,15 @@ pub fn read_input(slot: Piece) -> Input {
 }
 
 fn read_label(label: Str, is_marked: Bool) -> Input {
+  if label.starts_with("☁") { return :given(:anything) }
+  if is_marked { return :variable(label) }
   if label.is_empty() or values.parse_number(label) is not none { return :given(:exactly(label)) }
 
-  is_set_elsewhere = sensors.has(label) and not is_marked or label.starts_with("☁")
-  if is_set_elsewhere or is_bare_calculation(label) { :given(:anything) } else { :variable(label) }
+  if sensors.has(label) or is_bare_calculation(label) {
+    :given(:anything)
+  } else {
+    :variable(label)
+  }
 }
 
 // (score + 1) lacks its inner brackets, but it would be wrong to take it for a variable's name.

@@ -21,3 +21,14 @@ test "tests nest, and have their variable on the left" {
 
 expect variables_in(pieces.split("say (join (name) ((score) + (timer))) [lives]"))
   == ["name", "score"]
+
+test "a marked name is never a number, a calculation or a menu's choice" {
+  name = each("7", "-1.5", "Infinity", "a + 1", "km/h", "pick random 1 to 6", "gen v", "")
+  expect input("({name} :: variables)") == :variable(name)
+}
+
+test "a backslash keeps a word's last v from being a menu's arrow" {
+  expect input(`[Kea \v ]`) == :given(:exactly("Kea v "))
+  expect input(`[\van v]`) == :given(:exactly("van"))
+  expect condition(`<[a \v] > (b)>`) == condition(`<(b) < [a \v]>`)
+}

@@ -5,9 +5,10 @@ import unicode
 pub type Piece =
   | word(Text)
   | square(Text)           // Typed text, or a choice from a menu.
+  | literal(Text)          // Typed text whose last v has a backslash, and so isn't a menu's arrow.
   | round(List<Piece>)     // A number, a variable or a calculation.
   | list(List<Piece>)      // A list's name. Only its color tells it from a variable's.
-  | variable(List<Piece>)  // A name that's marked as a variable's, even if a sensor has it too.
+  | variable(List<Piece>)  // A name that's marked as a variable's, whatever else it looks like.
   | angle(List<Piece>)     // A test.
 
 pub type BracketError = unclosed(Text) | unopened(Text)
@@ -32,13 +33,13 @@ fn read_group(edit input: scan.Scanner, closer: Str?) -> List<Piece> {
     }
 
     if closer == ">"
-        and group is [:round(_) | :list(_) | :variable(_) | :square(_)]
+        and group is [:round(_) | :list(_) | :variable(_) | :square(_) | :literal(_)]
         and is_at_comparison(input) {
       group.push(:word(read_word(edit input)))
     } else if closer is some(expected) and input.eat(expected) {
       break
     } else if input.eat("[") {
-      group.push(:square(read_text(edit input)))
+      group.push(read_text(edit input))
     } else if input.eat("(") {
       group.push(round_slot(read_group(edit input, ")")))
     } else if input.eat("<") {
@@ -91,14 +92,16 @@ fn read_word(edit input: scan.Scanner) -> Text {
 
 fn ends_word(c: Char) -> Bool { c.is_space() or c is '(' | ')' | '[' | ']' | '<' | '>' }
 
-fn read_text(edit input: scan.Scanner) -> Text {
-  var text = ""
+fn read_text(edit input: scan.Scanner) -> Piece {
+  var text = "", is_literal = false
   while not input.eat("]") {
-    _ = input.eat("\\")
-    text.push_char(input.next() else fail BracketError.unclosed("]"))
+    is_escaped = input.eat("\\")
+    c = input.next() else fail BracketError.unclosed("]")
+    if c != ' ' { is_literal = is_escaped and c == 'v' }
+    text.push_char(c)
   }
 
-  text
+  if is_literal { :literal(text) } else { :square(text) }
 }
 
 // A block's words in lower case and without punctuation, with _ for each slot: "move _ steps".
@@ -119,7 +122,7 @@ pub fn slots(group: [Piece]) -> List<Piece> { group.filter(piece => piece is not
 // The words in a slot, with single spaces. Returns none if the slot holds another block.
 pub fn Piece.label(self) -> Text? {
   match self {
-    :square(text) => text.words().list().join(" ")
+    :square(text) | :literal(text) => text.words().list().join(" ")
     :round(group) | :list(group) | :variable(group) => {
       var words = List<Text>()
       for piece in group {
@@ -136,7 +139,7 @@ pub fn Piece.label(self) -> Text? {
 // The name in a slot, without the v that stands for a menu's arrow.
 pub fn Piece.choice(self) -> Text? {
   label = try @label()
-  label.trim_suffix(" v")
+  if self is :literal(_) | :variable(_) { label } else { label.trim_suffix(" v") }
 }
 
 pub fn Piece.is_menu(self) -> Bool { @label() != @choice() }
