@@ -26,6 +26,7 @@ pub type Kind =
   | other
   | starts_at
   | slider
+  | own
 
 fn examples(kind: Kind) -> List<Text> {
   match kind {
@@ -87,6 +88,7 @@ fn examples(kind: Kind) -> List<Text> {
     :other => motion + looks + sound + pen + sensing_and_data
     :starts_at => ["variable [lives v] starts at (3)"]
     :slider => ["variable [speed v] is a slider"]
+    :own => ["variable [speed v] is for this sprite only"]
   }
 }
 

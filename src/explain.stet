@@ -2,12 +2,15 @@
 import ./analysis { Analysis }
 import ./expressions { Input }
 import ./messages { message_key }
-import ./project { BlockId, Project }
+import ./project { Block, BlockId, Project }
 import ./races { Race }
 import ./rules { Fact, Update }
 import ./spelling
 import ./stuck { Cause, Slip, Symptom, Trouble, Unmet }
-import ./wording { describe_input, describe_values, listed, location, quoted, to_be }
+import ./variables { own_key, owner, short_name }
+import ./wording {
+  describe_input, describe_values, listed, location, quoted, quoted_variable, to_be,
+}
 
 // One thing to fix. `blocks` are the lines to look at.
 pub data Explanation {
@@ -90,10 +93,10 @@ fn nobody_sends(project: Project, key: Str) -> Explanation {
   }
 
   for id, block in project.blocks {
-    if block.action is :broadcast(:variable(variable), _) and message_key(variable) == key {
+    if block.action is :broadcast(:variable(variable), _)
+        and message_key(short_name(variable)) == key {
       explanation.blocks.push(id)
-      explanation.advice =
-        "On line {block.line}, ({variable}) means a variable. Write [{name} v] for the message."
+      explanation.advice = "On line {block.line}, ({short_name(variable)}) means a variable. Write [{name} v] for the message."
     }
   }
 
@@ -145,7 +148,7 @@ fn tested_blocks(unmet: [Unmet]) -> List<BlockId> { unmet.map(need => need.at) }
 fn needs(project: Project, unmet: [Unmet]) -> List<Text> {
   unmet.map(need => {
     subject = if need.test.left is :variable(name) {
-      quoted(name)
+      quoted_variable(name)
     } else {
       describe_input(need.test.left)
     }
@@ -156,22 +159,32 @@ fn needs(project: Project, unmet: [Unmet]) -> List<Text> {
 }
 
 fn never_set(project: Project, variable: Str, unmet: [Unmet]) -> Explanation {
-  written = Set.of(project.blocks.filter_map(block => block.written_variable()))
   Explanation {
-    headline: "Nothing sets or changes {quoted(variable)}, so it stays at 0.",
+    headline: "Nothing sets or changes {quoted_variable(variable)}, so it stays at 0.",
     blocks: tested_blocks(unmet),
     details: needs(project, unmet)
       + if unmet.any(need => not project.blocks[need.at].reads.has(variable)) {
-        ["That value is worked out from {quoted(variable)}."]
+        ["That value is worked out from {quoted_variable(variable)}."]
       } else {
         List<Text>()
       },
-    advice: if spelling.lookalike(variable, written.keys()) is some(similar) {
-      "Another variable is called {quoted(similar)}. If you meant that one, use the same name everywhere."
+    advice: if similar_variable(project, variable) is some(similar) {
+      "Another variable is called {quoted_variable(similar)}. If you meant that one, use the same name everywhere."
     } else {
-      "Add a \"set\" or \"change\" block for {quoted(variable)}."
+      "Add a \"set\" or \"change\" block for {quoted_variable(variable)}."
     },
   }
+}
+
+// Another sprite's own variable can't be the one that was meant, since it's out of reach.
+fn similar_variable(project: Project, variable: Str) -> Text? {
+  readers =
+    Set.of(project.blocks.filter(block => block.reads.has(variable)).map(block => block.sprite))
+  written = Set.of(project.blocks.filter_map(block => block.written_variable()))
+    .keys()
+    .filter(key => owner(key) is none or readers.has(owner(key)))
+  similar = try spelling.lookalike(short_name(variable), written.map(key => short_name(key)))
+  written.first_where(key => short_name(key) == similar)
 }
 
 fn wrong_values(
@@ -190,15 +203,15 @@ fn wrong_values(
 
   for tested in Set.of(unmet.map(need => tested_variable(need))) {
     if tested != variable {
-      details.push("{quoted(tested)} is a copy of {quoted(variable)}.")
+      details.push("{quoted_variable(tested)} is a copy of {quoted_variable(variable)}.")
     }
   }
 
   Explanation {
-    headline: "The variable {quoted(variable)} never has the value that's needed.",
+    headline: "The variable {quoted_variable(variable)} never has the value that's needed.",
     blocks: tested_blocks(unmet),
     details,
-    advice: "Check the value in the test, and the blocks that set or change {quoted(variable)}.",
+    advice: "Check the value in the test, and the blocks that set or change {quoted_variable(variable)}.",
   }
 }
 
@@ -223,7 +236,7 @@ fn fixed_test(project: Project, id: BlockId, unmet: [Unmet]) -> Explanation {
   }
 
   for side in sides {
-    if side is :given(:exactly(word)) and not project.writers(word).is_empty() {
+    if side is :given(:exactly(word)) and names_a_variable(project, project.blocks[id], word) {
       advice = "[{word}] is just a word. Write ({word}) to use the variable."
     }
   }
@@ -235,6 +248,11 @@ fn fixed_test(project: Project, id: BlockId, unmet: [Unmet]) -> Explanation {
   }
 
   Explanation { headline, blocks: [id], advice }
+}
+
+fn names_a_variable(project: Project, block: Block, word: Str) -> Bool {
+  not project.writers(word).is_empty()
+    or block.sprite is some(sprite) and not project.writers(own_key(sprite, word)).is_empty()
 }
 
 // Tells the circle as pairs of sentences: who waits, and which stuck block they're waiting for.
@@ -277,12 +295,12 @@ fn link(project: Project, fact: Fact, needed: Fact) -> Link? {
     }
     (:outcome(block, _, _) | :finished(block), :assigned(name, _)) => Link {
       block,
-      story: "needs {quoted(name)} to change",
+      story: "needs {quoted_variable(name)} to change",
       is_waiting: true,
     }
     (:outcome(block, _, _) | :finished(block), :starts_unset(_, name)) => Link {
       block,
-      story: "needs {quoted(name)} to still have its starting value",
+      story: "needs {quoted_variable(name)} to still have its starting value",
       is_waiting: true,
     }
     (:finished(block), :ended(script)) => Link {
@@ -294,11 +312,11 @@ fn link(project: Project, fact: Fact, needed: Fact) -> Link? {
     (:cloned(_), :reached(block)) => Link { block, story: "would make it, but is stuck" }
     (:sent_unset(_, name), :reached(block)) => Link {
       block,
-      story: "would send a message before {quoted(name)} is set, but is stuck",
+      story: "would send a message before {quoted_variable(name)} is set, but is stuck",
     }
     (:updated(Update { variable: name, .. }), :reached(block)) => Link {
       block,
-      story: "would change {quoted(name)}, but is stuck",
+      story: "would change {quoted_variable(name)}, but is stuck",
     }
     (:ended(_), :reached(block)) => Link { block, story: "would stop it, but is stuck" }
     else => none
@@ -308,7 +326,7 @@ fn link(project: Project, fact: Fact, needed: Fact) -> Link? {
 pub fn explain_race(project: Project, variable: Str, race: Race) -> Explanation {
   setting = "It's set on {line_numbers(project, race.setters)}"
   Explanation {
-    headline: "These scripts are racing to get to {quoted(variable)} first.",
+    headline: "These scripts are racing to get to {quoted_variable(variable)} first.",
     blocks: race.setters.keys() + race.users.keys(),
     details: [
       "They start together, so you can't be sure which one wins.",
@@ -318,7 +336,7 @@ pub fn explain_race(project: Project, variable: Str, race: Race) -> Explanation 
         "{setting}, but {line_numbers(project, race.users)} might use its old value."
       },
     ],
-    advice: "Set {quoted(variable)} in just one green flag script. Then have that script broadcast a message to start the others.",
+    advice: "Set {quoted_variable(variable)} in just one green flag script. Then have that script broadcast a message to start the others.",
   }
 }
 

@@ -160,3 +160,20 @@ test "the advice for a loop depends on what it holds up" {
 
 expect explained("repeat (Infinity); end; show").headline
   .starts_with(`A "repeat (Infinity)" loop never ends`)
+
+test "a hint gives an own variable's name as it's written, and never another sprite's" {
+  own = ["go", "score", "Score", "a", "b"].map(
+    name => "variable [{name} v] is for this sprite only"
+  )
+  kea = "sprite Kea; {own.join(";")}; when stage clicked"
+  expect explained("{kea}; broadcast (go); when I receive [go v]").advice.contains(" (go) means")
+  expect explained("{kea}; change [score v] by (1); wait until <[score] = (1)>").advice
+    .contains("Write (score)")
+  expect explained("{kea}; change [Score v] by (1); wait until <(score) = (1)>").advice
+    .contains(`called "Kea: Score"`)
+  unhinted = each(
+    "change [a v] by (1); wait until <(b) = (1)>",
+    "change [Score v] by (1); sprite Moa; when stage clicked; wait until <(score) = (1)>",
+  )
+  expect explained("{kea}; {unhinted}").advice.starts_with("Add a")
+}

@@ -1,6 +1,7 @@
 // What the slots of a block mean: the values that it's given, and the tests that it makes.
 import ./pieces { Piece }
 import ./values { Comparison, Value }
+import ./variables
 
 pub type Input = given(Value) | variable(Text)
 
@@ -46,7 +47,7 @@ pub fn read_input(slot: Piece) -> Input {
 }
 
 fn read_label(label: Str, is_marked: Bool) -> Input {
-  if label.starts_with("☁") { return :given(:anything) }
+  if variables.short_name(label).starts_with("☁") { return :given(:anything) }
   if is_marked { return :variable(label) }
   if label.is_empty() or values.parse_number(label) is not none { return :given(:exactly(label)) }
 

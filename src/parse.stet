@@ -5,6 +5,7 @@ import ./expressions { read_condition, read_input, read_message }
 import ./pieces { BracketError, Piece }
 import ./project { Action, Block, BlockId, Place, Project }
 import ./values { Value }
+import ./variables { own_key }
 
 pub type Mistake =
   | brackets(BracketError)
@@ -12,6 +13,7 @@ pub type Mistake =
   | unknown_block(example: Text?)
   | wrong_slot(example: Text)
   | second_start
+  | no_owner
   | stray_else
   | stray_end
   | missing_end
@@ -21,19 +23,38 @@ pub data BadLine { line: Int, text: Text, mistake: Mistake }
 // Fails at the first line that it can't understand, since skipping one could hide a sender.
 pub fn parse(source: Str) -> Project fails BadLine {
   normalized = unicode.nfc(source.trim_prefix("\u{feff}"))
-  lines = lines_of(normalized)
-  project = read_lines(lines, Set())
+  lines = lines_of(normalized).map(line => with_plain_spaces(unicode.trim(line)))
+  own = own_variables(lines)
+  project = read_lines(lines, copy own, Set())
 
   // It takes the whole project to tell whether a name such as (Answer) means the sensor.
   sensors = respelled_sensors(project)
-  if sensors.is_empty() { project } else { read_lines(lines, sensors) }
+  if sensors.is_empty() { project } else { read_lines(lines, own, sensors) }
 }
 
-fn read_lines(lines: [Str], take sensors: Set<Text>) -> Project {
-  var reader = Reader { sensors }
+// The keys of the sprites' own variables. These are found first, since each of their lines covers
+// the blocks above it too.
+fn own_variables(lines: [Text]) -> Set<Text> {
+  var own = Set<Text>(), owner: Text? = none
+  for line in lines {
+    if heading(line) is some(found) { owner = found.owner() }
+    sprite = owner else continue
+    group = pieces.split(line) catch _ { continue }  // It's refused when its turn comes.
+    if catalog.find(pieces.shape(group))?.kind == :own
+        and pieces.slots(group) is [slot]
+        and slot.choice() is some(name) {
+      own.add(own_key(sprite, name))
+    }
+  }
+
+  own
+}
+
+fn read_lines(lines: [Text], take own: Set<Text>, take sensors: Set<Text>) -> Project {
+  var reader = Reader { own, sensors }
   for index, line in lines {
     reader.line = index + 1
-    reader.text = with_plain_spaces(unicode.trim(line))
+    reader.text = line
     reader.read_line()
   }
 
@@ -73,11 +94,12 @@ fn with_plain_spaces(line: Str) -> Text { unicode.split_where(line, c => c.is_sp
 data Open { id: BlockId, is_in_else: Bool = false }
 
 type Reader {
+  own: Set<Text>,
   sensors: Set<Text>,  // Other spellings that mean a sensor in this project.
   project: Project = Project {},
   line: Int = 0,
   text: Text = "",
-  sprite: Text? = none,
+  heading: Heading? = none,
   script: BlockId = 0,
   next_place: Place = :top,
   open: List<Open> = [],
@@ -89,8 +111,8 @@ fn Reader.error(self, mistake: Mistake) -> BadLine { BadLine { line: @line, text
 fn Reader.read_line(edit self) {
   if @text.is_empty() and @open.is_empty() { return @end_script() }
   if @text.is_empty() or @text.starts_with("//") { return }
-  if sprite_heading(@text) is some(name) {
-    @sprite = name
+  if heading(@text) is some(found) {
+    @heading = found
     return @end_script()
   }
 
@@ -104,28 +126,49 @@ fn Reader.read_line(edit self) {
   shape = pieces.shape(group)
   entry = catalog.find(shape) else fail @error(:unknown_block(catalog.closest_example(shape)))
   var slots = pieces.slots(group)
-  if not @sensors.is_empty() and entry.kind != :on_message { @declare_sensors(edit slots) }
+  has_special_names = not @own.is_empty() or not @sensors.is_empty()
+  if has_special_names and entry.kind is not :on_message | :stop { @resolve_names(edit slots) }
   @read_block(entry, slots)
 }
 
-// Each becomes a variable that may hold anything. Its new name keeps it apart from a marked one.
-fn Reader.declare_sensors(edit self, edit group: List<Piece>) {
+// The variable that a name means, under the current heading.
+fn Reader.key_of(self, name: Str) -> Text {
+  key = own_key(@heading?.owner() else return name, name)
+  if @own.has(key) { key } else { name }
+}
+
+// Puts its key in place of each own variable that's read. A respelled sensor becomes a variable
+// that may hold anything, whose new name keeps it apart from a marked one.
+fn Reader.resolve_names(edit self, edit group: List<Piece>) {
   for edit piece in group {
-    if piece is :round(_) and piece.label() is some(name) and @sensors.has(name) {
-      sensor = "{name} :: sensing"
-      @project.declared[sensor] = :anything
-      piece = :variable([:word(sensor)])
+    if read_input(piece) is :variable(name) {
+      var key = @key_of(name)
+      if piece is :round(_) and @sensors.has(key) {
+        key = "{name} :: sensing"
+        @project.declared[key] = :anything
+      }
+
+      piece = :variable([:word(key)])
     } else if edit piece is :round(inner) | :angle(inner) {
-      @declare_sensors(edit inner)
+      @resolve_names(edit inner)
     }
   }
 }
 
-fn sprite_heading(line: Str) -> Text? {
+type Heading = stage | sprite(Text)
+
+fn Heading.name(self) -> Text { @owner() else "Stage" }
+
+// The stage's variables are everyone's, so it can't have its own.
+fn Heading.owner(self) -> Text? {
+  if self is :sprite(name) { name } else { none }
+}
+
+fn heading(line: Str) -> Heading? {
   (first, rest) = line.cut_text("//").0.trim().trim_suffix(":").cut(' ')
   match (first.trim_suffix(":").lower_ascii(), rest) {
-    ("stage", none) => "Stage"
-    ("sprite", some(name)) => name.trim()
+    ("stage", none) => :stage
+    ("sprite", some(name)) => :sprite(name.trim())
     else => none
   }
 }
@@ -137,19 +180,27 @@ fn Reader.read_block(edit self, entry: Entry, slots: [Piece]) {
     (:end, []) => @next_place = :after((@open.pop() else fail @error(:stray_end)).id)
     (:starts_at, [name, slot]) => {
       :given(value) = read_input(slot) else fail wrong
-      variable = name.choice() else fail wrong
+      variable = @key_of(name.choice() else fail wrong)
       if @starts.get_or_insert(variable, value) != value { fail @error(:second_start) }
 
       // A slider can be moved from wherever it starts.
       if @project.starting_value(variable) is not :anything { @project.declared[variable] = value }
     }
-    (:slider, [name]) => @project.declared[name.choice() else fail wrong] = :anything
+    (:slider, [name]) => @project.declared[@key_of(name.choice() else fail wrong)] = :anything
+    (:own, [name]) => {
+      if name.choice() is none { fail wrong }
+      if @heading?.owner() is none { fail @error(:no_owner) }
+    }
     (:use_list, [.., name]) | (:replace_item, [_, name, _]) => {
       // A list is read just as a variable is, and its items aren't followed.
-      @project.declared[name.choice() else fail wrong] = :anything
+      @project.declared[@key_of(name.choice() else fail wrong)] = :anything
       @add(:other, slots)
     }
-    else => @add(action_of(entry.kind, slots) else fail wrong, slots)
+    else => {
+      var action = action_of(entry.kind, slots) else fail wrong
+      if edit action is :set(name, _) | :change(name, _) { name = @key_of(name) }
+      @add(action, slots)
+    }
   }
 }
 
@@ -198,7 +249,7 @@ fn Reader.add(edit self, action: Action, slots: [Piece]) {
   @project.blocks.push(Block {
     line: @line,
     text: @text,
-    sprite: @sprite,
+    sprite: @heading?.name(),
     script: @script,
     place: @next_place,
     action,

@@ -166,3 +166,41 @@ fn refused_line(source: Str) -> Int? {
   _ = parse(source) catch bad { return bad.line }
   none
 }
+
+const own_speed = "variable [speed v] is for this sprite only"
+
+test "an own variable's line covers all of its sprite, wherever it's written" {
+  lines: List<Text> = [
+    "sprite Kea",
+    "variable [speed v] starts at (5)",
+    "change [speed v] by (speed)",
+    "sprite Moa\nvariable [speed v] starts at (2)\nset [speed v] to (speed)\nsprite Kea",
+    "say (join [at ] (speed :: variables))",
+  ]
+  at = each(1..=lines.size)
+  project = parse((lines[..at] + [own_speed] + lines[at..]).join("\n"))
+  own = own_key("Kea", "speed")
+  expect project.declared == Map.of_pairs([(own, Value.exactly("5")), ("speed", :exactly("2"))])
+  expect project.blocks.map(block => block.reads) == [[own], ["speed"], [own]]
+  expect project.blocks.map(block => block.written_variable()) == [own, "speed", none]
+}
+
+test "only a sprite can have its own variable" {
+  above = each("show", "stage", "sprite Kea\nStage:")
+  expect parse("{above}\n{own_speed}") fails BadLine { mistake: :no_owner, .. }
+  blocks = parse("stage\nsay (speed)\nsprite Stage\n{own_speed}\nsay (speed)").blocks
+  expect blocks.map(block => block.reads) == [["speed"], [own_key("Stage", "speed")]]
+}
+
+test "an own variable isn't taken for a sensor, a cloud variable or one with its full name" {
+  project = parse("""
+    sprite ☁
+    variable [Timer v] is for this sprite only
+    say (join (Timer) (☁: Timer))
+    sprite Kea
+    {own_speed}
+    say (join (Timer) (join (speed) (Kea: speed)))
+    """)
+  expect project.blocks.map(block => block.reads)
+    == [[own_key("☁", "Timer")], ["Timer :: sensing", own_key("Kea", "speed"), "Kea: speed"]]
+}

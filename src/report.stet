@@ -61,6 +61,8 @@ fn hint(mistake: Mistake) -> Text {
     :unknown_block(none) => "I don't know this block."
     :wrong_slot(example) => "Check what's in its brackets. Here's an example: {example}"
     :second_start => "This variable already has a different starting value. If there are two variables, give each its own name."
+    :no_owner =>
+      `Only a sprite can have its own variable. Put this line under a heading such as "sprite Kea".`
     :stray_else => `This "else" has no "if" to belong to.`
     :stray_end => `This "end" has no loop or "if" to close.`
     :missing_end => `It needs an "end" after the blocks that are inside it.`

@@ -329,3 +329,44 @@ test "a copy may have a starting value" {
        "door".
     """
 }
+
+test "two sprites' own variables don't race, and don't share values" {
+  text = """
+    stage
+
+    sprite Kea
+
+    variable [speed v] is for this sprite only; variable [speed v] starts at (5)
+
+    when green flag clicked; set [speed v] to (5); move (speed) steps
+
+    sprite Moa
+
+    variable [speed v] is for this sprite only; variable [speed v] starts at (2)
+
+    when green flag clicked; set [speed v] to (2); wait until <(speed) = (5)>; show
+    """
+  expect report_on(text) == """
+    a: I found 1 thing to fix.
+
+    1. The variable "Moa: speed" never has the value that's needed.
+         line 19 (Moa): wait until <(speed) = (5)>
+       Line 19 needs "Moa: speed" to be 5.
+       But there it can only be 2.
+       Because of this:
+       - The wait on line 19 (Moa) never ends.
+       - "show" on line 20 (Moa) never runs.
+       Try this: Check the value in the test, and the blocks that set or change
+       "Moa: speed".
+    """
+}
+
+test "without clones, all that changes for an own variable is what it's called" {
+  set_time_limit(120s)
+  for seed in 0..600 {
+    blocks = Game(seed).text().replace("create clone of [myself v]", "hide")
+    shared = "sprite Kea; {blocks}; when flag clicked; say (v0)"
+    own = ["v0", "v1"].map(name => "variable [{name} v] is for this sprite only")
+    expect said_about("{shared}; {own.join(";")}") == said_about(shared).replace(`"v`, `"Kea: v`)
+  }
+}

@@ -2,8 +2,11 @@
 import ./expressions { Input }
 import ./project { Block }
 import ./values { Comparison, Value }
+import ./variables { full_name }
 
 pub fn quoted(name: Str) -> Text { "\"{name}\"" }
+
+pub fn quoted_variable(key: Str) -> Text { quoted(full_name(key)) }
 
 // Joins items as in "a, b or c".
 pub fn listed(items: [Text], conjunction: Str) -> Text {
@@ -40,7 +43,7 @@ pub fn describe_values(possible: [Value]) -> Text {
 pub fn describe_input(input: Input) -> Text {
   match input {
     :given(value) => describe_value(value)
-    :variable(name) => "the value of {quoted(name)}"
+    :variable(name) => "the value of {quoted_variable(name)}"
   }
 }
 
