@@ -2,6 +2,7 @@ import unicode
 import ./helpers { project_of }
 import ./model { Model }
 import ./player { Game }
+import ./variables
 
 // Whether the block `show` can run. The text follows a green flag.
 fn can_show(text: Str) -> Bool {
@@ -343,6 +344,59 @@ test "the checker allows just what its stated assumptions do" {
         expect Set.of(model.numbers.filter(number => possible.any(value => covers(value, number))))
           == allowed.numbers_at(at, variable)
       }
+    }
+  }
+}
+
+test "a clone's own variable starts with its parent's value" {
+  kea = "sprite Kea; variable [a v] is for this sprite only"
+  top = each("when I start as a clone", "when I receive [go v]")
+  waiter = "{kea}; {top}; wait until <(a) = (0)>; show; when stage clicked"
+  clone = "create clone of " + each("[myself v]", "[Kea v]", "(answer)")
+  expect can_show("{waiter}; {clone}; set [a v] to (1); broadcast [go v]")
+  expect not can_show("{waiter}; set [a v] to (1); {clone}; broadcast [go v]")
+
+  // The message comes by way of another sprite, which may make the clone too.
+  setter = "{waiter}; set [a v] to (1); broadcast [on v]; sprite Moa; when I receive [on v]"
+  relay = "create clone of [Kea v]; broadcast [go v]"
+  expect not can_show("{setter}; {relay}")
+  expect not can_show("{setter}; {relay}; when stage clicked; create clone of [myself v]")
+  expect can_show("{setter}; {relay}; when stage clicked; create clone of [Kea v]")
+}
+
+test "a clone's `set` doesn't reach the original" {
+  expect can_show("""
+    sprite Kea; variable [a v] is for this sprite only
+    when stage clicked; create clone of [myself v]
+    when I start as a clone; set [a v] to (1); broadcast [go v]
+    when I receive [go v]; wait until <(a) = (0)>; show
+    """)
+}
+
+test "an own variable is found to hold all that it does in any clone, and just what the model allows" {
+  set_time_limit(120s)
+  own = variables.own_key("Kea", "v1")
+  for seed in 0..4000 {
+    var game = Game(seed)
+    game.has_own = true
+    if not game.steps.has(:clone) { continue }
+
+    // Each block is a line lower than its step.
+    project = project_of("sprite Kea; {game.text()}; variable [v1 v] is for this sprite only")
+    analysis = analyze(project)
+    allowed = Model(game)
+    plays = List.filled_by(10, attempt => game.play(attempt))
+    for id, block in project.blocks {
+      expect analysis.can_run(id) == allowed.runs(block.line - 2)
+      if plays.any(play => play.lines_run.has(block.line - 1)) { expect analysis.can_run(id) }
+      if not analysis.can_run(id) or not block.used_variables().has(own) { continue }
+      possible = analysis.values_at(project, id, own)
+      for (line, number) in plays.flat_map(play => play.v1_found.keys()) {
+        if line == block.line - 1 { expect possible.any(value => covers(value, number)) }
+      }
+
+      expect Set.of(model.numbers.filter(number => possible.any(value => covers(value, number))))
+        == allowed.numbers_at(block.line - 2, 1)
     }
   }
 }

@@ -27,6 +27,41 @@ fn cloning(project: Project) -> List<Rule> {
   rules
 }
 
+// A clone's own variable starts as its parent's is. While every clone is made after that's set, a
+// `set` in any of them means that they're all set, just as if they shared it. But once one is made
+// sooner, no `set` in another script can be relied on.
+fn inheriting(project: Project, candidates: Candidates) -> List<Rule> {
+  proved require has_each_variable(project, candidates)
+  claim are_fair(project, result)
+  claim assign_nothing(result)
+
+  own = read_and_assigned(project, candidates).group_by(variable => owner(variable))
+  if own.keys().all(sprite => sprite is none) { return [] }
+  sprites = Set.of(project.blocks.map(block => block.sprite)).keys()
+  by_key = sprites.group_by(sprite => sprite_key(sprite))
+  var rules = List<Rule>()
+  for id, block in project.blocks {
+    if block.action is :start(:clone | :message(_)) and block.sprite is not none {
+      variables = own.get(block.sprite) else continue
+      rules += variables.map(key => rule(:starts_unset(id, key), [:cloned_unset(key)]))
+    }
+
+    for sprite in cloned_sprites(project, id, sprites, by_key) {
+      if sprite is none { continue }
+      variables = own.get(sprite) else continue
+      rules += variables
+        .filter(key => not project.is_set_before(id, key))
+        .map(key => rule(:cloned_unset(key), [:reached(id), :starts_unset(block.script, key)]))
+    }
+  }
+
+  rules
+}
+
+fn is_own(block: Block, variable: Str) -> Bool {
+  block.sprite is not none and owner(variable) == block.sprite
+}
+
 fn cloned_sprites(
   project: Project,
   id: BlockId,

@@ -314,6 +314,10 @@ fn link(project: Project, fact: Fact, needed: Fact) -> Link? {
       block,
       story: "would send a message before {quoted_variable(name)} is set, but is stuck",
     }
+    (:cloned_unset(name), :reached(block)) => Link {
+      block,
+      story: "would make a clone before {quoted_variable(name)} is set, but is stuck",
+    }
     (:updated(Update { variable: name, .. }), :reached(block)) => Link {
       block,
       story: "would change {quoted_variable(name)}, but is stuck",

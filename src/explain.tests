@@ -177,3 +177,14 @@ test "a hint gives an own variable's name as it's written, and never another spr
   )
   expect explained("{kea}; {unhinted}").advice.starts_with("Add a")
 }
+
+test "a circle can wait for a clone that has its starting value" {
+  text = """
+    sprite Kea; variable [a v] is for this sprite only
+    when stage clicked; set [a v] to (1); broadcast [x v]
+    when stage clicked; wait until <(d) = (1)>; create clone of [myself v]
+    when I receive [x v]; wait until <(a) = (0)>; set [d v] to (1)
+    """
+  expect explained(text).details
+    .has(`Line 9 would make a clone before "Kea: a" is set, but is stuck.`)
+}

@@ -18,12 +18,13 @@ data Found {
   scripts_ended: Set<Int> = Set(),
   assigned: List<Set<Number>> = [Set(), Set()],
   unset_for: List<Set<Int>> = [Set(), Set()],  // The scripts that can start before it's set.
+  has_unset_clone: Bool = false,               // A clone can be made before its own v1 is set.
 }
 
-pub type Model { steps: List<Step>, indents: List<Int>, found: Found = Found {} }
+pub type Model { steps: List<Step>, indents: List<Int>, has_own: Bool, found: Found = Found {} }
 
 pub fn Model.new(game: Game) -> Model {
-  var model = Model { steps: game.steps, indents: game.indents }
+  var model = Model { steps: game.steps, indents: game.indents, has_own: game.has_own }
   for script, step in game.steps {
     if step is :on_flag | :on_click { model.start(script, [0, 1]) }
   }
@@ -76,9 +77,7 @@ fn Model.follow(edit self, at: Int) {
       goes_on = @send(at) or not waits
       if goes_on { @found.waits_ended.add(at) }
     }
-    :clone => for script in 0..@steps.size {
-      if @steps[script] is :on_clone { @start(script, [0, 1]) }
-    }
+    :clone => @clone(at)
     :set(variable, term) => @found.assigned[variable].extend(@values(at, term))
     :change(variable, term) => for from in @values(at, :variable(variable)) {
       for amount in @values(at, term) {
@@ -118,9 +117,19 @@ fn Model.go(edit self, from: Int, to: Int) {
   }
 }
 
+fn Model.clone(edit self, at: Int) {
+  if @has_own and @can_be_unset(at, 1) { @found.has_unset_clone = true }
+  unset: List<Int> = if @has_own and not @found.has_unset_clone { [0] } else { [0, 1] }
+  for script in 0..@steps.size {
+    if @steps[script] is :on_clone { @start(script, unset) }
+  }
+}
+
 // Starts the receivers, and returns whether a sender that waits for them can go on.
 fn Model.send(edit self, at: Int) -> Bool {
-  unset = [0, 1].filter(variable => @can_be_unset(at, variable))
+  unset = [0, 1].filter(
+    variable => @can_be_unset(at, variable) or variable == 1 and @found.has_unset_clone
+  )
   var can_go_on = @can_run_in_a_clone(at)
   for message in @messages(at) {
     var all_end = true

@@ -33,6 +33,7 @@ pub type Step =
 pub fn Step.is_top(self) -> Bool { self is :on_flag | :on_click | :on_message(_) | :on_clone }
 
 pub type Game {
+  pub has_own: Bool = false,  // Whether v1 is for this sprite only.
   rng: Rng,
   lines: List<Text> = [],
   pub readonly steps: List<Step> = [],
@@ -184,18 +185,21 @@ data Run {
 
 pub data Play {
   rng: Rng,
-  variables: List<Int> = [0, 0],
+  has_own: Bool,
+  variables: List<Int> = [0, 0],  // The sprite's v0 and v1, and then each clone's v1.
+  owner: Int = 0,                 // Whose turn it is.
   runs: List<Run> = [],
   run_count: Int = 0,
   clone_count: Int = 0,
   lines_run: Set<Int> = Set(),
   lines_passed: Set<Int> = Set(),
   assigned: Set<(Text, Int)> = Set(),
+  v1_found: Set<(Int, Int)> = Set(),  // Each line, with a number that v1 held when it ran.
 }
 
 // Scripts take turns in any order, a block at a time, while the player clicks at random.
 pub fn Game.play(self, seed: Int) -> Play {
-  var play = Play { rng: random.new(seed) }
+  var play = Play { rng: random.new(seed), has_own: @has_own }
   _ = play.start(@steps, :on_flag, 0)
   for _ in 0..60 {
     if play.runs.is_empty() or play.rng.chance(0.05) {
@@ -236,7 +240,9 @@ fn Play.step(edit self, steps: [Step], turn: Int) {
     return @runs.retain(other => other.id != run.id)
   }
 
+  @owner = run.owner
   @lines_run.add(run.at + 1)
+  @v1_found.add((run.at + 1, @value(:variable(1))))
   @runs[turn].at += 1
   match steps[run.at] {
     :send(prefix, term, waits) => {
@@ -248,11 +254,14 @@ fn Play.step(edit self, steps: [Step], turn: Int) {
       }
     }
     :clone => {
+      // If it had named its sprite, the parent would be the original. The checker allows for both.
+      if @has_own and @rng.chance(0.5) { @owner = 0 }
+      @variables.push(@value(:variable(1)))
       @clone_count += 1
       _ = @start(steps, :on_clone, @clone_count)
     }
     :set(variable, term) => @assign(variable, 0, term)
-    :change(variable, term) => @assign(variable, @variables[variable], term)
+    :change(variable, term) => @assign(variable, @value(:variable(variable)), term)
     :jump_unless(question, target) => {
       is_true = @answer(question)
       if not is_true { @runs[turn].at = target }
@@ -277,14 +286,18 @@ fn Play.step(edit self, steps: [Step], turn: Int) {
 
 fn Play.assign(edit self, variable: Int, base: Int, term: Term) {
   value = base + @value(term)
-  @variables[variable] = value
+  @variables[@place_of(variable)] = value
   @assigned.add(("v{variable}", value))
+}
+
+fn Play.place_of(self, variable: Int) -> Int {
+  if variable == 1 and @has_own { 1 + @owner } else { variable }
 }
 
 fn Play.value(edit self, term: Term) -> Int {
   match term {
     :number(number) => number
-    :variable(variable) => @variables[variable]
+    :variable(variable) => @variables[@place_of(variable)]
     :dice => 1 + @rng.below(2)
   }
 }

@@ -12,8 +12,10 @@ expect not report_on(each("say [\u{1b}c]", "\u{1b}c")).contains("\u{1b}")
 
 test "each thing to fix points at a line" {
   set_time_limit(120s)
+  heading = each("", "sprite Kea; variable [v1 v] is for this sprite only;")
   for seed in 0..3000 {
-    expect things_to_fix(project_of(Game(seed).text())).all(thing => not thing.blocks.is_empty())
+    expect things_to_fix(project_of(heading + Game(seed).text()))
+      .all(thing => not thing.blocks.is_empty())
   }
 }
 
@@ -369,4 +371,30 @@ test "without clones, all that changes for an own variable is what it's called" 
     own = ["v0", "v1"].map(name => "variable [{name} v] is for this sprite only")
     expect said_about("{shared}; {own.join(";")}") == said_about(shared).replace(`"v`, `"Kea: v`)
   }
+}
+
+test "a clone that's made before a `set` keeps the starting value" {
+  text = """
+    sprite Kea
+
+    variable [boss v] is for this sprite only
+
+    when green flag clicked; create clone of [myself v]; set [boss v] to (1); broadcast [go v]
+
+    when I receive [go v]; wait until <(boss) = (0)>; move (10) steps
+    """
+  expect report_on(text) == "a: Ka pai! I found nothing to fix."
+  expect report_on(text.replace("create clone of [myself v]", "hide")) == """
+    a: I found 1 thing to fix.
+
+    1. The variable "Kea: boss" never has the value that's needed.
+         line 11 (Kea): wait until <(boss) = (0)>
+       Line 11 needs "Kea: boss" to be 0.
+       But there it can only be 1.
+       Because of this:
+       - The wait on line 11 (Kea) never ends.
+       - "move (10) steps" on line 12 (Kea) never runs.
+       Try this: Check the value in the test, and the blocks that set or change
+       "Kea: boss".
+    """
 }

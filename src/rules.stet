@@ -13,6 +13,7 @@ import ./reasons {
 }
 import ./solver { is_settled, is_supported }
 import ./values { Comparison, Direction, Value }
+import ./variables { owner }
 
 part assignments, broadcast_waits, clones, conditions, slots
 
@@ -27,6 +28,7 @@ pub type Fact =
   | updated(Update)
   | starts_unset(script: BlockId, variable: Text)  // It starts before anything sets the variable.
   | sent_unset(message: Pattern, variable: Text)
+  | cloned_unset(variable: Text)  // A clone gets its own before anything has set its parent's.
   | outcome(at: BlockId, condition: Condition, is_true: Bool)
   | compares(Question)
 
@@ -67,6 +69,7 @@ pub fn rules_of(project: Project) -> List<Rule> {
   spec own_rules = own
   rules = assignments
     + cloning(project)
+    + inheriting(project, candidates)
     + own
     + answers
     + ending_scripts(project)
@@ -367,6 +370,7 @@ fn leaving_unset(
   match block.action {
     :start(:message(_)) =>
       heard.map(message => rule(starts_unset, [:sent_unset(message, variable)]))
+    :start(:clone) if is_own(block, variable) => []  // See inheriting.
     :start(_) => [rule(starts_unset, [])]
     :broadcast(message, _) if not project.is_set_before(id, variable) => {
       possible = sources(project, candidates, id, message)
