@@ -83,12 +83,14 @@ fn lines_of(source: Str) -> List<Str> {
   })
 }
 
-fn is_line_break(c: Char) -> Bool {
+pub fn is_line_break(c: Char) -> Bool {
   c is '\r' | '\u{b}' | '\u{c}' | '\u{85}' | '\u{2028}' | '\u{2029}'
 }
 
 // Text that's pasted from a worksheet often has no-break spaces.
-fn with_plain_spaces(line: Str) -> Text { unicode.split_where(line, c => c.is_space()).join(" ") }
+pub fn with_plain_spaces(line: Str) -> Text {
+  unicode.split_where(line, c => c.is_space()).join(" ")
+}
 
 // A loop or an `if` whose `end` is still to come.
 data Open { id: BlockId, is_in_else: Bool = false }
@@ -155,7 +157,7 @@ fn Reader.resolve_names(edit self, edit group: List<Piece>) {
   }
 }
 
-type Heading = stage | sprite(Text)
+pub type Heading = stage | sprite(Text)
 
 fn Heading.name(self) -> Text { @owner() else "Stage" }
 
@@ -164,7 +166,7 @@ fn Heading.owner(self) -> Text? {
   if self is :sprite(name) { name } else { none }
 }
 
-fn heading(line: Str) -> Heading? {
+pub fn heading(line: Str) -> Heading? {
   (first, rest) = line.cut_text("//").0.trim().trim_suffix(":").cut(' ')
   match (first.trim_suffix(":").lower_ascii(), rest) {
     ("stage", none) => :stage

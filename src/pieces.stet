@@ -139,7 +139,10 @@ pub fn Piece.label(self) -> Text? {
 // The name in a slot, without the v that stands for a menu's arrow.
 pub fn Piece.choice(self) -> Text? {
   label = try @label()
-  if self is :literal(_) | :variable(_) { label } else { label.trim_suffix(" v") }
+  if self is :literal(_) { label } else { label.trim_suffix(" v") }
 }
 
-pub fn Piece.is_menu(self) -> Bool { @label() != @choice() }
+// Where a value belongs, a marked name's last v is part of the name.
+pub fn Piece.is_menu(self) -> Bool {
+  self is not :variable(_) | :list(_) and @label() != @choice()
+}

@@ -4,6 +4,7 @@ expect split("(score :: #ff8c1a)") == split("(score)")
 expect split("(score :: variables)") == [:variable([:word("score")])]
 expect split("((a) + (1) :: variables)") == split("((a) + (1))")
 expect split("[my  score v]")[0].choice() == "my score"
+expect split("(my score v :: variables)")[0].choice() == "my score"
 expect split("( my score )")[0].choice() == "my score"
 expect split("((1) + (2))")[0].choice() is none
 
