@@ -30,8 +30,13 @@ const sensed_shapes: List<Text> = [
   "colour _ is touching _",
   "key _ pressed",
   "mouse down",
+  "loud",
+  "online",
   "_ contains _",
 ]
+
+// These are the only round blocks that Scratch lets a test's slot hold.
+const list_item_shapes: List<Text> = ["item _ of _", "item # of _ in _"]
 
 pub fn read_input(slot: Piece) -> Input {
   if slot.is_menu() and slot.choice() is some(name) { return :given(:exactly(name)) }
@@ -102,6 +107,7 @@ pub fn read_condition(slot: Piece) -> Condition? {
   shape = pieces.shape(group)
   match (shape, pieces.slots(group)) {
     ("", []) => :empty
+    ("_", [:round(inner)]) if list_item_shapes.has(pieces.shape(inner)) => :sensed
     ("_", [inner]) => read_condition(inner)
     ("not _", [inner]) => :opposite(try read_condition(inner))
     ("_ and _", [a, b]) => :both(try read_condition(a), try read_condition(b))

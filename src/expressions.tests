@@ -16,7 +16,8 @@ test "tests nest, and have their variable on the left" {
   expect condition("<(3) < (score)>") == condition("<(score) > [3]>")
   expect condition("<<mouse down?> and <not <>>>") == :both(:sensed, :opposite(:empty))
   expect condition("<<> or <key [space v] pressed?>>") == :either(:empty, :sensed)
-  expect condition(each("<score = 3>", "(score)", "<_ = _>")) is none
+  expect condition("<(item (1) of [birds v])>") == :sensed
+  expect condition(each("<score = 3>", "(score)", "<(score)>", "<_ = _>")) is none
 }
 
 expect variables_in(pieces.split("say (join (name) ((score) + (timer))) [lives]"))
