@@ -1,7 +1,16 @@
 // Why one of Scratch's files can't be checked.
 import printf
+import ./wording { quoted }
 
-pub type Refusal = damaged(how: Text) | older | no_project | too_large | unsupported_zip
+pub type Refusal =
+  | damaged(how: Text)
+  | older
+  | no_project
+  | too_large
+  | unsupported_zip
+  | my_blocks(sprite: Text)
+  | unknown_block(sprite: Text, opcode: Text)
+  | unsayable(sprite: Text, what: Text)
 
 pub fn render_refusal(name: Str, refusal: Refusal) -> Text {
   printf.replace_control_chars("{name}: {reason(refusal)}")
@@ -14,5 +23,19 @@ fn reason(refusal: Refusal) -> Text {
     :no_project => "This zip has no project.json, so it isn't a Scratch 3 project."
     :too_large => "Its project.json is over 20 MB, which is more than I can read."
     :unsupported_zip => "This zip has a password, or is packed in a way that Scratch doesn't use."
+    :my_blocks(sprite) => "{quoted(sprite)} uses My Blocks, which I can't check."
+    :unknown_block(sprite, opcode) =>
+      "{quoted(sprite)} uses {kind_of(opcode)}, which I can't check."
+    :unsayable(sprite, what) =>
+      "I can't write this project as text, because {quoted(sprite)} has {what}."
   }
+}
+
+// An opcode begins with the name of its extension, or of its part of the palette.
+fn kind_of(opcode: Str) -> Text {
+  group = opcode.cut('_').0
+  is_built_in =
+    group is "motion" | "looks" | "sound" | "event" | "control" | "sensing" | "operator" | "data"
+  if is_built_in { return "an unusual block ({opcode})" }
+  "a block from the {quoted(group)} extension ({opcode})"
 }

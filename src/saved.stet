@@ -17,7 +17,7 @@ pub data SavedBlock {
   next: Index? = none,
   inputs: Map<Text, Index> = Map(),  // An empty slot is left out.
   fields: Map<Text, Field> = Map(),
-  covered: List<Index> = [],  // The menus and values that lie hidden under its inputs.
+  covered: List<Index> = [],  // The menus that lie hidden under its inputs.
   is_shadow: Bool = false,    // It's a menu or a value that's part of another block.
   is_top: Bool = false,
   x: F64 = 0.0,
@@ -172,7 +172,11 @@ fn read_short_block(node: Node) -> SavedBlock {
 
 type BlockReader { target: Text, indexes: Map<Text, Index> = Map(), blocks: List<SavedBlock> = [] }
 
-fn BlockReader.damage(self, how: Str) -> Refusal { :damaged("in {quoted(@target)}, {how}") }
+fn BlockReader.damage(self, how: Str) -> Refusal { damage_in(@target, how) }
+
+pub fn Target.damage(self, how: Str) -> Refusal { damage_in(@name, how) }
+
+fn damage_in(target: Str, how: Str) -> Refusal { :damaged("in {quoted(target)}, {how}") }
 
 // A block's `parent` isn't read. Scratch runs without it, and sometimes leaves it out of date.
 fn BlockReader.read_block(edit self, node: Node) -> SavedBlock {
@@ -190,7 +194,8 @@ fn BlockReader.read_block(edit self, node: Node) -> SavedBlock {
   for input in members_of(node.at("inputs")) {
     _ = input.value.item(0).int(1, 3)
     if @link(input.value.item(1)) is some(inner) { block.inputs[input.name] = inner }
-    if @link(input.value.item(2)) is some(under) { block.covered.push(under) }
+    under = input.value.item(2)
+    if under.value() is :text(_) and @link(under) is some(menu) { block.covered.push(menu) }
   }
 
   block
@@ -213,6 +218,10 @@ fn SavedBlock.links(self) -> List<Index> {
 }
 
 fn BlockReader.roots(self) -> List<Index> {
+  if @blocks.any(block => block.covered.any(under => not @blocks[under].is_shadow)) {
+    fail @damage("a block is hidden under another")
+  }
+
   var linked = Set<Index>()
   for index in @blocks.flat_map(block => block.links()) {
     // Scratch does mark a menu as a top block while it's covered.
