@@ -1,13 +1,18 @@
 // sprite-check FILE...
+// sprite-check --show FILE
 import cli
 import io
 import ./parse { parse }
-import ./report
+import ./refusals { render_refusal }
+import ./report { Report }
+import ./saved { is_scratch_file }
+import ./scratch
 
 // Finds scripts that never start, waits that never end and races at start-up.
 data Options {
-  files: Files,  // projects written as scratchblocks text, or - for standard input
-}
+  show: Bool,    // print one Scratch file as text, and don't check it
+  files: Files,  // .sb3 files, their project.json or scratchblocks text, or - for standard input
+} where not show or files.size == 1, "--show takes just one file"
 
 type Files = List<cli.FileOrDash> where it.size > 0
 
@@ -19,26 +24,57 @@ table Verdict    | exit_code: u8 {
   unreadable     | 2
 }
 
-fn check_file(file: cli.FileOrDash) -> Verdict {
-  name = if file.path() is some(path) { "{path}" } else { "Your project" }
-  contents = io.reader_or_stdin(file.path()).read_all() catch e {
+fn name_of(file: cli.FileOrDash) -> Text {
+  if file.path() is some(path) { "{path}" } else { "Your project" }
+}
+
+// Returns none once it has said why it can't.
+fn contents_of(file: cli.FileOrDash) -> List<u8>? {
+  io.reader_or_stdin(file.path()).read_all() catch e {
     io.print_error("I can't read {e}")
-    return :unreadable
+    return none
+  }
+}
+
+fn refuse(complaint: Str) -> Verdict {
+  io.print_error(complaint)
+  :unreadable
+}
+
+fn check_file(file: cli.FileOrDash) -> Verdict {
+  name = name_of(file)
+  contents = contents_of(file) else return :unreadable
+  if is_scratch_file(contents) {
+    return print_report(scratch.check(name, contents) catch e {
+      return refuse(render_refusal(name, e))
+    })
   }
 
-  source = contents.utf8() else {
-    io.print_error("{name}: This isn't a UTF-8 text file. I need the scripts written out as text.")
-    return :unreadable
-  }
-
-  project = parse(source) catch bad {
-    io.print_error(report.render_bad_line(name, bad))
-    return :unreadable
-  }
-
+  source = contents.utf8() else return refuse(
+    "{name}: This isn't a UTF-8 text file. I need a Scratch file, or the scripts written out as text."
+  )
+  project = parse(source) catch bad { return refuse(report.render_bad_line(name, bad)) }
   things = report.things_to_fix(project)
-  io.write_stdout("{report.render(name, project, things)}\n")
-  if things.is_empty() { :nothing_to_fix } else { :needs_fixing }
+  print_report(Report {
+    text: report.render(name, project, things),
+    has_things: not things.is_empty(),
+  })
+}
+
+fn print_report(found: Report) -> Verdict {
+  io.write_stdout("{found.text}\n")
+  if found.has_things { :needs_fixing } else { :nothing_to_fix }
+}
+
+fn show_file(file: cli.FileOrDash) -> Verdict {
+  name = name_of(file)
+  contents = contents_of(file) else return :unreadable
+  if not is_scratch_file(contents) {
+    return refuse("{name}: This isn't a Scratch file, so there's nothing for --show to write out.")
+  }
+
+  io.write_stdout(scratch.show(contents) catch e { return refuse(render_refusal(name, e)) })
+  :nothing_to_fix
 }
 
 // Fails only if the reports can't be written.
@@ -54,7 +90,11 @@ fn check_files(files: Files) -> u8 {
 
 fn main() -> u8 {
   options = cli.read<Options>("sprite-check") catch e { return cli.report(e) }
-  check_files(options.files) catch e {
+  (if options.show {
+    show_file(options.files[0]).exit_code
+  } else {
+    check_files(options.files)
+  }) catch e {
     if e.reason is :closed { return 141 }  // As other tools do after `| head`.
     io.report(2, "I can't write the report: {e}")
   }

@@ -2,6 +2,11 @@ import server/scenarios { CommandResult, run_command, write_file }
 
 const maia: [u8] = embed "../examples/maia.txt"
 
+const hemi: [u8] = embed "../examples/hemi.json"
+const mine: [u8] = embed "../test/mine.json"
+const odd: [u8] = embed "../test/odd.json"
+const ring: [u8] = embed "../test/ring.json"
+
 const maia_report = """
   maia.txt: I found 1 thing to fix.
 
@@ -56,7 +61,39 @@ test "a project that can't be read isn't judged" with scenarios {
     write_file("a.sb3", zipped)
     expect run_command("a.sb3") == CommandResult {
       exit_code: 2,
-      stderr: "a.sb3: This isn't a UTF-8 text file. I need the scripts written out as text.\n",
+      stderr: "a.sb3: This isn't a UTF-8 text file. I need a Scratch file, or the scripts written out as text.\n",
+    }
+  })
+}
+
+test "--show prints one Scratch file, whatever it's called" with scenarios {
+  with_tool(() => {
+    write_file("hemi.txt", hemi)
+    shown = CommandResult { stdout: scratch.show(hemi) }
+    expect run_command("--show hemi.txt") == shown
+    expect run_command("--show -", input: hemi) == shown
+    expect run_command("--show hemi.txt hemi.txt") is CommandResult { exit_code: 2, stdout: "", .. }
+    expect run_command("--show maia.txt") == CommandResult {
+      exit_code: 2,
+      stderr: "maia.txt: This isn't a Scratch file, so there's nothing for --show to write out.\n",
+    }
+  })
+}
+
+test "a refused Scratch file is named, and the others are still checked" with scenarios {
+  with_tool(() => {
+    write_file("mine.json", mine)
+    write_file("odd.json", odd)
+    write_file("ring.json", ring)
+    expect run_command("mine.json odd.json") == CommandResult {
+      exit_code: 2,
+      stdout: "\nodd.json: Ka pai! I found nothing to fix.\n",
+      stderr: "mine.json: \"Weka\" uses My Blocks, which I can't check.\n",
+    }
+
+    expect run_command(each("ring.json", "--show ring.json")) == CommandResult {
+      exit_code: 2,
+      stderr: "ring.json: This file is damaged: in \"Kea\", blocks link in a ring, or to one block twice.\n",
     }
   })
 }

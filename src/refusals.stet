@@ -11,6 +11,7 @@ pub type Refusal =
   | my_blocks(sprite: Text)
   | unknown_block(sprite: Text, opcode: Text)
   | unsayable(sprite: Text, what: Text)
+  | unreadable_block(text: Text)
 
 pub fn render_refusal(name: Str, refusal: Refusal) -> Text {
   printf.replace_control_chars("{name}: {reason(refusal)}")
@@ -28,6 +29,8 @@ fn reason(refusal: Refusal) -> Text {
       "{quoted(sprite)} uses {kind_of(opcode)}, which I can't check."
     :unsayable(sprite, what) =>
       "I can't write this project as text, because {quoted(sprite)} has {what}."
+    :unreadable_block(text) =>
+      "I can't write this project as text that I can read, because of this block: {text}"
   }
 }
 

@@ -12,6 +12,8 @@ import ./wording { location }
 
 const page_width = 80
 
+pub data Report { text: Text, has_things: Bool }
+
 pub fn things_to_fix(project: Project) -> List<Explanation> {
   // Each cause is one thing to fix, with a sentence for each symptom. So is each variable's race.
   spec troubles = find_stuck(project, analyze(project)).values()
