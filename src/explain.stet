@@ -18,6 +18,7 @@ pub data Explanation {
   blocks: List<BlockId>,
   details: List<Text> = [],
   effects: List<Text> = [],
+  also_named: List<BlockId> = [],  // Any other blocks whose lines its sentences give.
   advice: Text,
 }
 
@@ -52,6 +53,7 @@ pub fn explain(
   Explanation {
     ..explanation,
     effects: trouble.symptoms.map(symptom => effect(project, analysis, symptom)),
+    also_named: explanation.also_named + trouble.symptoms.map(symptom => symptom.block()),
   }
 }
 
@@ -268,6 +270,7 @@ fn circle(project: Project, facts: [Fact], slip: Slip?) -> Explanation {
     headline: "These blocks are waiting for each other, so none of them can go first.",
     blocks: ordered.map(found => found.block),
     details: ordered.map(found => "Line {project.blocks[found.block].line} {found.story}."),
+    also_named: facts.filter_map(fact => if fact is :ended(script) { script } else { none }),
     advice: "Move or copy one of the stuck blocks to where it can run first, such as just under a green flag.",
   }
 

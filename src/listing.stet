@@ -35,9 +35,3 @@ pub spec fn may_end_the_game(project: Project, analysis: Analysis, id: BlockId) 
 pub spec fn can_stop_all(project: Project, analysis: Analysis) -> Bool {
   any id, block in project.blocks { block.action is :stop_all and analysis.can_run(id) }
 }
-
-pub spec fn Symptom.block(self) -> BlockId {
-  match self {
-    :never_starts(id) | :never_ends(id) | :never_runs(id) => id
-  }
-}

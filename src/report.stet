@@ -8,6 +8,7 @@ import ./parse { BadLine, Mistake }
 import ./project { Project }
 import ./races { find_races }
 import ./stuck { find_stuck }
+import ./transcript { Transcript }
 import ./wording { location }
 
 const page_width = 80
@@ -41,6 +42,22 @@ pub fn render(name: Str, project: Project, things: [Explanation]) -> Text {
     if not thing.effects.is_empty() { lines.push("   Because of this:") }
     lines += thing.effects.flat_map(effect => paragraph("   - ", effect))
     lines += paragraph("   ", "Try this: {thing.advice}")
+  }
+
+  page(lines)
+}
+
+// Scratch has no line numbers, so a report on one of its files ends with the scripts that it names.
+pub fn render_scripts(project: Project, things: [Explanation], transcript: Transcript) -> Text {
+  named = things.flat_map(thing => thing.blocks + thing.also_named)
+  tops = Set.of(named.map(id => project.blocks[project.blocks[id].script].line))
+  var lines: List<Text> = ["Here are those scripts."]
+  for script in transcript.scripts {
+    if not tops.has(script.first_line) { continue }
+    lines += ["", script.heading]
+    for line in script.first_line..=script.last_line {
+      lines.push("{"{line}".pad_start(5)}  {transcript.lines[line - 1]}")
+    }
   }
 
   page(lines)

@@ -10,9 +10,14 @@ import ./transcript { Transcript, transcribe }
 pub fn show(contents: [u8]) -> Text fails Refusal { read_file(contents).0.text() }
 
 pub fn check(name: Str, contents: [u8]) -> Report fails Refusal {
-  (_, project) = read_file(contents)
+  (transcript, project) = read_file(contents)
   things = report.things_to_fix(project)
-  Report { text: report.render(name, project, things), has_things: not things.is_empty() }
+  var text = report.render(name, project, things)
+  if not things.is_empty() {
+    text += "\n\n{report.render_scripts(project, things, transcript)}"
+  }
+
+  Report { text, has_things: not things.is_empty() }
 }
 
 fn read_file(contents: [u8]) -> (Transcript, Project) {

@@ -16,6 +16,12 @@ pub type Symptom =
   | never_ends(BlockId)
   | never_runs(BlockId)  // The first of the blocks that a script can't get to.
 
+pub fn Symptom.block(self) -> BlockId {
+  match self {
+    :never_starts(id) | :never_ends(id) | :never_runs(id) => id
+  }
+}
+
 pub type Cause =
   | nobody_sends(key: Text)
   | nobody_clones(sprite: Text?)

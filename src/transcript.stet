@@ -6,7 +6,10 @@ import ./refusals { Refusal }
 import ./saved { Field, Index, SavedBlock, SavedProject, Target }
 import ./wording { quoted }
 
-pub data Transcript { lines: List<Text> = [] }
+// Lines count from 1.
+pub data Script { heading: Text, first_line: Int, last_line: Int }
+
+pub data Transcript { lines: List<Text> = [], scripts: List<Script> = [] }
 
 pub fn transcribe(saved: SavedProject) -> Transcript fails Refusal {
   var transcript = Transcript {}, names = Names(saved.stage)
@@ -34,7 +37,11 @@ fn Transcript.add_target(edit self, heading: Text, target: Target, edit names: N
 
   @add_part([heading])
   @add_part(names.variable_lines())
-  for script in take scripts { @add_part(script) }
+  for script in take scripts {
+    size = script.size
+    @add_part(script)
+    @scripts.push(Script { heading, first_line: @lines.size - size + 1, last_line: @lines.size })
+  }
 }
 
 fn Transcript.add_part(edit self, take lines: List<Text>) {

@@ -1,0 +1,137 @@
+import ./player { Game }
+import ./saver { saved_game }
+
+const ana: [u8] = embed "../examples/ana.sb3"
+const hemi: [u8] = embed "../examples/hemi.json"
+const speeds: [u8] = embed "../test/speeds.json"
+
+test "a report ends with the scripts that it names" {
+  expect check("ana.sb3", ana).text == """
+    ana.sb3: I found 1 thing to fix.
+
+    1. Nobody sends the message "start".
+         line 6 (Kiwi): broadcast [strat v]
+         line 13 (Tui): when I receive [start v]
+       Line 6 has "strat", which looks almost the same.
+       Because of this:
+       - The script on line 13 (Tui) never starts.
+       - The wait on line 20 (Tui) never ends.
+       - "show" on line 21 (Tui) never runs.
+       Try this: Use the same message in both places.
+
+    Here are those scripts.
+
+    sprite Kiwi
+        5  when green flag clicked
+        6  broadcast [strat v]
+
+    sprite Tui
+       13  when I receive [start v]
+       14  repeat (10)
+       15    move (5) steps
+       16  end
+       17  set [ready v] to (1)
+
+    sprite Tui
+       19  when green flag clicked
+       20  wait until <(ready) = (1)>
+       21  show
+    """
+  expect check("Your project", speeds).text == """
+    Your project: I found 1 thing to fix.
+
+    1. The variable "Moa: speed" never has the value that's needed.
+         line 19 (Moa): wait until <(speed) = (5)>
+       Line 19 needs "Moa: speed" to be 5.
+       But there it can only be 2.
+       Because of this:
+       - The wait on line 19 (Moa) never ends.
+       - "show" on line 20 (Moa) never runs.
+       Try this: Check the value in the test, and the blocks that set or change
+       "Moa: speed".
+
+    Here are those scripts.
+
+    sprite Moa
+       17  when green flag clicked
+       18  set [speed v] to (2)
+       19  wait until <(speed) = (5)>
+       20  show
+    """
+}
+
+test "the stage's scripts are listed under its own heading" {
+  expect check("a", hemi.replace("data_changevariableby", "data_setvariableto")).text
+    .contains("scripts.\n\nstage\n    8  when green flag clicked\n")
+}
+
+test "each block of a saved game comes back in its place" {
+  set_time_limit(120s)
+  for seed in 0..500 {
+    game = Game(seed)
+    var expected = "stage\n\nsprite Kea\n\nvariable [v1 v] is for this sprite only\n"
+    for at, line in game.text().replace("flag", "green flag").lines() {
+      if game.steps[at].is_top() { expected += "\n" }
+      expected += "{"  ".repeat(game.indents[at])}{line}\n"
+    }
+
+    expect show(saved_game(game, seed)) == expected
+  }
+}
+
+// The numbers that follow "line" or "lines", as in "lines 2, 4 and 5".
+fn lines_named(said: Str) -> Set<Int> {
+  var named = Set<Int>(), is_in_list = false
+  for word in said.words() {
+    if is_in_list and word.trim_chars(ascii_set(",.:")).to_int() is some(line) {
+      named.add(line)
+    } else {
+      is_in_list = word is "line" | "Line" | "lines" or is_in_list and word == "and"
+    }
+  }
+
+  named
+}
+
+test "a file's report is its text's, and then just the scripts that have a line in that" {
+  set_time_limit(120s)
+  for seed in 0..1500 {
+    file = saved_game(Game(seed), seed)
+    text = show(file)
+    project = parse(text)
+    things = report.things_to_fix(project)
+    var expected = report.render("a", project, things), first = 1
+    named = lines_named(expected)
+    if not things.is_empty() { expected += "\n\nHere are those scripts." }
+    for part in text.split_text("\n\n") {
+      lines = part.lines()
+      if named.any(line => first <= line < first + lines.size) {
+        expected += "\n\nsprite Kea"
+        for at, line in lines { expected += "\n{"{first + at}".pad_start(5)}  {line}" }
+      }
+
+      first += lines.size + 1
+    }
+
+    expect check("a", file) == Report { text: expected, has_things: not things.is_empty() }
+  }
+}
+
+test "a line that only a circle's sentence gives counts as named" {
+  project = parse("""
+    when flag clicked
+    broadcast [go v] and wait
+    set [a v] to (1)
+    when I receive [go v]
+    wait until <(a) = (1)>
+    """)
+  circle = report.things_to_fix(project)[0]
+  expect circle.details.has("Line 2 waits for the script on line 4 to end.")
+  expect not circle.blocks.has(3) and circle.also_named.has(3)
+}
+
+test "a file with one changed byte is checked or refused" (position: u16, byte: u8) {
+  var changed = copy hemi
+  changed[Int(position) % changed.size] = byte
+  _ = check("a", changed) catch _ {}
+}
