@@ -1,5 +1,7 @@
 // Gives a saved project's variables and messages the names that they go by in text. Scratch tells
 // them apart by their ids, and text only by their names.
+import unicode
+import ./messages { message_key }
 import ./notation
 import ./refusals { Refusal }
 import ./saved { Field, Target, Variable }
@@ -15,6 +17,11 @@ pub type Names {
   shared: Scope = Scope {},
   own: Scope = Scope {},
   unlisted_on_stage: Set<Text> = Set(),
+  sprites: Set<Text> = Set(),
+
+  // For each message and word so far, what Scratch compares, by what the checker does.
+  seen_messages: Map<Text, Text> = Map(),
+  seen_words: Map<Text, Text> = Map(),
 }
 
 pub fn Names.new(stage: Target) -> Names {
@@ -23,10 +30,17 @@ pub fn Names.new(stage: Target) -> Names {
   names
 }
 
-pub fn Names.move_to(edit self, sprite: Target) {
+// Returns the sprite's heading.
+pub fn Names.move_to(edit self, sprite: Target) -> Text {
   @target = sprite.name
   @is_on_stage = false
   @own = @scope_of(sprite)
+  name = @name(sprite.name)
+  if not @sprites.add(name) {
+    fail @unsayable("a name that would be the same as another sprite's")
+  }
+
+  notation.heading(name) else fail @unsayable("a name that's empty or has // in it")
 }
 
 pub fn Names.unsayable(self, what: Str) -> Refusal { :unsayable(@target, what) }
@@ -36,6 +50,10 @@ fn Names.scope_of(self, target: Target) -> Scope {
   for id, variable in target.variables {
     name = @name(variable.name)
     if scope.by_name.has(name) { fail @two_variables(name) }
+    if variable.is_cloud and not name.starts_with("☁") {
+      fail @unsayable("a cloud variable, {quoted(name)}, whose name doesn't begin with ☁")
+    }
+
     scope.names_by_id[id] = name
     scope.by_name[name] = variable
   }
@@ -51,12 +69,25 @@ pub fn Names.name(self, saved: Str) -> Text {
   notation.plain_name(saved) else fail @unsayable("a name with a line break in it")
 }
 
-pub fn Names.value(self, saved: Str) -> Text {
-  notation.value(notation.plain_text(saved) else fail @unsayable("a value with a line break in it"))
+pub fn Names.value(edit self, saved: Str) -> Text {
+  text = notation.plain_text(saved) else fail @unsayable("a value with a line break in it")
+  compared = unicode.lower(saved)
+  if @seen_words.get_or_insert(unicode.lower(text), compared) != compared {
+    fail @unsayable("a value, {quoted(text)}, that would be the same as a different one")
+  }
+
+  notation.value(text)
 }
 
-pub fn Names.message(self, field: Field) -> Text {
-  @name(look_up(field, @messages) else field.text)
+pub fn Names.message(edit self, field: Field) -> Text {
+  saved = look_up(field, @messages) else field.text
+  name = @name(saved)
+  compared = unicode.upper(saved)
+  if @seen_messages.get_or_insert(message_key(name), compared) != compared {
+    fail @unsayable("one of two messages that would both be called {quoted(name)}")
+  }
+
+  name
 }
 
 fn look_up(field: Field, names_by_id: Map<Text, Text>) -> Text? { names_by_id.get(try field.id) }
@@ -86,9 +117,10 @@ pub fn Names.variable(edit self, field: Field) -> Text {
 }
 
 // This is asked once the target's scripts have been written, since they may add variables.
-pub fn Names.variable_lines(self) -> List<Text> {
+pub fn Names.variable_lines(edit self) -> List<Text> {
   var lines = List<Text>()
-  for name, variable in if @is_on_stage { @shared.by_name } else { @own.by_name } {
+  scope = if @is_on_stage { copy @shared } else { copy @own }
+  for name, variable in scope.by_name {
     start = "variable {notation.menu(name)}"
     if not @is_on_stage { lines.push("{start} is for this sprite only") }
     if variable.value != "0" { lines.push("{start} starts at {@value(variable.value)}") }

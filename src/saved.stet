@@ -24,7 +24,7 @@ pub data SavedBlock {
   y: F64 = 0.0,
 }
 
-pub data Variable { name: Text, value: Text = "0", is_slider: Bool = false }
+pub data Variable { name: Text, value: Text = "0", is_cloud: Bool = false, is_slider: Bool = false }
 
 // The stage or a sprite. Its variables and messages go by their ids.
 pub data Target {
@@ -139,7 +139,11 @@ fn read_map<T>(node: Node, read_value: fn(Node) -> T fails json.Error) -> Map<Te
 }
 
 fn read_variable(node: Node) -> Variable {
-  Variable { name: scalar(node.item(0)), value: scalar(node.item(1)) }
+  Variable {
+    name: scalar(node.item(0)),
+    value: scalar(node.item(1)),
+    is_cloud: node.item(2).opt_bool() == true,
+  }
 }
 
 // A value as Scratch would show it.

@@ -15,9 +15,7 @@ pub fn transcribe(saved: SavedProject) -> Transcript fails Refusal {
   var transcript = Transcript {}, names = Names(saved.stage)
   transcript.add_target("stage", saved.stage, edit names)
   for sprite in saved.sprites {
-    names.move_to(sprite)
-    heading = notation.heading(names.name(sprite.name))
-      else fail names.unsayable("a name that's empty or has // in it")
+    heading = names.move_to(sprite)
     transcript.add_target(heading, sprite, edit names)
   }
 

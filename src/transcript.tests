@@ -87,7 +87,17 @@ test "names that text would confuse, and line breaks, are refused" {
     (`"timer","v-timer"`, `"lost","lost"`),
     (`"open"`, `"open\nstop [all v]"`),
     (`"Rock"`, `"Rock // roll"`),
+    (`"Rock"`, `"Kea "`),
+    (`["wind",3]`, `["wind",3,true]`),
+    (`[11,"go","m-go"]`, `[11,"go ","m-other"]`),
+    (`"shut"`, `"Score:\u00a0"`),
   )
   text = hemi.replace(good, bad).replace(`"speed","v-speed"`, `"lost","lost"`)
   expect shown(text) fails Refusal.unsayable(_, _)
+}
+
+test "odd spaces and cases are kept plain if nothing is confused by that" {
+  (good, odd) = each((`"Rock"`, `" Rock"`), (`"go"`, `"go\t"`), (`"door"`, `"door "`))
+  expect shown(hemi.replace(good, odd)) == shown(hemi)
+  expect shown(hemi.replace(`[11,"go","m-go"]`, `[11,"GO","m-other"]`)).contains("[GO v]")
 }
