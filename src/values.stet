@@ -26,12 +26,36 @@ pub fn parse_number(text: Str) -> F64? {
   }
 }
 
+// Scratch also takes 0x10, 0o20 and 0b10000 for 16, and 1e999 for Infinity.
+fn parse_unusual_number(text: Str) -> F64? {
+  written = text.trim().lower_ascii()
+  radix = match written.bytes {
+    ['0', 'x', _, ..] => 16
+    ['0', 'o', _, ..] => 8
+    ['0', 'b', _, ..] => 2
+    else => return written.parse_float() catch e {
+      if e is not :too_large { return none }
+      if written.starts_with("-") { -F64.infinity() } else { F64.infinity() }
+    }
+  }
+
+  var number = 0.0
+  for digit in written.bytes[2..] {
+    number = number * F64(radix) + F64(try digit.to_digit(radix))
+  }
+
+  number
+}
+
 data Range { low: F64, high: F64 }
 
 // Returns none if the value may be something other than a number.
 fn Value.range(self) -> Range? {
   match self {
-    :exactly(text) => parse_number(text).map(number => Range { low: number, high: number })
+    :exactly(text) => (parse_number(text) else parse_unusual_number(text)).map(number => Range {
+      low: number,
+      high: number,
+    })
     :between(low, high) => Range {
       low: low.map(end => F64(end)) else -F64.infinity(),
       high: high.map(end => F64(end)) else F64.infinity(),

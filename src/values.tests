@@ -50,3 +50,9 @@ test "a counter covers each number that it really reaches" (
     )
   }
 }
+
+test "each way that Scratch spells a number compares as that number" {
+  expect is_surely(:exactly(each("0x10", " 0X10", "0o20", "0b10000")), :equal, :exactly("16"))
+  expect is_surely(:exactly("-1e999"), :equal, :exactly("-Infinity"))
+  expect not can_compare(:exactly(each("0x", "0b2", "-0x0")), :equal, :between(none, none), true)
+}
