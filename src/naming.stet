@@ -5,6 +5,7 @@ import ./messages { message_key }
 import ./notation
 import ./refusals { Refusal }
 import ./saved { Field, Target, Variable }
+import ./variables { own_key }
 import ./wording { quoted }
 
 // The stage's variables, or one sprite's.
@@ -12,6 +13,8 @@ type Scope { names_by_id: Map<Text, Text> = Map(), by_name: Map<Text, Variable> 
 
 pub type Names {
   pub readonly target: Text,  // The one that's being written.
+  // The keys of the variables that are saved as true or false.
+  pub readonly truths: List<Text> = [],
   is_on_stage: Bool = true,
   messages: Map<Text, Text>,
   shared: Scope = Scope {},
@@ -125,6 +128,9 @@ pub fn Names.variable_lines(edit self) -> List<Text> {
     if not @is_on_stage { lines.push("{start} is for this sprite only") }
     if variable.value != "0" { lines.push("{start} starts at {@value(variable.value)}") }
     if variable.is_slider { lines.push("{start} is a slider") }
+    if variable.is_true_or_false and not variable.is_slider {
+      @truths.push(if @is_on_stage { name } else { own_key(@name(@target), name) })
+    }
   }
 
   lines

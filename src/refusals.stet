@@ -1,6 +1,6 @@
 // Why one of Scratch's files can't be checked.
 import printf
-import ./wording { quoted }
+import ./wording { quoted, quoted_variable }
 
 pub type Refusal =
   | damaged(how: Text)
@@ -12,6 +12,7 @@ pub type Refusal =
   | unknown_block(sprite: Text, opcode: Text)
   | unsayable(sprite: Text, what: Text)
   | unreadable_block(text: Text)
+  | counted_truth(variable: Text)
 
 pub fn render_refusal(name: Str, refusal: Refusal) -> Text {
   printf.replace_control_chars("{name}: {reason(refusal)}")
@@ -31,6 +32,7 @@ fn reason(refusal: Refusal) -> Text {
       "I can't write this project as text, because {quoted(sprite)} has {what}."
     :unreadable_block(text) =>
       "I can't write this project as text that I can read, because of this block: {text}"
+    :counted_truth(variable) => "I can't write this project as text, because {quoted_variable(variable)} is saved as true or false, and may be used as a number."
   }
 }
 

@@ -24,7 +24,13 @@ pub data SavedBlock {
   y: F64 = 0.0,
 }
 
-pub data Variable { name: Text, value: Text = "0", is_cloud: Bool = false, is_slider: Bool = false }
+pub data Variable {
+  name: Text,
+  value: Text = "0",
+  is_true_or_false: Bool = false,
+  is_cloud: Bool = false,
+  is_slider: Bool = false,
+}
 
 // The stage or a sprite. Its variables and messages go by their ids.
 pub data Target {
@@ -142,6 +148,7 @@ fn read_variable(node: Node) -> Variable {
   Variable {
     name: scalar(node.item(0)),
     value: scalar(node.item(1)),
+    is_true_or_false: node.item(1).as_bool() is not none,
     is_cloud: node.item(2).opt_bool() == true,
   }
 }

@@ -135,3 +135,13 @@ test "a file with one changed byte is checked or refused" (position: u16, byte: 
   changed[Int(position) % changed.size] = byte
   _ = check("a", changed) catch _ {}
 }
+
+test "a saved true is a word, unless it may have to count as 1" {
+  file = hemi.replace(`["timer",12]`, `["timer",true]`)
+  expect show(file) fails Refusal.counted_truth("timer")
+  expect show(file.replace(`[10,"30"]`, `[13,"birds","l"]`)).contains("[timer v] starts at [true]")
+
+  unchanged = file.replace("data_changevariableby", "data_setvariableto")
+  expect show(unchanged) fails Refusal.counted_truth("timer")
+  expect check("a", unchanged.replace(`[10,"0"]`, `[10,"true"]`)).has_things
+}

@@ -9,7 +9,8 @@ import ./wording { quoted }
 // Lines count from 1.
 pub data Script { heading: Text, first_line: Int, last_line: Int }
 
-pub data Transcript { lines: List<Text> = [], scripts: List<Script> = [] }
+// `truths` are the variables whose saved true or false has been written as a word.
+pub data Transcript { lines: List<Text> = [], scripts: List<Script> = [], truths: List<Text> = [] }
 
 pub fn transcribe(saved: SavedProject) -> Transcript fails Refusal {
   var transcript = Transcript {}, names = Names(saved.stage)
@@ -19,6 +20,7 @@ pub fn transcribe(saved: SavedProject) -> Transcript fails Refusal {
     transcript.add_target(heading, sprite, edit names)
   }
 
+  transcript.truths = names.truths
   transcript
 }
 
