@@ -2,8 +2,9 @@
 // sprite-check --show FILE
 import cli
 import io
+import tasks
 import ./parse { parse }
-import ./refusals { render_refusal }
+import ./refusals { Refusal, render_refusal }
 import ./report { Report }
 import ./saved { is_scratch_file }
 import ./scratch
@@ -41,11 +42,20 @@ fn refuse(complaint: Str) -> Verdict {
   :unreadable
 }
 
+// A small zip can hold a project that would take hours, or all of the memory. One of 20 MB usually
+// takes under two seconds and half of this memory.
+fn within_limits<R: Copy + Owned>(work: concurrent fn() -> R fails Refusal) -> R fails Refusal {
+  limits = tasks.Limits { cpu: :total(10s), memory: 1 << 30 }
+  tasks.isolated(limits, f: work) catch tasks.StopReport(stop) {
+    fail if stop.reason is :cpu | :memory { Refusal.too_much_work } else { Refusal.stopped }
+  }
+}
+
 fn check_file(file: cli.FileOrDash) -> Verdict {
   name = name_of(file)
   contents = contents_of(file) else return :unreadable
   if is_scratch_file(contents) {
-    return print_report(scratch.check(name, contents) catch e {
+    return print_report(within_limits(() => scratch.check(name, contents)) catch e {
       return refuse(render_refusal(name, e))
     })
   }
@@ -73,7 +83,10 @@ fn show_file(file: cli.FileOrDash) -> Verdict {
     return refuse("{name}: This isn't a Scratch file, so there's nothing for --show to write out.")
   }
 
-  io.write_stdout(scratch.show(contents) catch e { return refuse(render_refusal(name, e)) })
+  io.write_stdout(within_limits(() => scratch.show(contents)) catch e {
+    return refuse(render_refusal(name, e))
+  })
+
   :nothing_to_fix
 }
 

@@ -13,6 +13,8 @@ pub type Refusal =
   | unsayable(sprite: Text, what: Text)
   | unreadable_block(text: Text)
   | counted_truth(variable: Text)
+  | too_much_work
+  | stopped
 
 pub fn render_refusal(name: Str, refusal: Refusal) -> Text {
   printf.replace_control_chars("{name}: {reason(refusal)}")
@@ -30,9 +32,10 @@ fn reason(refusal: Refusal) -> Text {
       "{quoted(sprite)} uses {kind_of(opcode)}, which I can't check."
     :unsayable(sprite, what) =>
       "I can't write this project as text, because {quoted(sprite)} has {what}."
-    :unreadable_block(text) =>
-      "I can't write this project as text that I can read, because of this block: {text}"
+    :unreadable_block(text) => "I can't write this project as text that I can read, because of this block: {text.first_bytes(200)}"
     :counted_truth(variable) => "I can't write this project as text, because {quoted_variable(variable)} is saved as true or false, and may be used as a number."
+    :too_much_work => "This project would take me too much time or memory to check."
+    :stopped => "Something went wrong in the checker, so this project hasn't been checked."
   }
 }
 

@@ -62,12 +62,16 @@ fn is_lying_alone(root: SavedBlock) -> Bool {
   is_reporter and root.next is none
 }
 
+// The indents alone take 200 MB at this depth, and four times that at twice the depth.
+const max_nesting = 10_000
+
 // What's still to be written: a block with those below it, or an `else` or an `end`.
 type Work = blocks(Index) | word(Text)
 
 fn script_lines(target: Target, top: Index, edit names: Names) -> List<Text> {
   var lines = List<Text>(), waiting: List<(Work, Size)> = [(:blocks(top), 0)]
   while waiting.pop() is some((work, depth)) {
+    if depth > max_nesting { fail TooDeep {} }
     var line = "  ".repeat(depth)
     match work {
       :word(word) => line += word
