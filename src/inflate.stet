@@ -1,4 +1,6 @@
 // Unpacks deflated bytes, as RFC 1951 describes.
+must not panic
+
 import cursor/low_bits { Reader }
 
 pub data Corrupt {}
@@ -116,30 +118,28 @@ fn read_codes(edit input: Reader) -> Codes {
   Codes { symbols: Code(lengths[..symbol_count]), distances: Code(lengths[symbol_count..]) }
 }
 
-// A Huffman code. `counts` says how many symbols have each length, and the shortest come first.
-type Code { counts: [Int; 16], symbols: List<Int> }
+// A Huffman code, as the symbols whose codes have 1 bit, 2 bits and so on.
+type Code { by_length: [List<Size>; 15] }
 
 // A symbol whose length is 0 isn't used.
 fn Code.new(lengths: [Int]) -> Code {
-  var counts = [0; 16], symbols = List<Int>()
+  var by_length = [List<Size>(); 15]
   for symbol, length in lengths {
-    if length == 0 { continue }
-    counts[length] += 1
-    symbols.push(symbol)
+    if 1 <= length <= 15 { by_length[length - 1].push(symbol) }
   }
 
-  symbols.sort_by_int(symbol => lengths[symbol])
-  Code { counts, symbols }
+  Code { by_length }
 }
 
 // The codes of one length are consecutive numbers, and `rank` counts from the first of them.
-fn Code.read(self, edit input: Reader) -> Int {
-  var rank = 0, shorter = 0
-  for count in @counts[1..] {
+fn Code.read(self, edit input: Reader) -> Size {
+  var rank = 0
+  for bits, symbols in @by_length {
+    invariant 0 <= rank < 1 << bits
+
     rank = 2 * rank + input.unsigned(1)
-    if rank < count { return @symbols[shorter + rank] }
-    rank -= count
-    shorter += count
+    if rank < symbols.size { return symbols[rank] }
+    rank -= symbols.size
   }
 
   fail Corrupt {}

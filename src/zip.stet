@@ -1,4 +1,6 @@
 // Takes one file out of a zip, and leaves the others packed.
+must not panic
+
 import crc
 import cursor { Cursor }
 import ./inflate { inflate }
