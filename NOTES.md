@@ -4,6 +4,8 @@
 - **Is a list with a variable's name something that text can't say?** Scratch keeps the two apart, but in
   text that variable may hold anything. Such a file is checked and not refused, so a wait on that variable
   is never reported.
+- **Is it right to give up on a file?** The ticket gives no limit on time or memory, but no file may hang
+  or crash the checker. So a Scratch file is refused after 10 s of work or 1 GB. Text has no such limit.
 
 ## Rules that must always hold
 1. My script, a clone's included, is said never to start only when no block that can run could start it.
@@ -73,6 +75,8 @@
   old value. A `set` in a loop isn't in a race, and nor are the blocks in a loop's `if`s, or two `set`s
   that are both in `if`s.
 - Brackets can be nested less than 1,000 deep.
+- `[0x10]`, `[0o20]`, `[0b10000]` and `[1e999]` are written as words, but compare as numbers.
+- A list's item may stand alone in a test, as in `<(item (1) of [birds v])>`, and may be true or false.
 
 ## Other rules, for Scratch's files
 - A file is Scratch's if it begins as a zip or a JSON object does. Only the project.json at the top of a
@@ -84,3 +88,17 @@
 - The report ends with each script that it names a line of, in any sentence. A report on text doesn't.
 - A file is refused if it has My Blocks or a block that text doesn't know, even in a script that never
   starts. So is an older Scratch's file, a damaged one, and one that text can't say faithfully.
+- Text can't say these faithfully:
+  - a line break in a name or a value
+  - two sprites, two of one sprite's variables, two messages or two values that Scratch tells apart, but
+    that would read the same, as with `go` and `go ` for messages. If nothing is confused, odd spaces are
+    made plain, and control characters become �.
+  - a sprite that uses a shared variable with the name of one of its own
+  - a sprite's name that's empty or has `//`, a variable called `::`, or a cloud variable with no ☁
+  - a variable that's saved as true or false and may be used as a number, unless a block that can run
+    lets it hold anything
+  - a block other than a test or a list's item in a test's slot, or loops and `if`s over 10,000 deep
+- It's also damage if a block has lost a value or a menu, is in a place where it doesn't fit, or is in no
+  script and isn't marked as the top of one. A block's `parent` is ignored, and so is a menu that's left over.
+- A variable or a message is found by its id, and then by its name. A variable that the file doesn't list
+  is the sprite's own and starts at 0, as in Scratch. If the stage uses it too, the file is refused.

@@ -1,36 +1,67 @@
 # Why my sprite never moves
 
-`sprite-check` reads a child's scripts and finds messages that nobody sends, waits that can't end and
-races at start-up. It traces each problem to its root cause, and explains that in simple sentences.
+To check a club's projects, have each child choose File, then "Save to your computer" in Scratch 3. Put
+the files in one folder, and run:
 
     stet build -o tmp/sprite-check
-    tmp/sprite-check examples/maia.txt
+    tmp/sprite-check club/*.sb3
+
+`sprite-check` finds messages that nobody sends, waits that can't end and races at start-up. It traces
+each problem to its root cause, and explains that in simple sentences. Scratch has no line numbers, so the
+report ends with the scripts that it mentions. Here's the one for examples/ana.sb3.
 
 ```
-examples/maia.txt: I found 1 thing to fix.
+examples/ana.sb3: I found 1 thing to fix.
 
-1. A "forever" loop never ends, so the blocks under it never get a turn.
-     line 4 (Kiwi): forever
+1. Nobody sends the message "start".
+     line 6 (Kiwi): broadcast [strat v]
+     line 13 (Tui): when I receive [start v]
+   Line 6 has "strat", which looks almost the same.
    Because of this:
-   - "broadcast [go v]" on line 7 (Kiwi) never runs.
-   - The script on line 11 (Tūī) never starts.
-   - The wait on line 15 (Tūī) never ends.
-   - "move (10) steps" on line 16 (Tūī) never runs.
-   Try this: Move those blocks above the loop, or inside it.
+   - The script on line 13 (Tui) never starts.
+   - The wait on line 20 (Tui) never ends.
+   - "show" on line 21 (Tui) never runs.
+   Try this: Use the same message in both places.
+
+Here are those scripts.
+
+sprite Kiwi
+    5  when green flag clicked
+    6  broadcast [strat v]
+
+sprite Tui
+   13  when I receive [start v]
+   14  repeat (10)
+   15    move (5) steps
+   16  end
+   17  set [ready v] to (1)
+
+sprite Tui
+   19  when green flag clicked
+   20  wait until <(ready) = (1)>
+   21  show
 ```
 
-Check the whole club with `tmp/sprite-check examples/*.txt`, or give `-` to read standard input. The
-exit code is 0 if there's nothing to fix, 1 if there is, and 2 if a project couldn't be read or a report
-couldn't be written.
+A file may be an .sb3, the project.json from inside one, or text, whatever it's called. Give `-` to read
+standard input. `tmp/sprite-check --show examples/ana.sb3` prints the whole of one Scratch file as text,
+with the same lines. The exit code is 0 if there's nothing to fix, 1 if there is, and 2 if a project
+couldn't be read or a report couldn't be written.
+
+A Scratch file is refused, and the others are still checked, if:
+- It uses My Blocks, or an extension other than Pen, Music, Text to Speech and Translate.
+- It's damaged, it's from an older Scratch, or its project.json is missing or over 20 MB.
+- Text can't say it faithfully, as with two messages that differ only by a space. NOTES.md has the list.
+- Checking it would take over 10 seconds or 1 GB. A few lines for programmers come before that refusal.
 
 ## Writing a project
-A project is a text file in scratchblocks notation, with one of Scratch's blocks on each line.
+A project can also be a text file in scratchblocks notation, with one of Scratch's blocks on each line.
 
 ```
 variable [lives v] starts at (3)  // Any other variable starts at 0.
 variable [speed v] is a slider    // The player can give it any value.
 
 sprite Kiwi                       // Or "stage". Headings are optional.
+variable [steps v] is for this sprite only
 
 when green flag clicked
 repeat until <(lives) = (0)>
@@ -46,12 +77,14 @@ Numbers and variables go in `( )`, words in `[ ]`, menu choices in `[ v]` and te
 and `if` needs its `end`, and outside those an empty line ends the script. src/catalog.stet lists the
 blocks. Any other, including a custom block (`define`), is pointed out, and that project isn't checked.
 
-All sprites share one variable of each name, so two sprites' own variables need different names, such as
-`kea speed` and `moa speed`. A number is written in decimal, or as `Infinity`. Anything else, such as
-`0x10`, is a word.
+All sprites share one variable of each name, unless a sprite has a line that says it's `for this sprite
+only`. Reports call that one "Kiwi: steps", and each clone gets its own, which starts with its parent's
+value. A number is written in decimal, or as `Infinity`. In square brackets, `[0x10]` compares as 16 too,
+as it does in Scratch. A backslash keeps a word whole, as in `[:-\]]` and `[Kea \v]`.
 
 If a variable has a sensor's name, such as `timer` or `size`, mark it wherever it's read, as in
 `wait until <(timer :: variables) = (0)>`. A plain `(timer)` is the sensor, which may hold anything.
+The same goes for a name that looks like a number or a calculation, such as `(7 :: variables)`.
 
 ## What it can miss
 It calls something stuck only when it's sure, so "nothing to fix" doesn't mean that a game works. It
@@ -59,16 +92,17 @@ assumes that any click, key or touch can happen, that a backdrop's script can st
 a calculation can give any value, and that a `change` may run any number of times. A number from `change`
 or `pick random` may send any message that's a number, a `join` in a broadcast any that fits its words,
 and another calculation any at all. It mostly ignores when a value is assigned, and judges the two sides
-of an `and` separately.
+of an `and` separately. A sprite's own variable is taken to hold any value that it does in any clone.
 
 A race is a warning of what might happen, and some are missed. The search for them follows only messages
 that are sent by name, and takes one broadcast from a loop or an `if` at a time. Once a green flag script
 has paused, it takes those only from that script and the ones that it starts directly.
 
 ## What's proved, and what's tested
-The proofs start from the blocks once they've been read, and stop before the wording. They're about what
-the checker finds, and not about Scratch itself. Here, a variable "can hold" any value that was found
-to be assigned to it. It can hold its starting value too, unless that was found to be always replaced.
+Apart from the last, the proofs start from the blocks once they've been read, and stop before the wording.
+They're about what the checker finds, and not about Scratch itself. Here, a variable "can hold" any value
+that was found to be assigned to it. It can hold its starting value too, unless that was found to be always
+replaced.
 
 Proved:
 - A `when I receive` script is listed as never starting exactly when no broadcast that was found able to
@@ -86,6 +120,7 @@ Proved:
 - Problems that were traced to the same cause are gathered together, and each cause is one thing to fix.
 - The growing stops at exactly what the rules for the blocks force, so scripts can't start each other
   in a circle.
+- No bytes can make unpacking a zip panic, and the file that comes out is never over the size limit.
 
 Only tested:
 - Which scripts start before a variable is set, when a script goes on to its next block or into or past
@@ -93,6 +128,11 @@ Only tested:
   checker allows all that a separate player does, and just what a plain model of its assumptions does.
   Those projects have one sprite and its clones, and their variables hold numbers. So words and several
   sprites have only examples, and a test that an unrelated sprite changes nothing.
+- Which variable a name means in each sprite, and when a clone's own variable still has its starting
+  value. Made-up projects whose clones each have one are compared with the player and the model too.
+- That a Scratch file is unpacked and written as text faithfully, and that its report lists the right
+  scripts. Made-up games are saved and read back, and thousands of odd names and values are written and
+  read back. The table of Scratch's opcodes has only been tried on files made by hand, and not by Scratch.
 - How two values compare, what range a `change` gives, which names are the same message or sprite, and
   which messages a number or a `join` fits. The claims share those helpers with the code. Small joins are
   tried against every way to fill them in. Comparing two written numbers, once they've been read, is proved.
@@ -106,8 +146,9 @@ Only tested:
 Checked on every run, by stopping if it's false: each thing that's stuck leads to some cause.
 
 ## Large projects
-A chain of 50,000 messages takes half a second. Time and memory grow faster than the project does in
-these cases, which are all far beyond a child's.
+Twenty saved files, each with 500 blocks and 10 MB of sounds, take under a second together, and a
+project.json of 20 MB with one long script takes one or two. A chain of 50,000 messages takes half a second.
+Time and memory grow faster than the project does in these cases, which are all far beyond a child's.
 
 | Project | Time | Memory | Twice the scripts take |
 |-|-|-|-|
