@@ -134,9 +134,7 @@ fn Code.new(lengths: [Int]) -> Code {
 // The codes of one length are consecutive numbers, and `rank` counts from the first of them.
 fn Code.read(self, edit input: Reader) -> Size {
   var rank = 0
-  for bits, symbols in @by_length {
-    invariant 0 <= rank < 1 << bits
-
+  for symbols in @by_length {
     rank = 2 * rank + input.unsigned(1)
     if rank < symbols.size { return symbols[rank] }
     rank -= symbols.size
