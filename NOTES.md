@@ -1,11 +1,10 @@
 # Notes
 
 ## Open questions
-- **Is a list with a variable's name something that text can't say?** Scratch keeps the two apart, but in
-  text that variable may hold anything. Such a file is checked and not refused, so a wait on that variable
-  is never reported.
-- **Is it right to give up on a file?** The ticket gives no limit on time or memory, but no file may hang
-  or crash the checker. So a Scratch file is refused after 10 s of work or 1 GB. Text has no such limit.
+- **Should `--skip-spare` skip a stack that another script is waiting for?** It may have the only
+  `broadcast` of a message, or the only `set` that would end a wait. Skipping it would leave a stuck script
+  with no cause, against rule 4. So it's still a thing to fix, told as without the option, and isn't counted
+  as skipped.
 
 ## Rules that must always hold
 1. My script, a clone's included, is said never to start only when no block that can run could start it.
@@ -18,6 +17,8 @@
 7. Checking what `--show` prints finds exactly what checking the Scratch file finds, on the same lines.
    No block of a script is ever dropped or guessed at.
 8. No file, however damaged, crashes or hangs the checker.
+9. Without `--skip-spare`, nothing is skipped, and no report mentions skipping.
+10. `--skip-spare` never changes a block's line number.
 
 ## Other rules
 - Any script that's ready may go next, and it runs until it pauses. So a race can be reported that one
@@ -74,6 +75,11 @@
 - A loop looks again, so it's in a race only if it changes that variable, or if its test can act on the
   old value. A `set` in a loop isn't in a race, and nor are the blocks in a loop's `if`s, or two `set`s
   that are both in `if`s.
+- `--skip-spare` skips a stack with no "when" block just when nothing else was traced to it. So of two
+  that would send the same missing message, one is a thing to fix and the other is skipped.
+- If any stacks were skipped, the report's second line counts them, each once. The first line, the numbering
+  and the exit code go by the things that are left. With only skipped stacks, there are "no scripts here yet".
+- Skipped stacks are still read. A block in one can still get the project refused, or be named in a hint.
 - Brackets can be nested less than 1,000 deep.
 - `[0x10]`, `[0o20]`, `[0b10000]` and `[1e999]` are written as words, but compare as numbers.
 - A list's item may stand alone in a test, as in `<(item (1) of [birds v])>`, and may be true or false.
@@ -83,9 +89,13 @@
   zip is unpacked, so only its checksum is checked. 20 MB is 20 × 1,024 × 1,024 bytes.
 - `--show` prints the stage, and then each sprite in the file's order, with its heading, its `variable`
   lines and its scripts. Scripts go top to bottom, then left to right, then in the file's order. Comments,
-  and reporters that lie alone, are left out.
+  and reporters that lie alone, are left out, so those aren't stacks. It refuses `--skip-spare`.
 - A variable starts at its saved value, and is a slider if its monitor is one, even a hidden one.
-- The report ends with each script that it names a line of, in any sentence. A report on text doesn't.
+- The report ends with each script that it names a line of, in any sentence, apart from skipped stacks.
+  A report on text doesn't.
+- A list with a variable's name isn't refused. That variable may hold anything, so a wait on it is never
+  reported.
+- A file is given up on after 10 s of work or 1 GB. Text has no such limit.
 - A file is refused if it has My Blocks or a block that text doesn't know, even in a script that never
   starts. So is an older Scratch's file, a damaged one, and one that text can't say faithfully.
 - Text can't say these faithfully:
