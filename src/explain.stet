@@ -19,6 +19,7 @@ pub data Explanation {
   details: List<Text> = [],
   effects: List<Text> = [],
   also_named: List<BlockId> = [],  // Any other blocks whose lines its sentences give.
+  spare_stack: BlockId? = none,    // Its top block, if a spare stack is all that this is about.
   advice: Text,
 }
 
@@ -54,6 +55,7 @@ pub fn explain(
     ..explanation,
     effects: trouble.symptoms.map(symptom => effect(project, analysis, symptom)),
     also_named: explanation.also_named + trouble.symptoms.map(symptom => symptom.block()),
+    spare_stack: trouble.spare_stack(project),
   }
 }
 

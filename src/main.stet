@@ -64,10 +64,10 @@ fn check_file(file: cli.FileOrDash) -> Verdict {
     "{name}: This isn't a UTF-8 text file. I need a Scratch file, or the scripts written out as text."
   )
   project = parse(source) catch bad { return refuse(report.render_bad_line(name, bad)) }
-  things = report.things_to_fix(project)
+  findings = report.findings_of(project)
   print_report(Report {
-    text: report.render(name, project, things),
-    has_things: not things.is_empty(),
+    text: report.render(name, project, findings),
+    has_things: not findings.things.is_empty(),
   })
 }
 

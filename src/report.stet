@@ -5,7 +5,7 @@ import unicode/wrapping
 import ./analysis { analyze }
 import ./explain { Explanation, explain, explain_race }
 import ./parse { BadLine, Mistake }
-import ./project { Project }
+import ./project { BlockId, Project }
 import ./races { find_races }
 import ./stuck { find_stuck }
 import ./transcript { Transcript }
@@ -14,6 +14,19 @@ import ./wording { location }
 const page_width = 80
 
 pub data Report { text: Text, has_things: Bool }
+
+// `skipped` has the top block of each spare stack that isn't among the things to fix.
+pub data Findings { things: List<Explanation>, skipped: Set<BlockId> = Set() }
+
+// Spare stacks are checked with the rest, so skipping them changes nothing else that's said.
+pub fn findings_of(project: Project, skip_spare: Bool = false) -> Findings {
+  things = things_to_fix(project)
+  if not skip_spare { return Findings { things } }
+  Findings {
+    things: things.filter(thing => thing.spare_stack is none),
+    skipped: Set.of(things.filter_map(thing => thing.spare_stack)),
+  }
+}
 
 pub fn things_to_fix(project: Project) -> List<Explanation> {
   // Each cause is one thing to fix, with a sentence for each symptom. So is each variable's race.
@@ -26,12 +39,13 @@ pub fn things_to_fix(project: Project) -> List<Explanation> {
     + find_races(project, analysis).map((variable, race) => explain_race(project, variable, race))
 }
 
-pub fn render(name: Str, project: Project, things: [Explanation]) -> Text {
-  if project.blocks.is_empty() { return page(["{name}: There are no scripts here yet."]) }
-  if things.is_empty() { return page(["{name}: Ka pai! I found nothing to fix."]) }
+pub fn render(name: Str, project: Project, findings: Findings) -> Text {
+  var lines: List<Text> = ["{name}: {summary(project, findings)}"]
+  if not findings.skipped.is_empty() {
+    lines.push("I skipped {findings.skipped.size.with_noun("stack", "stacks")} of spare blocks.")
+  }
 
-  var lines: List<Text> = ["{name}: I found {things.size.with_noun("thing", "things")} to fix."]
-  for index, thing in things {
+  for index, thing in findings.things {
     lines.push("")
     lines += paragraph("{index + 1}. ", thing.headline)
     for id in Set.of(thing.blocks).keys().sorted() {
@@ -47,9 +61,20 @@ pub fn render(name: Str, project: Project, things: [Explanation]) -> Text {
   page(lines)
 }
 
+fn summary(project: Project, findings: Findings) -> Text {
+  if project.blocks.all(block => findings.skipped.has(block.script)) {
+    return "There are no scripts here yet."
+  }
+
+  if findings.things.is_empty() { return "Ka pai! I found nothing to fix." }
+  "I found {findings.things.size.with_noun("thing", "things")} to fix."
+}
+
 // Scratch has no line numbers, so a report on one of its files ends with the scripts that it names.
-pub fn render_scripts(project: Project, things: [Explanation], transcript: Transcript) -> Text {
-  named = things.flat_map(thing => thing.blocks + thing.also_named)
+pub fn render_scripts(project: Project, findings: Findings, transcript: Transcript) -> Text {
+  named = findings.things
+    .flat_map(thing => thing.blocks + thing.also_named)
+    .filter(id => not findings.skipped.has(project.blocks[id].script))
   tops = Set.of(named.map(id => project.blocks[project.blocks[id].script].line))
   var lines: List<Text> = ["Here are those scripts."]
   for script in transcript.scripts {

@@ -12,15 +12,16 @@ import ./values { Value }
 // A file is shown only if it could be checked.
 pub fn show(contents: [u8]) -> Text fails Refusal { read_file(contents).0.text() }
 
-pub fn check(name: Str, contents: [u8]) -> Report fails Refusal {
+pub fn check(name: Str, contents: [u8], skip_spare: Bool = false) -> Report fails Refusal {
   (transcript, project) = read_file(contents)
-  things = report.things_to_fix(project)
-  var text = report.render(name, project, things)
-  if not things.is_empty() {
-    text += "\n\n{report.render_scripts(project, things, transcript)}"
+  findings = report.findings_of(project, skip_spare)
+  has_things = not findings.things.is_empty()
+  var text = report.render(name, project, findings)
+  if has_things {
+    text += "\n\n{report.render_scripts(project, findings, transcript)}"
   }
 
-  Report { text, has_things: not things.is_empty() }
+  Report { text, has_things }
 }
 
 fn read_file(contents: [u8]) -> (Transcript, Project) {

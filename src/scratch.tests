@@ -4,6 +4,7 @@ import ./saver { saved_game }
 const ana: [u8] = embed "../examples/ana.sb3"
 const hemi: [u8] = embed "../examples/hemi.json"
 const speeds: [u8] = embed "../test/speeds.json"
+const tui: [u8] = embed "../test/tui.json"
 
 test "a report ends with the scripts that it names" {
   expect check("ana.sb3", ana).text == """
@@ -100,7 +101,7 @@ test "a file's report is its text's, and then just the scripts that have a line 
     text = show(file)
     project = parse(text)
     things = report.things_to_fix(project)
-    var expected = report.render("a", project, things), first = 1
+    var expected = report.render("a", project, report.Findings { things }), first = 1
     named = lines_named(expected)
     if not things.is_empty() { expected += "\n\nHere are those scripts." }
     for part in text.split_text("\n\n") {
@@ -144,4 +145,42 @@ test "a saved true is a word, unless it may have to count as 1" {
   unchanged = file.replace("data_changevariableby", "data_setvariableto")
   expect show(unchanged) fails Refusal.counted_truth("timer")
   expect check("a", unchanged.replace(`[10,"0"]`, `[10,"true"]`)).has_things
+}
+
+test "skipped stacks aren't listed, and a reporter that lies alone isn't counted" {
+  expect check("tui.json", tui, skip_spare: true).text == """
+    tui.json: I found 1 thing to fix.
+    I skipped 2 stacks of spare blocks.
+
+    1. Nobody sends the message "fly".
+         line 8 (Tui): when I receive [fly v]
+       Because of this:
+       - The script on line 8 (Tui) never starts.
+       Try this: Add "broadcast [fly v]" where you want this to start.
+
+    Here are those scripts.
+
+    sprite Tui
+        8  when I receive [fly v]
+        9  show
+    """
+}
+
+// The spare `hide` on line 11 becomes a broadcast.
+fn tui_sending(message: Str) -> List<u8> {
+  tui.replace(
+    `"looks_hide","next":null,"parent":null,"inputs":{}`,
+    "\"event_broadcast\",\"inputs\":\{\"BROADCAST_INPUT\":[1,[11,\"{message}\",null]]}",
+  )
+}
+
+test "a skipped stack isn't listed even if a hint names it, but one that's needed is" {
+  receiver = "Here are those scripts.\n\nsprite Tui\n    8  when I receive [fly v]\n    9  show"
+  misspelled = check("a", tui_sending("flyy"), skip_spare: true).text
+  expect misspelled.contains("I skipped 2 stacks") and misspelled.contains(`Line 11 has "flyy"`)
+  expect misspelled.ends_with(receiver)
+
+  needed = check("a", tui_sending("fly"), skip_spare: true).text
+  expect needed.starts_with("a: I found 1 thing to fix.\nI skipped 1 stack of spare blocks.\n")
+  expect needed.ends_with("{receiver}\n\nsprite Tui\n   11  broadcast [fly v]")
 }

@@ -42,6 +42,12 @@ pub data Slip { at: BlockId, sent: Text, meant: Text }
 // What follows from one cause.
 pub data Trouble { symptoms: List<Symptom> = [], unmet: List<Unmet> = [], slip: Slip? = none }
 
+// A stack is spare if it has no "when" block, and nothing else was traced to it.
+pub fn Trouble.spare_stack(self, project: Project) -> BlockId? {
+  [:never_starts(top)] = @symptoms else return none
+  if project.blocks[top].action is :start(_) { none } else { top }
+}
+
 // The causes are in the order of their first symptoms.
 pub fn find_stuck(project: Project, analysis: Analysis) -> Map<Cause, Trouble> {
   // Nothing that's stuck is lost or told twice, and nothing that can happen is called stuck.
