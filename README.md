@@ -53,6 +53,20 @@ A Scratch file is refused, and the others are still checked, if:
 - Text can't say it faithfully, as with two messages that differ only by a space. NOTES.md has the list.
 - Checking it would take over 10 seconds or 1 GB. A few lines for programmers come before that refusal.
 
+## Skipping spare blocks
+Children leave spare blocks lying about, and each stack with no "when" block on top is a thing to fix. When
+you're checking a whole club's projects and want to see who really needs help, skip those:
+
+    tmp/sprite-check --skip-spare club/*.sb3
+
+The report's second line then says how many stacks were skipped, as in "I skipped 2 stacks of spare blocks."
+The count of things to fix and the exit code go by what's left, and every block keeps its line number. A
+stack is still reported if a stuck script is traced to it, as when it has the only `broadcast` of a message.
+The option works for text too, but not with `--show`.
+
+A child whose sprite does nothing may simply have forgotten the "when" block. So if their report says that
+stacks were skipped, check that project again without the option.
+
 ## Writing a project
 A project can also be a text file in scratchblocks notation, with one of Scratch's blocks on each line.
 

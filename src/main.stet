@@ -1,4 +1,4 @@
-// sprite-check FILE...
+// sprite-check [--skip-spare] FILE...
 // sprite-check --show FILE
 import cli
 import io
@@ -11,9 +11,12 @@ import ./scratch
 
 // Finds scripts that never start, waits that never end and races at start-up.
 data Options {
-  show: Bool,    // print one Scratch file as text, and don't check it
+  show: Bool,  // print one Scratch file as text, and don't check it
+  skip_spare: Bool,  // skip stacks of blocks whose only fault is having no "when" block on top
   files: Files,  // .sb3 files, their project.json or scratchblocks text, or - for standard input
-} where not show or files.size == 1, "--show takes just one file"
+}
+  where not (show and skip_spare), "--show can't be used with --skip-spare",
+    not show or files.size == 1, "--show takes just one file"
 
 type Files = List<cli.FileOrDash> where it.size > 0
 
@@ -51,11 +54,11 @@ fn within_limits<R: Copy + Owned>(work: concurrent fn() -> R fails Refusal) -> R
   }
 }
 
-fn check_file(file: cli.FileOrDash) -> Verdict {
+fn check_file(file: cli.FileOrDash, skip_spare: Bool) -> Verdict {
   name = name_of(file)
   contents = contents_of(file) else return :unreadable
   if is_scratch_file(contents) {
-    return print_report(within_limits(() => scratch.check(name, contents)) catch e {
+    return print_report(within_limits(() => scratch.check(name, contents, skip_spare)) catch e {
       return refuse(render_refusal(name, e))
     })
   }
@@ -64,7 +67,7 @@ fn check_file(file: cli.FileOrDash) -> Verdict {
     "{name}: This isn't a UTF-8 text file. I need a Scratch file, or the scripts written out as text."
   )
   project = parse(source) catch bad { return refuse(report.render_bad_line(name, bad)) }
-  findings = report.findings_of(project)
+  findings = report.findings_of(project, skip_spare)
   print_report(Report {
     text: report.render(name, project, findings),
     has_things: not findings.things.is_empty(),
@@ -91,11 +94,11 @@ fn show_file(file: cli.FileOrDash) -> Verdict {
 }
 
 // Fails only if the reports can't be written.
-fn check_files(files: Files) -> u8 {
+fn check_files(files: Files, skip_spare: Bool) -> u8 {
   var worst: u8 = 0
   for index, file in files {
     if index > 0 { io.write_stdout("\n") }
-    worst = max(worst, check_file(file).exit_code)
+    worst = max(worst, check_file(file, skip_spare).exit_code)
   }
 
   worst
@@ -106,7 +109,7 @@ fn main() -> u8 {
   (if options.show {
     show_file(options.files[0]).exit_code
   } else {
-    check_files(options.files)
+    check_files(options.files, options.skip_spare)
   }) catch e {
     if e.reason is :closed { return 141 }  // As other tools do after `| head`.
     io.report(2, "I can't write the report: {e}")

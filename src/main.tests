@@ -6,6 +6,8 @@ const hemi: [u8] = embed "../examples/hemi.json"
 const mine: [u8] = embed "../test/mine.json"
 const odd: [u8] = embed "../test/odd.json"
 const ring: [u8] = embed "../test/ring.json"
+const rua: [u8] = embed "../test/rua.json"
+const tui: [u8] = embed "../test/tui.json"
 
 const maia_report = """
   maia.txt: I found 1 thing to fix.
@@ -95,5 +97,43 @@ test "a refused Scratch file is named, and the others are still checked" with sc
       exit_code: 2,
       stderr: "ring.json: This file is damaged: in \"Kea\", blocks link in a ring, or to one block twice.\n",
     }
+  })
+}
+
+test "--skip-spare covers every file, and the exit code goes by what's left" with scenarios {
+  with_tool(() => {
+    write_file("bare.txt", "sprite Kea\n\nmove (10) steps\nnext costume\n")
+    write_file("neat.txt", "when green flag clicked\nmove (10) steps\n")
+    write_file("rua.json", rua)
+    reports = """
+      bare.txt: There are no scripts here yet.
+      I skipped 1 stack of spare blocks.
+
+      neat.txt: Ka pai! I found nothing to fix.
+
+      rua.json: Ka pai! I found nothing to fix.
+      I skipped 1 stack of spare blocks.
+
+      """
+    expect run_command("--skip-spare bare.txt neat.txt rua.json")
+      == CommandResult { stdout: reports }
+    expect run_command("bare.txt neat.txt rua.json maia.txt --skip-spare")
+      == CommandResult { exit_code: 1, stdout: "{reports}\n{maia_report}" }
+    expect run_command("--skip-spare -", input: tui).exit_code == 1
+    expect run_command("--skip-spare -", input: "brodcast [go v]").exit_code == 2
+    expect run_command(each("bare.txt", "rua.json")).exit_code == 1
+  })
+}
+
+test "--show refuses --skip-spare" with scenarios {
+  with_tool(() => {
+    write_file("tui.json", tui)
+    expect run_command(
+      each("--show --skip-spare tui.json", "--skip-spare --show tui.json tui.json")
+    )
+      == CommandResult {
+        exit_code: 2,
+        stderr: "sprite-check: --show can't be used with --skip-spare (see --help)\n",
+      }
   })
 }

@@ -19,7 +19,7 @@ pub data Report { text: Text, has_things: Bool }
 pub data Findings { things: List<Explanation>, skipped: Set<BlockId> = Set() }
 
 // Spare stacks are checked with the rest, so skipping them changes nothing else that's said.
-pub fn findings_of(project: Project, skip_spare: Bool = false) -> Findings {
+pub fn findings_of(project: Project, skip_spare: Bool) -> Findings {
   things = things_to_fix(project)
   if not skip_spare { return Findings { things } }
   Findings {

@@ -10,9 +10,10 @@ relay() {
 }
 
 # Checks project.txt, and expects an exit code, a first line and a count of scripts that never start.
+# A fourth argument is an option to check it with.
 expect_report() {
   code=0
-  "$PROGRAM" project.txt > out || code=$?
+  "$PROGRAM" ${4:-} project.txt > out || code=$?
   got="$code|$(head -n 1 out)|$(grep 'never starts' out | wc -l | tr -d ' ')"
   [ "$got" = "$1|project.txt: $2|$3" ] || { echo "expected $*, but got $got"; exit 1; }
 }
@@ -28,6 +29,15 @@ relay 3000 > project.txt
 printf 'when I receive [m3000 v]\nbroadcast [m0 v]\n' >> project.txt
 expect_report 1 'I found 1 thing to fix.' 3001
 grep -qF 'waiting for each other' out
+
+# Of all these stacks, only the one that a script is waiting for isn't skipped.
+awk 'BEGIN {
+  for (i = 0; i < 50000; i++) printf "broadcast [m%d v]\nhide\n\n", i
+  printf "when I receive [m7 v]\n"
+}' > project.txt
+expect_report 1 'I found 50,000 things to fix.' 50001
+expect_report 1 'I found 1 thing to fix.' 2 --skip-spare
+grep -qxF 'I skipped 49,999 stacks of spare blocks.' out
 
 # Each clone would make one of its own sprite, and one of the next.
 awk 'BEGIN {
