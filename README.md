@@ -132,6 +132,8 @@ Proved:
   reached is listed just once, and nothing else is listed as stuck. The exception is that a
   `broadcast and wait` may be left out if some `stop all` can run.
 - Problems that were traced to the same cause are gathered together, and each cause is one thing to fix.
+- `--skip-spare` skips a stack exactly when it has no "when" block and nothing else was traced to it. All
+  else that's stuck, and each race, is still a thing to fix. Without the option, nothing is left out.
 - The growing stops at exactly what the rules for the blocks force, so scripts can't start each other
   in a circle.
 - No bytes can make unpacking a zip panic, and the file that comes out is never over the size limit.
@@ -155,6 +157,8 @@ Only tested:
 - Hints about spelling, and whether a stuck loop is said never to end or to end only at a `stop`.
 - Races, by examples, by running pairs of short scripts in both orders, and by trying every order that
   a few scripts' messages allow, with `if`s, loops and pauses around the broadcasts.
+- What's printed with `--skip-spare`. On 1,500 made-up projects, it's the usual report with the spare stacks
+  taken out and counted, so its line numbers are the same.
 - Reading the text, the printed report, and that the checker ends without crashing.
 
 Checked on every run, by stopping if it's false: each thing that's stuck leads to some cause.

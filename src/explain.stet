@@ -30,6 +30,7 @@ pub fn explain(
   trouble: Trouble,
 ) -> Explanation {
   claim result.effects.size == trouble.symptoms.size
+  claim result.spare_stack == trouble.spare_stack(project)
 
   explanation = match cause {
     :nobody_sends(key) => nobody_sends(project, key)

@@ -20,6 +20,10 @@ pub spec fn is_stuck(project: Project, analysis: Analysis, symptom: Symptom) -> 
   }
 }
 
+pub spec fn lacks_when_block(project: Project, top: BlockId) -> Bool {
+  top < project.blocks.size and project.blocks[top].action is not :start(_)
+}
+
 // A `broadcast and wait` may be left out, but only if the game can be stopped.
 pub spec fn must_be_listed(project: Project, analysis: Analysis, symptom: Symptom) -> Bool {
   is_stuck(project, analysis, symptom)

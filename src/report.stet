@@ -7,7 +7,7 @@ import ./explain { Explanation, explain, explain_race }
 import ./parse { BadLine, Mistake }
 import ./project { BlockId, Project }
 import ./races { find_races }
-import ./stuck { find_stuck }
+import ./stuck { Symptom, find_stuck, lacks_when_block }
 import ./transcript { Transcript }
 import ./wording { location }
 
@@ -20,6 +20,35 @@ pub data Findings { things: List<Explanation>, skipped: Set<BlockId> = Set() }
 
 // Spare stacks are checked with the rest, so skipping them changes nothing else that's said.
 pub fn findings_of(project: Project, skip_spare: Bool) -> Findings {
+  spec all = things_to_fix(project)
+  spec troubles = find_stuck(project, analyze(project)).values()
+
+  // Without the option, nothing is left out.
+  claim if not skip_spare { result.things == all and result.skipped.is_empty() }
+
+  // With it, a stack is skipped just when its lack of a "when" block is the whole of some trouble.
+  claim every top: BlockId {
+    result.skipped.has(top)
+      == (skip_spare and any trouble in troubles {
+        trouble.symptoms == [Symptom.never_starts(top)] and lacks_when_block(project, top)
+      })
+  }
+
+  // Nothing new is said, and a skipped stack isn't a thing to fix as well.
+  claim every thing in result.things {
+    all.has(thing) and not (thing.spare_stack is some(top) and result.skipped.has(top))
+  }
+
+  // Nobody who needs help is missed: all else that's stuck is still told, and so is each race.
+  claim every index, trouble in troubles {
+    every symptom in trouble.symptoms {
+      symptom is :never_starts(top) and lacks_when_block(project, top)
+        or result.things.has(all[index])
+    }
+  }
+
+  claim every index in troubles.size..all.size { result.things.has(all[index]) }
+
   things = things_to_fix(project)
   if not skip_spare { return Findings { things } }
   Findings {
@@ -33,6 +62,11 @@ pub fn things_to_fix(project: Project) -> List<Explanation> {
   spec troubles = find_stuck(project, analyze(project)).values()
   claim result.size == troubles.size + find_races(project, analyze(project)).size
   claim every index, trouble in troubles { result[index].effects.size == trouble.symptoms.size }
+  claim every index, trouble in troubles {
+    result[index].spare_stack == trouble.spare_stack(project)
+  }
+
+  claim every index in troubles.size..result.size { result[index].spare_stack is none }
 
   analysis = analyze(project)
   find_stuck(project, analysis).map((cause, trouble) => explain(project, analysis, cause, trouble))
