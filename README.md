@@ -113,24 +113,28 @@ that are sent by name, and takes one broadcast from a loop or an `if` at a time.
 has paused, it takes those only from that script and the ones that it starts directly.
 
 ## What's proved, and what's tested
-Apart from the last, the proofs start from the blocks once they've been read, and stop before the wording.
-They're about what the checker finds, and not about Scratch itself. Here, a variable "can hold" any value
-that was found to be assigned to it. It can hold its starting value too, unless that was found to be always
-replaced.
+The proofs are about what the checker finds, and not about Scratch itself. Apart from the one about zips,
+they start once the blocks have been read, and stop before the report is worded. Here, a variable "can hold"
+any value that the checker finds assigned to it anywhere, at any time. It can hold its starting value too,
+unless the checker finds that it's always replaced first.
 
 Proved:
 - A `when I receive` script is listed as never starting exactly when no broadcast that was found able to
   run can send its message: by name, from a variable that can hold it, or by a calculation that fits it.
 - A clone's script is listed as never starting exactly when no `create clone` that was found able to run
-  may mean its sprite. No script with any other `when` block is listed as never starting.
+  may mean its sprite. One that holds a variable or a calculation is taken to mean every sprite. So is one
+  that names a missing sprite, or a sprite with no blocks, which can hide a clone that nobody makes.
+- A script that starts on the green flag, a click, a key, a backdrop, the timer or loudness always counts
+  as able to start.
 - A `repeat until` or a `wait until` that was found able to run is listed as stuck exactly when its
-  test can't be true on the values that its variables can hold.
+  test can't be true on the values that its variables can hold. Each comparison is judged by itself, so a
+  wait for x to be both 1 and 2 isn't listed if x can hold each.
 - The block after such a loop or wait, a `forever`, a `stop all` or a `stop this script` is never found
   able to run, and nor is any block below or inside one that can't. So none of them counts as a sender.
 - A value counts as assigned exactly when a `set` or a `change` that was found able to run can leave it.
 - Each script that never starts, each endless wait, and the first of each run of blocks that can't be
   reached is listed just once, and nothing else is listed as stuck. The exception is that a
-  `broadcast and wait` may be left out if some `stop all` can run.
+  `broadcast and wait` may be left out if some `stop all` can run. Spare stacks are skipped after this.
 - Problems that were traced to the same cause are gathered together, and each cause is one thing to fix.
 - `--skip-spare` skips a stack exactly when it has no "when" block and nothing else was traced to it. All
   else that's stuck, and each race, is still a thing to fix. Without the option, nothing is left out.
@@ -159,7 +163,8 @@ Only tested:
   a few scripts' messages allow, with `if`s, loops and pauses around the broadcasts.
 - What's printed with `--skip-spare`. On 1,500 made-up projects, it's the usual report with the spare stacks
   taken out and counted, so its line numbers are the same.
-- Reading the text, the printed report, and that the checker ends without crashing.
+- Reading the text and the options, the printed report, the exit code, and that the checker ends without
+  crashing.
 
 Checked on every run, by stopping if it's false: each thing that's stuck leads to some cause.
 
