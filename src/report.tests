@@ -577,3 +577,23 @@ test "skipping takes the spare stacks out of a report, and changes nothing else"
     expect report_on(text, skip_spare: true) == skipped_by_hand(text)
   }
 }
+
+test "a doubled space is shown, since it may be the whole mistake" {
+  text = """
+    when green flag clicked
+    set [state v] to [game  over]; wait until <(state) = [game over]>; say [Ka  kite]
+    """
+  expect report_on(text) == """
+    a: I found 1 thing to fix.
+
+    1. The variable "state" never has the value that's needed.
+         line 3: wait until <(state) = [game over]>
+       Line 3 needs "state" to be "game over".
+       But there it can only be "game  over".
+       Because of this:
+       - The wait on line 3 never ends.
+       - "say [Ka  kite]" on line 4 never runs.
+       Try this: Check the value in the test, and the blocks that set or change
+       "state".
+    """
+}
