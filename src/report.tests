@@ -597,3 +597,33 @@ test "a doubled space is shown, since it may be the whole mistake" {
        "state".
     """
 }
+
+test "a quoted value or block keeps its spaces, wherever it falls on the line" {
+  gap = " ".repeat(each(2, 3, 4, 5, 90))
+  for size in 0..80 {
+    word = "w".repeat(size)
+    for value in ["{word}{gap}end", "{gap}{word}", "{word}{gap}", "a{gap}{word}{gap}ā"] {
+      said = report_on("""
+        when flag clicked; set [a v] to [{value}]; wait until <(a) = [x{value}]>; say [{value}]
+        """)
+      expect said.contains("\"{value}\"") and said.contains("\"x{value}\"")
+      expect said.contains("[{value}]\"")
+    }
+  }
+}
+
+test "a paragraph breaks only at single spaces, and only when it has to" (seed: u16) {
+  var rng = random.new(seed), words = List<Text>()
+  for _ in 0..20 {
+    gap = " ".repeat(rng.below(4) + 2)
+    words.push(List.filled_by(rng.below(3) + 1, _ => "w".repeat(rng.below(20) + 1)).join(gap))
+  }
+
+  var expected: List<Text> = [words[0]]
+  for word in words[1..] {
+    longer = "{expected[expected.size - 1]} {word}"
+    if longer.size <= 80 { expected[expected.size - 1] = longer } else { expected.push(word) }
+  }
+
+  expect paragraph("", words.join(" ")) == expected
+}

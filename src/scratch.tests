@@ -184,3 +184,9 @@ test "a skipped stack isn't listed even if a hint names it, but one that's neede
   expect needed.starts_with("a: I found 1 thing to fix.\nI skipped 1 stack of spare blocks.\n")
   expect needed.ends_with("{receiver}\n\nsprite Tui\n   11  broadcast [fly v]")
 }
+
+test "a saved value keeps its spaces" {
+  value = each("very  slow", "  slow", "slow   ", "  ")
+  expect check("a", speeds.replace(`[10,"2"]`, "[10,\"{value}\"]")).text
+    .contains("But there it can only be \"{value}\".")
+}
