@@ -19,12 +19,15 @@
 8. No file, however damaged, crashes or hangs the checker.
 9. Without `--skip-spare`, nothing is skipped, and no report mentions skipping.
 10. `--skip-spare` never changes a block's line number.
+11. A quoted value has the spaces that the project gave it.
 
 ## Other rules
 - Any script that's ready may go next, and it runs until it pauses. So a race can be reported that one
   version of Scratch happens to settle the same way every time.
 - Messages, and words in a test, ignore case. Variables' names don't. Macrons always count.
 - Any kind of space or line break counts as a plain one. A backslash makes a bracket part of a name.
+- A report's line breaks only at a single space, even if it's then over 80 columns wide. A quoted block keeps
+  its spaces too. A name from a menu has single spaces, and a number is given without quotes or spaces.
 - A list, a cloud variable, or the unmarked name of a sensor, such as `timer`, may hold anything.
   A name is a list's if it's marked `:: list`, or if some block changes, shows or hides that list.
 - `(Timer)` is the sensor too, unless the project sets, changes or declares a variable spelled that way.

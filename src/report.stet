@@ -12,6 +12,7 @@ import ./transcript { Transcript }
 import ./wording { location }
 
 const page_width = 80
+const no_break = "\u{a0}"
 
 pub data Report { text: Text, has_things: Bool }
 
@@ -147,14 +148,17 @@ fn hint(mistake: Mistake) -> Text {
   }
 }
 
+// Wrapping would shrink a run of spaces to one, so no-break spaces stand in for each run meanwhile.
+// A project has none of its own, since they're made plain as it's read.
 fn paragraph(marker: Str, text: Str) -> List<Text> {
   var rows = wrapping.at_spaces(
-    text,
+    text.replace("  ", no_break.repeat(2)).replace("{no_break} ", no_break.repeat(2)),
     F64(page_width - marker.size),
     word => F64(unicode.display_width(word)),
   )
   for index, edit row in rows {
-    row = if index == 0 { marker + row } else { " ".repeat(marker.size) + row }
+    indent: Text = if index == 0 { marker } else { " ".repeat(marker.size) }
+    row = indent + row.replace(no_break, " ")
   }
 
   rows
