@@ -627,3 +627,23 @@ test "a paragraph breaks only at single spaces, and only when it has to" (seed: 
 
   expect paragraph("", words.join(" ")) == expected
 }
+
+test "cloning a sprite that has no scripts doesn't hide an unmade clone" {
+  text = """
+    sprite Cat; when green flag clicked; create clone of [Ball v]
+
+    when I start as a clone; move (10) steps
+
+    sprite Ball
+    """
+  expect report_on(text) == """
+    a: I found 1 thing to fix.
+
+    1. Nobody makes a clone of "Cat".
+         line 5 (Cat): when I start as a clone
+       Because of this:
+       - The script on line 5 (Cat) never starts.
+       Try this: Add "create clone of [myself v]" to this sprite, such as just under
+       a green flag.
+    """
+}

@@ -2,6 +2,7 @@ import ./player { Game }
 import ./saver { saved_game }
 
 const ana: [u8] = embed "../examples/ana.sb3"
+const cat: [u8] = embed "../test/cat.json"
 const hemi: [u8] = embed "../examples/hemi.json"
 const speeds: [u8] = embed "../test/speeds.json"
 const tui: [u8] = embed "../test/tui.json"
@@ -189,4 +190,23 @@ test "a saved value keeps its spaces" {
   value = each("very  slow", "  slow", "slow   ", "  ")
   expect check("a", speeds.replace(`[10,"2"]`, "[10,\"{value}\"]")).text
     .contains("But there it can only be \"{value}\".")
+}
+
+test "a saved sprite exists even if it has no blocks" {
+  expect check("cat.json", cat).text == """
+    cat.json: I found 1 thing to fix.
+
+    1. Nobody makes a clone of "Cat".
+         line 8 (Cat): when I start as a clone
+       Because of this:
+       - The script on line 8 (Cat) never starts.
+       Try this: Add "create clone of [myself v]" to this sprite, such as just under
+       a green flag.
+
+    Here are those scripts.
+
+    sprite Cat
+        8  when I start as a clone
+        9  move (10) steps
+    """
 }
