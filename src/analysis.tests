@@ -114,6 +114,15 @@ test "a clone's script starts just when a block that can run may mean its sprite
   }
 }
 
+test "a name that a heading has means no other sprite, whatever is under the heading" {
+  (heading, name) = each(("sprite Ball", "Ball"), ("Sprite Tūī:", "TŪĪ"), ("stage", "Stage"))
+  other = "{heading}; {each("", "// Later", "variable [a v] starts at (1)", "hide")}"
+  is_named = each(true, false)
+  target = if is_named { name } else { "Nobody" }
+  cat = "sprite Cat; when flag clicked; create clone of [{target} v]; when I start as a clone; show"
+  expect can_show(each("{cat}; {other}", "{other}; {cat}")) == not is_named
+}
+
 expect can_show("create clone of [Myself v]; sprite Myself; when I start as a clone; show")
 
 test "a name is the same wherever it's written" {

@@ -114,6 +114,7 @@ fn Reader.read_line(edit self) {
   if @text.is_empty() and @open.is_empty() { return @end_script() }
   if @text.is_empty() or @text.starts_with("//") { return }
   if heading(@text) is some(found) {
+    @project.headings.push(found.name())
     @heading = found
     return @end_script()
   }

@@ -44,7 +44,11 @@ pub data Block {
   last_in_else: BlockId? = none,
 }
 
-pub data Project { blocks: List<Block> = [], declared: Map<Text, Value> = Map() }
+pub data Project {
+  blocks: List<Block> = [],
+  declared: Map<Text, Value> = Map(),
+  headings: List<Text> = [],  // The name in each, even if it has no blocks under it.
+}
 
 pub fn Project.starting_value(self, variable: Str) -> Value {
   @declared.get(variable) else :exactly("0")
@@ -89,7 +93,7 @@ pub spec fn Project.is_written(self, variable: Str) -> Bool {
 }
 
 pub spec fn Project.has_sprite(self, sprite: Text?) -> Bool {
-  any block in @blocks { block.sprite == sprite }
+  sprite is some(name) and @headings.has(name) or any block in @blocks { block.sprite == sprite }
 }
 
 // `create clone` means a sprite if it names the same key.

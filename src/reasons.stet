@@ -194,7 +194,9 @@ pub spec fn can_clone(project: Project, id: BlockId, sprite: Text?) -> Bool {
       or if unicode.name_key(name) == "myself" {
         sprite == project.blocks[id].sprite
       } else {
-        every block in project.blocks { sprite_key(block.sprite) != unicode.name_key(name) }
+        every other: Text? {
+          if project.has_sprite(other) { sprite_key(other) != unicode.name_key(name) }
+        }
       }
     :clone(_) => true
     else => false
