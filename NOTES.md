@@ -47,6 +47,7 @@
 - A clone's script can start only if a `create clone` of its sprite can run: `[myself v]` in that sprite,
   or its name, ignoring case, anywhere. A variable, a calculation or a name that no heading has may mean
   any sprite. Each sprite's unmade clone is one thing to fix.
+- A sprite that has a heading, or is in a Scratch file, exists even if it has no blocks. So does the stage.
 - Scripts with no heading are one sprite, and so are those whose headings are spelled just the same.
 - A number from `change` or `pick random` can send any message that spells a number, whatever its range,
   and no other.

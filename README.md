@@ -123,7 +123,7 @@ Proved:
   run can send its message: by name, from a variable that can hold it, or by a calculation that fits it.
 - A clone's script is listed as never starting exactly when no `create clone` that was found able to run
   may mean its sprite. One that holds a variable or a calculation is taken to mean every sprite. So is one
-  that names a missing sprite, or a sprite with no blocks, which can hide a clone that nobody makes.
+  with a name that no sprite has, which can hide a clone that nobody makes.
 - A script that starts on the green flag, a click, a key, a backdrop, the timer or loudness always counts
   as able to start.
 - A `repeat until` or a `wait until` that was found able to run is listed as stuck exactly when its

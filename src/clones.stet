@@ -10,7 +10,7 @@ fn cloning(project: Project) -> List<Rule> {
     }
   }
 
-  sprites = Set.of(project.blocks.map(block => block.sprite)).keys()
+  sprites = project.sprites()
   by_key = sprites.group_by(sprite => sprite_key(sprite))
   var rules = List<Rule>()
   for id in 0..project.blocks.size {
@@ -37,7 +37,7 @@ fn inheriting(project: Project, candidates: Candidates) -> List<Rule> {
 
   own = read_and_assigned(project, candidates).group_by(variable => owner(variable))
   if own.keys().all(sprite => sprite is none) { return [] }
-  sprites = Set.of(project.blocks.map(block => block.sprite)).keys()
+  sprites = project.sprites()
   by_key = sprites.group_by(sprite => sprite_key(sprite))
   var rules = List<Rule>()
   for id, block in project.blocks {

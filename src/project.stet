@@ -96,6 +96,12 @@ pub spec fn Project.has_sprite(self, sprite: Text?) -> Bool {
   sprite is some(name) and @headings.has(name) or any block in @blocks { block.sprite == sprite }
 }
 
+pub fn Project.sprites(self) -> List<Text?> {
+  claim every sprite: Text? { result.has(sprite) == @has_sprite(sprite) }
+
+  Set.of(@blocks.map(block => block.sprite) + @headings.map(name => some(name))).keys()
+}
+
 // `create clone` means a sprite if it names the same key.
 pub fn sprite_key(sprite: Text?) -> Text? { unicode.name_key(try sprite) }
 
