@@ -647,3 +647,27 @@ test "cloning a sprite that has no scripts doesn't hide an unmade clone" {
        a green flag.
     """
 }
+
+const game_loop = "when green flag clicked; forever; broadcast [tick v] and wait; end"
+
+test "a game loop's set isn't in a race, but a green flag's is" {
+  follow = "when I receive [tick v]; set [x v] to (mouse x);; when I receive [tick v]; set x to (x)"
+  expect report_on("{game_loop};; {follow}") == "a: Ka pai! I found nothing to fix."
+
+  early = """
+    when green flag clicked; set [lives v] to (3)
+
+    when I receive [tick v]; if <(lives) = (0)> then; stop [all v]; end
+    """
+  expect report_on("{game_loop};; {early}") == """
+    a: I found 1 thing to fix.
+
+    1. These scripts are racing to get to "lives" first.
+         line 7: set [lives v] to (3)
+         line 10: if <(lives) = (0)> then
+       They start together, so you can't be sure which one wins.
+       It's set on line 7, but line 10 might use its old value.
+       Try this: Set "lives" in just one green flag script. Then have that script
+       broadcast a message to start the others.
+    """
+}
