@@ -133,6 +133,18 @@ test "a script that a loop starts is treated as part of the loop" {
   )
 }
 
+test "a set that only a loop starts is in no race, whatever starts with it" {
+  send = "broadcast [tick v]" + each("", " and wait")
+  body = each(copy send, "wait (1) secs; {send}", "if <mouse down?> then; {send}; end")
+  top = each("forever", "repeat (2)", "repeat until <mouse down?>")
+  looped = each("{top}; {body}; end", "if <mouse down?> then; {top}; {body}; end; end")
+  relay = each("hide", "broadcast [on v]; when I receive [on v]")
+  rival = each("say (a)", "set [a v] to (2)", "change [a v] by (1)", "wait until <(a) = (0)>")
+  receivers = "when I receive [tick v]; {relay}; set [a v] to (1); when I receive [tick v]; {rival}"
+  expect not is_race(looped, receivers)
+  expect is_race("{send}; {looped}", receivers)
+}
+
 table Move | text: Str {
   nothing  | "show"
   set_one  | "set [a v] to (1)"
@@ -245,11 +257,11 @@ const senders: List<Sender> = [
   Sender { text: "wait (1) secs; if ? then; !1; else; !2; end", at_once: [], later: [[1], [2]] },
 ]
 
-// A `set` that only a loop starts isn't setting up, except for the scripts that start with it.
+// A `set` that only a loop starts isn't setting up, even for the scripts that start with it.
 fn Sender.starts_race(self, pair: [Relay], messages: [Int]) -> Bool {
   sending = messages.map(sends => Relay { hears: 0, sends })
   once = sending.filter(relay => relay.sends != @looped)
-  can_go_either_way(pair + sending) and (once.is_empty() or orders(pair + once, [])[0].has(0))
+  can_go_either_way(pair + sending) and orders(pair + once, [])[0].has(0)
 }
 
 test "they race just when one run of a script can start them in either order" {
