@@ -73,7 +73,9 @@
 - Races are looked for among the scripts that the green flag starts, those that their messages start,
   and those that any of these start at once, each up to its first pause. Messages that a green flag
   script sends with no pause between them start together.
-- A script that's started from a loop or an `if` is treated as being inside it.
+- A script that's started from a loop or an `if` is treated as being inside it. So if only a loop starts it
+  at start-up, its `set` is in no race, even with scripts that start with it. A green flag script's `set` can
+  still race with it.
 - A race is one script's `set` against another's use of that variable, or against a different `set`.
   The variable may still hold a value from the last game. Each variable's races are one thing to fix.
 - A loop looks again, so it's in a race only if it changes that variable, or if its test can act on the

@@ -110,7 +110,9 @@ of an `and` separately. A sprite's own variable is taken to hold any value that 
 
 A race is a warning of what might happen, and some are missed. The search for them follows only messages
 that are sent by name, and takes one broadcast from a loop or an `if` at a time. Once a green flag script
-has paused, it takes those only from that script and the ones that it starts directly.
+has paused, it takes those only from that script and the ones that it starts directly. A `set` in a script
+that only a loop starts is taken to be part of a game loop, so its races are missed, even with scripts that
+start together with it.
 
 ## What's proved, and what's tested
 The proofs are about what the checker finds, and not about Scratch itself. Apart from the one about zips,

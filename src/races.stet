@@ -11,7 +11,7 @@ pub data Race { setters: Set<BlockId> = Set(), users: Set<BlockId> = Set() }
 pub fn find_races(project: Project, analysis: Analysis) -> Map<Text, Race> {
   beginning = Startup(project, analysis)
   var races = Map<Text, Race>()
-  beginning.each_launch(project, analysis, launch => {
+  beginning.each_launch(project, launch => {
     setters = launch.starts
       .flat_map(start => lasting_setters(project, beginning.openings[start]))
       .group_by(setter => setter.variable)

@@ -133,13 +133,13 @@ pub fn Launch.can_swap(self, a: BlockId, b: BlockId) -> Bool {
 }
 
 // Start-up is the green flag, and the messages that its scripts send.
-pub fn Startup.each_launch(self, project: Project, analysis: Analysis, visit: fn(Launch)) {
+pub fn Startup.each_launch(self, project: Project, visit: fn(Launch)) {
   flag_scripts =
     @openings.keys().filter(start => start.context == :always and is_flag(project, start.script))
   flag = @launch(project, flag_scripts, none)
   visit(flag)
   for id in @detours(flag.starts) { visit(@launch(project, flag_scripts, id)) }
-  for first in @flag_messages(project, analysis) {
+  for first in @flag_messages(project) {
     visit(@launch(project, first, none))
 
     // Looking past the receivers, for every message, would be too slow in a large game.
@@ -160,12 +160,15 @@ fn Startup.detours(self, starts: [Start]) -> List<BlockId> {
 }
 
 // What each broadcast in a green flag script starts: alone, and after a pause with those before it.
-fn Startup.flag_messages(self, project: Project, analysis: Analysis) -> Set<List<Start>> {
+fn Startup.flag_messages(self, project: Project) -> Set<List<Start>> {
   var messages = Set<List<Start>>()
   for id, _ in @receivers {
-    if not is_flag(project, project.blocks[id].script) or not analysis.can_run(id) { continue }
-    messages.add(@started_by(id, :always))
-    if @contexts.has(id) and not @early.has(id) {
+    if not is_flag(project, project.blocks[id].script) { continue }
+    context = @contexts.get(id) else continue
+
+    // What a loop starts by itself has no `set` that's setting up.
+    if context != :in_loop { messages.add(@started_by(id, :always)) }
+    if not @early.has(id) {
       messages.add(@way_to(project, id).flat_map(step => @started_by(step.block, step.context)))
     }
   }

@@ -35,7 +35,7 @@ test "a script comes after its only sender, but not after one of two" {
     """)
   analysis = analyze(project)
   var launches = List<Launch>()
-  Startup(project, analysis).each_launch(project, analysis, found => launches.push(found))
+  Startup(project, analysis).each_launch(project, found => launches.push(found))
   expect launches.map(found => found.starts.map(start => start.script)) == [[0, 3, 5, 6], [5], [6]]
   flag = launches[0]
   expect flag.can_swap(0, 3) and flag.can_swap(3, 5) and flag.can_swap(0, 6)
