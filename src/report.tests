@@ -671,3 +671,56 @@ test "a game loop's set isn't in a race, but a green flag's is" {
        broadcast a message to start the others.
     """
 }
+
+test "a spare stack isn't blamed for a misspelled message" {
+  text = """
+    broadcast [go v]
+
+    when green flag clicked; broadcast [strat v]
+
+    when I receive [start v]; broadcast [go v]
+
+    when I receive [go v]; move (10) steps
+    """
+  expect report_on(text, skip_spare: true) == """
+    a: I found 1 thing to fix.
+    I skipped 1 stack of spare blocks.
+
+    1. Nobody sends the message "start".
+         line 4: broadcast [strat v]
+         line 6: when I receive [start v]
+       Line 4 has "strat", which looks almost the same.
+       Because of this:
+       - The script on line 6 never starts.
+       - The script on line 9 never starts.
+       Try this: Use the same message in both places.
+    """
+}
+
+test "even a forever is blamed before a spare stack" {
+  text = """
+    set [ready v] to (1)
+
+    when green flag clicked; forever; next costume; end; set [ready v] to (1)
+
+    when this sprite clicked; wait until <(ready) = (1)>; show
+    """
+  expect report_on(text) == """
+    a: I found 2 things to fix.
+
+    1. These blocks have no "when" block on top, so nothing starts them.
+         line 1: set [ready v] to (1)
+       Because of this:
+       - The script on line 1 never starts.
+       Try this: Put "when green flag clicked" on top, or join them to another
+       script with no empty line between.
+
+    2. A "forever" loop never ends, so the blocks under it never get a turn.
+         line 4: forever
+       Because of this:
+       - "set [ready v] to (1)" on line 7 never runs.
+       - The wait on line 10 never ends.
+       - "show" on line 11 never runs.
+       Try this: Move those blocks above the loop, or inside it.
+    """
+}
