@@ -56,6 +56,11 @@ pub fn Plan.new(mistakes: [Mistake], links: [(Link, u8)]) -> Plan {
 
 pub fn Plan.mend(edit self, mistake: Int) { @scripts[mistake].template = mended }
 
+// For each script, a stack with no "when" block does all that others depend on it for.
+pub fn Plan.add_spare_stacks(edit self) {
+  @scripts += @scripts.map(script => Script { ..script, template: "next costume; *" })
+}
+
 // The seed shuffles the scripts. Each sprite's name begins with the index of its mistake.
 pub fn Plan.text(self, seed: Int) -> Text {
   var parts = List<Text>(), rng = random.new(seed)

@@ -291,3 +291,63 @@ test "each mistake is one thing to fix, until it's mended" (
 ) {
   expect_one_thing_each(mistakes, links, seed)
 }
+
+test "wherever a spare stack lies, it isn't blamed for any kind of mistake" {
+  set_time_limit(120s)
+  mistake = each(Mistake.all.filter(kind => kind != :loose_blocks))
+  var plan = Plan([mistake], [(each(Link.all), 0)])
+  plan.add_spare_stacks()
+  for seed in 0..12 {
+    project = project_of(plan.text(seed))
+    for cause, trouble in find_stuck(project, analyze(project)) {
+      if cause is :no_when_block(top) and project.blocks[top].text == "next costume" {
+        expect trouble.symptoms == [:never_starts(top)]
+      }
+    }
+  }
+}
+
+test "a spare stack is blamed only for what no real script has" {
+  set_time_limit(120s)
+  for seed in 0..1500 {
+    game = Game(seed).text()
+    stacks =
+      Game(seed + 1).text().lines().map(line => if line.starts_with("when") { "" } else { line })
+    alone = findings(game)
+    together = findings("{game}; {stacks.join(";")}")
+    blamed = together
+      .filter(((cause, _)) => cause is :no_when_block(_))
+      .flat_map(((_, symptoms)) => symptoms)
+    for (cause, symptoms) in alone {
+      if not symptoms.any(symptom => blamed.has(symptom)) { continue }
+      expect cause is :nobody_sends(_) | :nobody_clones(_) | :never_set(_) | :wrong_values(_)
+    }
+  }
+}
+
+test "a circle is blamed before a spare stack that would break into it" {
+  text = each(
+    "wait until <(a) = (9)>; change [a v] by (1);; change [a v] by (1)",
+    "wait until <(a) = (9)>; change [a v] by (1);; set [a v] to (9)",
+    "when I receive [a v]; broadcast [a v];; broadcast [a v]",
+  )
+  expect causes(text) is [:circle(_), :no_when_block(_)]
+
+  // Here a real script would break in, and the stack has the only broadcast that starts that.
+  relayed = "when I receive [a v]; broadcast [b v]; when I receive [b v]; broadcast [b v]"
+  expect causes("{relayed};; broadcast [a v]") == [:no_when_block(5)]
+}
+
+test "a wait for two things is blamed on a spare stack only if both are" {
+  (first, second) = each(("a", "b"), ("b", "a"))
+  wait = each(
+    "wait until <<({first}) = (1)> and <({second}) = (1)>>",
+    """
+      broadcast [go v] and wait
+      when I receive [go v]; wait until <({first}) = (1)>
+      when I receive [go v]; wait until <({second}) = (1)>
+      """,
+  )
+  spare = each("set [a v] to (1)", "set [a v] to (1); set [b v] to (1)")
+  expect (causes("{wait};; {spare}")[0] is :no_when_block(_)) == spare.contains("[b v]")
+}
