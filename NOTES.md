@@ -1,10 +1,9 @@
 # Notes
 
 ## Open questions
-- **Should `--skip-spare` skip a stack that another script is waiting for?** It may have the only
-  `broadcast` of a message, or the only `set` that would end a wait. Skipping it would leave a stuck script
-  with no cause, against rule 4. So it's still a thing to fix, told as without the option, and isn't counted
-  as skipped.
+- **Is a circle blamed before a stack with no "when" block that would break into it?** Such a stack is blamed
+  only if nothing else can be, so the circle is. But if a game replays by sending its own first message, and
+  its child forgot the green flag, they get the circle as well as the stack, which `--skip-spare` skips.
 
 ## Rules that must always hold
 1. My script, a clone's included, is said never to start only when no block that can run could start it.
@@ -20,6 +19,8 @@
 9. Without `--skip-spare`, nothing is skipped, and no report mentions skipping.
 10. `--skip-spare` never changes a block's line number.
 11. A quoted value has the spaces that the project gave it.
+12. Wherever a spare stack lies, it's never blamed for another script's trouble that some other cause
+    explains.
 
 ## Other rules
 - Any script that's ready may go next, and it runs until it pauses. So a race can be reported that one
@@ -63,7 +64,9 @@
   can send its message again, since that restarts the receivers. It isn't called endless if a receiver
   can `stop all`, or can wait for a script that ends the game in that way.
 - A problem with several causes is listed under just one, so fixing that may bring up the next. A
-  `forever` or a `stop` is blamed only if nothing else can be.
+  `forever` or a `stop` is blamed only after the other causes, and a stack with no "when" block last of all.
+  A stack that's blamed, as for having the only `broadcast` of a message or the only `set` that would end a
+  wait, stays a thing to fix with `--skip-spare`.
 - Tests that fail for want of one variable's values are one thing to fix. A test between two
   variables goes under the one on its left, unless it depends on one that nothing sets.
 - A variable is a copy if it's never changed, and is only ever set to one other variable, counting blocks

@@ -61,8 +61,8 @@ you're checking a whole club's projects and want to see who really needs help, s
 
 The report's second line then says how many stacks were skipped, as in "I skipped 2 stacks of spare blocks."
 The count of things to fix and the exit code go by what's left, and every block keeps its line number. A
-stack is still reported if a stuck script is traced to it, as when it has the only `broadcast` of a message.
-The option works for text too, but not with `--show`.
+stack is still reported if nothing else can be blamed for a stuck script, as when it has the only `broadcast`
+of a message. The option works for text too, but not with `--show`.
 
 A child whose sprite does nothing may simply have forgotten the "when" block. So if their report says that
 stacks were skipped, check that project again without the option.
@@ -160,6 +160,7 @@ Only tested:
   tried against every way to fill them in. Comparing two written numbers, once they've been read, is proved.
 - That a problem is traced to the right cause. Each kind of mistake is planted in made-up projects, and
   has to be one thing to fix until it's mended. So does a wrong value, however four variables copy it.
+  Spare stacks are shuffled among the mistakes, and mustn't take the blame.
 - Hints about spelling, and whether a stuck loop is said never to end or to end only at a `stop`.
 - Races, by examples, by running pairs of short scripts in both orders, and by trying every order that
   a few scripts' messages allow, with `if`s, loops and pauses around the broadcasts.

@@ -14,43 +14,95 @@ pub type Root = lone(Fact) | circle(path: List<Fact>, members: List<Fact>)
 
 // Returns the roots, and for each stuck fact the index of its own. The facts have to be impossible.
 pub fn roots_of(project: Project, analysis: Analysis, stuck: [Fact]) -> (List<Root>, List<Int>) {
-  ways = intended_ways(project, analysis).group_by(rule => rule.gives)
-  facts = graph.reachable(stuck, fact => obstacles(analysis, ways, fact)).keys()
+  ways = ways_to_follow(project, analysis)
+
+  // An `and`, or a wait for several scripts, may have a second obstacle that's more to blame.
+  var passed_over = Set<Fact>()
+  loop {
+    (roots, root_indexes) =
+      follow(project, stuck, fact => obstacles(analysis, ways, passed_over, fact))
+    size_before = passed_over.size
+    for fact, index in root_indexes {
+      if fact is :outcome(_, _, _) | :ended(_)
+          and roots[index] is :lone(root)
+          and is_loose(project, root) {
+        passed_over.add(fact)
+      }
+    }
+
+    if passed_over.size == size_before { return (roots, stuck.map(fact => root_indexes[fact])) }
+  }
+}
+
+// Returns the roots, and the index of one for each fact on the way to them.
+fn follow(
+  project: Project,
+  stuck: [Fact],
+  obstacles_of: fn(Fact) -> List<Fact>,
+) -> (List<Root>, Map<Fact, Int>) {
+  facts = graph.reachable(stuck, obstacles_of).keys()
   var nodes = Map<Fact, Int>()
   for node, fact in facts { nodes[fact] = node }
-  needs =
-    Graph.of_lists(facts.map(fact => obstacles(analysis, ways, fact).map(next => nodes[next])))
+  needs = Graph.of_lists(facts.map(fact => obstacles_of(fact).map(next => nodes[next])))
 
-  // A `forever` or a `stop` is often there on purpose, so it's blamed only if nothing else can be.
-  goals = sinks(needs, facts)
-    .sorted_by(node => facts[node] is :finished(_) and needs.successors(node).is_empty())
+  // A `forever` or a `stop` is often there on purpose, so other causes are blamed first. A stack
+  // with no "when" block may just be spare, so it comes last of all.
+  goals = sinks(needs, facts).sorted_by(
+    node => (
+      is_loose(project, facts[node]),
+      facts[node] is :finished(_) and needs.successors(node).is_empty(),
+    )
+  )
   roots = goals.map(goal => root_at(needs, facts, goal))
 
   // allow(slow-guard): The goals are checked just once.
   first_goals = needs.first_goal(goals)
-  (roots, stuck.map(fact => first_goals[nodes[fact]] else panic("every node leads to a sink")))
+  var root_indexes = take nodes
+  for _, edit index in root_indexes {
+    index = first_goals[index] else panic("every node leads to a sink")
+  }
+
+  (roots, root_indexes)
 }
 
-fn obstacles(analysis: Analysis, ways: Map<Fact, List<Rule>>, fact: Fact) -> List<Fact> {
+fn obstacles(analysis: Analysis, ways: Ways, passed_over: Set<Fact>, fact: Fact) -> List<Fact> {
   if fact is :finished(id) and not analysis.can_run(id) { return [:reached(id)] }
   rules = ways.get(fact) else return []
-  rules.map(
-    rule => rule.needs.first_where(need => not analysis.facts.has(need))
-      else panic("the fact is possible")
-  )
+  rules.map(rule => {
+    missing = rule.needs.filter(need => not analysis.facts.has(need))
+    missing.min_by(need => passed_over.has(need)) else panic("the fact is possible")
+  })
 }
 
-// The rules that would give an impossible fact if only the blocks that they need could run.
-fn intended_ways(project: Project, analysis: Analysis) -> List<Rule> {
+// Whether the fact is that of reaching a block in a stack with no "when" block.
+fn is_loose(project: Project, fact: Fact) -> Bool {
+  fact is :reached(id) and project.blocks[project.blocks[id].script].action is not :start(_)
+}
+
+type Ways = Map<Fact, List<Rule>>
+
+// A way that needs a loose block is followed only from a fact that has no other.
+fn ways_to_follow(project: Project, analysis: Analysis) -> Ways {
   unmet = analysis.rules.filter(
     rule => not analysis.facts.has(rule.gives) and not is_accident(project, rule)
   )
+  var ways = intended_ways(analysis, unmet)
+  likely = unmet.filter(rule => not rule.needs.any(need => is_loose(project, need)))
+  if likely.size == unmet.size { return ways }
+  for fact, rules in intended_ways(analysis, likely) { ways[fact] = rules }
+  ways
+}
+
+// The rules that would give an impossible fact if only the blocks that they need could run.
+fn intended_ways(analysis: Analysis, unmet: [Rule]) -> Ways {
   hoped = solver.solve(unmet.map(rule => Rule {
     gives: rule.gives,
     needs: rule.needs.filter(need => not is_granted(analysis, need)),
   }))
 
-  unmet.filter(rule => rule.needs.all(need => is_granted(analysis, need) or hoped.has(need)))
+  unmet
+    .filter(rule => rule.needs.all(need => is_granted(analysis, need) or hoped.has(need)))
+    .group_by(rule => rule.gives)
 }
 
 // Nobody means `broadcast and wait` to end because its scripts were restarted.
