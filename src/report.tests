@@ -724,3 +724,60 @@ test "even a forever is blamed before a spare stack" {
        Try this: Move those blocks above the loop, or inside it.
     """
 }
+
+test "a forgotten set is one thing to fix, though a loop shuts in the variable's change" {
+  text = """
+    when green flag clicked
+    repeat until <(lives) = (0)>; if <touching [edge v]?> then; change [lives v] by (-1); end; end
+
+    when [space v] key pressed; if <(lives) > (0)> then; change y by (10); end
+    """
+  expect report_on(text) == """
+    a: I found 1 thing to fix.
+
+    1. Nothing sets "lives", so it stays at 0.
+         line 2: repeat until <(lives) = (0)>
+         line 9: if <(lives) > (0)> then
+       Line 2 needs "lives" to be something other than 0.
+       Line 9 needs "lives" to be more than 0.
+       Because of this:
+       - "if <touching [edge v]?> then" on line 3 never runs.
+       - "change y by (10)" on line 10 never runs.
+       Try this: Add a "set" block for "lives", just under a green flag.
+    """
+}
+
+test "a change that's shut in isn't a circle, but one below a wait is" {
+  zero = """
+    when green flag clicked; set [lives v] to (0)
+    repeat until <(lives) = (0)>; move (10) steps; change [lives v] by (-1); end
+    """
+  expect report_on(zero) == """
+    a: I found 1 thing to fix.
+
+    1. The variable "lives" never has the value that's needed.
+         line 3: repeat until <(lives) = (0)>
+       Line 3 needs "lives" to be something other than 0.
+       But there it can only be 0.
+       Because of this:
+       - "move (10) steps" on line 4 never runs.
+       Try this: Check the value in the test, and the blocks that set or change
+       "lives".
+    """
+
+  order = "when green flag clicked; wait until <(score) = (10)>; change [score v] by (1)"
+  expect report_on(order) == """
+    a: I found 1 thing to fix.
+
+    1. These blocks are waiting for each other, so none of them can go first.
+         line 2: wait until <(score) = (10)>
+         line 3: change [score v] by (1)
+       Line 2 needs "score" to change.
+       Line 3 would change "score", but is stuck.
+       Because of this:
+       - The wait on line 2 never ends.
+       - "change [score v] by (1)" on line 3 never runs.
+       Try this: Move or copy one of the stuck blocks to where it can run first,
+       such as just under a green flag.
+    """
+}

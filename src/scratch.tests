@@ -6,6 +6,7 @@ const cat: [u8] = embed "../test/cat.json"
 const hemi: [u8] = embed "../examples/hemi.json"
 const speeds: [u8] = embed "../test/speeds.json"
 const tui: [u8] = embed "../test/tui.json"
+const weka: [u8] = embed "../test/weka.json"
 
 test "a report ends with the scripts that it names" {
   expect check("ana.sb3", ana).text == """
@@ -208,5 +209,32 @@ test "a saved sprite exists even if it has no blocks" {
     sprite Cat
         8  when I start as a clone
         9  move (10) steps
+    """
+}
+
+test "a variable that nothing sets stays at its saved value" {
+  expect check("weka.json", weka).text == """
+    weka.json: I found 1 thing to fix.
+
+    1. Nothing sets "laps", so it stays at 3.
+         line 8 (Weka): repeat until <(laps) = (3)>
+       Line 8 needs "laps" to be something other than 3.
+       Because of this:
+       - "move (10) steps" on line 9 (Weka) never runs.
+       - The script on line 13 (Weka) never starts.
+       Try this: Add a "set" block for "laps", just under a green flag.
+
+    Here are those scripts.
+
+    sprite Weka
+        7  when green flag clicked
+        8  repeat until <(laps) = (3)>
+        9    move (10) steps
+       10    broadcast [lap v]
+       11  end
+
+    sprite Weka
+       13  when I receive [lap v]
+       14  change [laps v] by (1)
     """
 }
