@@ -188,3 +188,59 @@ test "a circle can wait for a clone that has its starting value" {
   expect explained(text).details
     .has(`Line 9 would make a clone before "Kea: a" is set, but is stuck.`)
 }
+
+// Blocks that would get to `inner`, if only "a" were 3.
+fn shut_by_a(inner: Str) -> Text {
+  each(
+    "repeat until <(a) = (0)>; {inner}; end",
+    "forever; if <(0) < (a)> then; {inner}; end; end",
+    "if <(a) = (0)> then; else; {inner}; end",
+    "if <<mouse down?> and <not <(a) < (1)>>> then; {inner}; end",
+    "repeat until <<(a) = (0)> or <mouse down?>>; if <(a) = (3)> then; {inner}; end; end",
+  )
+}
+
+test "however a test shuts in its variable's change, one set mends the one thing to fix" {
+  set_time_limit(120s)
+  change = "wait until <mouse down?>; change [a v] by ({each(-1, 1)})"
+  (inner, started): (Text, Text) = each(
+    (copy change, ""),
+    ("broadcast [b v] and wait", "when I receive [b v]; {change}"),
+    (
+      "broadcast [b v]",
+      "when I receive [b v]; broadcast [c v]; when I receive [c v]; {change}; broadcast [b v]",
+    ),
+    ("create clone of [myself v]", "when I start as a clone; {change}"),
+  )
+  other = each(
+    "hide",
+    "wait until <(a) > (0)>",
+    "if <not <(a) = (0)>> then; change [a v] by (1); end",
+    "set [b v] to (a); wait until <(b) = (3)>",
+  )
+  (setting, headline) = each(
+    ("hide", `Nothing sets "a", so it stays at 0.`),
+    ("variable [a v] starts at (0.0)", `Nothing sets "a", so it stays at 0.0.`),
+    ("set [a v] to (0)", `The variable "a" never has the value that's needed.`),
+  )
+  text = "{shut_by_a(inner)}; {started}; when stage clicked; {other}"
+  expect explained("{setting}; {text}").headline == headline
+
+  mended = project_of("when flag clicked; set [a v] to (3); {text}")
+  expect analyze(mended).facts.count(fact => fact is :reached(_)) == mended.blocks.size
+}
+
+const lives_loop = "repeat until <(a) = (0)>; change [a v] by (-1); end"
+
+test "a test is listed even if the change that's shut in would have met it" {
+  expect explained("{lives_loop}; wait until <(a) < (0)>").details
+    == [`Line 2 needs "a" to be something other than 0.`, `Line 5 needs "a" to be less than 0.`]
+}
+
+test "what waits for the values of a change that's shut in has the same cause" {
+  text = each(
+    "{lives_loop}; broadcast (a); when I receive [-1 v]",
+    "if <(a) > (0)> then; change [a v] by (1); change [b v] by (a); end; wait until <(b) > (9)>",
+  )
+  expect explained(text).headline == `Nothing sets "a", so it stays at 0.`
+}

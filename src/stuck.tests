@@ -238,7 +238,8 @@ fn is_blamed(project: Project, cause: Cause, mistake: Mistake, index: Int) -> Bo
     :forever_loop => cause is :endless_loop(id) and project.blocks[id].text == "forever"
     :early_stop => cause is :stopped(id) and project.blocks[id].text.starts_with("stop")
     :unset_variable => cause == :never_set("y{index}")
-    :wrong_number | :wrong_original => cause == :wrong_values("x{index}")
+    :forgotten_set => cause is not :circle(_)
+    :wrong_number | :wrong_original | :wrong_set => cause == :wrong_values("x{index}")
     :empty_test => cause is :fixed_test(id) and project.blocks[id].text == "if <> then"
     :word_for_number => cause is :fixed_test(id) and project.blocks[id].text.contains("[x{index}]")
     :message_circle | :clone_circle | :value_circle => cause is :circle(_)
@@ -350,4 +351,45 @@ test "a wait for two things is blamed on a spare stack only if both are" {
   )
   spare = each("set [a v] to (1)", "set [a v] to (1); set [b v] to (1)")
   expect (causes("{wait};; {spare}")[0] is :no_when_block(_)) == spare.contains("[b v]")
+}
+
+const lives_loop = "repeat until <(a) = (0)>; change [a v] by (-1); end"
+
+test "a variable has wrong values if it has a set, or a change that isn't shut in" {
+  text = each(
+    "change [a v] by (1); if <(a) < (0)> then; change [a v] by (-1); end",
+    "repeat until <(a) = (0)>; change [a v] by (-1); set [a v] to (3); end",
+  )
+  expect causes(text) == [:wrong_values("a")]
+  expect causes("{lives_loop};; " + each("change [a v] by (-1)", "set [a v] to (0)"))
+    == [:wrong_values("a"), :no_when_block(3)]
+  expect findings(
+    "{lives_loop}; wait until <(a) > (0)>; when I receive [b v]; change [a v] by (-1)"
+  )
+    == [
+      (:wrong_values("a"), [:never_runs(2), :never_ends(3)]),
+      (:nobody_sends("b"), [:never_starts(4)]),
+    ]
+}
+
+test "a change that's shut in doesn't hide why the variable's set is stuck" {
+  tests = "{lives_loop}; wait until <(a) = (1)>"
+  expect causes("{tests}; when I receive [go v]; set [a v] to (3)") == [:nobody_sends("go")]
+  expect causes("{tests}; when stage clicked; forever; end; set [a v] to (3)") == [:endless_loop(5)]
+  expect causes("{tests};; set [a v] to (3)") == [:no_when_block(4)]
+}
+
+test "it's still a circle if something else holds the change up" {
+  text = each(
+    "if <(a) = (1)> then; change [b v] by (1); end; if <(b) = (1)> then; change [a v] by (1); end",
+    "if <<(b) = (1)> and <(a) < (9)>> then; change [a v] by (1); end; wait until <(a) = (1)>; set [b v] to (1)",
+    "if <(a) > (0)> then; wait until <(b) = (1)>; change [a v] by (1); end",
+    "wait until <(a) = (1)>; if <(a) > (0)> then; change [a v] by (1); end",
+  )
+  expect causes(text) is [:circle(_)]
+
+  // The circle goes by the change below the wait, and not by the one that's shut in.
+  expect causes("{lives_loop}; wait until <(a) < (0)>; change [a v] by (-1)") is [:circle(path)]
+    and path.has(:reached(4))
+    and not path.has(:reached(2))
 }
