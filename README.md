@@ -160,7 +160,8 @@ Only tested:
   tried against every way to fill them in. Comparing two written numbers, once they've been read, is proved.
 - That a problem is traced to the right cause. Each kind of mistake is planted in made-up projects, and
   has to be one thing to fix until it's mended. So does a wrong value, however four variables copy it.
-  Spare stacks are shuffled among the mistakes, and mustn't take the blame.
+  Spare stacks are shuffled among the mistakes, and mustn't take the blame. A `change` is shut in by its own
+  variable's test in nearly 500 ways, and each has to be one thing to fix, which a `set` mends.
 - Hints about spelling, and whether a stuck loop is said never to end or to end only at a `stop`.
 - Races, by examples, by running pairs of short scripts in both orders, and by trying every order that
   a few scripts' messages allow, with `if`s, loops and pauses around the broadcasts.

@@ -9,7 +9,7 @@ import ./spelling
 import ./stuck { Cause, Slip, Symptom, Trouble, Unmet }
 import ./variables { own_key, owner, short_name }
 import ./wording {
-  describe_input, describe_values, listed, location, quoted, quoted_variable, to_be,
+  describe_input, describe_value, describe_values, listed, location, quoted, quoted_variable, to_be,
 }
 
 // One thing to fix. `blocks` are the lines to look at.
@@ -47,6 +47,7 @@ pub fn explain(
       advice: `Move the "stop" block so that it comes last.`,
     }
     :never_set(variable) => never_set(project, variable, trouble.unmet)
+    :missing_set(variable) => missing_set(project, variable, trouble.unmet)
     :wrong_values(variable) => wrong_values(project, analysis, variable, trouble.unmet)
     :fixed_test(id) => fixed_test(project, id, trouble.unmet)
     :circle(facts) => circle(project, facts.filter(fact => fact is not :compares(_)), trouble.slip)
@@ -163,16 +164,30 @@ fn needs(project: Project, unmet: [Unmet]) -> List<Text> {
   })
 }
 
+fn needs_from(project: Project, variable: Str, unmet: [Unmet]) -> List<Text> {
+  var details = needs(project, unmet)
+  if unmet.any(need => not project.blocks[need.at].reads.has(variable)) {
+    details.push("That value is worked out from {quoted_variable(variable)}.")
+  }
+
+  details
+}
+
+fn missing_set(project: Project, variable: Str, unmet: [Unmet]) -> Explanation {
+  start = describe_value(project.starting_value(variable))
+  Explanation {
+    headline: "Nothing sets {quoted_variable(variable)}, so it stays at {start}.",
+    blocks: tested_blocks(unmet),
+    details: needs_from(project, variable, unmet),
+    advice: "Add a \"set\" block for {quoted_variable(variable)}, just under a green flag.",
+  }
+}
+
 fn never_set(project: Project, variable: Str, unmet: [Unmet]) -> Explanation {
   Explanation {
     headline: "Nothing sets or changes {quoted_variable(variable)}, so it stays at 0.",
     blocks: tested_blocks(unmet),
-    details: needs(project, unmet)
-      + if unmet.any(need => not project.blocks[need.at].reads.has(variable)) {
-        ["That value is worked out from {quoted_variable(variable)}."]
-      } else {
-        List<Text>()
-      },
+    details: needs_from(project, variable, unmet),
     advice: if similar_variable(project, variable) is some(similar) {
       "Another variable is called {quoted_variable(similar)}. If you meant that one, use the same name everywhere."
     } else {

@@ -8,6 +8,10 @@ pub type Input = given(Value) | variable(Text)
 // If just one side is a variable, it's the left.
 pub data Test { left: Input, comparison: Comparison, right: Input }
 
+pub fn Test.variables(self) -> List<Text> {
+  [@left, @right].filter_map(side => if side is :variable(key) { key } else { none })
+}
+
 pub type Condition =
   | compare(Test)
   | both(Condition, Condition)

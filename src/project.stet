@@ -62,6 +62,11 @@ pub fn Block.previous(self) -> BlockId? {
   }
 }
 
+// Whether the block is in a stack with no "when" block.
+pub fn Project.is_loose(self, id: BlockId) -> Bool {
+  @blocks[@blocks[id].script].action is not :start(_)
+}
+
 // Whether every way from the top of the script to this block sets the variable.
 pub fn Project.is_set_before(self, id: BlockId, variable: Str) -> Bool {
   claim result == @has_set_above(id, variable)

@@ -58,8 +58,7 @@ fn compared_as_numbers(condition: Condition) -> List<Text> {
   match condition {
     :compare(Test { right: :given(:exactly(word)), .. })
       if not Value.between(none, none).covers(:exactly(word)) => []
-    :compare(test) =>
-      [test.left, test.right].filter_map(side => if side is :variable(key) { key } else { none })
+    :compare(test) => test.variables()
     :both(a, b) | :either(a, b) => compared_as_numbers(a) + compared_as_numbers(b)
     :opposite(inner) => compared_as_numbers(inner)
     :sensed | :empty => []

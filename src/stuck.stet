@@ -5,8 +5,9 @@ import ./expressions { Test }
 import ./messages { message_key }
 import ./project { BlockId, Project }
 import ./rules { Fact }
+import ./shut_in { ShutIn, find_shut_in, lacks_set }
 import ./spelling
-import ./tracing { Root }
+import ./tracing { Doubts, Root }
 import ./values { Value }
 
 part listing
@@ -29,6 +30,7 @@ pub type Cause =
   | endless_loop(BlockId)
   | stopped(BlockId)
   | never_set(variable: Text)
+  | missing_set(variable: Text)  // It has only changes, which are all shut in.
   | wrong_values(variable: Text)
   | fixed_test(BlockId)
   | circle(List<Fact>)
@@ -60,17 +62,77 @@ pub fn find_stuck(project: Project, analysis: Analysis) -> Map<Cause, Trouble> {
   }
 
   symptoms = find_symptoms(project, analysis)
+  shut_in = find_shut_in(project, analysis)
   (roots, root_indexes) =
-    tracing.roots_of(project, analysis, symptoms.map(symptom => missing_fact(symptom)))
+    find_roots(project, analysis, shut_in, symptoms.map(symptom => missing_fact(symptom)))
   unheard =
     project.unheard_broadcasts(project.receivers()).filter(((_, id)) => analysis.can_run(id))
   diagnoses = roots.map(root => Diagnosis {
-    cause: cause_of(project, analysis, root),
+    cause: cause_of(project, analysis, shut_in, root),
     unmet: unmet_test(root),
     slip: earliest_slip(unheard, awaited_messages(project, root)),
   })
 
   gather(symptoms, diagnoses, root_indexes)
+}
+
+// Loose blocks are doubted from the start. A change that's shut in is doubted only once the trouble
+// leads back to it or to its variable. If it leads on to a stuck `set`, even a loose one, freeing
+// that will free the change too.
+fn find_roots(
+  project: Project,
+  analysis: Analysis,
+  shut_in: Map<Text, ShutIn>,
+  stuck: [Fact],
+) -> (List<Root>, List<Int>) {
+  var doubts = Doubts {}
+  for id, block in project.blocks {
+    may_free_change = block.action is :set(variable, _) and shut_in.has(variable)
+    if project.is_loose(id) and not may_free_change { doubts.blocks.add(id) }
+  }
+
+  loop {
+    (roots, root_indexes) = tracing.roots_of(project, analysis, doubts, stuck)
+    if shut_in.is_empty() { return (roots, root_indexes) }
+    more = with_more_doubts(project, analysis, shut_in, roots, doubts)
+    if more == doubts { return (roots, root_indexes) }
+    doubts = more
+  }
+}
+
+fn with_more_doubts(
+  project: Project,
+  analysis: Analysis,
+  shut_in: Map<Text, ShutIn>,
+  roots: [Root],
+  take doubts: Doubts,
+) -> Doubts {
+  causes = Set.of(roots.map(root => cause_of(project, analysis, shut_in, root)))
+  var circling = Set<Fact>()
+  for root in roots {
+    if root is :circle(_, members) { circling.extend(members) }
+  }
+
+  for variable, shut in shut_in {
+    is_blamed = causes.has(:missing_set(variable)) or causes.has(:wrong_values(variable))
+    if is_blamed or shut.writers.any(id => circling.has(:reached(id))) {
+      doubts.blocks.extend(shut.writers)
+      for gate in shut.gates { doubts.tests.add((gate, variable)) }
+    }
+
+    // All of its failing tests are then one thing to fix, unless they wait for a real circle.
+    if not is_blamed { continue }
+    for id, block in project.blocks {
+      if block.reads.has(variable) { doubts.tests.add((id, variable)) }
+    }
+
+    doubts.blocks.extend(
+      project.writers(variable)
+        .filter(id => not analysis.can_run(id) and not circling.has(:reached(id)))
+    )
+  }
+
+  doubts
 }
 
 // What's wrong at one root.
@@ -211,7 +273,7 @@ fn missing_fact(symptom: Symptom) -> Fact {
   }
 }
 
-fn cause_of(project: Project, analysis: Analysis, root: Root) -> Cause {
+fn cause_of(project: Project, analysis: Analysis, shut_in: Map<Text, ShutIn>, root: Root) -> Cause {
   match root {
     :circle(path, _) => :circle(path)
     :lone(:reached(id)) => match project.blocks[id].action {
@@ -224,29 +286,37 @@ fn cause_of(project: Project, analysis: Analysis, root: Root) -> Cause {
     } else {
       :stopped(id)
     }
-    :lone(:outcome(_, :compare(Test { left: :variable(name), right, .. }), _)) => {
-      var tested: List<Text> = [name]
-      if right is :variable(other) { tested.push(other) }
-      if forgotten_variable(project, analysis, tested) is some(forgotten) {
-        :never_set(forgotten)
-      } else {
-        :wrong_values(original_of(project, name))
-      }
-    }
+    :lone(:outcome(_, :compare(test), _)) if test.left is :variable(_) =>
+      variable_cause(project, analysis, shut_in, test.variables())
     :lone(:outcome(at, _, _)) => :fixed_test(at)
     :lone(_) => panic("any other fact has a way that leads further")
   }
 }
 
-// A variable that's never given a value, among these and those that their values come from.
-fn forgotten_variable(project: Project, analysis: Analysis, tested: [Text]) -> Text? {
+// A variable that's never given a value is blamed first, among these and those that their values
+// come from.
+fn variable_cause(
+  project: Project,
+  analysis: Analysis,
+  shut_in: Map<Text, ShutIn>,
+  tested: [Text],
+) -> Cause {
   feeding = graph.reachable(
     tested,
     variable => project.writers(variable)
       .filter(id => analysis.can_run(id))
       .flat_map(id => project.blocks[id].reads),
   )
-  feeding.keys().first_where(variable => is_forgotten(project, variable))
+  if feeding.keys().first_where(variable => is_forgotten(project, variable)) is some(forgotten) {
+    return :never_set(forgotten)
+  }
+
+  original = original_of(project, tested[0])
+  for variable in feeding.keys() + [original] {
+    if lacks_set(project, shut_in, variable) { return :missing_set(variable) }
+  }
+
+  :wrong_values(original)
 }
 
 fn is_forgotten(project: Project, variable: Str) -> Bool {

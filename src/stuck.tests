@@ -238,7 +238,7 @@ fn is_blamed(project: Project, cause: Cause, mistake: Mistake, index: Int) -> Bo
     :forever_loop => cause is :endless_loop(id) and project.blocks[id].text == "forever"
     :early_stop => cause is :stopped(id) and project.blocks[id].text.starts_with("stop")
     :unset_variable => cause == :never_set("y{index}")
-    :forgotten_set => cause is not :circle(_)
+    :forgotten_set => cause == :missing_set("x{index}")
     :wrong_number | :wrong_original | :wrong_set => cause == :wrong_values("x{index}")
     :empty_test => cause is :fixed_test(id) and project.blocks[id].text == "if <> then"
     :word_for_number => cause is :fixed_test(id) and project.blocks[id].text.contains("[x{index}]")
@@ -321,7 +321,11 @@ test "a spare stack is blamed only for what no real script has" {
       .flat_map(((_, symptoms)) => symptoms)
     for (cause, symptoms) in alone {
       if not symptoms.any(symptom => blamed.has(symptom)) { continue }
-      expect cause is :nobody_sends(_) | :nobody_clones(_) | :never_set(_) | :wrong_values(_)
+      expect cause is :nobody_sends(_)
+        | :nobody_clones(_)
+        | :never_set(_)
+        | :missing_set(_)
+        | :wrong_values(_)
     }
   }
 }

@@ -4,7 +4,7 @@
 // fact that points nowhere, or a circle of facts with no way out.
 import graph { Graph }
 import ./analysis { Analysis }
-import ./project { Project }
+import ./project { BlockId, Project }
 import ./rules { Fact, Rule }
 import ./solver
 
@@ -12,9 +12,28 @@ import ./solver
 // the next, and the last needs the first.
 pub type Root = lone(Fact) | circle(path: List<Fact>, members: List<Fact>)
 
+// Stuck blocks that probably aren't what's being waited for. A way that needs one is followed only
+// from a fact that has no other, and never from one of `tests`, each of which is a block's test of
+// a variable.
+pub data Doubts { blocks: Set<BlockId> = Set(), tests: Set<(BlockId, Text)> = Set() }
+
+fn Doubts.has_block_of(self, rule: Rule) -> Bool {
+  rule.needs.any(need => need is :reached(id) and @blocks.has(id))
+}
+
+fn Doubts.has_test(self, fact: Fact) -> Bool {
+  fact is :outcome(at, :compare(test), _)
+    and test.variables().any(variable => @tests.has((at, variable)))
+}
+
 // Returns the roots, and for each stuck fact the index of its own. The facts have to be impossible.
-pub fn roots_of(project: Project, analysis: Analysis, stuck: [Fact]) -> (List<Root>, List<Int>) {
-  ways = ways_to_follow(project, analysis)
+pub fn roots_of(
+  project: Project,
+  analysis: Analysis,
+  doubts: Doubts,
+  stuck: [Fact],
+) -> (List<Root>, List<Int>) {
+  ways = intended_ways(project, analysis, doubts)
 
   // An `and`, or a wait for several scripts, may have a second obstacle that's more to blame.
   var passed_over = Set<Fact>()
@@ -24,8 +43,8 @@ pub fn roots_of(project: Project, analysis: Analysis, stuck: [Fact]) -> (List<Ro
     size_before = passed_over.size
     for fact, index in root_indexes {
       if fact is :outcome(_, _, _) | :ended(_)
-          and roots[index] is :lone(root)
-          and is_loose(project, root) {
+          and roots[index] is :lone(:reached(top))
+          and project.is_loose(top) {
         passed_over.add(fact)
       }
     }
@@ -49,7 +68,7 @@ fn follow(
   // with no "when" block may just be spare, so it comes last of all.
   goals = sinks(needs, facts).sorted_by(
     node => (
-      is_loose(project, facts[node]),
+      facts[node] is :reached(top) and project.is_loose(top),
       facts[node] is :finished(_) and needs.successors(node).is_empty(),
     )
   )
@@ -74,35 +93,44 @@ fn obstacles(analysis: Analysis, ways: Ways, passed_over: Set<Fact>, fact: Fact)
   })
 }
 
-// Whether the fact is that of reaching a block in a stack with no "when" block.
-fn is_loose(project: Project, fact: Fact) -> Bool {
-  fact is :reached(id) and project.blocks[project.blocks[id].script].action is not :start(_)
-}
-
 type Ways = Map<Fact, List<Rule>>
 
-// A way that needs a loose block is followed only from a fact that has no other.
-fn ways_to_follow(project: Project, analysis: Analysis) -> Ways {
-  unmet = analysis.rules.filter(
+// The rules that would give each impossible fact if only the blocks that they need could run.
+fn intended_ways(project: Project, analysis: Analysis, doubts: Doubts) -> Ways {
+  var unmet = analysis.rules.filter(
     rule => not analysis.facts.has(rule.gives) and not is_accident(project, rule)
   )
-  var ways = intended_ways(analysis, unmet)
-  likely = unmet.filter(rule => not rule.needs.any(need => is_loose(project, need)))
-  if likely.size == unmet.size { return ways }
-  for fact, rules in intended_ways(analysis, likely) { ways[fact] = rules }
+  hoped = hoped_facts(analysis, unmet, Doubts {})
+  unmet.retain(rule => is_hoped(analysis, hoped, rule))
+  if doubts.blocks.is_empty() { return unmet.group_by(rule => rule.gives) }
+
+  likely = hoped_facts(analysis, unmet, doubts)
+  var ways: Ways = Map(), last_resorts: Ways = Map()
+  for rule in take unmet {
+    fact = copy rule.gives
+    if is_hoped(analysis, likely, rule) and not doubts.has_block_of(rule) {
+      ways.get_or_insert(fact, []).push(rule)
+    } else if not doubts.has_test(fact) {
+      last_resorts.get_or_insert(fact, []).push(rule)
+    }
+  }
+
+  for fact, rules in last_resorts {
+    if not ways.has(fact) { ways[fact] = rules }
+  }
+
   ways
 }
 
-// The rules that would give an impossible fact if only the blocks that they need could run.
-fn intended_ways(analysis: Analysis, unmet: [Rule]) -> Ways {
-  hoped = solver.solve(unmet.map(rule => Rule {
-    gives: rule.gives,
-    needs: rule.needs.filter(need => not is_granted(analysis, need)),
+fn hoped_facts(analysis: Analysis, unmet: [Rule], doubts: Doubts) -> Set<Fact> {
+  solver.solve(unmet.filter_map(rule => {
+    if doubts.has_block_of(rule) { return none }
+    Rule { gives: rule.gives, needs: rule.needs.filter(need => not is_granted(analysis, need)) }
   }))
+}
 
-  unmet
-    .filter(rule => rule.needs.all(need => is_granted(analysis, need) or hoped.has(need)))
-    .group_by(rule => rule.gives)
+fn is_hoped(analysis: Analysis, hoped: Set<Fact>, rule: Rule) -> Bool {
+  rule.needs.all(need => is_granted(analysis, need) or hoped.has(need))
 }
 
 // Nobody means `broadcast and wait` to end because its scripts were restarted.

@@ -39,6 +39,13 @@ expect_report 1 'I found 50,000 things to fix.' 50001
 expect_report 1 'I found 1 thing to fix.' 2 --skip-spare
 grep -qxF 'I skipped 49,999 stacks of spare blocks.' out
 
+# A loop that's never entered shuts in its change, at the end of a long relay.
+relay 50000 > project.txt
+printf 'when I receive [m50000 v]\nchange [a v] by (-1)\nwhen flag clicked\n' >> project.txt
+printf 'repeat until <(a) = (0)>\nbroadcast [m0 v]\nend\n' >> project.txt
+expect_report 1 'I found 1 thing to fix.' 50001
+grep -qF 'Nothing sets "a", so it stays at 0.' out
+
 # Each clone would make one of its own sprite, and one of the next.
 awk 'BEGIN {
   for (i = 0; i < 10000; i++) {
