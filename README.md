@@ -167,6 +167,7 @@ Only tested:
   a few scripts' messages allow, with `if`s, loops and pauses around the broadcasts.
 - What's printed with `--skip-spare`. On 1,500 made-up projects, it's the usual report with the spare stacks
   taken out and counted, so its line numbers are the same.
+- That a quoted value or block keeps its spaces, wherever it falls on a line.
 - Reading the text and the options, the printed report, the exit code, and that the checker ends without
   crashing.
 

@@ -1,4 +1,5 @@
 # Reviews
+The four bugs below have since been mended, and so has the last case of question 1.
 
 ## 2027-01-08, at 1e30af0
 One bug was found. Nothing in `--skip-spare` broke its ticket, but see the first two questions below.
