@@ -4,6 +4,7 @@ import ./saver { saved_game }
 const ana: [u8] = embed "../examples/ana.sb3"
 const cat: [u8] = embed "../test/cat.json"
 const hemi: [u8] = embed "../examples/hemi.json"
+const kaka: [u8] = embed "../test/kaka.json"
 const speeds: [u8] = embed "../test/speeds.json"
 const tui: [u8] = embed "../test/tui.json"
 const weka: [u8] = embed "../test/weka.json"
@@ -236,5 +237,30 @@ test "a variable that nothing sets stays at its saved value" {
     sprite Weka
        13  when I receive [lap v]
        14  change [laps v] by (1)
+    """
+}
+
+test "a saved stack that would break into a circle isn't skipped" {
+  expect check("kaka.json", kaka, skip_spare: true).text == """
+    kaka.json: I found 1 thing to fix.
+    I skipped 1 stack of spare blocks.
+
+    1. These blocks have no "when" block on top, so nothing starts them.
+         line 7 (Kaka): broadcast [start v]
+       Because of this:
+       - The script on line 7 (Kaka) never starts.
+       - The script on line 9 (Kaka) never starts.
+       Try this: Put "when green flag clicked" on top, or join them to another
+       script with no empty line between.
+
+    Here are those scripts.
+
+    sprite Kaka
+        7  broadcast [start v]
+
+    sprite Kaka
+        9  when I receive [start v]
+       10  move (10) steps
+       11  broadcast [start v]
     """
 }
