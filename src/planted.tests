@@ -63,6 +63,12 @@ pub fn Plan.add_spare_stacks(edit self) {
   @scripts += @scripts.map(script => Script { ..script, template: "next costume; *" })
 }
 
+// Adds a stack with no "when" block that would break into the mistake, if that's a circle.
+pub fn Plan.add_circle_starter(edit self, mistake: Int) {
+  template = "hide; broadcast [again@ v]; create clone of [myself v]; change [x@ v] by (1)"
+  @scripts.push(Script { sprite: mistake, template })
+}
+
 // The seed shuffles the scripts. Each sprite's name begins with the index of its mistake.
 pub fn Plan.text(self, seed: Int) -> Text {
   var parts = List<Text>(), rng = random.new(seed)
