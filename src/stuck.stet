@@ -1,6 +1,7 @@
 // Finds what's stuck, and gathers it by root cause.
 import graph
 import ./analysis { Analysis }
+import ./break_ins { find_break_ins }
 import ./expressions { Test }
 import ./messages { message_key }
 import ./project { BlockId, Project }
@@ -63,10 +64,10 @@ pub fn find_stuck(project: Project, analysis: Analysis) -> Map<Cause, Trouble> {
 
   symptoms = find_symptoms(project, analysis)
   shut_in = find_shut_in(project, analysis)
-  (roots, root_indexes) =
-    find_roots(project, analysis, shut_in, symptoms.map(symptom => missing_fact(symptom)))
   unheard =
     project.unheard_broadcasts(project.receivers()).filter(((_, id)) => analysis.can_run(id))
+  (roots, root_indexes) =
+    find_roots(project, analysis, shut_in, unheard, symptoms.map(symptom => missing_fact(symptom)))
   diagnoses = roots.map(root => Diagnosis {
     cause: cause_of(project, analysis, shut_in, root),
     unmet: unmet_test(root),
@@ -76,13 +77,13 @@ pub fn find_stuck(project: Project, analysis: Analysis) -> Map<Cause, Trouble> {
   gather(symptoms, diagnoses, root_indexes)
 }
 
-// Loose blocks are doubted from the start. A change that's shut in is doubted only once the trouble
-// leads back to it or to its variable. If it leads on to a stuck `set`, even a loose one, freeing
-// that will free the change too.
+// Loose blocks are doubted from the start. A circle that gets no hint then gives way to a stack
+// that would break into it. It's all traced again, since any other cause comes before that stack.
 fn find_roots(
   project: Project,
   analysis: Analysis,
   shut_in: Map<Text, ShutIn>,
+  unheard: [(Text, BlockId)],
   stuck: [Fact],
 ) -> (List<Root>, List<Int>) {
   var doubts = Doubts {}
@@ -91,6 +92,45 @@ fn find_roots(
     if project.is_loose(id) and not may_free_change { doubts.blocks.add(id) }
   }
 
+  var circle_stacks = Map<Fact, BlockId>()  // For all that those circles hold up.
+  loop {
+    (roots, root_indexes) = trace_past_shut_in(project, analysis, shut_in, edit doubts, stuck)
+    var break_ins = find_break_ins(project, analysis, roots)
+    break_ins.retain(
+      (index, _) => earliest_slip(unheard, awaited_messages(project, roots[index])) is none
+    )
+    if break_ins.is_empty() {
+      // No other stack comes before a circle's own.
+      blamed = stuck.map(fact => match circle_stacks.get(fact) {
+        some(stack) if roots[root_indexes[fact]].stack(project) is not none =>
+          root_indexes[:reached(stack)]
+        else => root_indexes[fact]
+      })
+
+      return (roots, blamed)
+    }
+
+    for _, break_in in break_ins {
+      for fact in break_in.freed { doubts.freed_by[fact] = break_in.stack }
+    }
+
+    for fact in stuck {
+      if break_ins.get(root_indexes[fact]) is some(break_in) {
+        circle_stacks[fact] = break_in.stack
+      }
+    }
+  }
+}
+
+// A change that's shut in is doubted only once the trouble leads back to it or to its variable. If
+// it leads on to a stuck `set`, even a loose one, freeing that will free the change too.
+fn trace_past_shut_in(
+  project: Project,
+  analysis: Analysis,
+  shut_in: Map<Text, ShutIn>,
+  edit doubts: Doubts,
+  stuck: [Fact],
+) -> (List<Root>, Map<Fact, Int>) {
   loop {
     (roots, root_indexes) = tracing.roots_of(project, analysis, doubts, stuck)
     if shut_in.is_empty() { return (roots, root_indexes) }

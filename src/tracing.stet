@@ -12,10 +12,19 @@ import ./solver
 // the next, and the last needs the first.
 pub type Root = lone(Fact) | circle(path: List<Fact>, members: List<Fact>)
 
+// The top block, if the root is a stack with no "when" block.
+pub fn Root.stack(self, project: Project) -> BlockId? {
+  if self is :lone(:reached(top)) and project.is_loose(top) { top } else { none }
+}
+
 // Stuck blocks that probably aren't what's being waited for. A way that needs one is followed only
 // from a fact that has no other, and never from one of `tests`, each of which is a block's test of
 // a variable.
-pub data Doubts { blocks: Set<BlockId> = Set(), tests: Set<(BlockId, Text)> = Set() }
+pub data Doubts {
+  blocks: Set<BlockId> = Set(),
+  tests: Set<(BlockId, Text)> = Set(),
+  freed_by: Map<Fact, BlockId> = Map(),  // These point to a stack, and not round their circle.
+}
 
 fn Doubts.has_block_of(self, rule: Rule) -> Bool {
   rule.needs.any(need => need is :reached(id) and @blocks.has(id))
@@ -32,24 +41,25 @@ pub fn roots_of(
   analysis: Analysis,
   doubts: Doubts,
   stuck: [Fact],
-) -> (List<Root>, List<Int>) {
+) -> (List<Root>, Map<Fact, Int>) {
   ways = intended_ways(project, analysis, doubts)
 
   // An `and`, or a wait for several scripts, may have a second obstacle that's more to blame.
   var passed_over = Set<Fact>()
   loop {
-    (roots, root_indexes) =
-      follow(project, stuck, fact => obstacles(analysis, ways, passed_over, fact))
+    (roots, root_indexes) = follow(project, stuck, fact => {
+      if doubts.freed_by.get(fact) is some(stack) { return [:reached(stack)] }
+      obstacles(analysis, ways, passed_over, fact)
+    })
+
     size_before = passed_over.size
     for fact, index in root_indexes {
-      if fact is :outcome(_, _, _) | :ended(_)
-          and roots[index] is :lone(:reached(top))
-          and project.is_loose(top) {
+      if fact is :outcome(_, _, _) | :ended(_) and roots[index].stack(project) is not none {
         passed_over.add(fact)
       }
     }
 
-    if passed_over.size == size_before { return (roots, stuck.map(fact => root_indexes[fact])) }
+    if passed_over.size == size_before { return (roots, root_indexes) }
   }
 }
 

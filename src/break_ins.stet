@@ -1,0 +1,88 @@
+// Finds the stack with no "when" block that would break into a circle, if it had a green flag.
+import ./analysis { Analysis }
+import ./project { BlockId, Project }
+import ./rules { Fact, Rule }
+import ./tracing { Root }
+
+// `freed` are the circle's members that the green flag would make possible.
+pub data BreakIn { stack: BlockId, freed: List<Fact> }
+
+// For each circle, by its index in `roots`, the first stack that would get a block on its path to
+// run or to end. A value alone isn't enough, since a wait may need another as well.
+pub fn find_break_ins(project: Project, analysis: Analysis, roots: [Root]) -> Map<Int, BreakIn> {
+  var circle_at = Map<Fact, Int>()
+  for index, root in roots {
+    :circle(path, _) = root else continue
+    for fact in path {
+      if fact is :reached(_) | :finished(_) { circle_at[fact] = index }
+    }
+  }
+
+  stacks = roots.filter_map(root => root.stack(project)).sorted()
+  if circle_at.is_empty() or stacks.is_empty() { return Map() }
+
+  pending = Pending(project, analysis)
+  var found = Map<Int, BreakIn>(), together = Set<Fact>(), within_reach = Set<Int>()
+  for stack in stacks {
+    // To save time, a stack is tried alone only if all those so far would break into another
+    // circle.
+    added = pending.start(stack, edit together)
+    within_reach.extend(added.filter_map(fact => circle_at.get(fact)))
+    if within_reach.size == found.size { continue }
+
+    var alone = Set<Fact>()
+    for index in pending.start(stack, edit alone).filter_map(fact => circle_at.get(fact)) {
+      if not found.has(index) and roots[index] is :circle(_, members) {
+        found[index] = BreakIn { stack, freed: members.filter(fact => alone.has(fact)) }
+      }
+    }
+  }
+
+  found
+}
+
+// The rules for what's impossible, each with just the needs that it lacks.
+type Pending { rules: List<Rule> = [], by_need: Map<Fact, List<Int>> = Map() }
+
+fn Pending.new(project: Project, analysis: Analysis) -> Pending {
+  var pending = Pending {}
+  for rule in analysis.rules {
+    if analysis.facts.has(rule.gives) or needs_stack_in_clone(project, rule) { continue }
+    needs =
+      rule.needs.filter(need => not analysis.facts.has(need)).map(need => flagged(project, need))
+    for need in needs {
+      pending.by_need.get_or_insert(need, []).push(pending.rules.size)
+    }
+
+    pending.rules.push(Rule { gives: rule.gives, needs })
+  }
+
+  pending
+}
+
+// A green flag's script finds each starting value, as soon as it starts.
+fn flagged(project: Project, need: Fact) -> Fact {
+  if need is :starts_unset(top, _) and project.is_loose(top) { :reached(top) } else { need }
+}
+
+// A clone's copy of a script can end its `broadcast and wait`, but a green flag starts no clone.
+fn needs_stack_in_clone(project: Project, rule: Rule) -> Bool {
+  rule.gives is :finished(id)
+    and project.is_loose(id)
+    and rule.needs.any(need => need is :cloned(_))
+}
+
+// Adds all that follows from a green flag on the stack, and returns the facts that are new.
+fn Pending.start(self, stack: BlockId, edit facts: Set<Fact>) -> List<Fact> {
+  var added = List<Fact>(), to_add: List<Fact> = [:reached(stack)]
+  while to_add.pop() is some(fact) {
+    if not facts.add(fact) { continue }
+    added.push(fact)
+    waiting = @by_need.get(fact) else continue
+    for at in waiting {
+      if @rules[at].needs.all(need => facts.has(need)) { to_add.push(@rules[at].gives) }
+    }
+  }
+
+  added
+}
