@@ -437,10 +437,38 @@ test "a stack that would break into a circle is blamed, and the circle isn't" {
   // Here a real script would break in, and the stack has the only broadcast that starts that.
   relayed = "when I receive [a v]; broadcast [b v]; when I receive [b v]; broadcast [b v]"
   expect causes("{relayed};; broadcast [a v]") == [:no_when_block(5)]
+}
 
-  // That stack is needed anyway, so an earlier one that would break in is still spare.
-  expect findings("{relayed};; broadcast [b v];; broadcast [a v]")
-    .has((:no_when_block(5), [:never_starts(5)]))
+test "the first stack to break in is blamed, though another's script leads into the circle too" {
+  circle = "when I receive [b v]; broadcast [b v]; when I receive [b v]"
+  relay = "when I receive [a v]; broadcast [b v]"
+  expect causes("{circle};; broadcast [a v];; broadcast [b v]; {relay}") == [:no_when_block(4)]
+  expect findings("{circle};; broadcast [b v];; broadcast [a v]; {relay}") == [
+    (:no_when_block(4), [:never_starts(1), :never_starts(3), :never_starts(4)]),
+    (:no_when_block(5), [:never_starts(5), :never_starts(6)]),
+  ]
+
+  dead_end = "when I receive [a v]; forever; end; broadcast [b v]"
+  expect findings("{circle};; broadcast [a v];; broadcast [b v]; {dead_end}")[0]
+    == (:no_when_block(5), [:never_starts(1), :never_starts(3), :never_starts(5)])
+}
+
+test "a stack that breaks into a circle takes nothing else from an earlier one" {
+  scripts = "when I receive [a v]; broadcast [a v]; when I receive [b v]"
+  expect findings("{scripts};; broadcast [b v];; broadcast [b v]; broadcast [a v]") == [
+    (:no_when_block(5), [:never_starts(1), :never_starts(5)]),
+    (:no_when_block(4), [:never_starts(3), :never_starts(4)]),
+  ]
+}
+
+test "a circle that only shows once another is broken goes under the stack too" {
+  expect causes("""
+    wait until <<(a) = (1)> and <(b) = (1)>>; set [b v] to (1)
+    when I receive [go v]; set [a v] to (1); broadcast [go v]
+
+    set [b v] to (1); broadcast [go v]
+    """)
+    == [:no_when_block(6)]
 }
 
 test "a circle stays if a green flag on one stack would get none of its blocks going" {
@@ -511,6 +539,7 @@ test "a change that's shut in doesn't hide why the variable's set is stuck" {
   expect causes("{tests}; when I receive [go v]; set [a v] to (3)") == [:nobody_sends("go")]
   expect causes("{tests}; when stage clicked; forever; end; set [a v] to (3)") == [:endless_loop(5)]
   expect causes("{tests};; set [a v] to (3)") == [:no_when_block(4)]
+  expect causes("{lives_loop};; change [a v] by (-1);; set [a v] to (3)")[0] == :no_when_block(4)
 }
 
 test "it's still a circle if something else holds the change up" {
