@@ -2,43 +2,47 @@
 import ./analysis { Analysis }
 import ./project { BlockId, Project }
 import ./rules { Fact, Rule }
-import ./tracing { Root }
+import ./tracing { Circle }
 
 // `freed` are the circle's members that the green flag would make possible.
-pub data BreakIn { stack: BlockId, freed: List<Fact> }
+pub data BreakIn { stack: BlockId, circle: Circle, freed: List<Fact> }
 
-// For each circle, by its index in `roots`, the first stack that would get a block on its path to
-// run or to end. A value alone isn't enough, since a wait may need another as well.
-pub fn find_break_ins(project: Project, analysis: Analysis, roots: [Root]) -> Map<Int, BreakIn> {
+// A circle's stack is the first that would get a block on its path to run or to end. A value alone
+// isn't enough, since a wait may need another as well. The result is in the order of the stacks.
+pub fn find_break_ins(project: Project, analysis: Analysis, circles: [Circle]) -> List<BreakIn> {
+  if circles.is_empty() { return [] }
+  stacks = project.last_blocks().keys().filter(top => project.is_loose(top))
+  if stacks.is_empty() { return [] }
+
   var circle_at = Map<Fact, Int>()
-  for index, root in roots {
-    :circle(path, _) = root else continue
-    for fact in path {
+  for index, circle in circles {
+    for fact in circle.path {
       if fact is :reached(_) | :finished(_) { circle_at[fact] = index }
     }
   }
 
-  stacks = roots.filter_map(root => root.stack(project)).sorted()
-  if circle_at.is_empty() or stacks.is_empty() { return Map() }
-
   pending = Pending(project, analysis)
   var found = Map<Int, BreakIn>(), together = Set<Fact>(), within_reach = Set<Int>()
   for stack in stacks {
-    // To save time, a stack is tried alone only if all those so far would break into another
-    // circle.
+    // To save time, a stack is tried alone only if all those so far would together break into a
+    // circle that has no stack yet.
     added = pending.start(stack, edit together)
     within_reach.extend(added.filter_map(fact => circle_at.get(fact)))
     if within_reach.size == found.size { continue }
 
     var alone = Set<Fact>()
     for index in pending.start(stack, edit alone).filter_map(fact => circle_at.get(fact)) {
-      if not found.has(index) and roots[index] is :circle(_, members) {
-        found[index] = BreakIn { stack, freed: members.filter(fact => alone.has(fact)) }
+      if found.has(index) { continue }
+      circle = circles[index]
+      found[index] = BreakIn {
+        stack,
+        circle,
+        freed: circle.members.filter(fact => alone.has(fact)),
       }
     }
   }
 
-  found
+  found.values()
 }
 
 // The rules for what's impossible, each with just the needs that it lacks.

@@ -8,7 +8,7 @@ import ./project { BlockId, Project }
 import ./rules { Fact }
 import ./shut_in { ShutIn, find_shut_in, lacks_set }
 import ./spelling
-import ./tracing { Doubts, Root }
+import ./tracing { Circle, Doubts, Root, Trace, trace_back }
 import ./values { Value }
 
 part listing
@@ -71,7 +71,7 @@ pub fn find_stuck(project: Project, analysis: Analysis) -> Map<Cause, Trouble> {
   diagnoses = roots.map(root => Diagnosis {
     cause: cause_of(project, analysis, shut_in, root),
     unmet: unmet_test(root),
-    slip: earliest_slip(unheard, awaited_messages(project, root)),
+    slip: if root is :circle(circle) { earliest_slip(project, unheard, circle) } else { none },
   })
 
   gather(symptoms, diagnoses, root_indexes)
@@ -92,34 +92,43 @@ fn find_roots(
     if project.is_loose(id) and not may_free_change { doubts.blocks.add(id) }
   }
 
-  var circle_stacks = Map<Fact, BlockId>()  // For all that those circles hold up.
+  var traced = trace_past_shut_in(project, analysis, shut_in, edit doubts, stuck)
+  shut_writers = Set.of(shut_in.values().flat_map(shut => shut.writers.map(id => Fact.reached(id))))
+  var circles = traced.root_circles() + traced.circles_behind_stacks(project)
+    .filter(circle => not circle.members.any(fact => shut_writers.has(fact)))
+
+  // The stack that each stuck fact goes under, unless it has some other kind of cause.
+  var stacks = stuck.map(fact => traced.stack_for(project, fact))
   loop {
-    (roots, root_indexes) = trace_past_shut_in(project, analysis, shut_in, edit doubts, stuck)
-    var break_ins = find_break_ins(project, analysis, roots)
-    break_ins.retain(
-      (index, _) => earliest_slip(unheard, awaited_messages(project, roots[index])) is none
-    )
-    if break_ins.is_empty() {
-      // No other stack comes before a circle's own.
-      blamed = stuck.map(fact => match circle_stacks.get(fact) {
-        some(stack) if roots[root_indexes[fact]].stack(project) is not none =>
-          root_indexes[:reached(stack)]
-        else => root_indexes[fact]
-      })
-
-      return (roots, blamed)
+    break_ins = find_break_ins(project, analysis, circles)
+      .filter(found => earliest_slip(project, unheard, found.circle) is none)
+    if break_ins.is_empty() { break }
+    for found in break_ins {
+      for fact in found.freed { doubts.freed_by[fact] = found.stack }
     }
 
-    for _, break_in in break_ins {
-      for fact in break_in.freed { doubts.freed_by[fact] = break_in.stack }
-    }
-
-    for fact in stuck {
-      if break_ins.get(root_indexes[fact]) is some(break_in) {
-        circle_stacks[fact] = break_in.stack
+    for at, held_by in traced.first_goals(stuck, break_ins.map(found => found.circle.path[0])) {
+      if held_by is some(index) {
+        stacks[at] = doubts.freed_by.get(stuck[at]) else break_ins[index].stack
       }
     }
+
+    traced = trace_past_shut_in(project, analysis, shut_in, edit doubts, stuck)
+    circles = traced.root_circles()
   }
+
+  var root_indexes = List<Int>()
+  for at, fact in stuck {
+    blamed = if stacks[at] is some(top) and traced.stack_for(project, fact) is not none {
+      Fact.reached(top)
+    } else {
+      fact
+    }
+
+    root_indexes.push(traced.root_indexes[blamed])
+  }
+
+  (traced.roots, root_indexes)
 }
 
 // A change that's shut in is doubted only once the trouble leads back to it or to its variable. If
@@ -130,12 +139,12 @@ fn trace_past_shut_in(
   shut_in: Map<Text, ShutIn>,
   edit doubts: Doubts,
   stuck: [Fact],
-) -> (List<Root>, Map<Fact, Int>) {
+) -> Trace {
   loop {
-    (roots, root_indexes) = tracing.roots_of(project, analysis, doubts, stuck)
-    if shut_in.is_empty() { return (roots, root_indexes) }
-    more = with_more_doubts(project, analysis, shut_in, roots, doubts)
-    if more == doubts { return (roots, root_indexes) }
+    traced = trace_back(project, analysis, doubts, stuck)
+    if shut_in.is_empty() { return traced }
+    more = with_more_doubts(project, analysis, shut_in, traced.roots, doubts)
+    if more == doubts { return traced }
     doubts = more
   }
 }
@@ -150,7 +159,7 @@ fn with_more_doubts(
   causes = Set.of(roots.map(root => cause_of(project, analysis, shut_in, root)))
   var circling = Set<Fact>()
   for root in roots {
-    if root is :circle(_, members) { circling.extend(members) }
+    if root is :circle(circle) { circling.extend(circle.members) }
   }
 
   for variable, shut in shut_in {
@@ -183,10 +192,9 @@ fn unmet_test(root: Root) -> Unmet? {
   Unmet { at, test, is_true }
 }
 
-fn awaited_messages(project: Project, root: Root) -> List<Text> {
-  :circle(_, members) = root else return []
+fn awaited_messages(project: Project, circle: Circle) -> List<Text> {
   var names = Set<Text>()
-  for fact in members {
+  for fact in circle.members {
     if fact is :reached(id) and project.blocks[id].action is :start(:message(name)) {
       names.add(name)
     }
@@ -195,7 +203,8 @@ fn awaited_messages(project: Project, root: Root) -> List<Text> {
   names.keys()
 }
 
-fn earliest_slip(unheard: [(Text, BlockId)], awaited: [Text]) -> Slip? {
+fn earliest_slip(project: Project, unheard: [(Text, BlockId)], circle: Circle) -> Slip? {
+  awaited = awaited_messages(project, circle)
   for (sent, at) in unheard {
     if spelling.meant_by(sent, awaited) is some(meant) { return Slip { at, sent, meant } }
   }
@@ -315,7 +324,7 @@ fn missing_fact(symptom: Symptom) -> Fact {
 
 fn cause_of(project: Project, analysis: Analysis, shut_in: Map<Text, ShutIn>, root: Root) -> Cause {
   match root {
-    :circle(path, _) => :circle(path)
+    :circle(circle) => :circle(circle.path)
     :lone(:reached(id)) => match project.blocks[id].action {
       :start(:message(name)) => :nobody_sends(message_key(name))
       :start(:clone) => :nobody_clones(project.blocks[id].sprite)

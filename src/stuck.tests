@@ -442,7 +442,10 @@ test "a stack that would break into a circle is blamed, and the circle isn't" {
 test "the first stack to break in is blamed, though another's script leads into the circle too" {
   circle = "when I receive [b v]; broadcast [b v]; when I receive [b v]"
   relay = "when I receive [a v]; broadcast [b v]"
-  expect causes("{circle};; broadcast [a v];; broadcast [b v]; {relay}") == [:no_when_block(4)]
+  expect findings("{circle};; broadcast [a v];; broadcast [b v]; {relay}") == [
+    (:no_when_block(4), [:never_starts(1), :never_starts(3), :never_starts(4), :never_starts(6)]),
+    (:no_when_block(5), [:never_starts(5)]),
+  ]
   expect findings("{circle};; broadcast [b v];; broadcast [a v]; {relay}") == [
     (:no_when_block(4), [:never_starts(1), :never_starts(3), :never_starts(4)]),
     (:no_when_block(5), [:never_starts(5), :never_starts(6)]),

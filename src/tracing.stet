@@ -10,7 +10,9 @@ import ./solver
 
 // A circle may have several ways round its members. `path` is one of them, on which each fact needs
 // the next, and the last needs the first.
-pub type Root = lone(Fact) | circle(path: List<Fact>, members: List<Fact>)
+pub data Circle { path: List<Fact>, members: List<Fact> }
+
+pub type Root = lone(Fact) | circle(Circle)
 
 // The top block, if the root is a stack with no "when" block.
 pub fn Root.stack(self, project: Project) -> BlockId? {
@@ -35,40 +37,67 @@ fn Doubts.has_test(self, fact: Fact) -> Bool {
     and test.variables().any(variable => @tests.has((at, variable)))
 }
 
-// Returns the roots, and for each stuck fact the index of its own. The facts have to be impossible.
-pub fn roots_of(
-  project: Project,
-  analysis: Analysis,
-  doubts: Doubts,
-  stuck: [Fact],
-) -> (List<Root>, Map<Fact, Int>) {
+pub type Trace {
+  pub readonly roots: List<Root>,
+  pub readonly root_indexes: Map<Fact, Int>,  // For each fact on the way to the roots.
+  needs: Graph,                               // A fact's node is its position in `root_indexes`.
+}
+
+// The stack with no "when" block that the fact was traced to, if any.
+pub fn Trace.stack_for(self, project: Project, fact: Fact) -> BlockId? {
+  @roots[@root_indexes[fact]].stack(project)
+}
+
+pub fn Trace.root_circles(self) -> List<Circle> {
+  @roots.filter_map(root => if root is :circle(circle) { copy circle } else { none })
+}
+
+// The circles that have ways out, but only to stacks with no "when" block.
+pub fn Trace.circles_behind_stacks(self, project: Project) -> List<Circle> {
+  if @roots.all(root => root.stack(project) is none) { return [] }
+  facts = @root_indexes.keys()
+  @needs.strongly_connected_components()
+    .to_lists()
+    .filter(members => members.size > 1 and @stack_for(project, facts[members[0]]) is not none)
+    .filter_map(members => Circle {
+      path: try way_round(@needs, facts, try earliest(facts, members)),
+      members: members.map(node => facts[node]),
+    })
+}
+
+// For each stuck fact, the index of the first of the goals that it leads to, if any.
+pub fn Trace.first_goals(self, stuck: [Fact], goals: [Fact]) -> List<Int?> {
+  // allow(slow-guard): The goals are checked just once.
+  by_node = @needs.first_goal(goals.map(goal => @node(goal)))
+  stuck.map(fact => by_node[@node(fact)])
+}
+
+fn Trace.node(self, fact: Fact) -> Int { @root_indexes.position(fact) else panic("it was traced") }
+
+// The facts have to be impossible.
+pub fn trace_back(project: Project, analysis: Analysis, doubts: Doubts, stuck: [Fact]) -> Trace {
   ways = intended_ways(project, analysis, doubts)
 
   // An `and`, or a wait for several scripts, may have a second obstacle that's more to blame.
   var passed_over = Set<Fact>()
   loop {
-    (roots, root_indexes) = follow(project, stuck, fact => {
+    traced = follow(project, stuck, fact => {
       if doubts.freed_by.get(fact) is some(stack) { return [:reached(stack)] }
       obstacles(analysis, ways, passed_over, fact)
     })
 
     size_before = passed_over.size
-    for fact, index in root_indexes {
-      if fact is :outcome(_, _, _) | :ended(_) and roots[index].stack(project) is not none {
+    for fact, _ in traced.root_indexes {
+      if fact is :outcome(_, _, _) | :ended(_) and traced.stack_for(project, fact) is not none {
         passed_over.add(fact)
       }
     }
 
-    if passed_over.size == size_before { return (roots, root_indexes) }
+    if passed_over.size == size_before { return traced }
   }
 }
 
-// Returns the roots, and the index of one for each fact on the way to them.
-fn follow(
-  project: Project,
-  stuck: [Fact],
-  obstacles_of: fn(Fact) -> List<Fact>,
-) -> (List<Root>, Map<Fact, Int>) {
+fn follow(project: Project, stuck: [Fact], obstacles_of: fn(Fact) -> List<Fact>) -> Trace {
   facts = graph.reachable(stuck, obstacles_of).keys()
   var nodes = Map<Fact, Int>()
   for node, fact in facts { nodes[fact] = node }
@@ -91,7 +120,7 @@ fn follow(
     index = first_goals[index] else panic("every node leads to a sink")
   }
 
-  (roots, root_indexes)
+  Trace { roots, root_indexes, needs }
 }
 
 fn obstacles(analysis: Analysis, ways: Ways, passed_over: Set<Fact>, fact: Fact) -> List<Fact> {
@@ -169,15 +198,24 @@ fn sinks(needs: Graph, facts: [Fact]) -> List<Int> {
         node => needs.successors(node).all(next => labels[next] == labels[node])
       )
     )
-    .filter_map(members => members.min_by(node => if facts[node] is :reached(id) | :finished(id) {
-      Int(id)
-    } else {
-      Int.max_value()
-    }))
+    .filter_map(members => earliest(facts, members))
+}
+
+fn earliest(facts: [Fact], nodes: [Int]) -> Int? {
+  nodes.min_by(node => if facts[node] is :reached(id) | :finished(id) {
+    Int(id)
+  } else {
+    Int.max_value()
+  })
+}
+
+fn way_round(needs: Graph, facts: [Fact], start: Int) -> List<Fact>? {
+  path = try needs.shortest_path(start, node => node == start)
+  path[..path.size - 1].map(node => facts[node])
 }
 
 fn root_at(needs: Graph, facts: [Fact], goal: Int) -> Root {
-  path = needs.shortest_path(goal, node => node == goal) else return :lone(facts[goal])
+  path = way_round(needs, facts, goal) else return :lone(facts[goal])
   members = graph.reachable([goal], node => needs.successors(node).map(next => Int(next)))
-  :circle(path[..path.size - 1].map(node => facts[node]), members.map(node => facts[node]))
+  :circle(Circle { path, members: members.map(node => facts[node]) })
 }
