@@ -1,4 +1,5 @@
 // Finds the stack with no "when" block that would break into a circle, if it had a green flag.
+import graph
 import ./analysis { Analysis }
 import ./project { BlockId, Project }
 import ./rules { Fact, Rule }
@@ -21,7 +22,7 @@ pub fn find_break_ins(project: Project, analysis: Analysis, circles: [Circle]) -
     }
   }
 
-  pending = Pending(project, analysis)
+  pending = Pending(project, analysis, circle_at.keys())
   var found = Map<Int, BreakIn>(), together = Set<Fact>(), within_reach = Set<Int>()
   for stack in stacks {
     // To save time, a stack is tried alone only if all those so far would together break into a
@@ -48,17 +49,26 @@ pub fn find_break_ins(project: Project, analysis: Analysis, circles: [Circle]) -
 // The rules for what's impossible, each with just the needs that it lacks.
 type Pending { rules: List<Rule> = [], by_need: Map<Fact, List<Int>> = Map() }
 
-fn Pending.new(project: Project, analysis: Analysis) -> Pending {
-  var pending = Pending {}
+// Keeps only the rules that could help to give one of the goals.
+fn Pending.new(project: Project, analysis: Analysis, goals: [Fact]) -> Pending {
+  var ways = Map<Fact, List<List<Fact>>>()
   for rule in analysis.rules {
     if analysis.facts.has(rule.gives) or needs_stack_in_clone(project, rule) { continue }
-    needs =
-      rule.needs.filter(need => not analysis.facts.has(need)).map(need => flagged(project, need))
-    for need in needs {
-      pending.by_need.get_or_insert(need, []).push(pending.rules.size)
-    }
+    missing = rule.needs.filter(need => not analysis.facts.has(need))
+    ways.get_or_insert(rule.gives, []).push(missing.map(need => flagged(project, need)))
+  }
 
-    pending.rules.push(Rule { gives: rule.gives, needs })
+  helpful = graph.reachable(goals, fact => ways.get(fact)?.flat_map(needs => needs) else [])
+  var pending = Pending {}
+  for gives, all_needs in ways {
+    if not helpful.has(gives) { continue }
+    for needs in all_needs {
+      for need in needs {
+        pending.by_need.get_or_insert(need, []).push(pending.rules.size)
+      }
+
+      pending.rules.push(Rule { gives, needs })
+    }
   }
 
   pending

@@ -30,6 +30,26 @@ printf 'when I receive [m3000 v]\nbroadcast [m0 v]\n' >> project.txt
 expect_report 1 'I found 1 thing to fix.' 3001
 grep -qF 'waiting for each other' out
 
+# Prints $1 stacks that have the block $2, and no "when" block.
+stacks() {
+  awk -v count="$1" -v block="$2" 'BEGIN { for (i = 0; i < count; i++) printf "\n%s\n", block }'
+}
+
+# Thousands of stacks wouldn't break into that circle, and thousands would.
+{ stacks 10000 'hide'; stacks 10000 'broadcast [m7 v]'; } >> project.txt
+expect_report 1 'I found 1 thing to fix.' 3002 --skip-spare
+grep -qxF '     line 26004: broadcast [m7 v]' out
+
+# It would take two stacks to break into this circle, and thousands more would start a long relay.
+{
+  printf 'when flag clicked\nwait until <<(a) = (1)> and <(b) = (1)>>\n'
+  printf 'set [a v] to (1)\nset [b v] to (1)\n\nset [a v] to (1)\n\nset [b v] to (1)\n'
+  relay 10000
+  stacks 10000 'broadcast [m0 v]'
+} > project.txt
+expect_report 1 'I found 2 things to fix.' 10001 --skip-spare
+grep -qF 'waiting for each other' out
+
 # Of all these stacks, only the one that a script is waiting for isn't skipped.
 awk 'BEGIN {
   for (i = 0; i < 50000; i++) printf "broadcast [m%d v]\nhide\n\n", i
