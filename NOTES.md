@@ -1,14 +1,11 @@
 # Notes
 
 ## Open questions
-- **Is a circle blamed before a stack with no "when" block that would break into it?** Such a stack is blamed
-  only if nothing else can be, so the circle is. But if a game replays by sending its own first message, and
-  its child forgot the green flag, they get the circle as well as the stack, which `--skip-spare` skips.
-- **Can a `change` be shut in through a clone?** The rule names only messages. A `create clone` counts too, since
-  the child would otherwise be told to move the `change` under a green flag.
-- **If a `change` is shut in, but a stuck block elsewhere would let it run, is the variable still blamed?** No,
-  by rule 4: what holds that block up is blamed, such as a message that nobody sends, or the missing "when"
-  block over a `set`. But a spare `change` isn't, if the one that's shut in would do as well.
+- **If a circle and another cause both hold something up, does it go under the circle's stack?** No, by rule 12
+  the other cause is blamed. So a wait for `a` or `b`, where the circle would set `a` and nothing sets `b`, is
+  a thing to fix about `b`, though the green flag alone would end it.
+- **Is the first stack that would break into a circle blamed, even if a later one would mend more?** Yes. If the
+  later one also has the only `broadcast` of some message, they're two things to fix, though its flag would do.
 
 ## Rules that must always hold
 1. My script, a clone's included, is said never to start only when no block that can run could start it.
@@ -25,9 +22,12 @@
 10. `--skip-spare` never changes a block's line number.
 11. A quoted value has the spaces that the project gave it.
 12. Wherever a spare stack lies, it's never blamed for another script's trouble that some other cause
-    explains.
+    explains, such as an unsent message, a `forever` or a `stop`. Only a circle gives way to a stack.
 13. Tests that fail for want of one variable's values are one thing to fix, even if one of them shuts in that
     variable's `change`.
+14. A circle that's stuck only for want of one "when" block isn't a second thing to fix, unless it gets a
+    spelling hint.
+15. `--skip-spare` never hides the stack that's blamed for a circle.
 
 ## Other rules
 - Any script that's ready may go next, and it runs until it pauses. So a race can be reported that one
@@ -74,11 +74,17 @@
   `forever` or a `stop` is blamed only after the other causes, and a stack with no "when" block last of all.
   A stack that's blamed, as for having the only `broadcast` of a message or the only `set` that would end a
   wait, stays a thing to fix with `--skip-spare`.
+- A stack would break into a circle if a green flag on that stack alone would let one of the circle's stuck
+  blocks run, or one of its waits end, even by restarting or stopping a script that's waited for. If there are
+  several ways round, the one that would be shown counts. Meeting just one side of an `and` isn't enough.
 - A test between two variables goes under the one on its left, unless it depends on one that nothing sets.
 - A `change` is shut in if it's stuck, directly or through messages or clones, only because a test of its own
   variable never lets a script into an `if`, an `else` or a `repeat until`. That isn't a circle. If the variable
   has no `set` anywhere, and all its changes are shut in, the report says that nothing sets it, gives its
   starting value and advises a `set`. Otherwise it "never has the value that's needed".
+- If a stuck block elsewhere would free a `change` that's shut in, that block is traced to its own cause, such as
+  an unsent message, or the missing "when" block over a `set`. But a spare `change` isn't blamed, if the one
+  that's shut in would do as well.
 - A `change` below a wait or a `repeat until` that never ends, or in a `repeat` that its variable counts, is
   still a circle. That's a thing to fix of its own, even if another `change` of the variable is shut in.
 - A variable is a copy if it's never changed, and is only ever set to one other variable, counting blocks

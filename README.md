@@ -60,9 +60,19 @@ you're checking a whole club's projects and want to see who really needs help, s
     tmp/sprite-check --skip-spare club/*.sb3
 
 The report's second line then says how many stacks were skipped, as in "I skipped 2 stacks of spare blocks."
-The count of things to fix and the exit code go by what's left, and every block keeps its line number. A
-stack is still reported if nothing else can be blamed for a stuck script, as when it has the only `broadcast`
-of a message. The option works for text too, but not with `--show`.
+The count of things to fix and the exit code go by what's left, and every block keeps its line number. The
+option works for text too, but not with `--show`.
+
+The checker can't know whether a stack is spare or has lost its "when" block. So with or without the option,
+it blames a stuck script on the first of these that explains it:
+1. Any cause that isn't below, such as a message that nobody sends. That includes a circle of blocks that wait
+   for each other, if no stack would break into it, or if it gets a hint about spelling.
+2. A `forever` or a `stop`.
+3. A stack with no "when" block, as when it has the only `broadcast` of a message. If a green flag on top of a
+   stack would break into a circle, as in a game that replays by sending its own first message, that stack is
+   blamed and the circle isn't. Of several such stacks, it's the first.
+
+A stack that's blamed is never skipped.
 
 A child whose sprite does nothing may simply have forgotten the "when" block. So if their report says that
 stacks were skipped, check that project again without the option.
@@ -160,8 +170,9 @@ Only tested:
   tried against every way to fill them in. Comparing two written numbers, once they've been read, is proved.
 - That a problem is traced to the right cause. Each kind of mistake is planted in made-up projects, and
   has to be one thing to fix until it's mended. So does a wrong value, however four variables copy it.
-  Spare stacks are shuffled among the mistakes, and mustn't take the blame. A `change` is shut in by its own
-  variable's test in nearly 500 ways, and each has to be one thing to fix, which a `set` mends.
+  Spare stacks are shuffled among the mistakes, and mustn't take the blame from any but a circle. A `change` is
+  shut in by its own variable's test in nearly 500 ways, and each has to be one thing to fix, which a `set` mends.
+- Which stack is blamed for a circle. On 6,000 made-up projects, a green flag is really put on each in turn.
 - Hints about spelling, and whether a stuck loop is said never to end or to end only at a `stop`.
 - Races, by examples, by running pairs of short scripts in both orders, and by trying every order that
   a few scripts' messages allow, with `if`s, loops and pauses around the broadcasts.
@@ -187,3 +198,4 @@ Time and memory grow faster than the project does in these cases, which are all 
 | 300 green flag scripts that all set the same variable, and then broadcast in a loop | 1.2 s | 21 MB | 7 times as long |
 | 2,000 different joins that are broadcast, and 2,000 scripts that receive them | 0.3 s | 25 MB | 4 times as long |
 | A circle of 1,000 messages, and 1,000 other messages that nobody receives | 0.3 s | 25 MB | 4 times as long |
+| A circle that takes two stacks to start, and 1,000 stacks that would each do half, through 1,000 messages | 1 s | 19 MB | 4 times as long |

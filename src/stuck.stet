@@ -93,6 +93,8 @@ fn find_roots(
   }
 
   var traced = trace_past_shut_in(project, analysis, shut_in, edit doubts, stuck)
+
+  // A change that's shut in makes no circle, so it stays with the loose `set` that would free it.
   shut_writers = Set.of(shut_in.values().flat_map(shut => shut.writers.map(id => Fact.reached(id))))
   var circles = traced.root_circles() + traced.circles_behind_stacks(project)
     .filter(circle => not circle.members.any(fact => shut_writers.has(fact)))
