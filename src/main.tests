@@ -68,6 +68,27 @@ test "a project that can't be read isn't judged" with scenarios {
   })
 }
 
+test "a loop with no end is refused, and the next project is still checked" with scenarios {
+  with_tool(() => {
+    write_file("open.txt", "when green flag clicked\nforever\n  move (10) steps\n")
+    write_file(
+      "slider.txt",
+      "variable [speed v] is a slider\n\nwhen green flag clicked\nwait until <(speed) > (5)>\nshow\n",
+    )
+    complaint = """
+      open.txt: I can't read line 2, so I haven't checked this project.
+           forever
+         It needs an "end" after the blocks that are inside it.
+
+      """
+    expect run_command("open.txt slider.txt") == CommandResult {
+      exit_code: 2,
+      stdout: "\nslider.txt: Ka pai! I found nothing to fix.\n",
+      stderr: complaint,
+    }
+  })
+}
+
 test "--show prints one Scratch file, whatever it's called" with scenarios {
   with_tool(() => {
     write_file("hemi.txt", hemi)

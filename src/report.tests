@@ -939,3 +939,185 @@ test "a forever that keeps a circle from starting is blamed before a stack" {
        Try this: Move those blocks above the loop, or inside it.
     """
 }
+
+test "a stop is blamed for the blocks under it, and for what they would start" {
+  text = """
+    when green flag clicked; stop [this script v]; broadcast [fly v]
+
+    when I receive [fly v]; show
+    """
+  expect report_on(text) == """
+    a: I found 1 thing to fix.
+
+    1. This "stop" block runs before some other blocks get a turn.
+         line 2: stop [this script v]
+       Because of this:
+       - "broadcast [fly v]" on line 3 never runs.
+       - The script on line 5 never starts.
+       Try this: Move the "stop" block so that it comes last.
+    """
+}
+
+test "a forever is blamed for a wait on its script" {
+  text = """
+    when green flag clicked; broadcast [walk v] and wait; show
+
+    when I receive [walk v]; forever; move (10) steps; end
+    """
+  expect report_on(text) == """
+    a: I found 1 thing to fix.
+
+    1. A "forever" loop never ends, but another script is waiting for it to.
+         line 6: forever
+       Because of this:
+       - The wait on line 2 never ends.
+       - "show" on line 3 never runs.
+       Try this: Start the loop's script with "broadcast" instead of "broadcast and
+       wait".
+    """
+}
+
+test "a word, an empty test and a count of 0 each get their own advice" {
+  text = """
+    when this sprite clicked; change [score v] by (1)
+
+    when green flag clicked; wait until <[score] = (5)>
+
+    when stage clicked; wait until <>
+
+    when [space v] key pressed; repeat (0); show; end
+    """
+  expect report_on(text) == """
+    a: I found 3 things to fix.
+
+    1. This test always gives the same answer.
+         line 5: wait until <[score] = (5)>
+       Because of this:
+       - The wait on line 5 never ends.
+       Try this: [score] is just a word. Write (score) to use the variable.
+
+    2. This test has an empty space, which is never true.
+         line 8: wait until <>
+       Because of this:
+       - The wait on line 8 never ends.
+       Try this: Put something between the < and the >.
+
+    3. This "repeat" never goes round, not even once.
+         line 11: repeat (0)
+       Because of this:
+       - "show" on line 12 never runs.
+       Try this: Give it a number that's 1 or more.
+    """
+}
+
+test "a variable's capital letter is a slip, and two different sets are a race" {
+  text = """
+    when green flag clicked; set [score v] to (0)
+
+    when green flag clicked; set [score v] to (10)
+
+    when this sprite clicked; wait until <(Score) = (10)>
+    """
+  expect report_on(text) == """
+    a: I found 2 things to fix.
+
+    1. Nothing sets or changes "Score", so it stays at 0.
+         line 8: wait until <(Score) = (10)>
+       Line 8 needs "Score" to be 10.
+       Because of this:
+       - The wait on line 8 never ends.
+       Try this: Another variable is called "score". If you meant that one, use the
+       same name everywhere.
+
+    2. These scripts are racing to get to "score" first.
+         line 2: set [score v] to (0)
+         line 5: set [score v] to (10)
+       They start together, so you can't be sure which one wins.
+       It's set on lines 2 and 5, and only the last to run counts.
+       Try this: Set "score" in just one green flag script. Then have that script
+       broadcast a message to start the others.
+    """
+}
+
+test "a wait that a circle or an unset variable could end goes under the variable" {
+  text = """
+    when green flag clicked; wait until <<(a) = (1)> or <(b) = (1)>>
+
+    when I receive [go v]; set [a v] to (1); broadcast [go v]
+
+    broadcast [go v]
+    """
+  expect report_on(text, skip_spare: true) == """
+    a: I found 2 things to fix.
+
+    1. Nothing sets or changes "b", so it stays at 0.
+         line 2: wait until <<(a) = (1)> or <(b) = (1)>>
+       Line 2 needs "b" to be 1.
+       Because of this:
+       - The wait on line 2 never ends.
+       Try this: Add a "set" or "change" block for "b".
+
+    2. These blocks have no "when" block on top, so nothing starts them.
+         line 8: broadcast [go v]
+       Because of this:
+       - The script on line 4 never starts.
+       - The script on line 8 never starts.
+       Try this: Put "when green flag clicked" on top, or join them to another
+       script with no empty line between.
+    """
+}
+
+test "the first stack to break in is blamed, though a later one would mend more" {
+  text = """
+    when I receive [go v]; broadcast [go v]
+
+    when I receive [music v]; show
+
+    broadcast [go v]
+
+    broadcast [go v]; broadcast [music v]
+    """
+  expect report_on(text, skip_spare: true) == """
+    a: I found 2 things to fix.
+
+    1. These blocks have no "when" block on top, so nothing starts them.
+         line 7: broadcast [go v]
+       Because of this:
+       - The script on line 1 never starts.
+       - The script on line 7 never starts.
+       Try this: Put "when green flag clicked" on top, or join them to another
+       script with no empty line between.
+
+    2. These blocks have no "when" block on top, so nothing starts them.
+         line 9: broadcast [go v]
+       Because of this:
+       - The script on line 4 never starts.
+       - The script on line 9 never starts.
+       Try this: Put "when green flag clicked" on top, or join them to another
+       script with no empty line between.
+    """
+}
+
+test "a circle that takes two stacks to start is reported, and both are skipped" {
+  text = """
+    when I receive [go v]; broadcast [go v]
+
+    set [ready v] to (1)
+
+    wait until <(ready) = (1)>; broadcast [go v]
+    """
+  expect report_on(text, skip_spare: true) == """
+    a: I found 1 thing to fix.
+    I skipped 2 stacks of spare blocks.
+
+    1. These blocks are waiting for each other, so none of them can go first.
+         line 1: when I receive [go v]
+         line 2: broadcast [go v]
+       Line 1 waits for its message.
+       Line 2 would send it, but is stuck.
+       Because of this:
+       - The script on line 1 never starts.
+       Try this: Move or copy one of the stuck blocks to where it can run first,
+       such as just under a green flag.
+    """
+}
