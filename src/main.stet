@@ -67,11 +67,7 @@ fn check_file(file: cli.FileOrDash, skip_spare: Bool) -> Verdict {
     "{name}: This isn't a UTF-8 text file. I need a Scratch file, or the scripts written out as text."
   )
   project = parse(source) catch bad { return refuse(report.render_bad_line(name, bad)) }
-  findings = report.findings_of(project, skip_spare)
-  print_report(Report {
-    text: report.render(name, project, findings),
-    has_things: not findings.things.is_empty(),
-  })
+  print_report(Report(name, project, skip_spare))
 }
 
 fn print_report(found: Report) -> Verdict {

@@ -16,11 +16,28 @@ const no_break = "\u{a0}"
 
 pub data Report { text: Text, has_things: Bool }
 
+// A project has a transcript if it came from a Scratch file.
+pub fn Report.new(
+  name: Str,
+  project: Project,
+  skip_spare: Bool,
+  transcript: read Transcript? = none,
+) -> Report {
+  findings = findings_of(project, skip_spare)
+  has_things = not findings.things.is_empty()
+  var text = render(name, project, findings)
+  if has_things and transcript is some(written) {
+    text += "\n\n{render_scripts(project, findings, written)}"
+  }
+
+  Report { text, has_things }
+}
+
 // `skipped` has the top block of each spare stack that isn't among the things to fix.
 pub data Findings { things: List<Explanation>, skipped: Set<BlockId> = Set() }
 
 // Spare stacks are checked with the rest, so skipping them changes nothing else that's said.
-pub fn findings_of(project: Project, skip_spare: Bool) -> Findings {
+fn findings_of(project: Project, skip_spare: Bool) -> Findings {
   spec all = things_to_fix(project)
   spec troubles = find_stuck(project, analyze(project)).values()
 
@@ -106,7 +123,7 @@ fn summary(project: Project, findings: Findings) -> Text {
 }
 
 // Scratch has no line numbers, so a report on one of its files ends with the scripts that it names.
-pub fn render_scripts(project: Project, findings: Findings, transcript: Transcript) -> Text {
+fn render_scripts(project: Project, findings: Findings, transcript: Transcript) -> Text {
   named = findings.things
     .flat_map(thing => thing.blocks + thing.also_named)
     .filter(id => not findings.skipped.has(project.blocks[id].script))

@@ -6,7 +6,7 @@ import ./player { Game }
 
 fn report_on(text: Str, skip_spare: Bool = false) -> Text {
   project = project_of(text) catch bad { return render_bad_line("a", bad) }
-  render("a", project, findings_of(project, skip_spare))
+  Report("a", project, skip_spare).text
 }
 
 expect not report_on(each("say [\u{1b}c]", "\u{1b}c")).contains("\u{1b}")

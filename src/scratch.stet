@@ -14,14 +14,7 @@ pub fn show(contents: [u8]) -> Text fails Refusal { read_file(contents).0.text()
 
 pub fn check(name: Str, contents: [u8], skip_spare: Bool = false) -> Report fails Refusal {
   (transcript, project) = read_file(contents)
-  findings = report.findings_of(project, skip_spare)
-  has_things = not findings.things.is_empty()
-  var text = report.render(name, project, findings)
-  if has_things {
-    text += "\n\n{report.render_scripts(project, findings, transcript)}"
-  }
-
-  Report { text, has_things }
+  Report(name, project, skip_spare, transcript)
 }
 
 fn read_file(contents: [u8]) -> (Transcript, Project) {
