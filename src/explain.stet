@@ -46,8 +46,8 @@ pub fn explain(
       blocks: [id],
       advice: `Move the "stop" block so that it comes last.`,
     }
-    :never_set(variable) => never_set(project, variable, trouble.unmet)
-    :missing_set(variable) => missing_set(project, variable, trouble.unmet)
+    :given_no_value(variable) => given_no_value(project, variable, trouble.unmet)
+    :only_shut_in_changes(variable) => only_shut_in_changes(project, variable, trouble.unmet)
     :wrong_values(variable) => wrong_values(project, analysis, variable, trouble.unmet)
     :fixed_test(id) => fixed_test(project, id, trouble.unmet)
     :circle(facts) => circle(project, facts.filter(fact => fact is not :compares(_)), trouble.slip)
@@ -173,7 +173,7 @@ fn needs_from(project: Project, variable: Str, unmet: [Unmet]) -> List<Text> {
   details
 }
 
-fn missing_set(project: Project, variable: Str, unmet: [Unmet]) -> Explanation {
+fn only_shut_in_changes(project: Project, variable: Str, unmet: [Unmet]) -> Explanation {
   start = describe_value(project.starting_value(variable))
   Explanation {
     headline: "Nothing sets {quoted_variable(variable)}, so it stays at {start}.",
@@ -183,7 +183,7 @@ fn missing_set(project: Project, variable: Str, unmet: [Unmet]) -> Explanation {
   }
 }
 
-fn never_set(project: Project, variable: Str, unmet: [Unmet]) -> Explanation {
+fn given_no_value(project: Project, variable: Str, unmet: [Unmet]) -> Explanation {
   Explanation {
     headline: "Nothing sets or changes {quoted_variable(variable)}, so it stays at 0.",
     blocks: tested_blocks(unmet),

@@ -4,22 +4,22 @@ import random
 
 // In these templates, # is the script's number, @ is its mistake's, and * is where it does what
 // others depend on.
-pub table Mistake | template: Str {
-  unsent_message  | "when I receive [lost# v]; *"
-  unmade_clone    | "when I start as a clone; *;; when I start as a clone"
-  loose_blocks    | "hide; *"
-  forever_loop    | "when stage clicked; forever; end; *"
-  early_stop      | "when stage clicked; stop [this script v]; *"
-  unset_variable  | "when stage clicked; set [x# v] to (y#); wait until <(x#) = (1)>; *;; when stage clicked; wait until <(y#) > (1)>"
-  forgotten_set   | "when stage clicked; repeat until <(x#) = (0)>; change [x# v] by (-1); *; end;; when stage clicked; wait until <(x#) > (0)>"
-  wrong_set       | "when stage clicked; set [x# v] to (0); if <(x#) > (0)> then; broadcast [up# v]; end;; when I receive [up# v]; change [x# v] by (1); *"
-  wrong_number    | "when stage clicked; change [x# v] by (1); repeat until <(x#) < (0)>; end; *;; when stage clicked; wait until <(-1) = (x#)>"
-  wrong_original  | "when stage clicked; set [x# v] to [opne]; set [y# v] to (x#); set [z# v] to (y#); wait until <(z#) = [open]>; *;; when stage clicked; wait until <(x#) = [open]>"
-  empty_test      | "when stage clicked; if <> then; *; end"
-  word_for_number | "when stage clicked; wait until <[x#] = (1)>; *"
-  message_circle  | "when I receive [again# v]; broadcast [again# v]; *"
-  clone_circle    | "when I start as a clone; create clone of [myself v]; *"
-  value_circle    | "when stage clicked; wait until <(x#) = (1)>; change [x# v] by (1); *"
+pub table Mistake      | template: Str {
+  unsent_message       | "when I receive [lost# v]; *"
+  unmade_clone         | "when I start as a clone; *;; when I start as a clone"
+  loose_blocks         | "hide; *"
+  forever_loop         | "when stage clicked; forever; end; *"
+  early_stop           | "when stage clicked; stop [this script v]; *"
+  given_no_value       | "when stage clicked; set [x# v] to (y#); wait until <(x#) = (1)>; *;; when stage clicked; wait until <(y#) > (1)>"
+  only_shut_in_changes | "when stage clicked; repeat until <(x#) = (0)>; change [x# v] by (-1); *; end;; when stage clicked; wait until <(x#) > (0)>"
+  wrong_set            | "when stage clicked; set [x# v] to (0); if <(x#) > (0)> then; broadcast [up# v]; end;; when I receive [up# v]; change [x# v] by (1); *"
+  wrong_number         | "when stage clicked; change [x# v] by (1); repeat until <(x#) < (0)>; end; *;; when stage clicked; wait until <(-1) = (x#)>"
+  wrong_original       | "when stage clicked; set [x# v] to [opne]; set [y# v] to (x#); set [z# v] to (y#); wait until <(z#) = [open]>; *;; when stage clicked; wait until <(x#) = [open]>"
+  empty_test           | "when stage clicked; if <> then; *; end"
+  word_for_number      | "when stage clicked; wait until <[x#] = (1)>; *"
+  message_circle       | "when I receive [again# v]; broadcast [again# v]; *"
+  clone_circle         | "when I start as a clone; create clone of [myself v]; *"
+  value_circle         | "when stage clicked; wait until <(x#) = (1)>; change [x# v] by (1); *"
 }
 
 const mended = "when stage clicked; *"

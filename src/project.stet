@@ -169,6 +169,11 @@ pub fn Project.writers(self, variable: Str) -> List<BlockId> {
   writers
 }
 
+// Whether the variable has no `set` and no `change`, and isn't declared to hold anything.
+pub fn Project.gives_no_value(self, variable: Str) -> Bool {
+  @writers(variable).is_empty() and not @declared.has(variable)
+}
+
 // If the variable is a copy, the one other variable that all its values come from.
 pub fn Project.copied_from(self, variable: Str) -> Text? {
   writes = @writers(variable).map(id => @blocks[id].action)

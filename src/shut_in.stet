@@ -27,7 +27,11 @@ fn ShutIn.has_change(self, project: Project) -> Bool {
 }
 
 // Whether the variable has no `set` anywhere, and all of its changes are shut in.
-pub fn lacks_set(project: Project, shut_in: Map<Text, ShutIn>, variable: Str) -> Bool {
+pub fn has_only_shut_in_changes(
+  project: Project,
+  shut_in: Map<Text, ShutIn>,
+  variable: Str,
+) -> Bool {
   shut = shut_in.get(variable) else return false
   project.writers(variable)
     .all(id => project.blocks[id].action is :change(_, _) and shut.writers.has(id))

@@ -6,7 +6,7 @@ import ./expressions { Test }
 import ./messages { message_key }
 import ./project { BlockId, Project }
 import ./rules { Fact }
-import ./shut_in { ShutIn, find_shut_in, lacks_set }
+import ./shut_in { ShutIn, find_shut_in, has_only_shut_in_changes }
 import ./spelling
 import ./tracing { Circle, Doubts, Root, Trace, trace_back }
 import ./values { Value }
@@ -30,8 +30,8 @@ pub type Cause =
   | no_when_block(BlockId)
   | endless_loop(BlockId)
   | stopped(BlockId)
-  | never_set(variable: Text)
-  | missing_set(variable: Text)  // It has only changes, which are all shut in.
+  | given_no_value(variable: Text)        // It has no `set`, `change` or starting value.
+  | only_shut_in_changes(variable: Text)  // It has no `set`, and its changes are all shut in.
   | wrong_values(variable: Text)
   | fixed_test(BlockId)
   | circle(List<Fact>)
@@ -165,7 +165,7 @@ fn with_more_doubts(
   }
 
   for variable, shut in shut_in {
-    is_blamed = causes.has(:missing_set(variable)) or causes.has(:wrong_values(variable))
+    is_blamed = causes.has(:only_shut_in_changes(variable)) or causes.has(:wrong_values(variable))
     if is_blamed or shut.writers.any(id => circling.has(:reached(id))) {
       doubts.blocks.extend(shut.writers)
       for gate in shut.gates { doubts.tests.add((gate, variable)) }
@@ -358,24 +358,22 @@ fn variable_cause(
       .filter(id => analysis.can_run(id))
       .flat_map(id => project.blocks[id].reads),
   )
-  if feeding.keys().first_where(variable => is_forgotten(project, variable)) is some(forgotten) {
-    return :never_set(forgotten)
+  if feeding.keys().first_where(variable => project.gives_no_value(variable)) is some(found) {
+    return :given_no_value(found)
   }
 
   original = original_of(project, tested[0])
   for variable in feeding.keys() + [original] {
-    if lacks_set(project, shut_in, variable) { return :missing_set(variable) }
+    if has_only_shut_in_changes(project, shut_in, variable) {
+      return :only_shut_in_changes(variable)
+    }
   }
 
   :wrong_values(original)
 }
 
-fn is_forgotten(project: Project, variable: Str) -> Bool {
-  project.writers(variable).is_empty() and not project.declared.has(variable)
-}
-
-// Follows a chain of copies. If that leads to a ring or a forgotten variable, there's no original
-// to blame, so the variable stands for itself.
+// Follows a chain of copies. If that leads to a ring, or to a variable that's given no value,
+// there's no original to blame, so the variable stands for itself.
 fn original_of(project: Project, variable: Text) -> Text {
   var original = variable, copies = Set<Text>()
   while project.copied_from(original) is some(source) {
@@ -383,5 +381,5 @@ fn original_of(project: Project, variable: Text) -> Text {
     original = source
   }
 
-  if is_forgotten(project, original) { variable } else { original }
+  if project.gives_no_value(original) { variable } else { original }
 }

@@ -41,10 +41,10 @@ test "a sender after an endless loop is traced to the loop" {
 test "a variable is blamed once, at its source" {
   expect causes(
     "set [a v] to (b); wait until <(a) = (1)>; when flag clicked; wait until <(b) > (5)>"
-  ) == [:never_set("b")]
+  ) == [:given_no_value("b")]
   expect causes("set [a v] to (2); if <(a) = (3)> then; show; end; wait until <(2) < (a)>")
     == [:wrong_values("a")]
-  expect causes("set [a v] to (1); wait until <(a) < (b)>") == [:never_set("b")]
+  expect causes("set [a v] to (1); wait until <(a) < (b)>") == [:given_no_value("b")]
 }
 
 test "a variable isn't called forgotten if it's declared, or feeds only a block that can't run" {
@@ -83,14 +83,14 @@ test "a copy keeps its wrong values if it has no original that's given a value" 
   expect causes("set [a v] to (b); set [b v] to (a); set [c v] to (b); {wait}")
     == [:wrong_values("c")]
   expect causes("{wait}; set [c v] to (a)") == [:wrong_values("c")]
-  expect causes("set [c v] to (a); {wait}") == [:never_set("a")]
+  expect causes("set [c v] to (a); {wait}") == [:given_no_value("a")]
   expect causes("variable [a v] starts at [opne]; set [c v] to (a); {wait}") == [:wrong_values("a")]
 }
 
 test "a repeat whose count is never above 0 holds up its blocks" {
   rest = "broadcast [go v]; end; show; when I receive [go v]"
   expect findings("repeat (steps); {rest}")
-    == [(:never_set("steps"), [:never_runs(2), :never_starts(4)])]
+    == [(:given_no_value("steps"), [:never_runs(2), :never_starts(4)])]
   expect causes("repeat (0); {rest}") == [:fixed_test(1)]
   expect causes("change [steps v] by (-1); repeat (steps); {rest}") == [:wrong_values("steps")]
   expect causes("repeat (steps); change [steps v] by (1); end") is [:circle(_)]
@@ -116,7 +116,7 @@ test "a loop with a way out isn't blamed for a wait" {
   waiter = "broadcast [go v] and wait; when I receive [go v]"
   expect causes("{waiter}; forever; end") == [:endless_loop(3)]
   expect causes("{waiter}; forever; if <(a) = (1)> then; stop [this script v]; end; end")
-    == [:never_set("a")]
+    == [:given_no_value("a")]
   expect causes("{waiter}; stop [all v]") == []
 }
 
@@ -238,8 +238,8 @@ fn is_blamed(project: Project, cause: Cause, mistake: Mistake, index: Int) -> Bo
     :loose_blocks => cause is :no_when_block(id) and project.blocks[id].text == "hide"
     :forever_loop => cause is :endless_loop(id) and project.blocks[id].text == "forever"
     :early_stop => cause is :stopped(id) and project.blocks[id].text.starts_with("stop")
-    :unset_variable => cause == :never_set("y{index}")
-    :forgotten_set => cause == :missing_set("x{index}")
+    :given_no_value => cause == :given_no_value("y{index}")
+    :only_shut_in_changes => cause == :only_shut_in_changes("x{index}")
     :wrong_number | :wrong_original | :wrong_set => cause == :wrong_values("x{index}")
     :empty_test => cause is :fixed_test(id) and project.blocks[id].text == "if <> then"
     :word_for_number => cause is :fixed_test(id) and project.blocks[id].text.contains("[x{index}]")
@@ -419,8 +419,8 @@ test "a spare stack is blamed only for what no real script has, or a circle that
       if cause is :circle(path) and first_to_break_in(text, path) is not none { continue }
       expect cause is :nobody_sends(_)
         | :nobody_clones(_)
-        | :never_set(_)
-        | :missing_set(_)
+        | :given_no_value(_)
+        | :only_shut_in_changes(_)
         | :wrong_values(_)
     }
   }
