@@ -1,12 +1,15 @@
 // Puts each root cause into simple sentences.
 import ./analysis { Analysis }
+import ./causes { Cause, Unmet }
 import ./expressions { Input }
 import ./messages { message_key }
 import ./project { Block, BlockId, Project }
 import ./races { Race }
 import ./rules { Fact, Update }
+import ./slips { Slip }
 import ./spelling
-import ./stuck { Cause, Slip, Symptom, Trouble, Unmet }
+import ./stuck { Trouble }
+import ./symptoms { Symptom }
 import ./variables { own_key, owner, short_name }
 import ./wording {
   describe_input, describe_value, describe_values, listed, location, quoted, quoted_variable, to_be,

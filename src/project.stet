@@ -174,14 +174,6 @@ pub fn Project.gives_no_value(self, variable: Str) -> Bool {
   @writers(variable).is_empty() and not @declared.has(variable)
 }
 
-// If the variable is a copy, the one other variable that all its values come from.
-pub fn Project.copied_from(self, variable: Str) -> Text? {
-  writes = @writers(variable).map(id => @blocks[id].action)
-  [:set(_, :variable(source)), ..] = writes else return none
-  is_copy = source != variable and writes.all(write => write == writes[0])
-  if is_copy { source } else { none }
-}
-
 // The variables whose values the block depends on.
 pub fn Block.used_variables(self) -> List<Text> {
   if @action is :change(name, _) { @reads + [name] } else { @reads }

@@ -7,7 +7,9 @@ import ./explain { Explanation, explain, explain_race }
 import ./parse { BadLine, Mistake }
 import ./project { BlockId, Project }
 import ./races { find_races }
-import ./stuck { Symptom, find_stuck, lacks_when_block }
+import ./stuck { find_stuck }
+import ./symptom_terms { lacks_when_block }
+import ./symptoms { Symptom }
 import ./transcript { Transcript }
 import ./wording { location }
 

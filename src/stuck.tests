@@ -4,6 +4,7 @@ import ./helpers { project_of }
 import ./model { Model }
 import ./planted { Link, Mistake, Plan }
 import ./player { Game }
+import ./rules { Fact }
 
 fn findings(text: Str) -> List<(Cause, List<Symptom>)> {
   project = project_of("when flag clicked; {text}")

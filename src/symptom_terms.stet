@@ -1,5 +1,9 @@
-// The terms in which the claims about what's listed are stated.
-part of stuck
+// The terms for claims about symptoms: what counts as one, and how often it's listed.
+import ./analysis { Analysis }
+import ./causes { Cause }
+import ./project { BlockId, Project }
+import ./stuck { Trouble }
+import ./symptoms { Symptom }
 
 pub spec fn times_listed(troubles: Map<Cause, Trouble>, symptom: Symptom) -> Int {
   troubles.values().sum(trouble => trouble.symptoms.count_of(symptom))
