@@ -1,6 +1,6 @@
 // Gathers what's stuck by its root cause.
 import ./analysis { Analysis }
-import ./blame { find_roots }
+import ./blame { assign_blame }
 import ./causes { Cause, Unmet, cause_of, unmet_test }
 import ./project { BlockId, Project }
 import ./shut_in { find_shut_in }
@@ -31,15 +31,15 @@ pub fn find_stuck(project: Project, analysis: Analysis) -> Map<Cause, Trouble> {
   symptoms = find_symptoms(project, analysis)
   shut_in = find_shut_in(project, analysis)
   slips = SlipFinder(project, analysis)
-  (roots, root_indexes) =
-    find_roots(project, analysis, shut_in, slips, symptoms.map(symptom => symptom.missing_fact()))
-  diagnoses = roots.map(root => Diagnosis {
+  stuck = symptoms.map(symptom => symptom.missing_fact())
+  blamed = assign_blame(project, analysis, shut_in, slips, stuck)
+  diagnoses = blamed.roots.map(root => Diagnosis {
     cause: cause_of(project, analysis, shut_in, root),
     unmet: unmet_test(root),
     slip: if root is :circle(circle) { slips.earliest(project, circle) } else { none },
   })
 
-  gather(symptoms, diagnoses, root_indexes)
+  gather(symptoms, diagnoses, blamed.root_indexes)
 }
 
 // What's wrong at one root.
