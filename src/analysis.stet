@@ -1,7 +1,4 @@
 // Works out which blocks can ever run and which values can ever be assigned, both at once.
-import ./expressions { Test }
-import ./guarantees { might_send, names_message }
-import ./messages { message_key }
 import ./project { BlockId, Project }
 import ./reasons {
   assigns_all, can_assign, can_come_out, ends_if_it_can, has_cloner, has_sender, have_reasons,
@@ -14,32 +11,13 @@ import ./values { Value }
 pub data Analysis { rules: List<Rule>, facts: Set<Fact>, assigned: Map<Text, List<Value>> }
 
 pub fn analyze(project: Project) -> Analysis {
-  // A script can start if the player can start it, or if a block that can run sends its message.
+  // A script can start if the player can start it.
   claim every id, block in project.blocks {
     if block.place is :top and block.action is :start(:flag | :event) { result.can_run(id) }
   }
 
-  claim every id, block in project.blocks {
-    every sender_id, sender in project.blocks {
-      if block.place is :top
-          and block.action is :start(:message(name))
-          and names_message(sender, name)
-          and result.can_run(sender_id) {
-        result.can_run(id)
-      }
-    }
-  }
-
-  // Only a broadcast that can run counts as a sender.
-  claim every id, block in project.blocks {
-    if block.place is :top and block.action is :start(:message(name)) and result.can_run(id) {
-      any sender_id, sender in project.blocks {
-        result.can_run(sender_id) and might_send(sender, :named(message_key(name)))
-      }
-    }
-  }
-
-  // A broadcast that reads a variable sends each message that the variable can hold, and no other.
+  // A receiver can start just when a broadcast that can run can send its message. One that reads a
+  // variable sends each message that the variable can hold, and no other.
   claim every id, block in project.blocks {
     if block.place is :top and block.action is :start(:message(name)) {
       result.can_run(id) == has_sender(project, result.facts, name)
@@ -100,21 +78,6 @@ pub fn analyze(project: Project) -> Analysis {
 
   // Each such value is assigned.
   claim every id in 0..project.blocks.size { assigns_all(project, result.facts, id) }
-
-  // Nothing gets past a loop that's waiting for a variable which no running block touches.
-  claim every id, block in project.blocks {
-    if block.action is :repeat_until(:compare(Test {
-      left: :variable(name),
-      comparison,
-      right: :given(goal),
-    }))
-        and not values.can_compare(project.starting_value(name), comparison, goal, true)
-        and result.can_finish(id) {
-      any writer_id, writer in project.blocks {
-        result.can_run(writer_id) and writer.written_variable() == name
-      }
-    }
-  }
 
   rules = rules_of(project)
   facts = solver.solve(rules)

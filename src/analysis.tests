@@ -1,5 +1,6 @@
 import unicode
 import ./helpers { project_of }
+import ./messages { message_key }
 import ./model { Model }
 import ./player { Game }
 import ./variables
