@@ -1,9 +1,9 @@
 // Works out which blocks can ever run and which values can ever be assigned, both at once.
-import ./project { BlockId, Project }
-import ./reasons {
-  assigns_all, can_assign, can_come_out, ends_if_it_can, has_cloner, has_sender, have_reasons,
-  outcome_is_possible, start_has_a_source, value_has_a_source,
+import ./analysis_terms {
+  assigns_all, can_assign, can_come_out, ends_if_it_can, has_cloner, has_sender,
 }
+import ./fact_terms { have_reasons, outcome_is_possible, start_has_a_source, value_has_a_source }
+import ./project { BlockId, Project }
 import ./rules { Fact, Rule, rules_of }
 import ./solver
 import ./values { Value }

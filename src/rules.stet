@@ -2,15 +2,17 @@
 //
 // The rules may allow more than can really happen, but must never allow less.
 import unicode
+import ./analysis_terms {
+  assigns_all, can_assign, can_be, can_clone, can_come_out, can_give, can_hold, can_send,
+  ends_if_it_can, has_values_for,
+}
 import ./expressions { Condition, Input, Test, is_positive }
-import ./guarantees { are_fair, has_send_rule, has_start_rules }
+import ./fact_terms {
+  are_met, clones_all, draws_on, has_answer, hears_all, is_in_pool, leaves, sends_all,
+}
 import ./messages { Pattern, message_key }
 import ./project { Block, BlockId, Project, sprite_key }
-import ./reasons {
-  are_met, assigns_all, can_assign, can_clone, can_come_out, can_give, can_hold, can_be, can_send,
-  clones_all, draws_on, ends_if_it_can, has_answer, has_values_for, hears_all, is_in_pool, leaves,
-  sends_all,
-}
+import ./rule_terms { are_fair, has_send_rule, has_start_rules }
 import ./solver { is_settled, is_supported }
 import ./values { Comparison, Direction, Value }
 import ./variables { owner }

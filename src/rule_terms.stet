@@ -1,7 +1,8 @@
-// The terms in which the claims about senders are stated.
+// The terms for claims about rules: what each has to need, and which have to be there.
+import ./analysis_terms { spelled_by }
+import ./fact_terms { are_met, has_reason }
 import ./messages { Pattern, message_key }
 import ./project { Block, BlockId, Project }
-import ./reasons { are_met, has_reason, spelled_by }
 import ./rules { Fact, Rule }
 
 // No rule gives a fact without its reason, or lists its needs out of order.
