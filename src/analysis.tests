@@ -1,5 +1,5 @@
 import unicode
-import ./helpers { project_of }
+import ./helpers { analyze_after_flag, project_of, step_of }
 import ./messages { message_key }
 import ./model { Model }
 import ./player { Game }
@@ -7,9 +7,9 @@ import ./variables
 
 // Whether the block `show` can run. The text follows a green flag.
 fn can_show(text: Str) -> Bool {
-  project = project_of("when flag clicked; {text}")
+  (project, analysis) = analyze_after_flag(text)
   id = project.blocks.find_where(block => block.text == "show") else panic("there's no show")
-  analyze(project).can_run(id)
+  analysis.can_run(id)
 }
 
 test "a script starts only if its message can be sent" {
@@ -65,8 +65,7 @@ test "a join sends just the messages that some filling of its other parts gives"
   )
   sent = Set.of(joinings(parts).map(text => message_key(text)))
   receivers = short_texts().map(name => "when I receive [{name}]")
-  project = project_of("when flag clicked; broadcast {join}; {receivers.join(";")}")
-  analysis = analyze(project)
+  (project, analysis) = analyze_after_flag("broadcast {join}; {receivers.join(";")}")
   for key, scripts in project.receivers() {
     expect (key, analysis.can_run(scripts[0])) == (key, sent.has(key))
   }
@@ -342,7 +341,7 @@ test "the checker allows just what its stated assumptions do" {
     analysis = analyze(project)
     allowed = Model(game)
     for id, block in project.blocks {
-      at = block.line - 1
+      at = step_of(block)
       expect analysis.can_run(id) == allowed.runs(at)
       if block.action is :wait_until(_) | :repeat_until(_) | :broadcast(_, true) {
         expect analysis.can_finish(id) == allowed.ends_wait(at)
@@ -391,22 +390,23 @@ test "an own variable is found to hold all that it does in any clone, and just w
     game.has_own = true
     if not game.steps.has(:clone) { continue }
 
-    // Each block is a line lower than its step.
     project = project_of("sprite Kea; {game.text()}; variable [v1 v] is for this sprite only")
     analysis = analyze(project)
     allowed = Model(game)
     plays = List.filled_by(10, attempt => game.play(attempt))
     for id, block in project.blocks {
-      expect analysis.can_run(id) == allowed.runs(block.line - 2)
-      if plays.any(play => play.lines_run.has(block.line - 1)) { expect analysis.can_run(id) }
+      at = step_of(block, lines_above: 1)
+      played_line = block.line - 1  // The player's lines leave out the heading.
+      expect analysis.can_run(id) == allowed.runs(at)
+      if plays.any(play => play.lines_run.has(played_line)) { expect analysis.can_run(id) }
       if not analysis.can_run(id) or not block.used_variables().has(own) { continue }
       possible = analysis.values_at(project, id, own)
       for (line, number) in plays.flat_map(play => play.v1_found.keys()) {
-        if line == block.line - 1 { expect possible.any(value => covers(value, number)) }
+        if line == played_line { expect possible.any(value => covers(value, number)) }
       }
 
       expect Set.of(model.numbers.filter(number => possible.any(value => covers(value, number))))
-        == allowed.numbers_at(block.line - 2, 1)
+        == allowed.numbers_at(at, 1)
     }
   }
 }

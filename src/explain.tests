@@ -1,16 +1,4 @@
-import ./analysis { analyze }
-import ./helpers { project_of }
-import ./stuck { find_stuck }
-
-// The only explanation of a project that begins with a green flag.
-fn explained(text: Str) -> Explanation {
-  project = project_of("when flag clicked; {text}")
-  analysis = analyze(project)
-  all = find_stuck(project, analysis)
-    .map((cause, trouble) => explain(project, analysis, cause, trouble))
-  expect all.size == 1
-  all[0]
-}
+import ./helpers { analyze_after_flag, causes_in, explained, lives_loop }
 
 test "a likely slip is pointed out" {
   expect explained("broadcast [strat v]; when I receive [start v]").details
@@ -84,8 +72,7 @@ test "a slip is pointed out however the scripts that it holds up send to each ot
   }
 
   // The slip has to be the only mistake.
-  mended = project_of("when flag clicked; broadcast [{meant} v]{scripts}")
-  if find_stuck(mended, analyze(mended)).is_empty() {
+  if causes_in("broadcast [{meant} v]{scripts}").is_empty() {
     text = "broadcast [{meant}x v]{scripts}"
     expect explained(text).blocks.has(1)
     expect hints(text) is [hint] and hint.starts_with("Line 2 has \"{meant}x\"")
@@ -226,11 +213,9 @@ test "however a test shuts in its variable's change, one set mends the one thing
   text = "{shut_by_a(inner)}; {started}; when stage clicked; {other}"
   expect explained("{setting}; {text}").headline == headline
 
-  mended = project_of("when flag clicked; set [a v] to (3); {text}")
-  expect analyze(mended).facts.count(fact => fact is :reached(_)) == mended.blocks.size
+  (mended, analysis) = analyze_after_flag("set [a v] to (3); {text}")
+  expect analysis.facts.count(fact => fact is :reached(_)) == mended.blocks.size
 }
-
-const lives_loop = "repeat until <(a) = (0)>; change [a v] by (-1); end"
 
 test "a test is listed even if the change that's shut in would have met it" {
   expect explained("{lives_loop}; wait until <(a) < (0)>").details

@@ -1,10 +1,10 @@
 import ./analysis { analyze }
-import ./helpers { project_of }
+import ./helpers { analyze_after_flag, project_of }
 
 // Each text is a green flag script.
 fn races_of(first: Str, second: Str) -> Map<Text, Race> {
-  project = project_of("when flag clicked; {first}; when flag clicked; {second}")
-  find_races(project, analyze(project))
+  (project, analysis) = analyze_after_flag("{first}; when flag clicked; {second}")
+  find_races(project, analysis)
 }
 
 fn is_race(first: Str, second: Str) -> Bool { not races_of(first, second).is_empty() }

@@ -1,13 +1,8 @@
 import random
 import ./expressions { sensors }
-import ./helpers { project_of }
+import ./helpers { project_of, report_on, step_of }
 import ./model { Model }
 import ./player { Game }
-
-fn report_on(text: Str, skip_spare: Bool = false) -> Text {
-  project = project_of(text) catch bad { return render_bad_line("a", bad) }
-  Report("a", project, skip_spare).text
-}
 
 expect not report_on(each("say [\u{1b}c]", "\u{1b}c")).contains("\u{1b}")
 
@@ -28,7 +23,7 @@ test "a stuck loop is said never to end just when no stop in it can run" {
     allowed = Model(game)
     effects = things_to_fix(project).flat_map(thing => thing.effects)
     for block in project.blocks.filter(block => block.text.starts_with("repeat until")) {
-      at = block.line - 1
+      at = step_of(block)
       if not allowed.runs(at) or allowed.ends_wait(at) { continue }
       fate = if allowed.stops_inside(at) { `can only end at a "stop" block` } else { "never ends" }
       expect effects.has("The loop on line {block.line} {fate}.")

@@ -1,10 +1,10 @@
 import ./analysis { analyze }
-import ./helpers { project_of }
+import ./helpers { analyze_after_flag, project_of }
 
 // Where the block `show` stands in the opening of a green flag script.
 fn context_of_show(text: Str) -> Context? {
-  project = project_of("when flag clicked; {text}")
-  opening = Startup(project, analyze(project)).openings[Start { script: 0 }]
+  (project, analysis) = analyze_after_flag(text)
+  opening = Startup(project, analysis).openings[Start { script: 0 }]
   opening.first_where(step => project.blocks[step.block].text == "show")?.context
 }
 

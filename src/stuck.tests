@@ -1,17 +1,10 @@
 import random
 import ./analysis { analyze }
-import ./helpers { project_of }
+import ./helpers { causes_in, lives_loop, project_of, step_of, symptoms_by_cause }
 import ./model { Model }
 import ./planted { Link, Mistake, Plan }
 import ./player { Game }
 import ./rules { Fact }
-
-fn findings(text: Str) -> List<(Cause, List<Symptom>)> {
-  project = project_of("when flag clicked; {text}")
-  find_stuck(project, analyze(project)).map((cause, trouble) => (cause, trouble.symptoms))
-}
-
-fn causes(text: Str) -> List<Cause> { findings(text).map(((cause, _)) => cause) }
 
 test "all that follows from one missing message is one thing to fix" {
   text = """
@@ -20,7 +13,7 @@ test "all that follows from one missing message is one thing to fix" {
     when I receive [GO v]
     when I receive [next v]; change [a v] by (1)
     """
-  expect findings(text) == [
+  expect symptoms_by_cause(text) == [
     (
       :nobody_sends("go"),
       [:never_ends(1), :never_runs(2), :never_starts(3), :never_starts(5), :never_starts(6)],
@@ -29,28 +22,30 @@ test "all that follows from one missing message is one thing to fix" {
 }
 
 test "separate causes stay apart" {
-  expect causes("stop [all v]; show;; hide; when I receive [a v]; when flag clicked; wait until <>")
-    == [:stopped(1), :no_when_block(3), :nobody_sends("a"), :fixed_test(6)]
+  expect causes_in(
+    "stop [all v]; show;; hide; when I receive [a v]; when flag clicked; wait until <>"
+  ) == [:stopped(1), :no_when_block(3), :nobody_sends("a"), :fixed_test(6)]
 }
 
 test "a sender after an endless loop is traced to the loop" {
   message = each("[go v]", "(answer)")
-  expect findings("forever; end; broadcast {message}; when I receive [go v]; broadcast [go v]")
-    == [(:endless_loop(1), [:never_runs(2), :never_starts(3)])]
+  expect symptoms_by_cause(
+    "forever; end; broadcast {message}; when I receive [go v]; broadcast [go v]"
+  ) == [(:endless_loop(1), [:never_runs(2), :never_starts(3)])]
 }
 
 test "a variable is blamed once, at its source" {
-  expect causes(
+  expect causes_in(
     "set [a v] to (b); wait until <(a) = (1)>; when flag clicked; wait until <(b) > (5)>"
   ) == [:given_no_value("b")]
-  expect causes("set [a v] to (2); if <(a) = (3)> then; show; end; wait until <(2) < (a)>")
+  expect causes_in("set [a v] to (2); if <(a) = (3)> then; show; end; wait until <(2) < (a)>")
     == [:wrong_values("a")]
-  expect causes("set [a v] to (1); wait until <(a) < (b)>") == [:given_no_value("b")]
+  expect causes_in("set [a v] to (1); wait until <(a) < (b)>") == [:given_no_value("b")]
 }
 
 test "a variable isn't called forgotten if it's declared, or feeds only a block that can't run" {
-  expect causes("variable [a v] starts at (3); wait until <(a) = (1)>") == [:wrong_values("a")]
-  expect causes("set [a v] to (2); wait until <(a) = (1)>; set [a v] to (b)")
+  expect causes_in("variable [a v] starts at (3); wait until <(a) = (1)>") == [:wrong_values("a")]
+  expect causes_in("set [a v] to (2); wait until <(a) = (1)>; set [a v] to (b)")
     == [:wrong_values("a")]
 }
 
@@ -63,9 +58,9 @@ test "the waits that one mended word frees are one thing to fix" {
     text += "when stage clicked; set [{name} v] to {slot}; wait until <({name}) = [open]>;"
   }
 
-  before = findings(text)
+  before = symptoms_by_cause(text)
   for name in names.filter(name => text.contains("opne {name}")) {
-    left = findings(text.replace("opne {name}", "open"))
+    left = symptoms_by_cause(text.replace("opne {name}", "open"))
     expect left.size == before.size - 1
     expect left == before.filter(((cause, _)) => cause != :wrong_values(name))
   }
@@ -73,28 +68,29 @@ test "the waits that one mended word frees are one thing to fix" {
 
 test "a variable that a block gives any value of its own isn't a copy" {
   text = "set [a v] to (1); set [b v] to (a); set [b v] to (a); wait until <(b) = [open]>"
-  expect causes(text) == [:wrong_values("a")]
-  expect causes("variable [b v] starts at (0); {text}") == [:wrong_values("a")]
+  expect causes_in(text) == [:wrong_values("a")]
+  expect causes_in("variable [b v] starts at (0); {text}") == [:wrong_values("a")]
   own = each("change [b v] by (a)", "set [b v] to (1)", "set [c v] to (1); set [b v] to (c)")
-  expect causes(each("{own}; {text}", "{text}; {own}")) == [:wrong_values("b")]
+  expect causes_in(each("{own}; {text}", "{text}; {own}")) == [:wrong_values("b")]
 }
 
 test "a copy keeps its wrong values if it has no original that's given a value" {
   wait = "wait until <(c) = [open]>"
-  expect causes("set [a v] to (b); set [b v] to (a); set [c v] to (b); {wait}")
+  expect causes_in("set [a v] to (b); set [b v] to (a); set [c v] to (b); {wait}")
     == [:wrong_values("c")]
-  expect causes("{wait}; set [c v] to (a)") == [:wrong_values("c")]
-  expect causes("set [c v] to (a); {wait}") == [:given_no_value("a")]
-  expect causes("variable [a v] starts at [opne]; set [c v] to (a); {wait}") == [:wrong_values("a")]
+  expect causes_in("{wait}; set [c v] to (a)") == [:wrong_values("c")]
+  expect causes_in("set [c v] to (a); {wait}") == [:given_no_value("a")]
+  expect causes_in("variable [a v] starts at [opne]; set [c v] to (a); {wait}")
+    == [:wrong_values("a")]
 }
 
 test "a repeat whose count is never above 0 holds up its blocks" {
   rest = "broadcast [go v]; end; show; when I receive [go v]"
-  expect findings("repeat (steps); {rest}")
+  expect symptoms_by_cause("repeat (steps); {rest}")
     == [(:given_no_value("steps"), [:never_runs(2), :never_starts(4)])]
-  expect causes("repeat (0); {rest}") == [:fixed_test(1)]
-  expect causes("change [steps v] by (-1); repeat (steps); {rest}") == [:wrong_values("steps")]
-  expect causes("repeat (steps); change [steps v] by (1); end") is [:circle(_)]
+  expect causes_in("repeat (0); {rest}") == [:fixed_test(1)]
+  expect causes_in("change [steps v] by (-1); repeat (steps); {rest}") == [:wrong_values("steps")]
+  expect causes_in("repeat (steps); change [steps v] by (1); end") is [:circle(_)]
 }
 
 test "scripts that wait for each other are one circle" {
@@ -104,40 +100,40 @@ test "scripts that wait for each other are one circle" {
     "wait until <(a) = (1)>; broadcast [b v]; when I receive [b v]; change [a v] by (1)",
     "broadcast [b v] and wait; set [a v] to (1); when I receive [b v]; wait until <(a) = (1)>",
   )
-  expect causes(text) is [:circle(_)]
+  expect causes_in(text) is [:circle(_)]
 }
 
 test "a stuck change isn't blamed if one like it can run" {
   circle = "change [a v] by (1); wait until <(a) = (-1)>; set [a v] to (-1)"
-  expect causes("{circle}; when I receive [go v]; change [a v] by (2)")
+  expect causes_in("{circle}; when I receive [go v]; change [a v] by (2)")
     is [:circle(_), :nobody_sends(_)]
 }
 
 test "a loop with a way out isn't blamed for a wait" {
   waiter = "broadcast [go v] and wait; when I receive [go v]"
-  expect causes("{waiter}; forever; end") == [:endless_loop(3)]
-  expect causes("{waiter}; forever; if <(a) = (1)> then; stop [this script v]; end; end")
+  expect causes_in("{waiter}; forever; end") == [:endless_loop(3)]
+  expect causes_in("{waiter}; forever; if <(a) = (1)> then; stop [this script v]; end; end")
     == [:given_no_value("a")]
-  expect causes("{waiter}; stop [all v]") == []
+  expect causes_in("{waiter}; stop [all v]") == []
 }
 
 test "a wait is traced to the first loop that holds it up, and not to a missing restart" {
   spinning = "broadcast [go v] and wait; when I receive [go v]; forever; end"
-  expect causes("{spinning}; forever; end") == [:endless_loop(3)]
-  expect causes("{spinning}; when I receive [lost v]; broadcast [go v]")
+  expect causes_in("{spinning}; forever; end") == [:endless_loop(3)]
+  expect causes_in("{spinning}; when I receive [lost v]; broadcast [go v]")
     == [:endless_loop(3), :nobody_sends("lost")]
 }
 
 test "a wait for the end of the game isn't endless, even if a variable holds its message" {
   waiter = "broadcast (a) and wait; when I receive [over v]; stop [all v]"
   spinner = "when I receive [spin v]; forever; end"
-  expect causes("set [a v] to [Over]; {waiter}") == []
-  expect causes("set [a v] to [spin]; broadcast [over v]; {waiter}; {spinner}")
+  expect causes_in("set [a v] to [Over]; {waiter}") == []
+  expect causes_in("set [a v] to [spin]; broadcast [over v]; {waiter}; {spinner}")
     == [:endless_loop(7)]
 }
 
 test "a wait for a script that waits for the end of the game isn't endless" {
-  expect causes("""
+  expect causes_in("""
     broadcast [play v] and wait
     when I receive [play v]; move (10) steps; broadcast [over v] and wait
     when I receive [over v]; stop [all v]
@@ -146,7 +142,7 @@ test "a wait for a script that waits for the end of the game isn't endless" {
 }
 
 test "a wait for the end of the game that can't be reached excuses nothing" {
-  expect findings("""
+  expect symptoms_by_cause("""
     broadcast [play v] and wait
     when I receive [play v]; forever; end; broadcast [over v] and wait
     when I receive [over v]; stop [all v]
@@ -166,7 +162,7 @@ test "a stop is blamed only if it keeps some block from running" {
     "stop [this script v]; show",
   ]
   scripts = [1, 2, 3].map(message => "when I receive [{message} v]; {each(bodies)}")
-  for (cause, symptoms) in findings("broadcast [1 v] and wait; {scripts.join(";")}") {
+  for (cause, symptoms) in symptoms_by_cause("broadcast [1 v] and wait; {scripts.join(";")}") {
     if cause is :stopped(_) { expect symptoms.any(symptom => symptom is :never_runs(_)) }
   }
 }
@@ -179,7 +175,7 @@ test "each stuck script, wait and block is listed just once, and nothing else is
     allowed = Model(game)
     var expected = Set<Symptom>()
     for id, block in project.blocks {
-      at = block.line - 1
+      at = step_of(block)
       is_wait = block.text.contains("until") or block.text.ends_with("and wait")
       if allowed.runs(at) {
         if is_wait and not allowed.ends_wait(at) and not allowed.waits_for_game_over(at) {
@@ -187,7 +183,7 @@ test "each stuck script, wait and block is listed just once, and nothing else is
         }
       } else if block.text.starts_with("when") {
         expected.add(:never_starts(id))
-      } else if block.previous() is some(above) and allowed.runs(project.blocks[above].line - 1) {
+      } else if block.previous() is some(above) and allowed.runs(step_of(project.blocks[above])) {
         expected.add(:never_runs(id))
       }
     }
@@ -226,7 +222,7 @@ test "a sprite with messages and variables of its own changes nothing for anothe
 }
 
 test "a script that waits for itself isn't reported, since its other sender may restart it" {
-  expect causes("broadcast [a v]; when I receive [a v]; broadcast [a v] and wait") == []
+  expect causes_in("broadcast [a v]; when I receive [a v]; broadcast [a v] and wait") == []
 }
 
 type Mistakes = List<Mistake> where 1 <= it.size <= 4
@@ -333,7 +329,7 @@ fn first_to_break_in(text: Str, circle: [Fact]) -> BlockId? {
   for top, block in project_of(lines.join(";")).blocks {
     if block.place is not :top or block.action is :start(_) { continue }
     var mended = copy lines
-    mended.insert(block.line - 1, "when flag clicked")
+    mended.insert(block.line - 1, "when flag clicked")  // Lines count from 1.
     facts = analyze(project_of(mended.join(";"))).facts
     if circle.any(fact => fact is :reached(_) | :finished(_) and facts.has(fact)) { return top }
   }
@@ -382,12 +378,12 @@ test "a circle goes under the first stack that a real green flag shows would bre
     scripts = tangle(edit rng, tangled_tops)
     text = "{scripts}; {tangle(edit rng, [""])}"
     var blamed = Map<Symptom, Cause>()
-    for (cause, symptoms) in findings(text) {
+    for (cause, symptoms) in symptoms_by_cause(text) {
       if cause is :circle(path) { expect first_to_break_in(text, path) is none }
       for symptom in symptoms { blamed[symptom] = cause }
     }
 
-    for (cause, symptoms) in findings(scripts) {
+    for (cause, symptoms) in symptoms_by_cause(scripts) {
       :circle(path) = cause else continue
       stacks = symptoms.map(symptom => blamed[symptom]).filter(now => now is :no_when_block(_))
       if first_to_break_in(text, path) is some(top) {
@@ -409,9 +405,9 @@ test "a spare stack is blamed only for what no real script has, or a circle that
     game = Game(seed).text()
     stacks =
       Game(seed + 1).text().lines().map(line => if line.starts_with("when") { "" } else { line })
-    alone = findings(game)
+    alone = symptoms_by_cause(game)
     text = "{game}; {stacks.join(";")}"
-    together = findings(text)
+    together = symptoms_by_cause(text)
     blamed = together
       .filter(((cause, _)) => cause is :no_when_block(_))
       .flat_map(((_, symptoms)) => symptoms)
@@ -433,40 +429,40 @@ test "a stack that would break into a circle is blamed, and the circle isn't" {
     "wait until <(a) = (9)>; change [a v] by (1);; set [a v] to (9)",
     "when I receive [a v]; broadcast [a v];; broadcast [a v]",
   )
-  expect causes(text) is [:no_when_block(_)]
+  expect causes_in(text) is [:no_when_block(_)]
 
   // Here a real script would break in, and the stack has the only broadcast that starts that.
   relayed = "when I receive [a v]; broadcast [b v]; when I receive [b v]; broadcast [b v]"
-  expect causes("{relayed};; broadcast [a v]") == [:no_when_block(5)]
+  expect causes_in("{relayed};; broadcast [a v]") == [:no_when_block(5)]
 }
 
 test "the first stack to break in is blamed, though another's script leads into the circle too" {
   circle = "when I receive [b v]; broadcast [b v]; when I receive [b v]"
   relay = "when I receive [a v]; broadcast [b v]"
-  expect findings("{circle};; broadcast [a v];; broadcast [b v]; {relay}") == [
+  expect symptoms_by_cause("{circle};; broadcast [a v];; broadcast [b v]; {relay}") == [
     (:no_when_block(4), [:never_starts(1), :never_starts(3), :never_starts(4), :never_starts(6)]),
     (:no_when_block(5), [:never_starts(5)]),
   ]
-  expect findings("{circle};; broadcast [b v];; broadcast [a v]; {relay}") == [
+  expect symptoms_by_cause("{circle};; broadcast [b v];; broadcast [a v]; {relay}") == [
     (:no_when_block(4), [:never_starts(1), :never_starts(3), :never_starts(4)]),
     (:no_when_block(5), [:never_starts(5), :never_starts(6)]),
   ]
 
   dead_end = "when I receive [a v]; forever; end; broadcast [b v]"
-  expect findings("{circle};; broadcast [a v];; broadcast [b v]; {dead_end}")[0]
+  expect symptoms_by_cause("{circle};; broadcast [a v];; broadcast [b v]; {dead_end}")[0]
     == (:no_when_block(5), [:never_starts(1), :never_starts(3), :never_starts(5)])
 }
 
 test "a stack that breaks into a circle takes nothing else from an earlier one" {
   scripts = "when I receive [a v]; broadcast [a v]; when I receive [b v]"
-  expect findings("{scripts};; broadcast [b v];; broadcast [b v]; broadcast [a v]") == [
+  expect symptoms_by_cause("{scripts};; broadcast [b v];; broadcast [b v]; broadcast [a v]") == [
     (:no_when_block(5), [:never_starts(1), :never_starts(5)]),
     (:no_when_block(4), [:never_starts(3), :never_starts(4)]),
   ]
 }
 
 test "a circle that only shows once another is broken goes under the stack too" {
-  expect causes("""
+  expect causes_in("""
     wait until <<(a) = (1)> and <(b) = (1)>>; set [b v] to (1)
     when I receive [go v]; set [a v] to (1); broadcast [go v]
 
@@ -488,7 +484,7 @@ test "a circle stays if a green flag on one stack would get none of its blocks g
       broadcast [b v] and wait; broadcast [a v]
       """,
   )
-  expect causes(text) is [:circle(_), :no_when_block(_), ..]
+  expect causes_in(text) is [:circle(_), :no_when_block(_), ..]
 }
 
 test "what a circle and another cause both hold up goes under that, unless it's a stack too" {
@@ -502,7 +498,7 @@ test "what a circle and another cause both hold up goes under that, unless it's 
     ("when stage clicked; stop [this script v]", Cause.stopped(7)),
     ("hide", Cause.no_when_block(5)),
   )
-  expect causes("{wait}; {circle};; {other}; set [b v] to (1)")[0] == cause
+  expect causes_in("{wait}; {circle};; {other}; set [b v] to (1)")[0] == cause
 }
 
 test "a wait for two things is blamed on a spare stack only if both are" {
@@ -516,20 +512,18 @@ test "a wait for two things is blamed on a spare stack only if both are" {
       """,
   )
   spare = each("set [a v] to (1)", "set [a v] to (1); set [b v] to (1)")
-  expect (causes("{wait};; {spare}")[0] is :no_when_block(_)) == spare.contains("[b v]")
+  expect (causes_in("{wait};; {spare}")[0] is :no_when_block(_)) == spare.contains("[b v]")
 }
-
-const lives_loop = "repeat until <(a) = (0)>; change [a v] by (-1); end"
 
 test "a variable has wrong values if it has a set, or a change that isn't shut in" {
   text = each(
     "change [a v] by (1); if <(a) < (0)> then; change [a v] by (-1); end",
     "repeat until <(a) = (0)>; change [a v] by (-1); set [a v] to (3); end",
   )
-  expect causes(text) == [:wrong_values("a")]
-  expect causes("{lives_loop};; " + each("change [a v] by (-1)", "set [a v] to (0)"))
+  expect causes_in(text) == [:wrong_values("a")]
+  expect causes_in("{lives_loop};; " + each("change [a v] by (-1)", "set [a v] to (0)"))
     == [:wrong_values("a"), :no_when_block(3)]
-  expect findings(
+  expect symptoms_by_cause(
     "{lives_loop}; wait until <(a) > (0)>; when I receive [b v]; change [a v] by (-1)"
   )
     == [
@@ -540,10 +534,11 @@ test "a variable has wrong values if it has a set, or a change that isn't shut i
 
 test "a change that's shut in doesn't hide why the variable's set is stuck" {
   tests = "{lives_loop}; wait until <(a) = (1)>"
-  expect causes("{tests}; when I receive [go v]; set [a v] to (3)") == [:nobody_sends("go")]
-  expect causes("{tests}; when stage clicked; forever; end; set [a v] to (3)") == [:endless_loop(5)]
-  expect causes("{tests};; set [a v] to (3)") == [:no_when_block(4)]
-  expect causes("{lives_loop};; change [a v] by (-1);; set [a v] to (3)")[0] == :no_when_block(4)
+  expect causes_in("{tests}; when I receive [go v]; set [a v] to (3)") == [:nobody_sends("go")]
+  expect causes_in("{tests}; when stage clicked; forever; end; set [a v] to (3)")
+    == [:endless_loop(5)]
+  expect causes_in("{tests};; set [a v] to (3)") == [:no_when_block(4)]
+  expect causes_in("{lives_loop};; change [a v] by (-1);; set [a v] to (3)")[0] == :no_when_block(4)
 }
 
 test "it's still a circle if something else holds the change up" {
@@ -553,15 +548,16 @@ test "it's still a circle if something else holds the change up" {
     "if <(a) > (0)> then; wait until <(b) = (1)>; change [a v] by (1); end",
     "wait until <(a) = (1)>; if <(a) > (0)> then; change [a v] by (1); end",
   )
-  expect causes(text) is [:circle(_)]
+  expect causes_in(text) is [:circle(_)]
 
   // The circle goes by the change below the wait, and not by the one that's shut in.
-  expect causes("{lives_loop}; wait until <(a) < (0)>; change [a v] by (-1)") is [:circle(path)]
+  expect causes_in("{lives_loop}; wait until <(a) < (0)>; change [a v] by (-1)") is [:circle(path)]
     and path.has(:reached(4))
     and not path.has(:reached(2))
 }
 
 test "a stack can break into a real circle beside a change that's shut in" {
-  expect causes("{lives_loop}; wait until <(a) < (0)>; change [a v] by (-1);; change [a v] by (-1)")
-    == [:no_when_block(5)]
+  expect causes_in(
+    "{lives_loop}; wait until <(a) < (0)>; change [a v] by (-1);; change [a v] by (-1)"
+  ) == [:no_when_block(5)]
 }
