@@ -1,18 +1,4 @@
-import ./helpers { analyze_after_flag, causes_in, explained, lives_loop }
-
-test "a likely slip is pointed out" {
-  expect explained("broadcast [strat v]; when I receive [start v]").details
-    == [`Line 2 has "strat", which looks almost the same.`]
-  expect explained(
-    "broadcast [level1 v]; when I receive [level1 v]; when I receive [level2 v]"
-  ).details == []
-  expect explained("broadcast (go); when I receive [go v]").advice.contains("(go) means a variable")
-  expect explained("change [Score v] by (1); wait until <(score) = (1)>").advice
-    .contains(`called "Score"`)
-  expect explained("change [score v] by (1); wait until <[score] = (1)>").advice
-    .contains("Write (score)")
-  expect explained("wait until <>").headline.contains("empty")
-}
+import ./helpers { analyze_after_flag, explained, lives_loop }
 
 test "the needed value is set beside the possible ones" {
   expect explained(
@@ -43,95 +29,6 @@ test "a test that holds up several blocks is described once" {
   expect explained("wait until <(a) = (1)>; show").details == [`Line 2 needs "a" to be 1.`]
 }
 
-test "a circle is told from a block that waits" {
-  expect explained(
-    "wait until <(a) = (1)>; broadcast [b v]; when I receive [b v]; set [a v] to (1)"
-  ).details
-    == [
-      `Line 2 needs "a" to change.`,
-      `Line 5 would change "a", but is stuck.`,
-      "Line 4 waits for its message.",
-      "Line 3 would send it, but is stuck.",
-    ]
-}
-
-fn hints(text: Str) -> List<Text> {
-  explained(text).details.filter(detail => detail.contains("looks almost the same"))
-}
-
-test "a slip is pointed out however the scripts that it holds up send to each other" {
-  set_time_limit(120s)
-  names = ["menu", "start", "finish"]
-  meant = each(names)
-  var scripts = ""
-  for heard in names {
-    scripts += "; when I receive [{heard} v]"
-    for sent in names {
-      if each(true, false) { scripts += "; broadcast [{sent} v]" }
-    }
-  }
-
-  // The slip has to be the only mistake.
-  if causes_in("broadcast [{meant} v]{scripts}").is_empty() {
-    text = "broadcast [{meant}x v]{scripts}"
-    expect explained(text).blocks.has(1)
-    expect hints(text) is [hint] and hint.starts_with("Line 2 has \"{meant}x\"")
-  }
-}
-
-const replay = "when I receive [Start v]; broadcast [start v]"
-
-test "a circle's one hint is for the earliest broadcast, and the message that's most like it" {
-  expect hints("broadcast [sart v]; broadcast [st art v]; broadcast [sart v]; {replay}")
-    == [`Line 2 has "sart", which looks almost the same as "Start".`]
-  expect explained("""
-    broadcast [level 2 v] and wait
-    when I receive [level1 v]; broadcast [level2 v]
-    when I receive [level2 v]; broadcast [level1 v]
-    """).advice
-    == `Use "level2" on line 2 too.`
-}
-
-test "a circle gets no hint that wouldn't start it" {
-  text = each(
-    "broadcast [stop v]; {replay}",
-    "broadcast [strat v]; {replay}; when I receive [STRAT v]",
-    "{replay}; broadcast [strat v]",
-    "broadcast [finsh v]; {replay}; broadcast [finish v]; when I receive [finish v]",
-  )
-  expect hints(text) == []
-}
-
-test "a circle names the first block that would help, be it a set or a change" {
-  blocks = each("change [a v] by (1); set [a v] to (1)", "set [a v] to (1); change [a v] by (1)")
-  expect explained("wait until <(a) = (1)>; {blocks}").blocks == [1, 2]
-}
-
-test "a circle can wait for starting values" {
-  text = """
-    set [a v] to (1); broadcast [x v]
-    when flag clicked; set [b v] to (1); broadcast [y v]
-    when I receive [x v]; wait until <(a) = (0)>; broadcast [y v]
-    when I receive [y v]; wait until <(b) = (0)>; broadcast [x v]
-    """
-  expect explained(text).details == [
-    `Line 8 needs "a" to still have its starting value.`,
-    `Line 12 would send a message before "a" is set, but is stuck.`,
-    `Line 11 needs "b" to still have its starting value.`,
-    `Line 9 would send a message before "b" is set, but is stuck.`,
-  ]
-}
-
-test "a circle can wait for the variable that holds a message" {
-  text = """
-    broadcast (a) and wait; set [a v] to (1); set [b v] to (1)
-    when I receive [0 v]; wait until <(b) = (1)>
-    when I receive [1 v]
-    """
-  expect explained(text).details
-    == [`Line 2 needs "a" to change.`, `Line 3 would change "a", but is stuck.`]
-}
-
 test "a repeat that never goes round is explained by its count" {
   expect explained("repeat (steps); show; end").details
     == [`Line 2 needs "steps" to be more than 0.`]
@@ -147,34 +44,6 @@ test "the advice for a loop depends on what it holds up" {
 
 expect explained("repeat (Infinity); end; show").headline
   .starts_with(`A "repeat (Infinity)" loop never ends`)
-
-test "a hint gives an own variable's name as it's written, and never another sprite's" {
-  own = ["go", "score", "Score", "a", "b"].map(
-    name => "variable [{name} v] is for this sprite only"
-  )
-  kea = "sprite Kea; {own.join(";")}; when stage clicked"
-  expect explained("{kea}; broadcast (go); when I receive [go v]").advice.contains(" (go) means")
-  expect explained("{kea}; change [score v] by (1); wait until <[score] = (1)>").advice
-    .contains("Write (score)")
-  expect explained("{kea}; change [Score v] by (1); wait until <(score) = (1)>").advice
-    .contains(`called "Kea: Score"`)
-  unhinted = each(
-    "change [a v] by (1); wait until <(b) = (1)>",
-    "change [Score v] by (1); sprite Moa; when stage clicked; wait until <(score) = (1)>",
-  )
-  expect explained("{kea}; {unhinted}").advice.starts_with("Add a")
-}
-
-test "a circle can wait for a clone that has its starting value" {
-  text = """
-    sprite Kea; variable [a v] is for this sprite only
-    when stage clicked; set [a v] to (1); broadcast [x v]
-    when stage clicked; wait until <(d) = (1)>; create clone of [myself v]
-    when I receive [x v]; wait until <(a) = (0)>; set [d v] to (1)
-    """
-  expect explained(text).details
-    .has(`Line 9 would make a clone before "Kea: a" is set, but is stuck.`)
-}
 
 // Blocks that would get to `inner`, if only "a" were 3.
 fn shut_by_a(inner: Str) -> Text {

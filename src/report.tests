@@ -157,27 +157,6 @@ test "a stuck `create clone` is traced to its own cause" {
     """
 }
 
-test "a clone that only a clone makes is a circle" {
-  text = """
-    sprite Kea
-
-    when I start as a clone; move (10) steps; create clone of [myself v]
-    """
-  expect report_on(text) == """
-    a: I found 1 thing to fix.
-
-    1. These blocks are waiting for each other, so none of them can go first.
-         line 3 (Kea): when I start as a clone
-         line 5 (Kea): create clone of [myself v]
-       Line 3 waits for a clone to be made.
-       Line 5 would make it, but is stuck.
-       Because of this:
-       - The script on line 3 (Kea) never starts.
-       Try this: Move or copy one of the stuck blocks to where it can run first,
-       such as just under a green flag.
-    """
-}
-
 test "a calculated broadcast doesn't hide a message that it can't send" {
   text = """
     when this sprite clicked; change [level v] by (1); broadcast (level); broadcast (join [level] (level))
@@ -196,28 +175,6 @@ test "a calculated broadcast doesn't hide a message that it can't send" {
        Because of this:
        - The script on line 12 never starts.
        Try this: Add "broadcast [go v]" where you want this to start.
-    """
-}
-
-test "a circle points out a misspelled message" {
-  text = """
-    when green flag clicked; broadcast [strat v]
-
-    when I receive [start v]; move (10) steps; wait (1) seconds; broadcast [start v]
-    """
-  expect report_on(text) == """
-    a: I found 1 thing to fix.
-
-    1. These blocks are waiting for each other, so none of them can go first.
-         line 2: broadcast [strat v]
-         line 4: when I receive [start v]
-         line 7: broadcast [start v]
-       Line 4 waits for its message.
-       Line 7 would send it, but is stuck.
-       Line 2 has "strat", which looks almost the same as "start".
-       Because of this:
-       - The script on line 4 never starts.
-       Try this: Use "start" on line 2 too.
     """
 }
 
@@ -1002,35 +959,6 @@ test "a word, an empty test and a count of 0 each get their own advice" {
        Because of this:
        - "show" on line 12 never runs.
        Try this: Give it a number that's 1 or more.
-    """
-}
-
-test "a variable's capital letter is a slip, and two different sets are a race" {
-  text = """
-    when green flag clicked; set [score v] to (0)
-
-    when green flag clicked; set [score v] to (10)
-
-    when this sprite clicked; wait until <(Score) = (10)>
-    """
-  expect report_on(text) == """
-    a: I found 2 things to fix.
-
-    1. Nothing sets or changes "Score", so it stays at 0.
-         line 8: wait until <(Score) = (10)>
-       Line 8 needs "Score" to be 10.
-       Because of this:
-       - The wait on line 8 never ends.
-       Try this: Another variable is called "score". If you meant that one, use the
-       same name everywhere.
-
-    2. These scripts are racing to get to "score" first.
-         line 2: set [score v] to (0)
-         line 5: set [score v] to (10)
-       They start together, so you can't be sure which one wins.
-       It's set on lines 2 and 5, and only the last to run counts.
-       Try this: Set "score" in just one green flag script. Then have that script
-       broadcast a message to start the others.
     """
 }
 

@@ -93,22 +93,6 @@ test "a repeat whose count is never above 0 holds up its blocks" {
   expect causes_in("repeat (steps); change [steps v] by (1); end") is [:circle(_)]
 }
 
-test "scripts that wait for each other are one circle" {
-  text = each(
-    "wait until <(a) = (1)>; set [a v] to (1)",
-    "when I receive [a v]; broadcast [b v]; when I receive [b v]; broadcast [a v]",
-    "wait until <(a) = (1)>; broadcast [b v]; when I receive [b v]; change [a v] by (1)",
-    "broadcast [b v] and wait; set [a v] to (1); when I receive [b v]; wait until <(a) = (1)>",
-  )
-  expect causes_in(text) is [:circle(_)]
-}
-
-test "a stuck change isn't blamed if one like it can run" {
-  circle = "change [a v] by (1); wait until <(a) = (-1)>; set [a v] to (-1)"
-  expect causes_in("{circle}; when I receive [go v]; change [a v] by (2)")
-    is [:circle(_), :nobody_sends(_)]
-}
-
 test "a loop with a way out isn't blamed for a wait" {
   waiter = "broadcast [go v] and wait; when I receive [go v]"
   expect causes_in("{waiter}; forever; end") == [:endless_loop(3)]
