@@ -22,6 +22,8 @@ pub table Mistake      | template: Str {
   value_circle         | "when stage clicked; wait until <(x#) = (1)>; change [x# v] by (1); *"
 }
 
+pub const circle_mistakes: List<Mistake> = [:message_circle, :clone_circle, :value_circle]
+
 const mended = "when stage clicked; *"
 
 // `giving` goes in the script that's depended on.

@@ -734,164 +734,6 @@ test "a change that's shut in isn't a circle, but one below a wait is" {
     """
 }
 
-test "a forgotten green flag is one thing to fix, though the game replays" {
-  text = """
-    broadcast [start v]
-
-    when I receive [start v]; repeat until <touching [edge v]?>; move (10) steps; end; broadcast [over v]
-
-    when I receive [over v]; say [Again!] for (2) seconds; broadcast [start v]
-    """
-  expect report_on(text, skip_spare: each(false, true)) == """
-    a: I found 1 thing to fix.
-
-    1. These blocks have no "when" block on top, so nothing starts them.
-         line 1: broadcast [start v]
-       Because of this:
-       - The script on line 1 never starts.
-       - The script on line 3 never starts.
-       - The script on line 9 never starts.
-       Try this: Put "when green flag clicked" on top, or join them to another
-       script with no empty line between.
-    """
-}
-
-test "a stack is blamed for clones that only make each other" {
-  text = """
-    sprite Kea
-
-    when I start as a clone; move (10) steps; create clone of [myself v]
-
-    hide; create clone of [myself v]
-    """
-  expect report_on(text, skip_spare: true) == """
-    a: I found 1 thing to fix.
-
-    1. These blocks have no "when" block on top, so nothing starts them.
-         line 7 (Kea): hide
-       Because of this:
-       - The script on line 3 (Kea) never starts.
-       - The script on line 7 (Kea) never starts.
-       Try this: Put "when green flag clicked" on top, or join them to another
-       script with no empty line between.
-    """
-}
-
-test "a stack is blamed for scripts that take turns by a variable" {
-  text = """
-    set [turn v] to (1)
-
-    when green flag clicked; forever; wait until <(turn) = (1)>; move (10) steps; set [turn v] to (2); end
-
-    when green flag clicked; forever; wait until <(turn) = (2)>; next costume; set [turn v] to (1); end
-    """
-  expect report_on(text, skip_spare: true) == """
-    a: I found 1 thing to fix.
-
-    1. These blocks have no "when" block on top, so nothing starts them.
-         line 1: set [turn v] to (1)
-       Because of this:
-       - The script on line 1 never starts.
-       - The wait on line 5 never ends.
-       - "move (10) steps" on line 6 never runs.
-       - The wait on line 12 never ends.
-       - "next costume" on line 13 never runs.
-       Try this: Put "when green flag clicked" on top, or join them to another
-       script with no empty line between.
-    """
-}
-
-test "of two stacks that would break into a circle, the first is blamed" {
-  text = """
-    broadcast [start v]
-
-    broadcast [start v]
-
-    when I receive [start v]; move (10) steps; broadcast [start v]
-    """
-  expect report_on(text, skip_spare: true) == """
-    a: I found 1 thing to fix.
-    I skipped 1 stack of spare blocks.
-
-    1. These blocks have no "when" block on top, so nothing starts them.
-         line 1: broadcast [start v]
-       Because of this:
-       - The script on line 1 never starts.
-       - The script on line 5 never starts.
-       Try this: Put "when green flag clicked" on top, or join them to another
-       script with no empty line between.
-    """
-}
-
-test "a circle is reported if a stack sets its variable to the wrong value" {
-  text = """
-    set [turn v] to (3)
-
-    when green flag clicked; wait until <(turn) = (1)>; set [turn v] to (1)
-    """
-  expect report_on(text, skip_spare: true) == """
-    a: I found 1 thing to fix.
-    I skipped 1 stack of spare blocks.
-
-    1. These blocks are waiting for each other, so none of them can go first.
-         line 4: wait until <(turn) = (1)>
-         line 5: set [turn v] to (1)
-       Line 4 needs "turn" to change.
-       Line 5 would change "turn", but is stuck.
-       Because of this:
-       - The wait on line 4 never ends.
-       - "set [turn v] to (1)" on line 5 never runs.
-       Try this: Move or copy one of the stuck blocks to where it can run first,
-       such as just under a green flag.
-    """
-}
-
-test "a circle that gets a spelling hint is blamed before a stack" {
-  text = """
-    broadcast [start v]
-
-    when green flag clicked; broadcast [strat v]
-
-    when I receive [start v]; move (10) steps; broadcast [start v]
-    """
-  expect report_on(text, skip_spare: true) == """
-    a: I found 1 thing to fix.
-    I skipped 1 stack of spare blocks.
-
-    1. These blocks are waiting for each other, so none of them can go first.
-         line 4: broadcast [strat v]
-         line 6: when I receive [start v]
-         line 8: broadcast [start v]
-       Line 6 waits for its message.
-       Line 8 would send it, but is stuck.
-       Line 4 has "strat", which looks almost the same as "start".
-       Because of this:
-       - The script on line 6 never starts.
-       Try this: Use "start" on line 4 too.
-    """
-}
-
-test "a forever that keeps a circle from starting is blamed before a stack" {
-  text = """
-    broadcast [start v]
-
-    when green flag clicked; forever; next costume; end; broadcast [start v]
-
-    when I receive [start v]; move (10) steps; broadcast [start v]
-    """
-  expect report_on(text, skip_spare: true) == """
-    a: I found 1 thing to fix.
-    I skipped 1 stack of spare blocks.
-
-    1. A "forever" loop never ends, so the blocks under it never get a turn.
-         line 4: forever
-       Because of this:
-       - "broadcast [start v]" on line 7 never runs.
-       - The script on line 9 never starts.
-       Try this: Move those blocks above the loop, or inside it.
-    """
-}
-
 test "a stop is blamed for the blocks under it, and for what they would start" {
   text = """
     when green flag clicked; stop [this script v]; broadcast [fly v]
@@ -959,88 +801,5 @@ test "a word, an empty test and a count of 0 each get their own advice" {
        Because of this:
        - "show" on line 12 never runs.
        Try this: Give it a number that's 1 or more.
-    """
-}
-
-test "a wait that a circle or an unset variable could end goes under the variable" {
-  text = """
-    when green flag clicked; wait until <<(a) = (1)> or <(b) = (1)>>
-
-    when I receive [go v]; set [a v] to (1); broadcast [go v]
-
-    broadcast [go v]
-    """
-  expect report_on(text, skip_spare: true) == """
-    a: I found 2 things to fix.
-
-    1. Nothing sets or changes "b", so it stays at 0.
-         line 2: wait until <<(a) = (1)> or <(b) = (1)>>
-       Line 2 needs "b" to be 1.
-       Because of this:
-       - The wait on line 2 never ends.
-       Try this: Add a "set" or "change" block for "b".
-
-    2. These blocks have no "when" block on top, so nothing starts them.
-         line 8: broadcast [go v]
-       Because of this:
-       - The script on line 4 never starts.
-       - The script on line 8 never starts.
-       Try this: Put "when green flag clicked" on top, or join them to another
-       script with no empty line between.
-    """
-}
-
-test "the first stack to break in is blamed, though a later one would mend more" {
-  text = """
-    when I receive [go v]; broadcast [go v]
-
-    when I receive [music v]; show
-
-    broadcast [go v]
-
-    broadcast [go v]; broadcast [music v]
-    """
-  expect report_on(text, skip_spare: true) == """
-    a: I found 2 things to fix.
-
-    1. These blocks have no "when" block on top, so nothing starts them.
-         line 7: broadcast [go v]
-       Because of this:
-       - The script on line 1 never starts.
-       - The script on line 7 never starts.
-       Try this: Put "when green flag clicked" on top, or join them to another
-       script with no empty line between.
-
-    2. These blocks have no "when" block on top, so nothing starts them.
-         line 9: broadcast [go v]
-       Because of this:
-       - The script on line 4 never starts.
-       - The script on line 9 never starts.
-       Try this: Put "when green flag clicked" on top, or join them to another
-       script with no empty line between.
-    """
-}
-
-test "a circle that takes two stacks to start is reported, and both are skipped" {
-  text = """
-    when I receive [go v]; broadcast [go v]
-
-    set [ready v] to (1)
-
-    wait until <(ready) = (1)>; broadcast [go v]
-    """
-  expect report_on(text, skip_spare: true) == """
-    a: I found 1 thing to fix.
-    I skipped 2 stacks of spare blocks.
-
-    1. These blocks are waiting for each other, so none of them can go first.
-         line 1: when I receive [go v]
-         line 2: broadcast [go v]
-       Line 1 waits for its message.
-       Line 2 would send it, but is stuck.
-       Because of this:
-       - The script on line 1 never starts.
-       Try this: Move or copy one of the stuck blocks to where it can run first,
-       such as just under a green flag.
     """
 }

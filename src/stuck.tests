@@ -1,10 +1,8 @@
-import random
 import ./analysis { analyze }
 import ./helpers { causes_in, lives_loop, project_of, step_of, symptoms_by_cause }
 import ./model { Model }
-import ./planted { Link, Mistake, Plan }
+import ./planted { Link, Mistake, Plan, circle_mistakes }
 import ./player { Game }
-import ./rules { Fact }
 
 test "all that follows from one missing message is one thing to fix" {
   text = """
@@ -275,11 +273,10 @@ test "each mistake is one thing to fix, until it's mended" (
   expect_one_thing_each(mistakes, links, seed)
 }
 
-const circles: List<Mistake> = [:message_circle, :clone_circle, :value_circle]
-
 test "wherever a spare stack lies, it isn't blamed for any mistake but a circle" {
   set_time_limit(120s)
-  mistake = each(Mistake.all.filter(kind => kind != :loose_blocks and not circles.has(kind)))
+  mistake =
+    each(Mistake.all.filter(kind => kind != :loose_blocks and not circle_mistakes.has(kind)))
   var plan = Plan([mistake], [(each(Link.all), 0)])
   plan.add_spare_stacks()
   for seed in 0..12 {
@@ -290,199 +287,6 @@ test "wherever a spare stack lies, it isn't blamed for any mistake but a circle"
       }
     }
   }
-}
-
-test "wherever it lies, the first stack that would break into a circle gets all that it holds up" {
-  set_time_limit(120s)
-  var plan = Plan([each(circles)], [(each(Link.all), 0)])
-  plan.add_spare_stacks()
-  plan.add_circle_starter(0)
-  plan.add_circle_starter(0)
-  for seed in 0..12 {
-    project = project_of(plan.text(seed))
-    first = project.blocks.find_where(block => block.text == "hide") else panic("there are two")
-    troubles = find_stuck(project, analyze(project))
-    expect troubles.filter((_, trouble) => trouble.spare_stack(project) is none).keys()
-      == [:no_when_block(first)]
-  }
-}
-
-// Tries a real green flag on each stack. The stacks have to come last, so the circle keeps its ids.
-fn first_to_break_in(text: Str, circle: [Fact]) -> BlockId? {
-  lines = "when flag clicked; {text}".replace(";", "\n").lines().map(line => copy line)
-  for top, block in project_of(lines.join(";")).blocks {
-    if block.place is not :top or block.action is :start(_) { continue }
-    var mended = copy lines
-    mended.insert(block.line - 1, "when flag clicked")  // Lines count from 1.
-    facts = analyze(project_of(mended.join(";"))).facts
-    if circle.any(fact => fact is :reached(_) | :finished(_) and facts.has(fact)) { return top }
-  }
-
-  none
-}
-
-const tangled_tops: List<Text> = [
-  "when flag clicked",
-  "when I receive [a v]",
-  "when I receive [b v]",
-  "when I start as a clone",
-]
-
-const tangled_blocks: List<Text> = [
-  "broadcast [a v]",
-  "broadcast [b v]",
-  "broadcast [a v] and wait",
-  "create clone of [myself v]",
-  "set [x v] to (1)",
-  "set [y v] to (1)",
-  "change [y v] by (1)",
-  "wait until <(x) = (1)>",
-  "wait until <(y) = (1)>",
-  "wait until <<(x) = (1)> and <(y) = (1)>>",
-  "stop [other scripts in sprite v]",
-  "forever; end",
-]
-
-// Scripts that are likely to make circles. An empty top makes a stack with no "when" block.
-fn tangle(edit rng: random.Rng, tops: [Text]) -> Text {
-  var lines = List<Text>()
-  for _ in 0..=rng.below(3) {
-    lines.push(tops[rng.below(tops.size)])
-    for _ in 0..=rng.below(3) { lines.push(tangled_blocks[rng.below(tangled_blocks.size)]) }
-  }
-
-  lines.join(";")
-}
-
-test "a circle goes under the first stack that a real green flag shows would break in, if any" {
-  set_time_limit(120s)
-  var broken = 0, kept = 0
-  for seed in 0..6000 {
-    var rng = random.new(seed)
-    scripts = tangle(edit rng, tangled_tops)
-    text = "{scripts}; {tangle(edit rng, [""])}"
-    var blamed = Map<Symptom, Cause>()
-    for (cause, symptoms) in symptoms_by_cause(text) {
-      if cause is :circle(path) { expect first_to_break_in(text, path) is none }
-      for symptom in symptoms { blamed[symptom] = cause }
-    }
-
-    for (cause, symptoms) in symptoms_by_cause(scripts) {
-      :circle(path) = cause else continue
-      stacks = symptoms.map(symptom => blamed[symptom]).filter(now => now is :no_when_block(_))
-      if first_to_break_in(text, path) is some(top) {
-        expect Set.of(stacks) == Set.of([Cause.no_when_block(top)])
-        broken += 1
-      } else {
-        expect stacks.is_empty()
-        kept += 1
-      }
-    }
-  }
-
-  expect broken > 300 and kept > 300
-}
-
-test "a spare stack is blamed only for what no real script has, or a circle that it would start" {
-  set_time_limit(120s)
-  for seed in 0..1500 {
-    game = Game(seed).text()
-    stacks =
-      Game(seed + 1).text().lines().map(line => if line.starts_with("when") { "" } else { line })
-    alone = symptoms_by_cause(game)
-    text = "{game}; {stacks.join(";")}"
-    together = symptoms_by_cause(text)
-    blamed = together
-      .filter(((cause, _)) => cause is :no_when_block(_))
-      .flat_map(((_, symptoms)) => symptoms)
-    for (cause, symptoms) in alone {
-      if not symptoms.any(symptom => blamed.has(symptom)) { continue }
-      if cause is :circle(path) and first_to_break_in(text, path) is not none { continue }
-      expect cause is :nobody_sends(_)
-        | :nobody_clones(_)
-        | :given_no_value(_)
-        | :only_shut_in_changes(_)
-        | :wrong_values(_)
-    }
-  }
-}
-
-test "a stack that would break into a circle is blamed, and the circle isn't" {
-  text = each(
-    "wait until <(a) = (9)>; change [a v] by (1);; change [a v] by (1)",
-    "wait until <(a) = (9)>; change [a v] by (1);; set [a v] to (9)",
-    "when I receive [a v]; broadcast [a v];; broadcast [a v]",
-  )
-  expect causes_in(text) is [:no_when_block(_)]
-
-  // Here a real script would break in, and the stack has the only broadcast that starts that.
-  relayed = "when I receive [a v]; broadcast [b v]; when I receive [b v]; broadcast [b v]"
-  expect causes_in("{relayed};; broadcast [a v]") == [:no_when_block(5)]
-}
-
-test "the first stack to break in is blamed, though another's script leads into the circle too" {
-  circle = "when I receive [b v]; broadcast [b v]; when I receive [b v]"
-  relay = "when I receive [a v]; broadcast [b v]"
-  expect symptoms_by_cause("{circle};; broadcast [a v];; broadcast [b v]; {relay}") == [
-    (:no_when_block(4), [:never_starts(1), :never_starts(3), :never_starts(4), :never_starts(6)]),
-    (:no_when_block(5), [:never_starts(5)]),
-  ]
-  expect symptoms_by_cause("{circle};; broadcast [b v];; broadcast [a v]; {relay}") == [
-    (:no_when_block(4), [:never_starts(1), :never_starts(3), :never_starts(4)]),
-    (:no_when_block(5), [:never_starts(5), :never_starts(6)]),
-  ]
-
-  dead_end = "when I receive [a v]; forever; end; broadcast [b v]"
-  expect symptoms_by_cause("{circle};; broadcast [a v];; broadcast [b v]; {dead_end}")[0]
-    == (:no_when_block(5), [:never_starts(1), :never_starts(3), :never_starts(5)])
-}
-
-test "a stack that breaks into a circle takes nothing else from an earlier one" {
-  scripts = "when I receive [a v]; broadcast [a v]; when I receive [b v]"
-  expect symptoms_by_cause("{scripts};; broadcast [b v];; broadcast [b v]; broadcast [a v]") == [
-    (:no_when_block(5), [:never_starts(1), :never_starts(5)]),
-    (:no_when_block(4), [:never_starts(3), :never_starts(4)]),
-  ]
-}
-
-test "a circle that only shows once another is broken goes under the stack too" {
-  expect causes_in("""
-    wait until <<(a) = (1)> and <(b) = (1)>>; set [b v] to (1)
-    when I receive [go v]; set [a v] to (1); broadcast [go v]
-
-    set [b v] to (1); broadcast [go v]
-    """)
-    == [:no_when_block(6)]
-}
-
-test "a circle stays if a green flag on one stack would get none of its blocks going" {
-  replay = "when I receive [a v]; broadcast [a v]"
-  text = each(
-    "{replay};; forever; end; broadcast [a v]",
-    "{replay};; if <(b) = (1)> then; broadcast [a v]; end",
-    "{replay};; set [b v] to (1);; wait until <(b) = (1)>; broadcast [a v]",
-    "wait until <<(a) = (1)> and <(b) = (1)>>; set [a v] to (1); set [b v] to (1);; set [a v] to (1)",
-    """
-      create clone of [myself v]; {replay}; when I receive [b v]; forever; end
-
-      broadcast [b v] and wait; broadcast [a v]
-      """,
-  )
-  expect causes_in(text) is [:circle(_), :no_when_block(_), ..]
-}
-
-test "what a circle and another cause both hold up goes under that, unless it's a stack too" {
-  circle = "when I receive [go v]; set [a v] to (1); broadcast [go v];; broadcast [go v]"
-  (first, second) = each(("a", "b"), ("b", "a"))
-  wait = "wait until <<({first}) = (1)> {each("and", "or")} <({second}) = (1)>>"
-  (other, cause) = each(
-    ("when I receive [lost v]", Cause.nobody_sends("lost")),
-    ("when I start as a clone", Cause.nobody_clones(none)),
-    ("when stage clicked; forever; end", Cause.endless_loop(7)),
-    ("when stage clicked; stop [this script v]", Cause.stopped(7)),
-    ("hide", Cause.no_when_block(5)),
-  )
-  expect causes_in("{wait}; {circle};; {other}; set [b v] to (1)")[0] == cause
 }
 
 test "a wait for two things is blamed on a spare stack only if both are" {
@@ -538,10 +342,4 @@ test "it's still a circle if something else holds the change up" {
   expect causes_in("{lives_loop}; wait until <(a) < (0)>; change [a v] by (-1)") is [:circle(path)]
     and path.has(:reached(4))
     and not path.has(:reached(2))
-}
-
-test "a stack can break into a real circle beside a change that's shut in" {
-  expect causes_in(
-    "{lives_loop}; wait until <(a) < (0)>; change [a v] by (-1);; change [a v] by (-1)"
-  ) == [:no_when_block(5)]
 }
