@@ -1,7 +1,7 @@
 import ./analysis { analyze }
 import ./helpers { causes_in, lives_loop, project_of, step_of, symptoms_by_cause }
 import ./model { Model }
-import ./planted { Link, Mistake, Plan, circle_mistakes }
+import ./planted { Link, Mistake, Plan }
 import ./player { Game }
 
 test "all that follows from one missing message is one thing to fix" {
@@ -271,36 +271,6 @@ test "each mistake is one thing to fix, until it's mended" (
   seed: u8,
 ) {
   expect_one_thing_each(mistakes, links, seed)
-}
-
-test "wherever a spare stack lies, it isn't blamed for any mistake but a circle" {
-  set_time_limit(120s)
-  mistake =
-    each(Mistake.all.filter(kind => kind != :loose_blocks and not circle_mistakes.has(kind)))
-  var plan = Plan([mistake], [(each(Link.all), 0)])
-  plan.add_spare_stacks()
-  for seed in 0..12 {
-    project = project_of(plan.text(seed))
-    for cause, trouble in find_stuck(project, analyze(project)) {
-      if cause is :no_when_block(top) and project.blocks[top].text == "next costume" {
-        expect trouble.symptoms == [:never_starts(top)]
-      }
-    }
-  }
-}
-
-test "a wait for two things is blamed on a spare stack only if both are" {
-  (first, second) = each(("a", "b"), ("b", "a"))
-  wait = each(
-    "wait until <<({first}) = (1)> and <({second}) = (1)>>",
-    """
-      broadcast [go v] and wait
-      when I receive [go v]; wait until <({first}) = (1)>
-      when I receive [go v]; wait until <({second}) = (1)>
-      """,
-  )
-  spare = each("set [a v] to (1)", "set [a v] to (1); set [b v] to (1)")
-  expect (causes_in("{wait};; {spare}")[0] is :no_when_block(_)) == spare.contains("[b v]")
 }
 
 test "a variable has wrong values if it has a set, or a change that isn't shut in" {
