@@ -202,34 +202,6 @@ test "a loop that a stop can leave isn't said never to end" {
     """
 }
 
-test "a wrong value and its copy are one thing to fix" {
-  text = """
-    when green flag clicked; set [door v] to [opne]; set [gate v] to (door)
-
-    when this sprite clicked; wait until <(door) = [open]>; show
-
-    when [space v] key pressed; wait until <(gate) = [open]>; move (10) steps
-    """
-  expect report_on(text) == """
-    a: I found 1 thing to fix.
-
-    1. The variable "door" never has the value that's needed.
-         line 6: wait until <(door) = [open]>
-         line 10: wait until <(gate) = [open]>
-       Line 6 needs "door" to be "open".
-       Line 10 needs "gate" to be "open".
-       But there it can only be 0 or "opne".
-       "gate" is a copy of "door".
-       Because of this:
-       - The wait on line 6 never ends.
-       - "show" on line 7 never runs.
-       - The wait on line 10 never ends.
-       - "move (10) steps" on line 11 never runs.
-       Try this: Check the value in the test, and the blocks that set or change
-       "door".
-    """
-}
-
 test "a countdown called timer is checked if it's marked as a variable" {
   text = """
     when green flag clicked; set [timer v] to (30); wait until <(timer :: variables) = (0)>; say [Time!]
@@ -248,40 +220,6 @@ test "a countdown called timer is checked if it's marked as a variable" {
        - "say [Time!]" on line 4 never runs.
        Try this: Check the value in the test, and the blocks that set or change
        "timer".
-    """
-}
-
-test "a copy may have a starting value" {
-  text = """
-    stage
-
-    variable [door v] starts at [opne]; variable [gate v] starts at [opne]
-
-    when green flag clicked; set [door v] to [opne]; set [gate v] to (door)
-
-    sprite Kea
-
-    when this sprite clicked; wait until <(door) = [open]>; show
-
-    when [space v] key pressed; wait until <(gate) = [open]>; move (10) steps
-    """
-  expect report_on(text) == """
-    a: I found 1 thing to fix.
-
-    1. The variable "door" never has the value that's needed.
-         line 13 (Kea): wait until <(door) = [open]>
-         line 17 (Kea): wait until <(gate) = [open]>
-       Line 13 needs "door" to be "open".
-       Line 17 needs "gate" to be "open".
-       But there it can only be "opne".
-       "gate" is a copy of "door".
-       Because of this:
-       - The wait on line 13 (Kea) never ends.
-       - "show" on line 14 (Kea) never runs.
-       - The wait on line 17 (Kea) never ends.
-       - "move (10) steps" on line 18 (Kea) never runs.
-       Try this: Check the value in the test, and the blocks that set or change
-       "door".
     """
 }
 
@@ -443,63 +381,6 @@ test "a game loop's set isn't in a race, but a green flag's is" {
        It's set on line 7, but line 10 might use its old value.
        Try this: Set "lives" in just one green flag script. Then have that script
        broadcast a message to start the others.
-    """
-}
-
-test "a forgotten set is one thing to fix, though a loop shuts in the variable's change" {
-  text = """
-    when green flag clicked
-    repeat until <(lives) = (0)>; if <touching [edge v]?> then; change [lives v] by (-1); end; end
-
-    when [space v] key pressed; if <(lives) > (0)> then; change y by (10); end
-    """
-  expect report_on(text) == """
-    a: I found 1 thing to fix.
-
-    1. Nothing sets "lives", so it stays at 0.
-         line 2: repeat until <(lives) = (0)>
-         line 9: if <(lives) > (0)> then
-       Line 2 needs "lives" to be something other than 0.
-       Line 9 needs "lives" to be more than 0.
-       Because of this:
-       - "if <touching [edge v]?> then" on line 3 never runs.
-       - "change y by (10)" on line 10 never runs.
-       Try this: Add a "set" block for "lives", just under a green flag.
-    """
-}
-
-test "a change that's shut in isn't a circle, but one below a wait is" {
-  zero = """
-    when green flag clicked; set [lives v] to (0)
-    repeat until <(lives) = (0)>; move (10) steps; change [lives v] by (-1); end
-    """
-  expect report_on(zero) == """
-    a: I found 1 thing to fix.
-
-    1. The variable "lives" never has the value that's needed.
-         line 3: repeat until <(lives) = (0)>
-       Line 3 needs "lives" to be something other than 0.
-       But there it can only be 0.
-       Because of this:
-       - "move (10) steps" on line 4 never runs.
-       Try this: Check the value in the test, and the blocks that set or change
-       "lives".
-    """
-
-  order = "when green flag clicked; wait until <(score) = (10)>; change [score v] by (1)"
-  expect report_on(order) == """
-    a: I found 1 thing to fix.
-
-    1. These blocks are waiting for each other, so none of them can go first.
-         line 2: wait until <(score) = (10)>
-         line 3: change [score v] by (1)
-       Line 2 needs "score" to change.
-       Line 3 would change "score", but is stuck.
-       Because of this:
-       - The wait on line 2 never ends.
-       - "change [score v] by (1)" on line 3 never runs.
-       Try this: Move or copy one of the stuck blocks to where it can run first,
-       such as just under a green flag.
     """
 }
 

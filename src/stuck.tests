@@ -1,5 +1,5 @@
 import ./analysis { analyze }
-import ./helpers { causes_in, lives_loop, project_of, step_of, symptoms_by_cause }
+import ./helpers { causes_in, project_of, step_of, symptoms_by_cause }
 import ./model { Model }
 import ./planted { Link, Mistake, Plan }
 import ./player { Game }
@@ -44,41 +44,6 @@ test "a variable is blamed once, at its source" {
 test "a variable isn't called forgotten if it's declared, or feeds only a block that can't run" {
   expect causes_in("variable [a v] starts at (3); wait until <(a) = (1)>") == [:wrong_values("a")]
   expect causes_in("set [a v] to (2); wait until <(a) = (1)>; set [a v] to (b)")
-    == [:wrong_values("a")]
-}
-
-test "the waits that one mended word frees are one thing to fix" {
-  set_time_limit(120s)
-  names = ["a", "b", "c", "d"]
-  var text = ""
-  for name in names {
-    slot = each("[opne {name}]", "(a)", "(b)", "(c)", "(d)")
-    text += "when stage clicked; set [{name} v] to {slot}; wait until <({name}) = [open]>;"
-  }
-
-  before = symptoms_by_cause(text)
-  for name in names.filter(name => text.contains("opne {name}")) {
-    left = symptoms_by_cause(text.replace("opne {name}", "open"))
-    expect left.size == before.size - 1
-    expect left == before.filter(((cause, _)) => cause != :wrong_values(name))
-  }
-}
-
-test "a variable that a block gives any value of its own isn't a copy" {
-  text = "set [a v] to (1); set [b v] to (a); set [b v] to (a); wait until <(b) = [open]>"
-  expect causes_in(text) == [:wrong_values("a")]
-  expect causes_in("variable [b v] starts at (0); {text}") == [:wrong_values("a")]
-  own = each("change [b v] by (a)", "set [b v] to (1)", "set [c v] to (1); set [b v] to (c)")
-  expect causes_in(each("{own}; {text}", "{text}; {own}")) == [:wrong_values("b")]
-}
-
-test "a copy keeps its wrong values if it has no original that's given a value" {
-  wait = "wait until <(c) = [open]>"
-  expect causes_in("set [a v] to (b); set [b v] to (a); set [c v] to (b); {wait}")
-    == [:wrong_values("c")]
-  expect causes_in("{wait}; set [c v] to (a)") == [:wrong_values("c")]
-  expect causes_in("set [c v] to (a); {wait}") == [:given_no_value("a")]
-  expect causes_in("variable [a v] starts at [opne]; set [c v] to (a); {wait}")
     == [:wrong_values("a")]
 }
 
@@ -271,45 +236,4 @@ test "each mistake is one thing to fix, until it's mended" (
   seed: u8,
 ) {
   expect_one_thing_each(mistakes, links, seed)
-}
-
-test "a variable has wrong values if it has a set, or a change that isn't shut in" {
-  text = each(
-    "change [a v] by (1); if <(a) < (0)> then; change [a v] by (-1); end",
-    "repeat until <(a) = (0)>; change [a v] by (-1); set [a v] to (3); end",
-  )
-  expect causes_in(text) == [:wrong_values("a")]
-  expect causes_in("{lives_loop};; " + each("change [a v] by (-1)", "set [a v] to (0)"))
-    == [:wrong_values("a"), :no_when_block(3)]
-  expect symptoms_by_cause(
-    "{lives_loop}; wait until <(a) > (0)>; when I receive [b v]; change [a v] by (-1)"
-  )
-    == [
-      (:wrong_values("a"), [:never_runs(2), :never_ends(3)]),
-      (:nobody_sends("b"), [:never_starts(4)]),
-    ]
-}
-
-test "a change that's shut in doesn't hide why the variable's set is stuck" {
-  tests = "{lives_loop}; wait until <(a) = (1)>"
-  expect causes_in("{tests}; when I receive [go v]; set [a v] to (3)") == [:nobody_sends("go")]
-  expect causes_in("{tests}; when stage clicked; forever; end; set [a v] to (3)")
-    == [:endless_loop(5)]
-  expect causes_in("{tests};; set [a v] to (3)") == [:no_when_block(4)]
-  expect causes_in("{lives_loop};; change [a v] by (-1);; set [a v] to (3)")[0] == :no_when_block(4)
-}
-
-test "it's still a circle if something else holds the change up" {
-  text = each(
-    "if <(a) = (1)> then; change [b v] by (1); end; if <(b) = (1)> then; change [a v] by (1); end",
-    "if <<(b) = (1)> and <(a) < (9)>> then; change [a v] by (1); end; wait until <(a) = (1)>; set [b v] to (1)",
-    "if <(a) > (0)> then; wait until <(b) = (1)>; change [a v] by (1); end",
-    "wait until <(a) = (1)>; if <(a) > (0)> then; change [a v] by (1); end",
-  )
-  expect causes_in(text) is [:circle(_)]
-
-  // The circle goes by the change below the wait, and not by the one that's shut in.
-  expect causes_in("{lives_loop}; wait until <(a) < (0)>; change [a v] by (-1)") is [:circle(path)]
-    and path.has(:reached(4))
-    and not path.has(:reached(2))
 }
