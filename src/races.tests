@@ -1,5 +1,5 @@
 import ./analysis { analyze }
-import ./helpers { analyze_after_flag, project_of }
+import ./helpers { analyze_after_flag, project_of, report_on }
 
 // Each text is a green flag script.
 fn races_of(first: Str, second: Str) -> Map<Text, Race> {
@@ -286,4 +286,47 @@ test "they race just when one run of a script can start them in either order" {
     == (can_go_either_way(pair)
       or sender.at_once.any(messages => sender.starts_race(pair, messages))
       or is_flag_script and sender.later.any(messages => sender.starts_race(late_pair, messages)))
+}
+
+test "a race is explained with its lines" {
+  expect report_on(
+    "when flag clicked; set [lives v] to (3); when flag clicked; say (lives); think (lives)"
+  ) == """
+    a: I found 1 thing to fix.
+
+    1. These scripts are racing to get to "lives" first.
+         line 2: set [lives v] to (3)
+         line 4: say (lives)
+         line 5: think (lives)
+       They start together, so you can't be sure which one wins.
+       It's set on line 2, but lines 4 and 5 might use its old value.
+       Try this: Set "lives" in just one green flag script. Then have that script
+       broadcast a message to start the others.
+    """
+  expect report_on("when flag clicked; set [a v] to (1); when flag clicked; set [a v] to (2)")
+    .contains("It's set on lines 2 and 4, and only the last to run counts.")
+}
+
+const game_loop = "when green flag clicked; forever; broadcast [tick v] and wait; end"
+
+test "a game loop's set isn't in a race, but a green flag's is" {
+  follow = "when I receive [tick v]; set [x v] to (mouse x);; when I receive [tick v]; set x to (x)"
+  expect report_on("{game_loop};; {follow}") == "a: Ka pai! I found nothing to fix."
+
+  early = """
+    when green flag clicked; set [lives v] to (3)
+
+    when I receive [tick v]; if <(lives) = (0)> then; stop [all v]; end
+    """
+  expect report_on("{game_loop};; {early}") == """
+    a: I found 1 thing to fix.
+
+    1. These scripts are racing to get to "lives" first.
+         line 7: set [lives v] to (3)
+         line 10: if <(lives) = (0)> then
+       They start together, so you can't be sure which one wins.
+       It's set on line 7, but line 10 might use its old value.
+       Try this: Set "lives" in just one green flag script. Then have that script
+       broadcast a message to start the others.
+    """
 }

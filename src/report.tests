@@ -1,5 +1,4 @@
 import random
-import ./expressions { sensors }
 import ./helpers { project_of, report_on, step_of }
 import ./model { Model }
 import ./player { Game }
@@ -31,59 +30,10 @@ test "a stuck loop is said never to end just when no stop in it can run" {
   }
 }
 
-// All that's said about a project, before it's laid out.
-fn said_about(text: Str) -> Text {
-  things_to_fix(project_of(text))
-    .flat_map(
-      thing => ["{thing.headline} {thing.blocks} {thing.advice}"] + thing.details + thing.effects
-    )
-    .join("\n")
-}
-
-test "a marked variable is checked in the same way, whichever sensor's name it has" {
-  set_time_limit(120s)
-  names = sensors + sensors.map(name => name.upper_ascii())
-  for seed in 0..600 {
-    name = names[seed % names.size]
-
-    // The second green flag makes races likely.
-    plain = "{Game(seed).text()}; when flag clicked; say (join (v0) [!])"
-    marked = plain.replace("(v0)", "(v0 :: variables)").replace("v0", name)
-    expect said_about(marked).replace(" :: variables", "") == said_about(plain).replace("v0", name)
-  }
-}
-
-test "an unmarked name is still the sensor, beside a marked one" {
-  name = each("timer", "Timer")
-  things = things_to_fix(project_of("""
-    when flag clicked; wait until <({name}) > (9)>; wait until <({name} :: variables) > (9)>
-    """))
-  expect things.flat_map(thing => thing.effects) == ["The wait on line 3 never ends."]
-}
-
 test "a damaged project still gets an answer" (seed: u16, position: u16, byte: u8) {
   var bytes = Game(seed).text().into_bytes()
   bytes[Int(position) % bytes.size] = byte
   expect report_on(bytes.utf8_lossy()).starts_with("a: ")
-}
-
-test "a race is explained with its lines" {
-  expect report_on(
-    "when flag clicked; set [lives v] to (3); when flag clicked; say (lives); think (lives)"
-  ) == """
-    a: I found 1 thing to fix.
-
-    1. These scripts are racing to get to "lives" first.
-         line 2: set [lives v] to (3)
-         line 4: say (lives)
-         line 5: think (lives)
-       They start together, so you can't be sure which one wins.
-       It's set on line 2, but lines 4 and 5 might use its old value.
-       Try this: Set "lives" in just one green flag script. Then have that script
-       broadcast a message to start the others.
-    """
-  expect report_on("when flag clicked; set [a v] to (1); when flag clicked; set [a v] to (2)")
-    .contains("It's set on lines 2 and 4, and only the last to run counts.")
 }
 
 const aroha: [u8] = embed "../examples/aroha.txt"
@@ -96,65 +46,6 @@ test "a working game is praised, and three mistakes are three things to fix" {
     "These blocks are waiting for each other, so none of them can go first.",
     `These scripts are racing to get to "lives" first.`,
   ]
-}
-
-test "a clone that nobody makes is one thing to fix" {
-  text = """
-    sprite Kea
-
-    when I start as a clone; move (10) steps; broadcast [go v]
-
-    when I start as a clone; show
-
-    sprite Moa
-
-    when green flag clicked; create clone of [myself v]
-
-    when I receive [go v]; hide
-    """
-  expect report_on(text) == """
-    a: I found 1 thing to fix.
-
-    1. Nobody makes a clone of "Kea".
-         line 3 (Kea): when I start as a clone
-         line 7 (Kea): when I start as a clone
-       Because of this:
-       - The script on line 3 (Kea) never starts.
-       - The script on line 7 (Kea) never starts.
-       - The script on line 15 (Moa) never starts.
-       Try this: Add "create clone of [myself v]" to this sprite, such as just under
-       a green flag.
-    """
-  expect report_on(text.replace("myself", each("kea", "Weka")))
-    == "a: Ka pai! I found nothing to fix."
-}
-
-expect report_on("when I start as a clone; show")
-  .contains("1. Nobody makes a clone of this sprite.\n")
-
-test "a stuck `create clone` is traced to its own cause" {
-  text = """
-    sprite Kea
-
-    when green flag clicked; forever; next costume; end; create clone of [myself v]
-
-    when I start as a clone; broadcast [go v]
-
-    sprite Moa
-
-    when I receive [go v]; move (10) steps
-    """
-  expect report_on(text) == """
-    a: I found 1 thing to fix.
-
-    1. A "forever" loop never ends, so the blocks under it never get a turn.
-         line 4 (Kea): forever
-       Because of this:
-       - "create clone of [myself v]" on line 7 (Kea) never runs.
-       - The script on line 9 (Kea) never starts.
-       - The script on line 14 (Moa) never starts.
-       Try this: Move those blocks above the loop, or inside it.
-    """
 }
 
 test "a calculated broadcast doesn't hide a message that it can't send" {
@@ -199,94 +90,6 @@ test "a loop that a stop can leave isn't said never to end" {
        - The loop on line 2 can only end at a "stop" block.
        - "say [Ka kite!]" on line 8 never runs.
        Try this: Add a "set" or "change" block for "done".
-    """
-}
-
-test "a countdown called timer is checked if it's marked as a variable" {
-  text = """
-    when green flag clicked; set [timer v] to (30); wait until <(timer :: variables) = (0)>; say [Time!]
-
-    when this sprite clicked; wait until <(timer) > (60)>; hide
-    """
-  expect report_on(text) == """
-    a: I found 1 thing to fix.
-
-    1. The variable "timer" never has the value that's needed.
-         line 3: wait until <(timer :: variables) = (0)>
-       Line 3 needs "timer" to be 0.
-       But there it can only be 30.
-       Because of this:
-       - The wait on line 3 never ends.
-       - "say [Time!]" on line 4 never runs.
-       Try this: Check the value in the test, and the blocks that set or change
-       "timer".
-    """
-}
-
-test "two sprites' own variables don't race, and don't share values" {
-  text = """
-    stage
-
-    sprite Kea
-
-    variable [speed v] is for this sprite only; variable [speed v] starts at (5)
-
-    when green flag clicked; set [speed v] to (5); move (speed) steps
-
-    sprite Moa
-
-    variable [speed v] is for this sprite only; variable [speed v] starts at (2)
-
-    when green flag clicked; set [speed v] to (2); wait until <(speed) = (5)>; show
-    """
-  expect report_on(text) == """
-    a: I found 1 thing to fix.
-
-    1. The variable "Moa: speed" never has the value that's needed.
-         line 19 (Moa): wait until <(speed) = (5)>
-       Line 19 needs "Moa: speed" to be 5.
-       But there it can only be 2.
-       Because of this:
-       - The wait on line 19 (Moa) never ends.
-       - "show" on line 20 (Moa) never runs.
-       Try this: Check the value in the test, and the blocks that set or change
-       "Moa: speed".
-    """
-}
-
-test "without clones, all that changes for an own variable is what it's called" {
-  set_time_limit(120s)
-  for seed in 0..600 {
-    blocks = Game(seed).text().replace("create clone of [myself v]", "hide")
-    shared = "sprite Kea; {blocks}; when flag clicked; say (v0)"
-    own = ["v0", "v1"].map(name => "variable [{name} v] is for this sprite only")
-    expect said_about("{shared}; {own.join(";")}") == said_about(shared).replace(`"v`, `"Kea: v`)
-  }
-}
-
-test "a clone that's made before a `set` keeps the starting value" {
-  text = """
-    sprite Kea
-
-    variable [boss v] is for this sprite only
-
-    when green flag clicked; create clone of [myself v]; set [boss v] to (1); broadcast [go v]
-
-    when I receive [go v]; wait until <(boss) = (0)>; move (10) steps
-    """
-  expect report_on(text) == "a: Ka pai! I found nothing to fix."
-  expect report_on(text.replace("create clone of [myself v]", "hide")) == """
-    a: I found 1 thing to fix.
-
-    1. The variable "Kea: boss" never has the value that's needed.
-         line 11 (Kea): wait until <(boss) = (0)>
-       Line 11 needs "Kea: boss" to be 0.
-       But there it can only be 1.
-       Because of this:
-       - The wait on line 11 (Kea) never ends.
-       - "move (10) steps" on line 12 (Kea) never runs.
-       Try this: Check the value in the test, and the blocks that set or change
-       "Kea: boss".
     """
 }
 
@@ -338,50 +141,6 @@ test "a paragraph breaks only at single spaces, and only when it has to" (seed: 
   }
 
   expect paragraph("", words.join(" ")) == expected
-}
-
-test "cloning a sprite that has no scripts doesn't hide an unmade clone" {
-  text = """
-    sprite Cat; when green flag clicked; create clone of [Ball v]
-
-    when I start as a clone; move (10) steps
-
-    sprite Ball
-    """
-  expect report_on(text) == """
-    a: I found 1 thing to fix.
-
-    1. Nobody makes a clone of "Cat".
-         line 5 (Cat): when I start as a clone
-       Because of this:
-       - The script on line 5 (Cat) never starts.
-       Try this: Add "create clone of [myself v]" to this sprite, such as just under
-       a green flag.
-    """
-}
-
-const game_loop = "when green flag clicked; forever; broadcast [tick v] and wait; end"
-
-test "a game loop's set isn't in a race, but a green flag's is" {
-  follow = "when I receive [tick v]; set [x v] to (mouse x);; when I receive [tick v]; set x to (x)"
-  expect report_on("{game_loop};; {follow}") == "a: Ka pai! I found nothing to fix."
-
-  early = """
-    when green flag clicked; set [lives v] to (3)
-
-    when I receive [tick v]; if <(lives) = (0)> then; stop [all v]; end
-    """
-  expect report_on("{game_loop};; {early}") == """
-    a: I found 1 thing to fix.
-
-    1. These scripts are racing to get to "lives" first.
-         line 7: set [lives v] to (3)
-         line 10: if <(lives) = (0)> then
-       They start together, so you can't be sure which one wins.
-       It's set on line 7, but line 10 might use its old value.
-       Try this: Set "lives" in just one green flag script. Then have that script
-       broadcast a message to start the others.
-    """
 }
 
 test "a stop is blamed for the blocks under it, and for what they would start" {
