@@ -1,6 +1,6 @@
+// How a report is laid out, whatever it's about.
 import random
-import ./helpers { project_of, report_on, step_of }
-import ./model { Model }
+import ./helpers { project_of, report_on }
 import ./player { Game }
 
 expect not report_on(each("say [\u{1b}c]", "\u{1b}c")).contains("\u{1b}")
@@ -11,22 +11,6 @@ test "each thing to fix points at a line" {
   for seed in 0..3000 {
     expect things_to_fix(project_of(heading + Game(seed).text()))
       .all(thing => not thing.blocks.is_empty())
-  }
-}
-
-test "a stuck loop is said never to end just when no stop in it can run" {
-  set_time_limit(120s)
-  for seed in 0..3000 {
-    game = Game(seed)
-    project = project_of(game.text())
-    allowed = Model(game)
-    effects = things_to_fix(project).flat_map(thing => thing.effects)
-    for block in project.blocks.filter(block => block.text.starts_with("repeat until")) {
-      at = step_of(block)
-      if not allowed.runs(at) or allowed.ends_wait(at) { continue }
-      fate = if allowed.stops_inside(at) { `can only end at a "stop" block` } else { "never ends" }
-      expect effects.has("The loop on line {block.line} {fate}.")
-    }
   }
 }
 
@@ -46,51 +30,6 @@ test "a working game is praised, and three mistakes are three things to fix" {
     "These blocks are waiting for each other, so none of them can go first.",
     `These scripts are racing to get to "lives" first.`,
   ]
-}
-
-test "a calculated broadcast doesn't hide a message that it can't send" {
-  text = """
-    when this sprite clicked; change [level v] by (1); broadcast (level); broadcast (join [level] (level))
-
-    when I receive [2 v]; show
-
-    when I receive [Level2 v]; next costume
-
-    when I receive [go v]; move (10) steps
-    """
-  expect report_on(text) == """
-    a: I found 1 thing to fix.
-
-    1. Nobody sends the message "go".
-         line 12: when I receive [go v]
-       Because of this:
-       - The script on line 12 never starts.
-       Try this: Add "broadcast [go v]" where you want this to start.
-    """
-}
-
-test "a loop that a stop can leave isn't said never to end" {
-  text = """
-    when green flag clicked
-    repeat until <(done) = (1)>
-      move (10) steps
-      if <touching [edge v]?> then
-        stop [this script v]
-      end
-    end
-    say [Ka kite!]
-    """
-  expect report_on(text) == """
-    a: I found 1 thing to fix.
-
-    1. Nothing sets or changes "done", so it stays at 0.
-         line 2: repeat until <(done) = (1)>
-       Line 2 needs "done" to be 1.
-       Because of this:
-       - The loop on line 2 can only end at a "stop" block.
-       - "say [Ka kite!]" on line 8 never runs.
-       Try this: Add a "set" or "change" block for "done".
-    """
 }
 
 test "a doubled space is shown, since it may be the whole mistake" {
@@ -141,74 +80,4 @@ test "a paragraph breaks only at single spaces, and only when it has to" (seed: 
   }
 
   expect paragraph("", words.join(" ")) == expected
-}
-
-test "a stop is blamed for the blocks under it, and for what they would start" {
-  text = """
-    when green flag clicked; stop [this script v]; broadcast [fly v]
-
-    when I receive [fly v]; show
-    """
-  expect report_on(text) == """
-    a: I found 1 thing to fix.
-
-    1. This "stop" block runs before some other blocks get a turn.
-         line 2: stop [this script v]
-       Because of this:
-       - "broadcast [fly v]" on line 3 never runs.
-       - The script on line 5 never starts.
-       Try this: Move the "stop" block so that it comes last.
-    """
-}
-
-test "a forever is blamed for a wait on its script" {
-  text = """
-    when green flag clicked; broadcast [walk v] and wait; show
-
-    when I receive [walk v]; forever; move (10) steps; end
-    """
-  expect report_on(text) == """
-    a: I found 1 thing to fix.
-
-    1. A "forever" loop never ends, but another script is waiting for it to.
-         line 6: forever
-       Because of this:
-       - The wait on line 2 never ends.
-       - "show" on line 3 never runs.
-       Try this: Start the loop's script with "broadcast" instead of "broadcast and
-       wait".
-    """
-}
-
-test "a word, an empty test and a count of 0 each get their own advice" {
-  text = """
-    when this sprite clicked; change [score v] by (1)
-
-    when green flag clicked; wait until <[score] = (5)>
-
-    when stage clicked; wait until <>
-
-    when [space v] key pressed; repeat (0); show; end
-    """
-  expect report_on(text) == """
-    a: I found 3 things to fix.
-
-    1. This test always gives the same answer.
-         line 5: wait until <[score] = (5)>
-       Because of this:
-       - The wait on line 5 never ends.
-       Try this: [score] is just a word. Write (score) to use the variable.
-
-    2. This test has an empty space, which is never true.
-         line 8: wait until <>
-       Because of this:
-       - The wait on line 8 never ends.
-       Try this: Put something between the < and the >.
-
-    3. This "repeat" never goes round, not even once.
-         line 11: repeat (0)
-       Because of this:
-       - "show" on line 12 never runs.
-       Try this: Give it a number that's 1 or more.
-    """
 }
