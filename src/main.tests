@@ -1,13 +1,12 @@
 import server/scenarios { CommandResult, run_command, write_file }
 
-const maia: [u8] = embed "../examples/maia.txt"
-
 const hemi: [u8] = embed "../examples/hemi.json"
-const mine: [u8] = embed "../test/mine.json"
-const odd: [u8] = embed "../test/odd.json"
-const ring: [u8] = embed "../test/ring.json"
-const rua: [u8] = embed "../test/rua.json"
-const tui: [u8] = embed "../test/tui.json"
+const maia: [u8] = embed "../examples/maia.txt"
+const blocks_in_a_ring: [u8] = embed "../test/blocks_in_a_ring.json"
+const my_blocks: [u8] = embed "../test/my_blocks.json"
+const odd_name_and_value: [u8] = embed "../test/odd_name_and_value.json"
+const one_spare_stack: [u8] = embed "../test/one_spare_stack.json"
+const spare_and_unsent: [u8] = embed "../test/spare_and_unsent.json"
 
 const maia_report = """
   maia.txt: I found 1 thing to fix.
@@ -105,19 +104,20 @@ test "--show prints one Scratch file, whatever it's called" with scenarios {
 
 test "a refused Scratch file is named, and the others are still checked" with scenarios {
   with_tool(() => {
-    write_file("mine.json", mine)
-    write_file("odd.json", odd)
-    write_file("ring.json", ring)
-    expect run_command("mine.json odd.json") == CommandResult {
+    write_file("my_blocks.json", my_blocks)
+    write_file("odd_name_and_value.json", odd_name_and_value)
+    write_file("blocks_in_a_ring.json", blocks_in_a_ring)
+    expect run_command("my_blocks.json odd_name_and_value.json") == CommandResult {
       exit_code: 2,
-      stdout: "\nodd.json: Ka pai! I found nothing to fix.\n",
-      stderr: "mine.json: \"Weka\" uses My Blocks, which I can't check.\n",
+      stdout: "\nodd_name_and_value.json: Ka pai! I found nothing to fix.\n",
+      stderr: "my_blocks.json: \"Weka\" uses My Blocks, which I can't check.\n",
     }
 
-    expect run_command(each("ring.json", "--show ring.json")) == CommandResult {
-      exit_code: 2,
-      stderr: "ring.json: This file is damaged: in \"Kea\", blocks link in a ring, or to one block twice.\n",
-    }
+    expect run_command(each("blocks_in_a_ring.json", "--show blocks_in_a_ring.json"))
+      == CommandResult {
+        exit_code: 2,
+        stderr: "blocks_in_a_ring.json: This file is damaged: in \"Kea\", blocks link in a ring, or to one block twice.\n",
+      }
   })
 }
 
@@ -125,32 +125,35 @@ test "--skip-spare covers every file, and the exit code goes by what's left" wit
   with_tool(() => {
     write_file("bare.txt", "sprite Kea\n\nmove (10) steps\nnext costume\n")
     write_file("neat.txt", "when green flag clicked\nmove (10) steps\n")
-    write_file("rua.json", rua)
+    write_file("one_spare_stack.json", one_spare_stack)
     reports = """
       bare.txt: There are no scripts here yet.
       I skipped 1 stack of spare blocks.
 
       neat.txt: Ka pai! I found nothing to fix.
 
-      rua.json: Ka pai! I found nothing to fix.
+      one_spare_stack.json: Ka pai! I found nothing to fix.
       I skipped 1 stack of spare blocks.
 
       """
-    expect run_command("--skip-spare bare.txt neat.txt rua.json")
+    expect run_command("--skip-spare bare.txt neat.txt one_spare_stack.json")
       == CommandResult { stdout: reports }
-    expect run_command("bare.txt neat.txt rua.json maia.txt --skip-spare")
+    expect run_command("bare.txt neat.txt one_spare_stack.json maia.txt --skip-spare")
       == CommandResult { exit_code: 1, stdout: "{reports}\n{maia_report}" }
-    expect run_command("--skip-spare -", input: tui).exit_code == 1
+    expect run_command("--skip-spare -", input: spare_and_unsent).exit_code == 1
     expect run_command("--skip-spare -", input: "brodcast [go v]").exit_code == 2
-    expect run_command(each("bare.txt", "rua.json")).exit_code == 1
+    expect run_command(each("bare.txt", "one_spare_stack.json")).exit_code == 1
   })
 }
 
 test "--show refuses --skip-spare" with scenarios {
   with_tool(() => {
-    write_file("tui.json", tui)
+    write_file("spare_and_unsent.json", spare_and_unsent)
     expect run_command(
-      each("--show --skip-spare tui.json", "--skip-spare --show tui.json tui.json")
+      each(
+        "--show --skip-spare spare_and_unsent.json",
+        "--skip-spare --show spare_and_unsent.json spare_and_unsent.json",
+      )
     )
       == CommandResult {
         exit_code: 2,

@@ -2,12 +2,12 @@ import ./player { Game }
 import ./saver { saved_game }
 
 const ana: [u8] = embed "../examples/ana.sb3"
-const cat: [u8] = embed "../test/cat.json"
 const hemi: [u8] = embed "../examples/hemi.json"
-const kaka: [u8] = embed "../test/kaka.json"
-const speeds: [u8] = embed "../test/speeds.json"
-const tui: [u8] = embed "../test/tui.json"
-const weka: [u8] = embed "../test/weka.json"
+const own_variables: [u8] = embed "../test/own_variables.json"
+const shut_in_change: [u8] = embed "../test/shut_in_change.json"
+const spare_and_unsent: [u8] = embed "../test/spare_and_unsent.json"
+const sprite_with_no_blocks: [u8] = embed "../test/sprite_with_no_blocks.json"
+const stack_breaks_circle: [u8] = embed "../test/stack_breaks_circle.json"
 
 test "a report ends with the scripts that it names" {
   expect check("ana.sb3", ana).text == """
@@ -41,7 +41,7 @@ test "a report ends with the scripts that it names" {
        20  wait until <(ready) = (1)>
        21  show
     """
-  expect check("Your project", speeds).text == """
+  expect check("Your project", own_variables).text == """
     Your project: I found 1 thing to fix.
 
     1. The variable "Moa: speed" never has the value that's needed.
@@ -151,8 +151,8 @@ test "a saved true is a word, unless it may have to count as 1" {
 }
 
 test "skipped stacks aren't listed, and a reporter that lies alone isn't counted" {
-  expect check("tui.json", tui, skip_spare: true).text == """
-    tui.json: I found 1 thing to fix.
+  expect check("spare_and_unsent.json", spare_and_unsent, skip_spare: true).text == """
+    spare_and_unsent.json: I found 1 thing to fix.
     I skipped 2 stacks of spare blocks.
 
     1. Nobody sends the message "fly".
@@ -170,8 +170,8 @@ test "skipped stacks aren't listed, and a reporter that lies alone isn't counted
 }
 
 // The spare `hide` on line 11 becomes a broadcast.
-fn tui_sending(message: Str) -> List<u8> {
-  tui.replace(
+fn spare_stack_sending(message: Str) -> List<u8> {
+  spare_and_unsent.replace(
     `"looks_hide","next":null,"parent":null,"inputs":{}`,
     "\"event_broadcast\",\"inputs\":\{\"BROADCAST_INPUT\":[1,[11,\"{message}\",null]]}",
   )
@@ -179,24 +179,24 @@ fn tui_sending(message: Str) -> List<u8> {
 
 test "a skipped stack isn't listed even if a hint names it, but one that's needed is" {
   receiver = "Here are those scripts.\n\nsprite Tui\n    8  when I receive [fly v]\n    9  show"
-  misspelled = check("a", tui_sending("flyy"), skip_spare: true).text
+  misspelled = check("a", spare_stack_sending("flyy"), skip_spare: true).text
   expect misspelled.contains("I skipped 2 stacks") and misspelled.contains(`Line 11 has "flyy"`)
   expect misspelled.ends_with(receiver)
 
-  needed = check("a", tui_sending("fly"), skip_spare: true).text
+  needed = check("a", spare_stack_sending("fly"), skip_spare: true).text
   expect needed.starts_with("a: I found 1 thing to fix.\nI skipped 1 stack of spare blocks.\n")
   expect needed.ends_with("{receiver}\n\nsprite Tui\n   11  broadcast [fly v]")
 }
 
 test "a saved value keeps its spaces" {
   value = each("very  slow", "  slow", "slow   ", "  ")
-  expect check("a", speeds.replace(`[10,"2"]`, "[10,\"{value}\"]")).text
+  expect check("a", own_variables.replace(`[10,"2"]`, "[10,\"{value}\"]")).text
     .contains("But there it can only be \"{value}\".")
 }
 
 test "a saved sprite exists even if it has no blocks" {
-  expect check("cat.json", cat).text == """
-    cat.json: I found 1 thing to fix.
+  expect check("sprite_with_no_blocks.json", sprite_with_no_blocks).text == """
+    sprite_with_no_blocks.json: I found 1 thing to fix.
 
     1. Nobody makes a clone of "Cat".
          line 8 (Cat): when I start as a clone
@@ -214,8 +214,8 @@ test "a saved sprite exists even if it has no blocks" {
 }
 
 test "a variable that nothing sets stays at its saved value" {
-  expect check("weka.json", weka).text == """
-    weka.json: I found 1 thing to fix.
+  expect check("shut_in_change.json", shut_in_change).text == """
+    shut_in_change.json: I found 1 thing to fix.
 
     1. Nothing sets "laps", so it stays at 3.
          line 8 (Weka): repeat until <(laps) = (3)>
@@ -241,8 +241,8 @@ test "a variable that nothing sets stays at its saved value" {
 }
 
 test "a saved stack that would break into a circle isn't skipped" {
-  expect check("kaka.json", kaka, skip_spare: true).text == """
-    kaka.json: I found 1 thing to fix.
+  expect check("stack_breaks_circle.json", stack_breaks_circle, skip_spare: true).text == """
+    stack_breaks_circle.json: I found 1 thing to fix.
     I skipped 1 stack of spare blocks.
 
     1. These blocks have no "when" block on top, so nothing starts them.
