@@ -1,14 +1,20 @@
 # Why my sprite never moves
 
-To check a club's projects, have each child choose File, then "Save to your computer" in Scratch 3. Put
-the files in one folder, and run:
+`sprite-check` helps a volunteer at a coding club to find out why a child's Scratch project does nothing. It
+looks for messages that nobody sends, waits that can't end, and scripts that race to use a variable as the game
+starts. It traces each problem to its root cause, and explains that in simple sentences.
+
+**It has never been tried on a file that Scratch itself saved.** All of its test files were made by hand or by
+a program. So for your first few projects, compare the scripts that it prints with what you see in Scratch.
+
+## Checking a project
+With Stet installed, run these commands in this folder. The first builds the checker, and the second checks a
+sample project.
 
     stet build -o tmp/sprite-check
-    tmp/sprite-check club/*.sb3
+    tmp/sprite-check examples/ana.sb3
 
-`sprite-check` finds messages that nobody sends, waits that can't end and races at start-up. It traces
-each problem to its root cause, and explains that in simple sentences. Scratch has no line numbers, so the
-report ends with the scripts that it mentions. Here's the one for examples/ana.sb3.
+That prints this report. Scratch has no line numbers, so it ends with the scripts that it mentions.
 
 ```
 examples/ana.sb3: I found 1 thing to fix.
@@ -42,6 +48,11 @@ sprite Tui
    21  show
 ```
 
+To check a whole club's projects, have each child choose File, then "Save to your computer" in Scratch 3. Then
+name all the files in one command, as this does for the samples:
+
+    tmp/sprite-check examples/*
+
 A file may be an .sb3, the project.json from inside one, or text, whatever it's called. Give `-` to read
 standard input. `tmp/sprite-check --show examples/ana.sb3` prints the whole of one Scratch file as text,
 with the same lines. The exit code is 0 if there's nothing to fix, 1 if there is, and 2 if a project
@@ -57,7 +68,7 @@ A Scratch file is refused, and the others are still checked, if:
 Children leave spare blocks lying about, and each stack with no "when" block on top is a thing to fix. When
 you're checking a whole club's projects and want to see who really needs help, skip those:
 
-    tmp/sprite-check --skip-spare club/*.sb3
+    tmp/sprite-check --skip-spare examples/*
 
 The report's second line then says how many stacks were skipped, as in "I skipped 2 stacks of spare blocks."
 The count of things to fix and the exit code go by what's left, and every block keeps its line number. The
@@ -110,27 +121,49 @@ If a variable has a sensor's name, such as `timer` or `size`, mark it wherever i
 `wait until <(timer :: variables) = (0)>`. A plain `(timer)` is the sensor, which may hold anything.
 The same goes for a name that looks like a number or a calculation, such as `(7 :: variables)`.
 
-## What it can miss
-It calls something stuck only when it's sure, so "nothing to fix" doesn't mean that a game works. It
-assumes that any click, key or touch can happen, that a backdrop's script can start, that
-a calculation can give any value, and that a `change` may run any number of times. A number from `change`
-or `pick random` may send any message that's a number, a `join` in a broadcast any that fits its words,
-and another calculation any at all. It mostly ignores when a value is assigned, and judges the two sides
-of an `and` separately. A sprite's own variable is taken to hold any value that it does in any clone.
+## Limits
+"Nothing to fix" doesn't mean that a game works. The checker assumes that any click, key or touch can happen,
+that a calculation can give any value, and that a `change` may run any number of times.
 
-A race is a warning of what might happen, and some are missed. The search for them follows only messages
-that are sent by name, and takes one broadcast from a loop or an `if` at a time. Once a green flag script
-has paused, it takes those only from that script and the ones that it starts directly. A `set` in a script
-that only a loop starts is taken to be part of a game loop, so its races are missed, even with scripts that
-start together with it.
+### Stuck scripts that it misses
+- It mostly ignores when a variable gets its value. So a `forever` inside a `repeat until` doesn't hold up the
+  blocks below them, if the test could be true at some time.
+- It judges the two sides of an `and` separately, so it can miss a wait for x to be both 1 and 2.
+- It knows which way a `change` goes, but not its steps, so it misses a wait for 5 that counts up in twos.
+- It assumes that a backdrop's script can start, even if nothing switches to that backdrop.
+- It assumes that a calculated message may be any that fits. A number from `change` or `pick random` may send any
+  message that's a number, a `join` any that has its words, and another calculation any at all.
+- It takes a sprite's own variable to hold any value that it does in any clone.
+- It never reports a wait on a variable that has the same name as a list, even another sprite's.
 
-## What's proved, and what's tested
+### Races that it misses
+- It misses a race in a test that also has a sensor or a calculation, such as `<(timer) > (limit)>`.
+- It never counts a clone's script as racing, even if the clone is made at start-up.
+- It takes a `set` in a script that only a loop starts to be part of a game loop. So it misses that block's
+  races, even with scripts that start together with it.
+- It follows only messages that are sent by name, and takes one broadcast from a loop or an `if` at a time. Once a
+  green flag script has paused, it takes those only from that script and the ones that it starts directly.
+
+### Answers that can mislead
+- An empty .sb3, as from a failed save, gets "There are no scripts here yet." It isn't called damaged.
+- In text, a block that lacks its inner brackets is taken for a variable that nothing sets. So write
+  `(distance to [Cat v])` and not `(distance to Cat)`. The same happens to a number with a comma, like `(1,000)`.
+- A stuck loop is said never to end even if `delete this clone` would end it.
+- A race is only a warning, and can be reported where both orders give the same result.
+- A variable that nothing sets can be blamed even if setting it wouldn't help.
+- `--skip-spare` still reads the stacks that it skips. A hint can point at a block in one, and a block that the
+  checker doesn't know gets the project refused. A "when" block with nothing under it is never skipped.
+- An older Pen block, as in a remix of a Scratch 2 project, can get a file refused.
+
+## What's proved, and what's only tested
+A proof covers every possible project, while a test covers just the ones that were tried.
+
+### Proved
 The proofs are about what the checker finds, and not about Scratch itself. Apart from the one about zips,
 they start once the blocks have been read, and stop before the report is worded. Here, a variable "can hold"
 any value that the checker finds assigned to it anywhere, at any time. It can hold its starting value too,
 unless the checker finds that it's always replaced first.
 
-Proved:
 - A `when I receive` script is listed as never starting exactly when no broadcast that was found able to
   run can send its message: by name, from a variable that can hold it, or by a calculation that fits it.
 - A clone's script is listed as never starting exactly when no `create clone` that was found able to run
@@ -150,44 +183,36 @@ Proved:
 - Problems that were traced to the same cause are gathered together, and each cause is one thing to fix.
 - `--skip-spare` skips a stack exactly when it has no "when" block and nothing else was traced to it. All
   else that's stuck, and each race, is still a thing to fix. Without the option, nothing is left out.
-- The growing stops at exactly what the rules for the blocks force, so scripts can't start each other
-  in a circle.
-- No bytes can make unpacking a zip panic, and the file that comes out is never over the size limit.
+- The checker finds possible exactly what its rules for the blocks force, so scripts that only start each
+  other in a circle don't count as starting.
+- No file can make the unpacking of a zip crash, and the file that comes out is never over the size limit.
 
-Only tested:
-- Which scripts start before a variable is set, when a script goes on to its next block or into or past
-  an `if` or a loop, and when a `broadcast and wait` ends or is left out. On 2,000 made-up projects, the
-  checker allows all that a separate player does, and just what a plain model of its assumptions does.
-  Those projects have one sprite and its clones, and their variables hold numbers. So words and several
-  sprites have only examples, and a test that an unrelated sprite changes nothing.
-- Which variable a name means in each sprite, and when a clone's own variable still has its starting
-  value. Made-up projects whose clones each have one are compared with the player and the model too.
-- That a Scratch file is unpacked and written as text faithfully, and that its report lists the right
-  scripts. Made-up games are saved and read back, and thousands of odd names and values are written and
-  read back. The table of Scratch's opcodes has only been tried on files made by hand, and not by Scratch.
-- How two values compare, what range a `change` gives, which names are the same message or sprite, and
-  which messages a number or a `join` fits. The claims share those helpers with the code. Small joins are
-  tried against every way to fill them in. Comparing two written numbers, once they've been read, is proved.
-- That a problem is traced to the right cause. Each kind of mistake is planted in made-up projects, and
-  has to be one thing to fix until it's mended. So does a wrong value, however four variables copy it.
-  Spare stacks are shuffled among the mistakes, and mustn't take the blame from any but a circle. A `change` is
-  shut in by its own variable's test in nearly 500 ways, and each has to be one thing to fix, which a `set` mends.
-- Which stack is blamed for a circle. On 6,000 made-up projects, a green flag is really put on each in turn.
-- Hints about spelling, and whether a stuck loop is said never to end or to end only at a `stop`.
-- Races, by examples, by running pairs of short scripts in both orders, and by trying every order that
-  a few scripts' messages allow, with `if`s, loops and pauses around the broadcasts.
-- What's printed with `--skip-spare`. On 1,500 made-up projects, it's the usual report with the spare stacks
-  taken out and counted, so its line numbers are the same.
-- That a quoted value or block keeps its spaces, wherever it falls on a line.
-- Reading the text and the options, the printed report, the exit code, and that the checker ends without
-  crashing.
+### Only tested
+- Reading a project is only tested, whether it's text or a Scratch file. That includes which variable a name
+  means, and which names are the same message or sprite.
+- The finer points of what can run are only tested. Those are which scripts start before a variable is set,
+  what a clone's own variable starts with, when a script gets to its next block or into or past an `if` or a
+  loop, and when a `broadcast and wait` ends or is left out.
+- How two values compare, what a `change` can give, and which messages a number or a `join` fits are only
+  tested, and the proofs take them on trust. Comparing two written numbers, once they've been read, is proved.
+- That the right cause is blamed is only tested, and so is which stack is blamed for a circle.
+- Races and hints about spelling are only tested.
+- The report's words, its line numbers, the scripts that it lists, the options and the exit code are only tested.
+- That the checker always ends without crashing is only tested.
 
-Checked on every run, by stopping if it's false: each thing that's stuck leads to some cause.
+Besides examples, the tests make up thousands of projects. They play some, to see that nothing which was called
+stuck ever runs. They plant mistakes in others, to see that each is one thing to fix. The projects that are
+played have just one sprite and its clones, and only numbers in their variables, so words and several sprites
+are tested less.
+
+One rule is checked on every run: each thing that's stuck leads to some cause. The checker stops if it doesn't.
 
 ## Large projects
 Twenty saved files, each with 500 blocks and 10 MB of sounds, take under a second together, and a
 project.json of 20 MB with one long script takes one or two. A chain of 50,000 messages takes half a second.
-Time and memory grow faster than the project does in these cases, which are all far beyond a child's.
+Time and memory grow faster than the project does in the cases below. Few children will get near them, but a
+Scratch file that does can be refused as too much work. That happens to a story of 120 scenes like the second
+row's scripts, and to a hundred or more copies of a sprite like the last row's.
 
 | Project | Time | Memory | Twice the scripts take |
 |-|-|-|-|
@@ -199,3 +224,6 @@ Time and memory grow faster than the project does in these cases, which are all 
 | 2,000 different joins that are broadcast, and 2,000 scripts that receive them | 0.3 s | 25 MB | 4 times as long |
 | A circle of 1,000 messages, and 1,000 other messages that nobody receives | 0.3 s | 25 MB | 4 times as long |
 | A circle that takes two stacks to start, and 1,000 stacks that would each do half, through 1,000 messages | 1 s | 19 MB | 4 times as long |
+| A circle of 10,000 messages, and 10,000 spare stacks | 3 s | 120 MB | 4 times as long |
+| A `broadcast and wait` with 2,000 receivers, which all wait on one spare `set` | 8 s | 20 MB | 4 times as long |
+| 100 copies of a sprite that sets two shared variables, compares them, and sends a message that all receive | 11 s | 20 MB | 15 times as long |
